@@ -1,0 +1,60 @@
+import random
+
+// Draws the groups of the #s in a picture, with a letter for each. A / ends a row, and a | a bank.
+fn lettered(picture: Str, reach: Size) -> Text {
+  var cells = List<Cell>(), at = Cell { bank: 0, row: 0, column: 0 }
+  for c in picture.bytes {
+    if c == '#' { cells.push(at) }
+    at = match c {
+      '|' => Cell { bank: at.bank + 1, row: 0, column: 0 }
+      '/' => Cell { ..at, row: at.row + 1, column: 0 }
+      else => Cell { ..at, column: at.column + 1 }
+    }
+  }
+
+  labels = label(cells, reach)
+  var drawn = "", next = 0
+  for c in picture.bytes {
+    drawn.push(if c == '#' { 'a' + u8(labels[next]) } else { c })
+    next += Int(c == '#')
+  }
+
+  drawn
+}
+
+test lettered {
+  "", 1        => ""
+  "##.#", 1    => "aa.c"
+  "##.#", 2    => "aa.a"
+  "##", 0      => "ab"
+  "#.#/.#.", 1 => "a.a/.a."
+  "..#/#..", 1 => "..a/b.."
+  "#/./#", 1   => "a/./b"
+  "#/./#", 2   => "a/./a"
+  "#|#", 9     => "a|b"
+}
+
+test "the groups are those found by trying every pair" (seed: u32) {
+  var rng = random.new(seed), cells = List<Cell>()
+  reach = rng.below(4)
+  odds = rng.between(2, 16)
+  for n in 0..2 * 12 * 12 {
+    if rng.below(odds) == 0 {
+      cells.push(Cell { bank: n / 144, row: n / 12 % 12, column: n % 12 })
+    }
+  }
+
+  var expected = List.filled_by(cells.size, i => i)
+  for i, a in cells {
+    for j, b in cells {
+      if a.bank == b.bank and max((a.row - b.row).abs(), (a.column - b.column).abs()) <= reach {
+        (low, high) = (min(expected[i], expected[j]), max(expected[i], expected[j]))
+        if low != high {
+          expected = expected.map(each => if each == high { low } else { each })
+        }
+      }
+    }
+  }
+
+  expect label(cells, reach).map(each => Int(each)) == expected
+}
