@@ -1,0 +1,53 @@
+import ./runs { RunRule }
+import ./scan { Mark }
+
+// Each row has four bytes with their bits interleaved, so bits 0 and 1 of a byte are 4 cells apart.
+const interleaved = "size 64\nrow a5..a2\ncolumn b2..b0 a1 a0"
+
+// Sorts one test that writes zeros. Each of its writes has a list of reads, and each read lists the
+// bytes that aren't zero.
+fn sort_zeros(writes: List<List<List<(Int, u8)>>>) -> Findings {
+  var sorter = Sorter(1), number: u32 = 0
+  for write, reads in writes {
+    for bytes in reads {
+      var reading = Reading(RunRule { min_bytes: 4, max_gap: 0 })
+      for (address, bits) in bytes { reading.add(Mark { address, bits }) }
+      sorter.add(reading, Pattern.repeating([0]), Read { test: 0, write: u32(write), number })
+      number += 1
+    }
+  }
+
+  sorter.finish(layout.parse(interleaved), 1)[0]
+}
+
+// The events of each category, in the order single, cluster, stuck, readout.
+fn events(findings: Findings) -> List<Int> {
+  Category.all.map(category => findings.count(category).events)
+}
+
+test "neighbors go by cells, and not by addresses" {
+  expect events(sort_zeros([[[(0, 0b11)]]])) == [2, 0, 0, 0]
+  expect events(sort_zeros([[[(3, 1), (4, 1)]]])) == [2, 0, 0, 0]
+  expect events(sort_zeros([[[(0, 1), (5, 1)]]])) == [0, 1, 0, 0]
+}
+
+test "neighbors that appear in different reads are separate events" {
+  expect events(sort_zeros([[[(0, 1)], [(0, 1), (1, 1)]]])) == [2, 0, 0, 0]
+}
+
+test "a cluster that persists counts once" {
+  findings = sort_zeros([[[(0, 1), (1, 1)], [(0, 1), (1, 1)], [(1, 1)]]])
+  expect findings.count(:cluster) == Count { events: 1, bits: 2, differing: 5 }
+  expect findings.differing_bits == 5
+}
+
+test "a stuck bit isn't part of a cluster" {
+  expect events(sort_zeros([[[(0, 1), (1, 1)]], [[(1, 1)]]])) == [1, 0, 1, 0]
+}
+
+test "a run that's repeated after a rewrite is another fault, and not stuck bits" {
+  run: List<(Int, u8)> = [(8, 0xff), (9, 0xff), (10, 1), (11, 0xff)]
+  findings = sort_zeros([[run], [run]])
+  expect events(findings) == [0, 0, 0, 2]
+  expect findings.count(:readout) == Count { events: 2, bits: 50, differing: 50 }
+}
