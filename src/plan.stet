@@ -1,0 +1,61 @@
+// The list of tests, with what each wrote and read. README.md describes its format.
+import codec
+import ./lines { Line, Mistake }
+
+pub data Test { name: Text, writes: List<Write> }
+
+// A write of the whole memory, and the files that it was then read into, in order.
+pub data Write { source: Source, dumps: List<Text> }
+
+// Bytes that repeat, or the name of a file that has the whole memory's contents.
+pub type Source = repeat(List<u8>) | image(Text)
+
+pub fn Test.dumps(self) -> List<Text> { @writes.flat_map(write => write.dumps) }
+
+pub fn parse(text: Str) -> List<Test> {
+  var tests = List<Test>(), names = Set<Text>()
+  for line in lines.split(text) {
+    match line.keyword {
+      "test" => {
+        name = parse_name(line)
+        if names.has(name) { fail line.mistake("there's already a test {name}") }
+        names.add(name)
+        tests.push(Test { name, writes: [] })
+      }
+      "write" | "write-file" => {
+        edit test = tests.last() else fail line.mistake("a write has to be in a test")
+        test.writes.push(Write { source: parse_source(line), dumps: [] })
+      }
+      "read" => {
+        edit test = tests.last() else fail line.mistake("a read has to be in a test")
+        edit write =
+          test.writes.last() else fail line.mistake("a test has to write before it reads")
+        write.dumps.push(parse_name(line))
+      }
+      else => fail line.mistake("expected test, write, write-file or read")
+    }
+  }
+
+  // Counts of zero would make a memory that was never read look sound.
+  if tests.is_empty() { fail Mistake { line: none, message: "there are no tests" } }
+  if tests.first_where(test => test.dumps().is_empty()) is some(test) {
+    fail Mistake { line: none, message: "test {test.name} has no reads" }
+  }
+
+  tests
+}
+
+fn parse_source(line: Line) -> Source {
+  if line.keyword == "write-file" { return :image(parse_name(line)) }
+  if codec.from_hex(line.rest) is some(bytes) and bytes.size > 0 { return :repeat(bytes) }
+  fail line.mistake("expected whole bytes in hex, such as 00 or 55aa")
+}
+
+fn parse_name(line: Line) -> Text {
+  if line.rest.is_empty() { fail line.mistake("{line.keyword} needs a name") }
+  if line.rest.chars.any(c => c.is_unsafe_to_print()) {
+    fail line.mistake("a name can't have control characters")
+  }
+
+  line.rest
+}
