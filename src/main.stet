@@ -17,6 +17,7 @@ type RunSize = Int where 2 <= it <= scan.max_memory_size
 data Options {
   map: cli.File,      // the map from addresses to cells
   folder: cli.File,   // has plan.txt, and the dumps that it names
+  counts: Bool,       // print only the counts, and not each event
   reach: Size = 1,    // flips at most N rows and N columns apart are neighbors
   run: RunSize = 16,  // a readout fault has at least N differing bytes
   gap: Size = 7,      // with at most N matching bytes between one and the next
@@ -51,7 +52,7 @@ fn run(options: Options) -> u8 {
   layout = files.load_layout(options.map.path(), "{options.map}")
   tests = files.load_plan(folder)
   findings = sort_dumps(folder, tests, layout, options)
-  io.with_stdout(add => report.write(tests, findings, add)) catch e {
+  io.with_stdout(add => report.write(tests, findings, layout, not options.counts, add)) catch e {
     return io.report(3, "upsets: the output is incomplete: {e}")
   }
 

@@ -44,10 +44,21 @@ const counts = """
 
   """
 
-test "each category is counted" with scenarios {
+const events = """
+    single in a: 0x0.7 is 1 at bank 0 row 0 column 28, wrong in 2 reads
+    cluster in b: 2 bits
+      0x8.0 is 0 at bank 0 row 2 column 0, wrong in 1 read
+      0xd.0 is 1 at bank 0 row 3 column 1, wrong in 1 read
+    stuck in a: 0x1f.1 is 0 at bank 0 row 7 column 7, wrong in 3 reads
+    readout in c: 0x0 to 0xf, 64 bits in 16 bytes
+
+  """
+
+test "each category is listed and counted" with scenarios {
+  title = "test beam: 2 writes, 3 reads\n"
   with_tool(() => {
-    expect run_command("map d")
-      == CommandResult { stdout: "test beam: 2 writes, 3 reads\n" + counts }
+    expect run_command("map d") == CommandResult { stdout: title + events + counts }
+    expect run_command("map d --counts") == CommandResult { stdout: title + counts }
   })
 }
 

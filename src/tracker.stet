@@ -21,7 +21,6 @@ pub data Upset {
   latest_write: u32,
   test: u32,
   first_read: u32,
-  last_read: u32,
   sightings: u32,
 }
 
@@ -35,7 +34,6 @@ fn Upset.new(bit: Bit, value: Bool, read: Read) -> Upset {
     latest_write: read.write,
     test: read.test,
     first_read: read.number,
-    last_read: read.number,
     sightings: 1,
   }
 }
@@ -103,7 +101,7 @@ pub fn Tracker.observe(edit self, reading: Reading, pattern: Pattern, read: Read
 fn Tracker.see_again(edit self, upset: Upset, read: Read) {
   held = Upset { ..upset, latest_write: read.write }
   if read.test == upset.test {
-    @open.push(Upset { ..held, last_read: read.number, sightings: upset.sightings + 1 })
+    @open.push(Upset { ..held, sightings: upset.sightings + 1 })
   } else {
     @closed.push(held)
     @open.push(Upset { ..Upset(upset.bit, upset.value, read), first_write: upset.first_write })
