@@ -1,5 +1,8 @@
 // These tests run the real main on a simulated machine.
+import codec
+import random
 import server/scenarios { CommandResult, run_command, start_command, write_file }
+import ./model
 
 const map = "size 32\nrow a4..a2\ncolumn b2..b0 a1 a0\n"
 const plan_text = "test beam\nwrite 55aa\nread a\nread b\nwrite-file ones\nread c\n"
@@ -111,5 +114,74 @@ test "a reader that goes away ends the tool with 141" with scenarios {
     process = start_command("map d")
     process.close_output()
     expect process.wait_for_exit(1m) == 141
+  })
+}
+
+// A memory in a beam. The strikes fall on only a few bits, so that they often meet earlier ones.
+data Chip { rng: random.Rng, cells: List<u8> = [], stuck: Map<(Int, u8), Bool> = Map() }
+
+fn Chip.weak_bit(edit self) -> (Int, u8) {
+  (@rng.below(model.memory_size / 3) * 3, u8(1) << @rng.below(3))
+}
+
+fn Chip.read(edit self) -> List<u8> {
+  for _ in 0..@rng.below(6) {
+    (address, bit) = @weak_bit()
+    @cells[address] ^= bit
+  }
+
+  place = @weak_bit()
+  if @rng.chance(0.3) { @stuck.put(place, @rng.chance(0.5)) } else { _ = @stuck.swap_remove(place) }
+  for (address, bit), is_set in @stuck {
+    @cells[address] = if is_set { @cells[address] | bit } else { @cells[address] & ~bit }
+  }
+
+  var bytes = copy @cells
+  while @rng.chance(0.3) {
+    first = @rng.below(model.memory_size)
+    for address in first..min(first + @rng.below(20), model.memory_size) {
+      if @rng.chance(0.7) { bytes[address] = u8(@rng.below(256)) }
+    }
+  }
+
+  bytes
+}
+
+// Runs a few tests on a chip, and saves their plan and dumps. Returns each test's count of writes.
+fn irradiate(edit chip: Chip, edit dumps: List<model.Dump>) -> List<Int> {
+  units: List<List<u8>> = [[0], [0], [0xff], [0x55, 0xaa], [1, 2, 3, 4, 5]]
+  var text = "", writes = List<Int>()
+  for test in 0..chip.rng.between(1, 3) {
+    text.add("test t{test}\n")
+    writes.push(0)
+    for step in 0..chip.rng.between(1, 3) {
+      unit = units[chip.rng.below(units.size)]
+      written = List.filled_by(model.memory_size, i => unit[i % unit.size])
+      text.add("write {codec.hex(unit)}\n")
+      chip.cells = written
+      writes[test] += 1
+      for _ in 0..chip.rng.between(Int(step == 0), 3) {
+        name = "r{dumps.size}"
+        read = chip.read()
+        text.add("read {name}\n")
+        write_file("d/{name}", read)
+        dumps.push(model.Dump { name, test, write: writes.sum(), written, read })
+      }
+    }
+  }
+
+  write_file("d/plan.txt", text)
+  writes
+}
+
+test "the whole report agrees with a plain model" (seed: u32) with scenarios {
+  scenarios.run(main, autostart: false, files: [("map", model.map)], () => {
+    var chip = Chip { rng: random.new(seed) }, dumps = List<model.Dump>()
+    writes = irradiate(edit chip, edit dumps)
+    (reach, run, gap) = (chip.rng.below(5), chip.rng.between(2, 8), chip.rng.below(4))
+    result = run_command("map d --reach {reach} --run {run} --gap {gap}")
+    expect result.exit_code == 0
+    expect result.stdout.lines().map(line => line.words().list().join(" "))
+      == model.report(dumps, writes, model.Rules { reach, run, gap })
   })
 }
