@@ -1,4 +1,5 @@
 // Reads the map, the plan and the dumps.
+import cores
 import io
 import ./layout { Layout }
 import ./lines { Mistake }
@@ -11,6 +12,9 @@ import ./scan
 pub data BadInput { message: Text }
 
 const plan_name = "plan.txt"
+
+// Each core takes this much of a dump at a time.
+const piece_size = 32 * max_window
 
 pub fn load_layout(path: Path, name: Str) -> Layout {
   layout.parse(io.read_text(path)) catch Mistake(mistake) { fail locate(mistake, name) }
@@ -34,7 +38,7 @@ pub fn load_pattern(folder: Path, source: Source, memory_size: Size) -> Pattern 
   }
 }
 
-// Compares a dump with the pattern, without keeping the dump in memory.
+// Compares a dump with the pattern on every core, without keeping the dump in memory.
 pub fn compare_dump(
   folder: Path,
   name: Str,
@@ -43,7 +47,16 @@ pub fn compare_dump(
   rule: RunRule,
 ) -> Reading {
   file = open_image(folder, name, memory_size)
-  file.fail_if_changed(() => compare_piece(file, 0, memory_size, pattern, rule))
+  starts = List.filled_by(memory_size.ceil_div(piece_size), i => i * piece_size)
+  file.fail_if_changed(
+    () => cores.fold(
+      starts,
+      :in_order,
+      Reading(rule),
+      start => compare_piece(file, start, min(start + piece_size, memory_size), pattern, rule),
+      (edit whole, take piece) => whole.append(piece),
+    )
+  )
 }
 
 fn compare_piece(

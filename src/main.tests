@@ -109,6 +109,19 @@ test "a mistake in the map or the plan is reported with its place" with scenario
   })
 }
 
+test "whatever fails, the report is right, missing or said to be incomplete" with scenarios {
+  with_tool(() => {
+    right = run_command("map d")
+    result = simulate(() => run_command("map d"))
+    match result.exit_code {
+      2 => expect result.stdout == "" and result.stderr.starts_with("upsets: ")
+      3 => expect result.stderr.starts_with("upsets: the output is incomplete")
+      137 => expect right.stdout.starts_with(result.stdout)  // The simulation killed it.
+      else => expect result == right
+    }
+  })
+}
+
 test "a reader that goes away ends the tool with 141" with scenarios {
   with_tool(() => {
     process = start_command("map d")
