@@ -9,6 +9,8 @@ pub type Address = Int where 0 <= it < max_memory_size
 // A byte that differs. `bits` has a 1 for each of its bits that does.
 pub data Mark { address: Address, bits: u8 }
 
+pub spec fn bits_in(marks: [Mark]) -> Int { marks.sum(mark => Int(mark.bits.count_ones())) }
+
 const block_size = 64
 
 // Nearly all of a dump matches, so four blocks at a time are skipped with a single test.

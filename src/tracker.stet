@@ -1,8 +1,7 @@
 // Follows each wrong bit from read to read, and across rewrites.
-import masks
 import ./pattern { Pattern }
 import ./runs { Reading }
-import ./scan { Mark, max_memory_size }
+import ./scan { Mark, bits_in, max_memory_size }
 
 // Eight times a byte's address, plus the bit's place in it, where 0 is the least significant.
 pub type Bit = Int where 0 <= it < 8 * max_memory_size
@@ -58,15 +57,45 @@ pub type Tracker { open: List<Upset> = [], closed: List<Upset> = [] }
 
 pub fn Tracker.new() -> Tracker { Tracker {} }
 
+pub spec fn sightings_in(upsets: [Upset]) -> Int { upsets.sum(upset => Int(upset.sightings)) }
+
+pub spec fn Tracker.sightings(self) -> Int { sightings_in(@open) + sightings_in(@closed) }
+
+// An upset may be stuck after `read` only if it already was, or if the same cell had the same wrong
+// value under another write, and differs again now.
+spec fn may_be_stuck(upset: Upset, earlier: [Upset], wrong: [Bit], read: Read) -> Bool {
+  any before in earlier {
+    before.bit == upset.bit
+      and before.value == upset.value
+      and (before.is_stuck() or (before.latest_write != read.write and wrong.has(upset.bit)))
+  }
+}
+
 // Takes the next read of the plan, which was compared with `pattern`.
 pub fn Tracker.observe(edit self, reading: Reading, pattern: Pattern, read: Read) {
+  // Each differing bit outside the runs is counted exactly once, and no earlier count is lost.
+  claim @sightings() == old @sightings() + bits_in(reading.marks)
+
+  // A bit is called stuck only after it has survived a rewrite.
+  claim every upset in @open + @closed[old @closed.size..] {
+    if upset.is_stuck() {
+      may_be_stuck(upset, old @open, wrong_bits(reading.marks), read)
+    }
+  }
+
   wrong = wrong_bits(reading.marks)
   earlier = replace(edit @open, [])
   @open.reserve(earlier.size + wrong.size)
 
   var next: Size = 0, next_run: Size = 0
-  for upset in earlier {
+  for at, upset in earlier {
+    invariant next <= wrong.size
+    invariant @sightings() == sightings_in(old @closed) + sightings_in(earlier[..at]) + next
+
     while wrong.get(next) is some(bit) and bit < upset.bit {
+      invariant next <= wrong.size
+      invariant @sightings() == sightings_in(old @closed) + sightings_in(earlier[..at]) + next
+
       @open.push(Upset(bit, not written_value(pattern, bit), read))
       next += 1
     }
@@ -93,7 +122,9 @@ pub fn Tracker.observe(edit self, reading: Reading, pattern: Pattern, read: Read
     }
   }
 
-  for bit in wrong[next..] {
+  for at, bit in wrong[next..] {
+    invariant @sightings() == old @sightings() + next + at
+
     @open.push(Upset(bit, not written_value(pattern, bit), read))
   }
 }
@@ -110,6 +141,8 @@ fn Tracker.see_again(edit self, upset: Upset, read: Read) {
 
 // Returns every upset. Only now is it known which of them are stuck.
 pub fn Tracker.finish(take self) -> List<Upset> {
+  claim sightings_in(result) == old @sightings()
+
   Tracker { open, closed } = take self
   closed + open
 }
@@ -119,12 +152,18 @@ fn written_value(pattern: Pattern, bit: Bit) -> Bool {
 }
 
 fn wrong_bits(marks: [Mark]) -> List<Bit> {
+  claim result.size == bits_in(marks)
+
   var bits = List<Bit>()
-  for mark in marks {
-    var left = u64(mark.bits)
+  for at, mark in marks {
+    invariant bits.size == bits_in(marks[..at])
+
+    var left = mark.bits
     while left != 0 {
-      bits.push(8 * mark.address + masks.first_set_bit(left))
-      left = masks.clear_first_set_bit(left)
+      invariant bits.size + left.count_ones() == bits_in(marks[..at]) + mark.bits.count_ones()
+
+      bits.push(8 * mark.address + left.trailing_zeros())
+      left &= left - 1
     }
   }
 
