@@ -1,5 +1,5 @@
 // Separates the long runs in one dump, which suggest a readout fault, from the other differences.
-import ./scan { Address, Mark }
+import ./scan { Address, Mark, bits_in }
 
 // A run has at least `min_bytes` differing bytes, with at most `max_gap` matching bytes between one
 // and the next. Gaps are allowed since garbage sometimes matches, and a bad data line spoils only
@@ -14,60 +14,103 @@ pub data Chain { first: Address, last: Address, bytes: Size, bits: Size }
 // the `runs` or one of the `marks`, and both are in address order. A run keeps only its counts, so
 // a dump that's all garbage takes no memory.
 pub type Reading {
-  rule: RunRule,
+  pub readonly rule: RunRule,
   pub readonly runs: List<Chain> = [],
   pub readonly marks: List<Mark> = [],
   // The chain that the next difference may join. It's the last run, or else the last few marks.
   latest: Chain? = none,
 }
+  claim every run in @runs { run.bytes >= @rule.min_bytes }
+  claim if @latest is some(chain) {
+    if chain.bytes >= @rule.min_bytes {
+      @runs.last() == chain
+    } else {
+      chain.bytes <= @marks.size and bits_in(@marks[@marks.size - chain.bytes..]) == chain.bits
+    }
+  }
 
 pub fn Reading.new(rule: RunRule) -> Reading { Reading { rule } }
 
+pub fn Reading.differing_bits(self) -> Int {
+  claim result == @total()
+
+  @runs.sum(run => run.bits) + @marks.sum(mark => Int(mark.bits.count_ones()))
+}
+
+spec fn Reading.total(self) -> Int { @runs.sum(run => run.bits) + bits_in(@marks) }
+
 // Adds a differing byte, which has to come after all the others.
 pub inline fn Reading.add(edit self, mark: Mark) {
+  claim @total() == old @total() + mark.bits.count_ones()
+
   bits = Int(mark.bits.count_ones())
-  chain = @join_latest(Chain { first: mark.address, last: mark.address, bytes: 1, bits })
-  if chain.bytes >= @rule.min_bytes { @runs.push(chain) } else { @marks.push(mark) }
+  next = Chain { first: mark.address, last: mark.address, bytes: 1, bits }
+  chain = if @chain_before(next) is some(before) { join(before, next) } else { next }
+  if chain.bytes >= @rule.min_bytes {
+    @add_to_run(next)
+  } else {
+    @marks.push(mark)
+    @latest = chain
+  }
 }
 
 // Adds the next piece of the same dump. A run may cross from one piece to the other.
 pub fn Reading.append(edit self, piece: Reading) {
-  var next_mark: Size = 0
-  for run in piece.runs {
-    while piece.marks.get(next_mark) is some(mark) and mark.address < run.first {
+  require piece.rule == @rule
+  claim @total() == old @total() + piece.total()
+
+  var next: Size = 0
+  for at, run in piece.runs {
+    invariant next <= piece.marks.size
+    invariant @total()
+      == old @total() + piece.runs[..at].sum(each => each.bits) + bits_in(piece.marks[..next])
+
+    while piece.marks.get(next) is some(mark) and mark.address < run.first {
+      invariant next <= piece.marks.size
+      invariant @total()
+        == old @total() + piece.runs[..at].sum(each => each.bits) + bits_in(piece.marks[..next])
+
       @add(mark)
-      next_mark += 1
+      next += 1
     }
 
-    @runs.push(@join_latest(run))
+    @add_to_run(run)
   }
 
-  for mark in piece.marks[next_mark..] { @add(mark) }
+  for at in next..piece.marks.size {
+    invariant @total()
+      == old @total() + piece.runs.sum(each => each.bits) + bits_in(piece.marks[..at])
+
+    @add(piece.marks[at])
+  }
 }
 
-// Returns the chain that ends with `next`. If that makes the latest chain part of a run, or of a
-// longer one, its old entries are removed, and the caller adds the run in their place.
-inline fn Reading.join_latest(edit self, next: Chain) -> Chain {
-  var chain = next
-  if @latest is some(before) and next.first - before.last - 1 <= @rule.max_gap {
-    chain = Chain {
-      first: before.first,
-      last: next.last,
-      bytes: before.bytes + next.bytes,
-      bits: before.bits + next.bits,
-    }
+// Adds a chain that's a run by itself, or together with the chain before it, which it then
+// replaces.
+inline fn Reading.add_to_run(edit self, next: Chain) {
+  proved require next.bytes + (@chain_before(next)?.bytes else 0) >= @rule.min_bytes
+  claim @total() == old @total() + next.bits
 
+  var run = next
+  if @chain_before(next) is some(before) {
+    run = join(before, next)
     if before.bytes >= @rule.min_bytes {
       @runs.truncate(@runs.size - 1)
-    } else if chain.bytes >= @rule.min_bytes {
+    } else {
       @marks.truncate(@marks.size - before.bytes)
     }
   }
 
-  @latest = chain
-  chain
+  @runs.push(run)
+  @latest = run
 }
 
-pub fn Reading.differing_bits(self) -> Int {
-  @runs.sum(run => run.bits) + @marks.sum(mark => Int(mark.bits.count_ones()))
+// The latest chain, if `next` is close enough to join it.
+inline fn Reading.chain_before(self, next: Chain) -> Chain? {
+  before = try @latest
+  if next.first - before.last - 1 <= @rule.max_gap { before } else { none }
+}
+
+inline fn join(a: Chain, b: Chain) -> Chain {
+  Chain { first: a.first, last: b.last, bytes: a.bytes + b.bytes, bits: a.bits + b.bits }
 }
