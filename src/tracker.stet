@@ -62,12 +62,20 @@ pub spec fn sightings_in(upsets: [Upset]) -> Int { upsets.sum(upset => Int(upset
 pub spec fn Tracker.sightings(self) -> Int { sightings_in(@open) + sightings_in(@closed) }
 
 // An upset may be stuck after `read` only if it already was, or if the same cell had the same wrong
-// value under another write, and differs again now.
-spec fn may_be_stuck(upset: Upset, earlier: [Upset], wrong: [Bit], read: Read) -> Bool {
+// value under another write, and has it again now.
+spec fn may_be_stuck(
+  upset: Upset,
+  earlier: [Upset],
+  marks: [Mark],
+  pattern: Pattern,
+  read: Read,
+) -> Bool {
+  is_wrong_now =
+    wrong_bits(marks).has(upset.bit) and written_value(pattern, upset.bit) != upset.value
   any before in earlier {
     before.bit == upset.bit
       and before.value == upset.value
-      and (before.is_stuck() or (before.latest_write != read.write and wrong.has(upset.bit)))
+      and (before.is_stuck() or (before.latest_write != read.write and is_wrong_now))
   }
 }
 
@@ -78,9 +86,7 @@ pub fn Tracker.observe(edit self, reading: Reading, pattern: Pattern, read: Read
 
   // A bit is called stuck only after it has survived a rewrite.
   claim every upset in @open + @closed[old @closed.size..] {
-    if upset.is_stuck() {
-      may_be_stuck(upset, old @open, wrong_bits(reading.marks), read)
-    }
+    if upset.is_stuck() { may_be_stuck(upset, old @open, reading.marks, pattern, read) }
   }
 
   wrong = wrong_bits(reading.marks)
