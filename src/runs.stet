@@ -61,12 +61,10 @@ pub fn Reading.append(edit self, piece: Reading) {
 
   var next: Size = 0
   for at, run in piece.runs {
-    invariant next <= piece.marks.size
     invariant @total()
       == old @total() + piece.runs[..at].sum(each => each.bits) + bits_in(piece.marks[..next])
 
     while piece.marks.get(next) is some(mark) and mark.address < run.first {
-      invariant next <= piece.marks.size
       invariant @total()
         == old @total() + piece.runs[..at].sum(each => each.bits) + bits_in(piece.marks[..next])
 

@@ -95,11 +95,9 @@ pub fn Tracker.observe(edit self, reading: Reading, pattern: Pattern, read: Read
 
   var next: Size = 0, next_run: Size = 0
   for at, upset in earlier {
-    invariant next <= wrong.size
     invariant @sightings() == sightings_in(old @closed) + sightings_in(earlier[..at]) + next
 
     while wrong.get(next) is some(bit) and bit < upset.bit {
-      invariant next <= wrong.size
       invariant @sightings() == sightings_in(old @closed) + sightings_in(earlier[..at]) + next
 
       @open.push(Upset(bit, not written_value(pattern, bit), read))
