@@ -16,8 +16,24 @@
 ## Rules that must always hold
 1. Every differing bit belongs to exactly one category, and the total matches a plain comparison.
 2. A flip that persists between rewrites counts once, even if a faulty readout hides it for a while.
-3. A bit is called stuck only after it has survived a rewrite, and one that has is never a flip.
+3. A bit is called stuck only after it has survived a rewrite, and then none of its sightings is a flip.
 4. Flips are one event only if they appeared together in neighboring physical cells, whatever their
    addresses are.
-5. A faulty readout is never counted as flips, and never makes a bit stuck.
+5. A long run is never counted as flips, and never makes a bit stuck.
 6. A missing or cut-off dump, or a map that puts two bits in one cell, gives an error and no counts.
+
+## Other rules
+- A bit that reads right and then wrong again is a new event, even with no rewrite between. So a stuck
+  bit that recovers and sticks again is listed and counted twice.
+- A write of a bit's own wrong value neither clears it nor shows that it's stuck. A bit that reads 1
+  under patterns 00, ff and 00 is stuck, and one that's wrong under both 00 and ff is two flips.
+- A stuck bit is counted once in each test in which it differs.
+- A stuck bit is never part of a cluster, and doesn't join the flips on either side of it.
+- A run takes every differing bit from its first byte to its last, even a real flip, and says nothing
+  about the cells there. A flip that it hides from the start is dated by the first read that shows it.
+- A run is a new event in each read that has it, so a dead row that's long enough to be a run is a
+  readout fault in every read, and not stuck bits.
+- Events are listed by category, then by read, and then by bank, row and column, or for runs by address.
+- Test names are unique. A file's name has no `.` or `..` part, and no link may lead out of the folder.
+- A dump that changes while it's being read is an error.
+- A memory has at most 256 TiB. Its size needn't be a power of two, and K, M and G are powers of 1,024.

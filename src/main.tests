@@ -65,6 +65,16 @@ test "each category is listed and counted" with scenarios {
   })
 }
 
+const example = embed "../example/"
+const readme: [u8] = embed "../README.md"
+
+test "the example prints what README.md shows" with scenarios {
+  scenarios.run(main, autostart: false, () => {
+    for (name, bytes) in example { write_file("example/{name}", bytes) }
+    expect readme.contains("```\n{run_command("example/chip.map example").stdout}```")
+  })
+}
+
 test "the options change what's a neighbor and what's a run" with scenarios {
   with_tool(() => {
     expect run_command("map d --reach 0").stdout.contains("single         3     3          4")
