@@ -1,20 +1,15 @@
 // Reads the map, the plan and the dumps.
-import cores
 import io
+import system { Stat }
+import unix { Process }
 import ./layout { Layout }
 import ./lines { Mistake }
-import ./pattern { Pattern, max_window }
-import ./plan { Source, Test }
-import ./runs { Reading, RunRule }
-import ./scan
+import ./plan { Test }
 
 // A file that could be read, but doesn't hold what it should.
 pub data BadInput { message: Text }
 
 const plan_name = "plan.txt"
-
-// Each core takes this much of a dump at a time.
-const piece_size = 32 * max_window
 
 pub fn load_layout(path: Path, name: Str) -> Layout {
   layout.parse(io.read_text(path)) catch Mistake(mistake) { fail locate(mistake, name) }
@@ -26,59 +21,18 @@ pub fn load_plan(folder: Path) -> List<Test> {
   }
 }
 
-pub fn load_pattern(folder: Path, source: Source, memory_size: Size) -> Pattern {
-  match source {
-    :repeat(bytes) => Pattern.repeating(bytes)
-    :image(name) => {
-      file = open_image(folder, name, memory_size)
-      Pattern.repeating(file.fail_if_changed(() => {
-        file.read_exact(0, memory_size) else fail file.error(:changed)
-      }))
-    }
-  }
+// How many files may stay open, which leaves room for those that each core needs.
+pub fn max_open() -> Int {
+  if Process.resource_limit(:files) is :ok(limit, _) { limit / 4 } else { 0 }
 }
 
-// Compares a dump with the pattern on every core, without keeping the dump in memory.
-pub fn compare_dump(
-  folder: Path,
-  name: Str,
-  memory_size: Size,
-  pattern: Pattern,
-  rule: RunRule,
-) -> Reading {
-  file = open_image(folder, name, memory_size)
-  starts = List.filled_by(memory_size.ceil_div(piece_size), i => i * piece_size)
-  file.fail_if_changed(
-    () => cores.fold(
-      starts,
-      :in_order,
-      Reading(rule),
-      start => compare_piece(file, start, min(start + piece_size, memory_size), pattern, rule),
-      (edit whole, take piece) => whole.append(piece),
-    )
-  )
-}
+// A file that has the whole memory's contents. A plan may name more of them than a process can have
+// open, so one that has no `file` is opened again for each use.
+pub type Image { path: Path, stat: Stat, file: io.File? }
 
-fn compare_piece(
-  file: io.File,
-  start: Size,
-  end: Size,
-  pattern: Pattern,
-  rule: RunRule,
-) -> Reading {
-  var reading = Reading(rule), buffer = List.filled(min(max_window, end - start), u8(0))
-  for at in start..end by max_window {
-    size = min(max_window, end - at)
-    if file.read_at(at, edit buffer[..size]) < size { fail file.error(:changed) }
-    for mark in scan.differences(buffer[..size], pattern.window(at, size), at) { reading.add(mark) }
-  }
-
-  reading
-}
-
-// Opens a file that should have the whole memory's contents.
-fn open_image(folder: Path, name: Str, memory_size: Size) -> io.File {
-  file = io.open(path_in(folder, name))
+pub fn Image.open(folder: Path, name: Str, memory_size: Size, stays_open: Bool) -> Image {
+  path = path_in(folder, name)
+  file = io.open(path)
   stat = file.stat()
   if stat.kind is :folder { fail file.error(:is_folder) }
   if stat.kind is not :file { fail file.error(:not_file) }
@@ -86,7 +40,32 @@ fn open_image(folder: Path, name: Str, memory_size: Size) -> io.File {
     fail BadInput { message: "{name}: its size is {stat.size}, but the map's is {memory_size}" }
   }
 
+  Image { path, stat, file: if stays_open { file } else { none } }
+}
+
+pub fn Image.read(self, at: Size, edit into: [u8]) {
+  size = if @file is some(file) {
+    file.read_at(at, edit into)
+  } else {
+    @reopen().read_at(at, edit into)
+  }
+
+  if size < into.size { fail io.error(@path, :changed) }
+}
+
+// Call this after the last read.
+pub fn Image.fail_if_changed(self) {
+  if @file is some(file) { @check(file) } else { _ = @reopen() }
+}
+
+fn Image.reopen(self) -> io.File {
+  file = io.open(@path)
+  @check(file)
   file
+}
+
+fn Image.check(self, file: io.File) {
+  if file.stat() != @stat { fail file.error(:changed) }
 }
 
 fn path_in(folder: Path, name: Str) -> Path {

@@ -1,14 +1,12 @@
 import cli
 import io
 import system
+import ./campaign { Campaign }
 import ./files { BadInput }
-import ./layout { Layout }
-import ./plan { Test }
+import ./pieces
 import ./report
 import ./runs { RunRule }
 import ./scan
-import ./sorter { Findings, Sorter }
-import ./tracker { Read }
 
 type RunSize = Int where 2 <= it <= scan.max_memory_size
 
@@ -25,33 +23,16 @@ data Options {
 
 Options is cli.Cli { map as "MAP", folder as "FOLDER" }
 
-fn sort_dumps(folder: Path, tests: [Test], layout: Layout, options: Options) -> List<Findings> {
-  rule = RunRule { min_bytes: options.run, max_gap: options.gap }
-  var sorter = Sorter(tests.size), next = Read { test: 0, write: 0, number: 0 }
-  for test in tests {
-    for write in test.writes {
-      pattern = files.load_pattern(folder, write.source, layout.size)
-      for name in write.dumps {
-        sorter.add(files.compare_dump(folder, name, layout.size, pattern, rule), pattern, next)
-        next.number += 1
-      }
-
-      next.write += 1
-    }
-
-    next.test += 1
-  }
-
-  sorter.finish(layout, options.reach)
-}
-
 // Prints nothing until every dump has been read, so that a bad one can't leave counts that are
 // short.
-fn run(options: Options) -> u8 {
+fn run(options: Options, piece_size: Size?, max_open: Int) -> u8 {
   folder = options.folder.path()
   layout = files.load_layout(options.map.path(), "{options.map}")
   tests = files.load_plan(folder)
-  findings = sort_dumps(folder, tests, layout, options)
+  rule = RunRule { min_bytes: options.run, max_gap: options.gap }
+  findings = Campaign.open(folder, tests, layout.size, max_open)
+    .compare(rule, piece_size else pieces.best_size(rule, layout.size))
+    .finish(layout, options.reach)
   io.with_stdout(add => report.write(tests, findings, layout, not options.counts, add)) catch e {
     return io.report(3, "upsets: the output is incomplete: {e}")
   }
@@ -59,9 +40,12 @@ fn run(options: Options) -> u8 {
   0
 }
 
-fn main() -> u8 {
+fn main() -> u8 { command(piece_size: none, files.max_open()) }
+
+// Tests pass small limits, so that a tiny memory has several pieces.
+fn command(piece_size: Size?, max_open: Int) -> u8 {
   options = cli.read<Options>("upsets") catch e { return cli.report(e) }
-  run(options) catch e {
+  run(options, piece_size, max_open) catch e {
     match e {
       BadInput(bad) => io.report(2, "upsets: {system.unquoted_line(bad.message)}")
       io.Error(reason) => io.report(2, "upsets: {reason}")

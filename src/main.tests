@@ -1,7 +1,9 @@
 // These tests run the real main on a simulated machine.
 import codec
 import random
-import server/scenarios { CommandResult, run_command, start_command, write_file }
+import sim
+import tasks
+import server/scenarios { CommandResult, read_file_bytes, run_command, start_command, write_file }
 import ./model
 
 const map = "size 32\nrow a4..a2\ncolumn b2..b0 a1 a0\n"
@@ -15,13 +17,15 @@ fn dump(unit: [u8], inverted: [(Int, u8)]) -> List<u8> {
 }
 
 // Has a single flip at 0x0, a cluster at 0x8 and 0xd, a bit at 0x1f that's stuck at 0, and a run.
-fn with_tool(scene: fn()) {
+fn with_tool(scene: fn()) { with_program(main, scene) }
+
+fn with_program(program: concurrent fn() -> u8, scene: fn()) {
   a = dump([0x55, 0xaa], [(0x0, 0x80), (0x1f, 2)])
   b = dump([0x55, 0xaa], [(0x0, 0x80), (0x8, 1), (0xd, 1), (0x1f, 2)])
   c = dump([0xff], List.filled_by(16, i => (i, u8(0x0f))) + [(0x1f, 2)])
   ones = dump([0xff], [])
   scenarios.run(
-    main,
+    program,
     autostart: false,
     files: [
       ("map", map),
@@ -34,6 +38,8 @@ fn with_tool(scene: fn()) {
     scene,
   )
 }
+
+const title = "test beam: 2 writes, 3 reads\n"
 
 const counts = """
     category  events  bits  differing
@@ -58,7 +64,6 @@ const events = """
   """
 
 test "each category is listed and counted" with scenarios {
-  title = "test beam: 2 writes, 3 reads\n"
   with_tool(() => {
     expect run_command("map d") == CommandResult { stdout: title + events + counts }
     expect run_command("map d --counts") == CommandResult { stdout: title + counts }
@@ -132,6 +137,41 @@ test "whatever fails, the report is right, missing or said to be incomplete" wit
   })
 }
 
+test "a dump or a pattern that changes while it's being read gives no counts" with scenarios {
+  name = each("a", "ones")
+  max_open = each(0, 9)
+  with_program(
+    () => command(16, max_open),
+    () => {
+      before = read_file_bytes("d/{name}") else panic("it's there")
+      after = before.map(byte => ~byte)
+      write_file("d/{name}", after)
+      reports = [run_command("map d"), CommandResult { stdout: title + events + counts }]
+      var refusals = 0
+      for operation in 1..1000 {
+        write_file("d/{name}", before)
+        (result, change) = sim.pause_at_file_operation(
+          operation,
+          1m,
+          () => run_command("map d"),
+          _ => {
+            _ = tasks.sleep(1s)
+            write_file("d/{name}", after)
+          },
+        )
+
+        if change is none { break }
+        if not reports.has(result) {
+          expect result == refused("\"d/{name}\": it has changed since it was read")
+          refusals += 1
+        }
+      }
+
+      expect refusals > 0
+    },
+  )
+}
+
 test "a reader that goes away ends the tool with 141" with scenarios {
   with_tool(() => {
     process = start_command("map d")
@@ -198,13 +238,21 @@ fn irradiate(edit chip: Chip, edit dumps: List<model.Dump>) -> List<Int> {
 }
 
 test "the whole report agrees with a plain model" (seed: u32) with scenarios {
-  scenarios.run(main, autostart: false, files: [("map", model.map)], () => {
-    var chip = Chip { rng: random.new(seed) }, dumps = List<model.Dump>()
-    writes = irradiate(edit chip, edit dumps)
-    (reach, run, gap) = (chip.rng.below(5), chip.rng.between(2, 8), chip.rng.below(4))
-    result = run_command("map d --reach {reach} --run {run} --gap {gap}")
-    expect result.exit_code == 0
-    expect result.stdout.lines().map(line => line.words().list().join(" "))
-      == model.report(dumps, writes, model.Rules { reach, run, gap })
-  })
+  var rng = random.new(seed)
+  piece_size: Size? = if rng.chance(0.2) { none } else { rng.between(1, model.memory_size) }
+  max_open = rng.below(12)
+  scenarios.run(
+    () => command(piece_size, max_open),
+    autostart: false,
+    files: [("map", model.map)],
+    () => {
+      var chip = Chip { rng }, dumps = List<model.Dump>()
+      writes = irradiate(edit chip, edit dumps)
+      (reach, run, gap) = (chip.rng.below(5), chip.rng.between(2, 8), chip.rng.below(4))
+      result = run_command("map d --reach {reach} --run {run} --gap {gap}")
+      expect result.exit_code == 0
+      expect result.stdout.lines().map(line => line.words().list().join(" "))
+        == model.report(dumps, writes, model.Rules { reach, run, gap })
+    },
+  )
 }

@@ -1,11 +1,11 @@
 // What a write put in the memory.
 
-// The most bytes that are compared at a time. Both sides then fit in a core's cache.
-pub const max_window = 128 * 1024
+// The most bytes that are compared at a time.
+pub const max_window = 4096
 
-// Some bytes that repeat from address 0 to the end of the memory. `bytes` goes on for a window past
-// its first period, so that a window which starts anywhere in that period is one slice.
-pub type Pattern { bytes: List<u8>, period: Size }
+// Some bytes that repeat from address `start` on. `bytes` goes on for a window past its first
+// period, so that a window which starts anywhere in that period is one slice.
+pub type Pattern { start: Size, bytes: List<u8>, period: Size }
   where period > 0 and bytes.size == period + max_window
 
 pub fn Pattern.repeating(take unit: List<u8>) -> Pattern {
@@ -17,14 +17,24 @@ pub fn Pattern.repeating(take unit: List<u8>) -> Pattern {
     unit.append(copy unit[..min(unit.size, period + max_window - unit.size)])
   }
 
-  Pattern { bytes: unit, period }
+  Pattern { start: 0, bytes: unit, period }
 }
 
-// The bytes that were written from `start` on.
-pub fn Pattern.window(self, start: Size, size: Size) -> [u8] {
+// A part of a pattern, which only answers for the `size` bytes from `start` on. `load` supplies
+// them.
+pub fn Pattern.excerpt<E>(start: Size, size: Size, load: fn(edit [u8]) fails E) -> Pattern {
+  require size > 0
+
+  var bytes = List.filled(size + max_window, u8(0))
+  load(edit bytes[..size])
+  Pattern { start, bytes, period: size }
+}
+
+// The bytes that were written from `address` on.
+pub fn Pattern.window(self, address: Size, size: Size) -> [u8] {
   require size <= max_window
 
-  @bytes[start % @period..][..size]
+  @bytes[(address - @start) % @period..][..size]
 }
 
-pub fn Pattern.byte_at(self, address: Size) -> u8 { @bytes[address % @period] }
+pub fn Pattern.byte_at(self, address: Size) -> u8 { @bytes[(address - @start) % @period] }

@@ -18,7 +18,7 @@ pub type Reading {
   pub readonly runs: List<Chain> = [],
   pub readonly marks: List<Mark> = [],
   // The chain that the next difference may join. It's the last run, or else the last few marks.
-  latest: Chain? = none,
+  pub readonly latest: Chain? = none,
 }
   claim every run in @runs { run.bytes >= @rule.min_bytes }
   claim if @latest is some(chain) {
@@ -30,12 +30,6 @@ pub type Reading {
   }
 
 pub fn Reading.new(rule: RunRule) -> Reading { Reading { rule } }
-
-pub fn Reading.differing_bits(self) -> Int {
-  claim result == @total()
-
-  @runs.sum(run => run.bits) + @marks.sum(mark => Int(mark.bits.count_ones()))
-}
 
 spec fn Reading.total(self) -> Int { @runs.sum(run => run.bits) + bits_in(@marks) }
 
@@ -51,35 +45,6 @@ pub inline fn Reading.add(edit self, mark: Mark) {
   } else {
     @marks.push(mark)
     @latest = chain
-  }
-}
-
-// Adds the next piece of the same dump. A run may cross from one piece to the other.
-pub fn Reading.append(edit self, piece: Reading) {
-  require piece.rule == @rule
-  claim @total() == old @total() + piece.total()
-
-  var next: Size = 0
-  for at, run in piece.runs {
-    invariant @total()
-      == old @total() + piece.runs[..at].sum(each => each.bits) + bits_in(piece.marks[..next])
-
-    while piece.marks.get(next) is some(mark) and mark.address < run.first {
-      invariant @total()
-        == old @total() + piece.runs[..at].sum(each => each.bits) + bits_in(piece.marks[..next])
-
-      @add(mark)
-      next += 1
-    }
-
-    @add_to_run(run)
-  }
-
-  for at in next..piece.marks.size {
-    invariant @total()
-      == old @total() + piece.runs.sum(each => each.bits) + bits_in(piece.marks[..at])
-
-    @add(piece.marks[at])
   }
 }
 
@@ -109,6 +74,6 @@ inline fn Reading.chain_before(self, next: Chain) -> Chain? {
   if next.first - before.last - 1 <= @rule.max_gap { before } else { none }
 }
 
-inline fn join(a: Chain, b: Chain) -> Chain {
+pub inline fn join(a: Chain, b: Chain) -> Chain {
   Chain { first: a.first, last: b.last, bytes: a.bytes + b.bytes, bits: a.bits + b.bits }
 }

@@ -3,7 +3,8 @@
 import ./clusters
 import ./layout { Layout }
 import ./pattern { Pattern }
-import ./runs { Chain, Reading }
+import ./pieces { Differences }
+import ./runs { Chain }
 import ./tracker { Read, Tracker, Upset }
 
 // A long run, and the number of the read that had it.
@@ -46,26 +47,53 @@ fn count_separate(upsets: [Upset]) -> Count {
 
 fn sightings(upsets: [Upset]) -> Int { upsets.sum(upset => Int(upset.sightings)) }
 
-// Takes a plan's reads in order. `tests` has only the faults and totals until `finish`.
-pub type Sorter { tracker: Tracker, tests: List<Findings> }
+// What one read found, in a piece of the memory or in all of it. `upsets` has those that its test
+// saw first in this read.
+pub data Haul { differing_bits: Int = 0, runs: List<Chain> = [], upsets: List<Upset> = [] }
 
-pub fn Sorter.new(test_count: Size) -> Sorter {
-  Sorter { tracker: Tracker(), tests: List.filled(test_count, Findings {}) }
+// Follows one piece of the memory through a plan's reads, in order.
+pub type Survey { tracker: Tracker, hauls: List<Haul> }
+
+pub fn Survey.new() -> Survey { Survey { tracker: Tracker(), hauls: [] } }
+
+pub fn Survey.add(edit self, found: Differences, pattern: Pattern, read: Read) {
+  @hauls.push(Haul { differing_bits: found.bits(), runs: found.runs })
+  @tracker.observe(found, pattern, read)
 }
 
-pub fn Sorter.add(edit self, reading: Reading, pattern: Pattern, read: Read) {
-  edit findings = @tests[read.test]
-  findings.differing_bits += reading.differing_bits()
-  for run in reading.runs { findings.faults.push(Fault { read: read.number, run }) }
-  @tracker.observe(reading, pattern, read)
+// Returns a haul for each read.
+pub fn Survey.finish(take self) -> List<Haul> {
+  var hauls = take @hauls
+  for upset in @tracker.finish() { hauls[upset.first_read].upsets.push(upset) }
+  hauls
+}
+
+// Gathers the surveys of all the pieces. It has a test's number and a haul for each read.
+pub type Sorter { tests: List<u32>, hauls: List<Haul> }
+
+pub fn Sorter.new(take tests: List<u32>) -> Sorter {
+  Sorter { hauls: List.filled(tests.size, Haul {}), tests }
+}
+
+// Takes the hauls of the next piece, in address order.
+pub fn Sorter.add(edit self, piece: [Haul]) {
+  for read, part in piece {
+    edit haul = @hauls[read]
+    haul.differing_bits += part.differing_bits
+    pieces.append_runs(edit haul.runs, part.runs)
+    haul.upsets.extend(part.upsets)
+  }
 }
 
 // Returns each test's findings. Flips are neighbors if they're at most `reach` cells apart.
 pub fn Sorter.finish(take self, layout: Layout, reach: Size) -> List<Findings> {
-  var tests = take @tests, upsets = @tracker.finish()
-  upsets.sort_by_int(upset => Int(upset.first_read))
-  for together in upsets.chunks_by(upset => upset.first_read) {
-    tests[together[0].test].add_events(together, layout, reach)
+  var tests = List<Findings>()
+  for read, haul in take @hauls {
+    tests.grow_to(@tests[read] + 1, Findings {})
+    edit findings = tests[@tests[read]]
+    findings.differing_bits += haul.differing_bits
+    for run in haul.runs { findings.faults.push(Fault { read: u32(read), run }) }
+    findings.add_events(haul.upsets, layout, reach)
   }
 
   for findings in tests {

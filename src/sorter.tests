@@ -1,4 +1,4 @@
-import ./runs { RunRule }
+import ./runs { Reading, RunRule }
 import ./scan { Mark }
 
 // Each row has four bytes with their bits interleaved, so bits 0 and 1 of a byte are 4 cells apart.
@@ -7,16 +7,19 @@ const interleaved = "size 64\nrow a5..a2\ncolumn b2..b0 a1 a0"
 // Sorts one test that writes zeros. Each of its writes has a list of reads, and each read lists the
 // bytes that aren't zero.
 fn sort_zeros(writes: List<List<List<(Int, u8)>>>) -> Findings {
-  var sorter = Sorter(1), number: u32 = 0
+  var survey = Survey(), number: u32 = 0
   for write, reads in writes {
     for bytes in reads {
       var reading = Reading(RunRule { min_bytes: 4, max_gap: 0 })
       for (address, bits) in bytes { reading.add(Mark { address, bits }) }
-      sorter.add(reading, Pattern.repeating([0]), Read { test: 0, write: u32(write), number })
+      found = Differences { runs: reading.runs, marks: reading.marks }
+      survey.add(found, Pattern.repeating([0]), Read { test: 0, write: u32(write), number })
       number += 1
     }
   }
 
+  var sorter = Sorter(List.filled(number, u32(0)))
+  sorter.add(survey.finish())
   sorter.finish(layout.parse(interleaved), 1)[0]
 }
 

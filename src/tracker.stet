@@ -1,6 +1,6 @@
 // Follows each wrong bit from read to read, and across rewrites.
 import ./pattern { Pattern }
-import ./runs { Reading }
+import ./pieces { Differences }
 import ./scan { Mark, bits_in, max_memory_size }
 
 // Eight times a byte's address, plus the bit's place in it, where 0 is the least significant.
@@ -80,16 +80,16 @@ spec fn may_be_stuck(
 }
 
 // Takes the next read of the plan, which was compared with `pattern`.
-pub fn Tracker.observe(edit self, reading: Reading, pattern: Pattern, read: Read) {
+pub fn Tracker.observe(edit self, found: Differences, pattern: Pattern, read: Read) {
   // Each differing bit outside the runs is counted exactly once, and no earlier count is lost.
-  claim @sightings() == old @sightings() + bits_in(reading.marks)
+  claim @sightings() == old @sightings() + bits_in(found.marks)
 
   // A bit is called stuck only after it has survived a rewrite.
   claim every upset in @open + @closed[old @closed.size..] {
-    if upset.is_stuck() { may_be_stuck(upset, old @open, reading.marks, pattern, read) }
+    if upset.is_stuck() { may_be_stuck(upset, old @open, found.marks, pattern, read) }
   }
 
-  wrong = wrong_bits(reading.marks)
+  wrong = wrong_bits(found.marks)
   earlier = replace(edit @open, [])
   @open.reserve(earlier.size + wrong.size)
 
@@ -105,11 +105,11 @@ pub fn Tracker.observe(edit self, reading: Reading, pattern: Pattern, read: Read
     }
 
     address = upset.bit / 8
-    while reading.runs.get(next_run) is some(run) and run.last < address { next_run += 1 }
+    while found.runs.get(next_run) is some(run) and run.last < address { next_run += 1 }
 
     look: Look = if wrong.get(next) == upset.bit {
       :differs
-    } else if reading.runs.get(next_run) is some(run) and run.first <= address {
+    } else if found.runs.get(next_run) is some(run) and run.first <= address {
       :inside_run
     } else {
       :matches

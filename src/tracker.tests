@@ -1,4 +1,4 @@
-import ./runs { RunRule }
+import ./runs { Reading, RunRule }
 
 // Follows bit 0 of address 1 through a story, and describes its upsets. In the story, w0 and w1
 // write a value, 0 and 1 read one, and "test" starts the next test. "fault" is a read in which a
@@ -21,7 +21,8 @@ fn follow(story: Str) -> Text {
         }
 
         for address in addresses { reading.add(Mark { address, bits: 1 }) }
-        tracker.observe(reading, Pattern.repeating([written]), read)
+        found = Differences { runs: reading.runs, marks: reading.marks }
+        tracker.observe(found, Pattern.repeating([written]), read)
         read.number += 1
       }
     }

@@ -1,0 +1,55 @@
+type Few = Int where 0 <= it <= 3
+
+// A differing byte, and whether the dump is cut into another piece before the gap that leads to it,
+// or just before the byte.
+data Step { gap: Few, bits: u8, is_cut_early: Bool, is_cut: Bool } where bits != 0
+
+// Compares a piece of a dump with zeros, passing it `read_size` bytes at a time.
+fn compare_piece(
+  dump: [u8],
+  start: Size,
+  end: Size,
+  rule: RunRule,
+  read_size: Size,
+) -> Differences {
+  piece = Piece(start, end, dump.size, rule)
+  var comparison = Comparison(piece, rule)
+  for at in piece.view_start..piece.view_end by read_size {
+    comparison.add(dump[at..min(at + read_size, piece.view_end)], at, Pattern.repeating([0]))
+  }
+
+  comparison.finish()
+}
+
+test "no bit is lost, and it doesn't matter where a dump is cut" (
+  steps: List<Step>,
+  extra_bytes: Few,
+  max_gap: Few,
+  read_size: Few,
+) {
+  rule = RunRule { min_bytes: 1 + extra_bytes, max_gap }
+  var dump: List<u8> = [0], cuts: List<Size> = [0], whole = Reading(rule)
+  for step in steps {
+    if step.is_cut_early { cuts.push(dump.size) }
+    dump.grow_by(step.gap, 0)
+    if step.is_cut { cuts.push(dump.size) }
+    whole.add(Mark { address: dump.size, bits: step.bits })
+    dump.push(step.bits)
+  }
+
+  cuts.push(dump.size)
+  cuts.dedup()
+  var joined = Differences { runs: [], marks: [] }
+  for i in 1..cuts.size {
+    found = compare_piece(dump, cuts[i - 1], cuts[i], rule, 1 + 7 * read_size)
+    append_runs(edit joined.runs, found.runs)
+    joined.marks.extend(found.marks)
+  }
+
+  expect joined == Differences { runs: whole.runs, marks: whole.marks }
+  expect joined.bits() == steps.sum(step => Int(step.bits.count_ones()))
+}
+
+test "the widest rule makes the whole memory one piece" {
+  expect best_size(RunRule { min_bytes: 1 << 48, max_gap: 1 << 56 }, 1 << 30) >= 1 << 30
+}
