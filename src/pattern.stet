@@ -1,7 +1,5 @@
 // What a write put in the memory.
-
-// The most bytes that are compared at a time.
-pub const max_window = 4096
+import ./scan { max_window }
 
 // Some bytes that repeat from address `start` on. `bytes` goes on for a window past its first
 // period, so that a window which starts anywhere in that period is one slice.

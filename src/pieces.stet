@@ -1,7 +1,7 @@
 // Compares one piece of a dump with its pattern, independently of the other pieces.
-import ./pattern { Pattern, max_window }
+import ./pattern { Pattern }
 import ./runs { Chain, Reading, RunRule }
-import ./scan { Mark, bits_in }
+import ./scan { Mark, bits_in, max_window }
 
 // A piece of a dump and of a pattern file fit together in a core's cache.
 const usual_size = 256 * 1024
@@ -67,9 +67,7 @@ pub fn Comparison.add(edit self, bytes: [u8], at: Size, pattern: Pattern) {
 fn Comparison.compare(edit self, bytes: [u8], start: Size, pattern: Pattern) {
   for at in 0..bytes.size by max_window {
     read = bytes[at..].first_items(max_window)
-    for mark in scan.differences(read, pattern.window(start + at, read.size), start + at) {
-      @reading.add(mark)
-    }
+    @reading.compare(read, pattern.window(start + at, read.size), start + at)
   }
 }
 

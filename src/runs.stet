@@ -1,5 +1,6 @@
 // Separates the long runs in one dump, which suggest a readout fault, from the other differences.
-import ./scan { Address, Mark, bits_in }
+import masks
+import ./scan { Address, Mark, bits_in, block_size, max_memory_size, max_window }
 
 // A run has at least `min_bytes` differing bytes, with at most `max_gap` matching bytes between one
 // and the next. Gaps are allowed since garbage sometimes matches, and a bad data line spoils only
@@ -32,6 +33,62 @@ pub type Reading {
 pub fn Reading.new(rule: RunRule) -> Reading { Reading { rule } }
 
 spec fn Reading.total(self) -> Int { @runs.sum(run => run.bits) + bits_in(@marks) }
+
+// Adds each byte of `read` that differs from `written`. Both begin at address `start`, which has to
+// come after all that's been added.
+pub simd fn Reading.compare(edit self, read: [u8], written: [u8], start: Size) {
+  require read.size == written.size, read.size <= max_window, start + read.size <= max_memory_size
+  tested claim same as Reading.plain_compare
+
+  scan.each_differing_block(read, written, (at, differing) => {
+    // Garbage is added a block at a time.
+    if differing.count_ones() > 4 and is_one_chain(differing, @rule.max_gap) {
+      next = Chain {
+        first: start + at + differing.trailing_zeros(),
+        last: start + at + differing.bit_width() - 1,
+        bytes: differing.count_ones(),
+        bits: scan.block_bits(read, written, at),
+      }
+
+      if next.bytes + (@chain_before(next)?.bytes else 0) >= @rule.min_bytes {
+        @add_to_run(next)
+        return
+      }
+    }
+
+    var left = differing
+    while left != 0 {
+      i = at + masks.first_set_bit(left)
+      @add(Mark { address: start + i, bits: read[i] ^ written[i] })
+      left = masks.clear_first_set_bit(left)
+    }
+  })
+
+  tail = read.size - read.size % block_size
+  if tail < read.size { @plain_compare(read[tail..], written[tail..], start + tail) }
+}
+
+fn Reading.plain_compare(edit self, read: [u8], written: [u8], start: Size) {
+  require read.size == written.size, start + read.size <= max_memory_size
+
+  for i, byte in read {
+    if byte != written[i] { @add(Mark { address: start + i, bits: byte ^ written[i] }) }
+  }
+}
+
+// Whether at most `max_gap` zeros lie between each 1 of a mask and the next.
+inline fn is_one_chain(mask: u64, max_gap: Size) -> Bool {
+  require mask != 0
+
+  // Each pass shortens every gap by one.
+  var filled = mask >> mask.trailing_zeros()
+  for _ in 0..max_gap {
+    if (filled & (filled +% 1)) == 0 { break }
+    filled |= filled >> 1
+  }
+
+  (filled & (filled +% 1)) == 0
+}
 
 // Adds a differing byte, which has to come after all the others.
 pub inline fn Reading.add(edit self, mark: Mark) {

@@ -11,65 +11,47 @@ pub data Mark { address: Address, bits: u8 }
 
 pub spec fn bits_in(marks: [Mark]) -> Int { marks.sum(mark => Int(mark.bits.count_ones())) }
 
-const block_size = 64
+pub const block_size = 64
 
-// Nearly all of a dump matches, so four blocks at a time are skipped with a single test.
-const stride = 4 * block_size
+// The most bytes that are compared at a time. Both sides then fit in a core's nearest cache.
+pub const max_window = 16 * 1024
 
-// Marks each byte of `read` that differs from `written`, in order. Both begin at address `start`.
-pub simd fn differences(read: [u8], written: [u8], start: Size) -> List<Mark> {
-  require read.size == written.size, start + read.size <= max_memory_size
-  tested claim same as plain_differences
+const max_blocks = max_window / block_size
 
-  var marks = List<Mark>(), at: Size = 0
-  while at + stride <= read.size {
-    if not stride_matches(read, written, at) {
-      for block in at..at + stride by block_size {
-        var differing = block_mask(read, written, block)
-        while differing != 0 {
-          i = block + masks.first_set_bit(differing)
-          marks.push(Mark { address: start + i, bits: read[i] ^ written[i] })
-          differing = masks.clear_first_set_bit(differing)
-        }
-      }
-    }
+// Calls `visit` for each whole block in which `read` differs from `written`, in order, with its
+// position and a mask that has a 1 for each differing byte. Call it from a `simd fn`.
+pub inline fn each_differing_block(read: [u8], written: [u8], visit: fn(Size, u64)) {
+  require read.size == written.size, read.size <= max_window
 
-    at += stride
+  // Which blocks differ can't be predicted, so they're listed first, without a branch.
+  var differing = [u8(0); max_blocks], count: Size = 0
+  for block in 0..read.size / block_size {
+    differing[count] = u8(block)
+    count += Int(block_mask(read, written, block * block_size) != 0)
   }
 
-  marks.append(plain_differences(read[at..], written[at..], start + at))
-  marks
-}
-
-inline fn stride_matches(read: [u8], written: [u8], at: Size) -> Bool {
-  require at + stride <= read.size, read.size == written.size
-
-  var lanes = [u8(0); 32]
-  for row in 0..stride / 32 {
-    for k in 0..32 {
-      lanes[k] |= read[at + 32 * row + k] ^ written[at + 32 * row + k]
-    }
+  for block in differing[..count] {
+    at = Int(block) * block_size
+    visit(at, block_mask(read, written, at))
   }
-
-  masks.bitmask_x32(k => lanes[k] != 0) == 0
 }
 
-// Has a 1 for each differing byte of the block that begins at `at`.
 inline fn block_mask(read: [u8], written: [u8], at: Size) -> u64 {
   require at + block_size <= read.size, read.size == written.size
 
-  masks.bitmask_x64(k => read[at + k] != written[at + k])
+  var lanes = [u8(0); block_size]
+  for k in 0..block_size { lanes[k] = read[at + k] ^ written[at + k] }
+  masks.bitmask_x64(k => lanes[k] != 0)
 }
 
-fn plain_differences(read: [u8], written: [u8], start: Size) -> List<Mark> {
-  require read.size == written.size, start + read.size <= max_memory_size
+// Counts the differing bits in the block that begins at `at`.
+pub inline fn block_bits(read: [u8], written: [u8], at: Size) -> Size {
+  require at + block_size <= read.size, read.size == written.size
 
-  var marks = List<Mark>()
-  for i, byte in read {
-    if byte != written[i] {
-      marks.push(Mark { address: start + i, bits: byte ^ written[i] })
-    }
+  var bits: Size = 0
+  for word in 0..block_size / 8 {
+    bits += (read.load_le64(at + 8 * word) ^ written.load_le64(at + 8 * word)).count_ones()
   }
 
-  marks
+  bits
 }

@@ -1,7 +1,14 @@
-import random
+import ./runs { Reading, RunRule }
 
-test "a single flip is found wherever it is, in a stride or in the tail" {
-  written = List.filled(2 * stride + 70, u8(0x55))
+// Compares under a rule that finds no runs, so that every differing byte is marked.
+fn differences(read: [u8], written: [u8], start: Size) -> List<Mark> {
+  var reading = Reading(RunRule { min_bytes: max_memory_size, max_gap: 0 })
+  reading.compare(read, written, start)
+  reading.marks
+}
+
+test "a single flip is found wherever it is, in a block or in the tail" {
+  written = List.filled(9 * block_size + 6, u8(0x55))
   for at in 0..written.size {
     var read = copy written
     bits = u8(1) << (at % 8)
@@ -11,18 +18,12 @@ test "a single flip is found wherever it is, in a stride or in the tail" {
 }
 
 test "a dump that matches has no marks" {
-  written = List.filled(each(0, 1, stride, stride + 1), u8(0xaa))
+  written = List.filled(each(0, 1, block_size, block_size + 1, max_window), u8(0xaa))
   expect differences(written, written, 0).is_empty()
 }
 
-test "sparse and dense damage is marked as a plain loop marks it" (seed: u32) {
-  var rng = random.new(seed)
-  written = rng.bytes(rng.below(4 * stride))
-  odds = rng.choice([1, 2, 30, 400]) else panic("there are choices")
-  var read = copy written
-  for edit byte in read {
-    if rng.below(odds) == 0 { byte ^= u8(rng.between(1, 255)) }
-  }
-
-  expect differences(read, written, 7) == plain_differences(read, written, 7)
+test "every block of the largest window may differ" {
+  read = List.filled_by(max_window, i => u8(i % block_size == 5))
+  expect differences(read, List.filled(max_window, u8(0)), 0)
+    == List.filled_by(max_blocks, i => Mark { address: block_size * i + 5, bits: 1 })
 }
