@@ -110,10 +110,10 @@ fn Findings.add_events(edit self, upsets: [Upset], layout: Layout, reach: Size) 
   var order = List.filled_by(upsets.size, i => (layout.key(upsets[i].bit), i))
   order.sort_by_int(((key, _)) => key)
   for (_, i) in order {
-    if upsets[i].is_stuck() { @stuck.push(upsets[i]) }
+    if upsets[i].is_stuck { @stuck.push(upsets[i]) }
   }
 
-  order.retain(((_, i)) => not upsets[i].is_stuck())
+  order.retain(((_, i)) => not upsets[i].is_stuck)
   labels = clusters.label(order.map(((key, _)) => layout.cell(key)), reach)
   var members = List.filled_by(order.size, k => (labels[k], order[k].1))
   members.sort_by_int(((label, _)) => label)

@@ -1,6 +1,7 @@
 // Follows each wrong bit from read to read, and across rewrites.
 import ./pattern { Pattern }
 import ./pieces { Differences }
+import ./runs { Chain }
 import ./scan { Mark, bits_in, max_memory_size }
 
 // Eight times a byte's address, plus the bit's place in it, where 0 is the least significant.
@@ -15,51 +16,37 @@ pub data Read { test: u32, write: u32, number: u32 }
 pub data Upset {
   bit: Bit,
   value: Bool,
-  // It was wrong under both of these writes, and was never seen with the other value in between.
-  first_write: u32,
-  latest_write: u32,
+  // It was wrong under two writes, and was never seen with the other value in between.
+  is_stuck: Bool,
+  // The write before its first read.
+  write: u32,
   test: u32,
   first_read: u32,
   sightings: u32,
+  // The next read that has to see it, unless a run hides it. If one doesn't, the cell has changed.
+  due: u32,
 }
 
-pub fn Upset.is_stuck(self) -> Bool { @latest_write != @first_write }
+// If the pattern has an upset's own value, a stuck bit looks right, so a match doesn't clear it.
+const not_due = u32.max_value()
 
-fn Upset.new(bit: Bit, value: Bool, read: Read) -> Upset {
-  Upset {
-    bit,
-    value,
-    first_write: read.write,
-    latest_write: read.write,
-    test: read.test,
-    first_read: read.number,
-    sightings: 1,
-  }
+// A read that matches costs nothing here. An upset ends just by missing the read that it's due in.
+pub type Tracker {
+  // In order of their first reads, and then of their bits.
+  upsets: List<Upset> = [],
+  // The positions of those that may not have ended.
+  open: List<Size> = [],
+  // A hash table with 1 more than the position of each bit's latest upset, and 0 in an empty slot.
+  // Its size is a power of two, and at least four times the number of upsets.
+  slots: List<u32> = List.filled(16, u32(0)),
+  write: u32? = none,
 }
-
-// What a read says about a bit. It says nothing about one that's inside a run.
-type Look = matches | differs | inside_run
-
-// What becomes of an upset at a read. It's `unseen` if the cell may still hold its value.
-type Fate = unseen | seen_again | ended
-
-// If the pattern has the upset's own value, a stuck bit looks right, so a match doesn't clear it.
-table fate(look: Look, pattern_has_its_value: Bool) -> Fate {
-  :inside_run | _     => :unseen
-  :matches    | true  => :unseen
-  :matches    | false => :ended
-  :differs    | true  => :ended
-  :differs    | false => :seen_again
-}
-
-// `open` has the upsets that a later read may see again, in order of their bits.
-pub type Tracker { open: List<Upset> = [], closed: List<Upset> = [] }
 
 pub fn Tracker.new() -> Tracker { Tracker {} }
 
 pub spec fn sightings_in(upsets: [Upset]) -> Int { upsets.sum(upset => Int(upset.sightings)) }
 
-pub spec fn Tracker.sightings(self) -> Int { sightings_in(@open) + sightings_in(@closed) }
+pub spec fn Tracker.sightings(self) -> Int { sightings_in(@upsets) }
 
 // An upset may be stuck after `read` only if it already was, or if the same cell had the same wrong
 // value under another write, and has it again now.
@@ -75,80 +62,120 @@ spec fn may_be_stuck(
   any before in earlier {
     before.bit == upset.bit
       and before.value == upset.value
-      and (before.is_stuck() or (before.latest_write != read.write and is_wrong_now))
+      and (before.is_stuck or (before.write != read.write and is_wrong_now))
   }
 }
 
 // Takes the next read of the plan, which was compared with `pattern`.
 pub fn Tracker.observe(edit self, found: Differences, pattern: Pattern, read: Read) {
   // Each differing bit outside the runs is counted exactly once, and no earlier count is lost.
-  claim @sightings() == old @sightings() + bits_in(found.marks)
+  tested claim @sightings() == old @sightings() + bits_in(found.marks)
 
   // A bit is called stuck only after it has survived a rewrite.
-  claim every upset in @open + @closed[old @closed.size..] {
-    if upset.is_stuck() { may_be_stuck(upset, old @open, found.marks, pattern, read) }
+  tested claim every upset in @upsets {
+    if upset.is_stuck { may_be_stuck(upset, old @upsets, found.marks, pattern, read) }
   }
+
+  if @write != read.write { @rewrite(pattern, read) }
+  if not found.runs.is_empty() { @excuse_hidden(found.runs, read) }
 
   wrong = wrong_bits(found.marks)
-  earlier = replace(edit @open, [])
-  @open.reserve(earlier.size + wrong.size)
+  @make_room(wrong.size)
+  for bit in wrong { @see(bit, not written_value(pattern, bit), read) }
+}
 
-  var next: Size = 0, next_run: Size = 0
-  for at, upset in earlier {
-    invariant @sightings() == sightings_in(old @closed) + sightings_in(earlier[..at]) + next
+// Works out which upsets the new pattern would show.
+fn Tracker.rewrite(edit self, pattern: Pattern, read: Read) {
+  @write = read.write
+  @forget_ended(read)
+  for at in @open {
+    edit upset = @upsets[at]
+    upset.due = if written_value(pattern, upset.bit) == upset.value { not_due } else { read.number }
+  }
+}
 
-    while wrong.get(next) is some(bit) and bit < upset.bit {
-      invariant @sightings() == sightings_in(old @closed) + sightings_in(earlier[..at]) + next
-
-      @open.push(Upset(bit, not written_value(pattern, bit), read))
-      next += 1
-    }
-
+// A read says nothing about a bit that's inside a run.
+fn Tracker.excuse_hidden(edit self, runs: [Chain], read: Read) {
+  @forget_ended(read)
+  for at in @open {
+    edit upset = @upsets[at]
     address = upset.bit / 8
-    while found.runs.get(next_run) is some(run) and run.last < address { next_run += 1 }
-
-    look: Look = if wrong.get(next) == upset.bit {
-      :differs
-    } else if found.runs.get(next_run) is some(run) and run.first <= address {
-      :inside_run
-    } else {
-      :matches
+    next = runs.partition_point(run => run.last < address)
+    if runs.get(next) is some(run) and run.first <= address {
+      upset.due = max(upset.due, read.number + 1)
     }
+  }
+}
 
-    match fate(look, written_value(pattern, upset.bit) == upset.value) {
-      :unseen => @open.push(upset)
-      // If the bit differs, it stays next in `wrong`, and starts an upset with the other value.
-      :ended => @closed.push(upset)
-      :seen_again => {
-        @see_again(upset, read)
-        next += 1
+fn Tracker.forget_ended(edit self, read: Read) {
+  var kept: Size = 0
+  for i in 0..@open.size {
+    at = @open[i]
+    @open[kept] = at
+    kept += Int(@upsets[at].due >= read.number)
+  }
+
+  @open.truncate(kept)
+}
+
+// Counts a sighting of a bit that has the wrong `value`.
+inline fn Tracker.see(edit self, bit: Bit, value: Bool, read: Read) {
+  slot = @slot_of(bit)
+  var is_stuck = false
+  if @slots[slot] != 0 {
+    edit upset = @upsets[@slots[slot] - 1]
+    if upset.due == read.number and upset.value == value {
+      upset.is_stuck |= upset.write != read.write
+      if upset.test == read.test {
+        upset.sightings += 1
+        upset.due = read.number + 1
+        return
       }
+
+      is_stuck = upset.is_stuck
     }
   }
 
-  for at, bit in wrong[next..] {
-    invariant @sightings() == old @sightings() + next + at
+  @open.push(@upsets.size)
+  @upsets.push(Upset {
+    bit,
+    value,
+    is_stuck,
+    write: read.write,
+    test: read.test,
+    first_read: read.number,
+    sightings: 1,
+    due: read.number + 1,
+  })
 
-    @open.push(Upset(bit, not written_value(pattern, bit), read))
-  }
+  @slots[slot] = u32(@upsets.size)
 }
 
-fn Tracker.see_again(edit self, upset: Upset, read: Read) {
-  held = Upset { ..upset, latest_write: read.write }
-  if read.test == upset.test {
-    @open.push(Upset { ..held, sightings: upset.sightings + 1 })
-  } else {
-    @closed.push(held)
-    @open.push(Upset { ..Upset(upset.bit, upset.value, read), first_write: upset.first_write })
+// The slot that has a bit's latest upset, or else the empty one that would.
+inline fn Tracker.slot_of(self, bit: Bit) -> Size {
+  var slot = Size((u64(bit) *% 0x9e37_79b9_7f4a_7c15).mul_high(u64(@slots.size)))
+  while @slots[slot] != 0 and @upsets[@slots[slot] - 1].bit != bit {
+    slot = (slot + 1) & (@slots.size - 1)
   }
+
+  slot
 }
 
-// Returns every upset. Only now is it known which of them are stuck.
+fn Tracker.make_room(edit self, more: Size) {
+  var size = @slots.size
+  while size < 4 * (@upsets.size + more) { size *= 4 }
+  if size == @slots.size { return }
+
+  @slots = List.filled(size, u32(0))
+  for at, upset in @upsets { @slots[@slot_of(upset.bit)] = u32(at + 1) }
+}
+
+// Returns every upset, in order of first reads and then of bits. Only now is it known which of them
+// are stuck.
 pub fn Tracker.finish(take self) -> List<Upset> {
   claim sightings_in(result) == old @sightings()
 
-  Tracker { open, closed } = take self
-  closed + open
+  @upsets
 }
 
 fn written_value(pattern: Pattern, bit: Bit) -> Bool {

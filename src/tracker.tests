@@ -32,7 +32,7 @@ fn follow(story: Str) -> Text {
 }
 
 fn describe(upset: Upset) -> Text {
-  kind = if upset.is_stuck() { "stuck at" } else { "flip to" }
+  kind = if upset.is_stuck { "stuck at" } else { "flip to" }
   "{kind} {Int(upset.value)} x{upset.sightings}"
 }
 
