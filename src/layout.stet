@@ -1,5 +1,4 @@
 // The map from addresses to physical cells. README.md describes its format.
-import masks
 import settings
 import ./lines { Line, Mistake }
 import ./scan { max_memory_size }
@@ -11,33 +10,61 @@ pub data Cell { bank: Int, row: Int, column: Int }
 // which b0 to b2 are the lowest three, and a0 is the next.
 data Term { inputs: u64, is_inverted: Bool }
 
-// A cell's bank, row and column are side by side in one number, its key. Bit 0 of the memory has
-// the key `origin`, and setting bit i of a Bit flips the bits of the key that are in `effects[i]`.
-pub type Layout {
-  pub readonly size: Size,
-  origin: u64,
-  effects: List<u64>,
-  row_width: Size,
-  column_width: Size,
-}
+// A cell's bank, row and column are side by side in one number, its key, so keys sort by bank, then
+// by row, and then by column. The bank has the bits above these.
+pub data Grid { row_width: Width, column_width: Width }
 
-// Keys sort by bank, then by row, and then by column.
-pub fn Layout.key(self, bit: Bit) -> Int {
-  var key = @origin, left = u64(bit)
-  while left != 0 {
-    key ^= @effects[masks.first_set_bit(left)]
-    left = masks.clear_first_set_bit(left)
-  }
+// The most bits that a Bit or a key can have.
+pub const max_width = 51
 
-  Int(key)
-}
+pub type Width = Int where 0 <= it <= max_width
 
-pub fn Layout.cell(self, key: Int) -> Cell {
+pub inline fn Grid.cell(self, key: Int) -> Cell {
   Cell {
-    bank: key >> (@row_width + @column_width),
+    bank: key >> @column_width >> @row_width,
     row: (key >> @column_width) & ((1 << @row_width) - 1),
     column: key & ((1 << @column_width) - 1),
   }
+}
+
+// Bit 0 of the memory has the key `origin`.
+pub type Layout {
+  pub readonly size: Size,
+  pub readonly grid: Grid,
+  origin: Int,
+  to_key: Wiring,
+  to_bit: Wiring,
+}
+
+pub inline fn Layout.key(self, bit: Bit) -> Int { @to_key.apply(bit) ^ @origin }
+
+pub inline fn Layout.bit(self, key: Int) -> Bit { @to_bit.apply(key ^ @origin) }
+
+// A function in which each bit of the input flips some bits of the output. It has a table for each
+// byte of the input, with the combined effect of that byte's bits.
+type Wiring { tables: List<[Int; 256]> }
+
+fn Wiring.new(effects: [u64]) -> Wiring {
+  Wiring {
+    tables: effects.chunks(8).map(eight => {
+      var outputs = [0; 256]
+      for i, effect in eight {
+        for lower in 0..1 << i { outputs[(1 << i) + lower] = outputs[lower] ^ Int(effect) }
+      }
+
+      outputs
+    }),
+  }
+}
+
+inline fn Wiring.apply(self, input: Int) -> Int {
+  var output = 0, left = input
+  for outputs in @tables {
+    output ^= outputs[left & 255]
+    left >>= 8
+  }
+
+  output
 }
 
 // A byte's address and the bit's place in it, as in 0x1f.7.
@@ -69,16 +96,12 @@ pub fn parse(text: Str) -> Layout {
   }
 
   effects = List.filled_by(width, i => key_of(terms, term => ((term.inputs >> i) & 1) == 1))
-  if find_shared_cell(effects) is some((one, other)) {
-    fail Mistake { line: none, message: "{bit_name(one)} and {bit_name(other)} share a cell" }
-  }
-
   Layout {
     size,
-    origin: key_of(terms, term => term.is_inverted),
-    effects,
-    row_width: row_terms.size,
-    column_width: column_terms.size,
+    grid: Grid { row_width: row_terms.size, column_width: column_terms.size },
+    origin: Int(key_of(terms, term => term.is_inverted)),
+    to_key: Wiring(effects),
+    to_bit: Wiring(invert(effects)),
   }
 }
 
@@ -136,23 +159,32 @@ fn key_of(terms: [Term], is_set: fn(Term) -> Bool) -> u64 {
   key
 }
 
-// Finds two bits that have the same key, by Gaussian elimination. There are some just if an effect
-// is the XOR of earlier ones.
-fn find_shared_cell(effects: [u64]) -> (Bit, Bit)? {
-  // Each has an effect whose highest bit is different from the others', and the Bit that causes it.
+// Given how each bit of a Bit changes a key, returns how each bit of a key changes the Bit, by
+// Gaussian elimination. Two bits share a cell just if an effect is the XOR of earlier ones.
+fn invert(effects: [u64]) -> List<u64> {
   var basis = List<(u64, Bit)>()
   for i, effect in effects {
-    var left = effect, lower: Bit = 0
-    for (known, cause) in basis {
-      if (left ^ known) < left {
-        left ^= known
-        lower ^= cause
-      }
+    (left, lower) = reduce(effect, basis)
+    if left == 0 {
+      fail Mistake { line: none, message: "{bit_name(lower)} and {bit_name(1 << i)} share a cell" }
     }
 
-    if left == 0 { return (lower, 1 << i) }
     basis.push((left, lower | (1 << i)))
   }
 
-  none
+  List.filled_by(effects.size, i => u64(reduce(u64(1) << i, basis).1))
+}
+
+// Cancels what it can of `effect`, and returns the rest, and the Bit that causes what was canceled.
+// Each of `basis` has an effect whose highest bit is different from the others', and its cause.
+fn reduce(effect: u64, basis: [(u64, Bit)]) -> (u64, Bit) {
+  var left = effect, canceled: Bit = 0
+  for (known, cause) in basis {
+    if (left ^ known) < left {
+      left ^= known
+      canceled ^= cause
+    }
+  }
+
+  (left, canceled)
 }

@@ -1,6 +1,7 @@
 fn place(map: Str, address: Int, bit: Int) -> (Int, Int, Int) {
   layout = parse(map)
-  cell = layout.cell(layout.key(8 * address + bit))
+  cell = layout.grid.cell(layout.key(8 * address + bit))
+  expect layout.bit(layout.key(8 * address + bit)) == 8 * address + bit
   (cell.bank, cell.row, cell.column)
 }
 
@@ -56,6 +57,7 @@ test "a map is accepted just if each bit has its own cell" (terms: [Inputs; 5], 
     expect refusal(map).ends_with("share a cell")
   } else {
     layout = parse(map)
-    expect List.filled_by(cells.size, bit => layout.cell(layout.key(bit))) == cells
+    expect List.filled_by(cells.size, bit => layout.grid.cell(layout.key(bit))) == cells
+    for bit in 0..cells.size { expect layout.bit(layout.key(bit)) == bit }
   }
 }

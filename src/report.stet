@@ -50,7 +50,7 @@ fn write_events(findings: Findings, layout: Layout, dumps: [Text], add: fn([u8])
 }
 
 fn describe(upset: Upset, layout: Layout) -> Text {
-  cell = layout.cell(layout.key(upset.bit))
+  cell = layout.grid.cell(layout.key(upset.bit))
   place = "bank {cell.bank} row {cell.row} column {cell.column}"
   reads = Int(upset.sightings).with_noun("read", "reads")
   "{bit_name(upset.bit)} is {Int(upset.value)} at {place}, wrong in {reads}"

@@ -114,7 +114,7 @@ fn Findings.add_events(edit self, upsets: [Upset], layout: Layout, reach: Size) 
   }
 
   order.retain(((_, i)) => not upsets[i].is_stuck)
-  labels = clusters.label(order.map(((key, _)) => layout.cell(key)), reach)
+  labels = clusters.label(order.map(((key, _)) => layout.grid.cell(key)), reach)
   var members = List.filled_by(order.size, k => (labels[k], order[k].1))
   members.sort_by_int(((label, _)) => label)
   for group in members.chunks_by(((label, _)) => label) {
