@@ -1,4 +1,14 @@
 import random
+import ./layout { Cell }
+
+fn label_cells(cells: [Cell], reach: Size) -> List<u32> {
+  tagged = cells.map(cell => {
+    (u64(256 * cell.bank + 16 * cell.row + cell.column) << tag_width)
+      | u64(1000 * (cell.column % 9))
+  })
+
+  label(tagged, Grid { row_width: 4, column_width: 4 }, reach)
+}
 
 // Draws the groups of the #s in a picture, with a letter for each. A / ends a row, and a | a bank.
 fn lettered(picture: Str, reach: Size) -> Text {
@@ -12,7 +22,7 @@ fn lettered(picture: Str, reach: Size) -> Text {
     }
   }
 
-  labels = label(cells, reach)
+  labels = label_cells(cells, reach)
   var drawn = "", next = 0
   for c in picture.bytes {
     drawn.push(if c == '#' { 'a' + u8(labels[next]) } else { c })
@@ -38,9 +48,9 @@ test "the groups are those found by trying every pair" (seed: u32) {
   var rng = random.new(seed), cells = List<Cell>()
   reach = rng.below(4)
   odds = rng.between(2, 16)
-  for n in 0..2 * 12 * 12 {
+  for n in 0..2 * 16 * 16 {
     if rng.below(odds) == 0 {
-      cells.push(Cell { bank: n / 144, row: n / 12 % 12, column: n % 12 })
+      cells.push(Cell { bank: n / 256, row: n / 16 % 16, column: n % 16 })
     }
   }
 
@@ -56,5 +66,5 @@ test "the groups are those found by trying every pair" (seed: u32) {
     }
   }
 
-  expect label(cells, reach).map(each => Int(each)) == expected
+  expect label_cells(cells, reach).map(each => Int(each)) == expected
 }

@@ -114,8 +114,9 @@ fn Findings.add_events(edit self, upsets: [Upset], layout: Layout, reach: Size) 
   }
 
   order.retain(((_, i)) => not upsets[i].is_stuck)
-  labels = clusters.label(order.map(((key, _)) => layout.grid.cell(key)), reach)
-  var members = List.filled_by(order.size, k => (labels[k], order[k].1))
+  labels =
+    clusters.label(order.map(((key, _)) => u64(key) << clusters.tag_width), layout.grid, reach)
+  var members = List.filled_by(order.size, k => (Int(labels[k]), order[k].1))
   members.sort_by_int(((label, _)) => label)
   for group in members.chunks_by(((label, _)) => label) {
     if group is [(_, only)] {
