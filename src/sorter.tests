@@ -20,37 +20,37 @@ fn sort_zeros(writes: List<List<List<(Int, u8)>>>) -> Findings {
 
   var sorter = Sorter(List.filled(number, u32(0)))
   sorter.add(survey.finish())
-  sorter.finish(layout.parse(interleaved), 1)[0]
+  sorter.finish(layout.parse(interleaved), 1, lists_events: false)[0]
 }
 
 // The events of each category, in the order single, cluster, stuck, readout.
-fn events(findings: Findings) -> List<Int> {
+fn event_counts(findings: Findings) -> List<Int> {
   Category.all.map(category => findings.count(category).events)
 }
 
 test "neighbors go by cells, and not by addresses" {
-  expect events(sort_zeros([[[(0, 0b11)]]])) == [2, 0, 0, 0]
-  expect events(sort_zeros([[[(3, 1), (4, 1)]]])) == [2, 0, 0, 0]
-  expect events(sort_zeros([[[(0, 1), (5, 1)]]])) == [0, 1, 0, 0]
+  expect event_counts(sort_zeros([[[(0, 0b11)]]])) == [2, 0, 0, 0]
+  expect event_counts(sort_zeros([[[(3, 1), (4, 1)]]])) == [2, 0, 0, 0]
+  expect event_counts(sort_zeros([[[(0, 1), (5, 1)]]])) == [0, 1, 0, 0]
 }
 
 test "neighbors that appear in different reads are separate events" {
-  expect events(sort_zeros([[[(0, 1)], [(0, 1), (1, 1)]]])) == [2, 0, 0, 0]
+  expect event_counts(sort_zeros([[[(0, 1)], [(0, 1), (1, 1)]]])) == [2, 0, 0, 0]
 }
 
 test "a cluster that persists counts once" {
   findings = sort_zeros([[[(0, 1), (1, 1)], [(0, 1), (1, 1)], [(1, 1)]]])
   expect findings.count(:cluster) == Count { events: 1, bits: 2, differing: 5 }
-  expect findings.differing_bits == 5
+  expect findings.differing_bits() == 5
 }
 
 test "a stuck bit isn't part of a cluster" {
-  expect events(sort_zeros([[[(0, 1), (1, 1)]], [[(1, 1)]]])) == [1, 0, 1, 0]
+  expect event_counts(sort_zeros([[[(0, 1), (1, 1)]], [[(1, 1)]]])) == [1, 0, 1, 0]
 }
 
 test "a run that's repeated after a rewrite is another fault, and not stuck bits" {
   run: List<(Int, u8)> = [(8, 0xff), (9, 0xff), (10, 1), (11, 0xff)]
   findings = sort_zeros([[run], [run]])
-  expect events(findings) == [0, 0, 0, 2]
+  expect event_counts(findings) == [0, 0, 0, 2]
   expect findings.count(:readout) == Count { events: 2, bits: 50, differing: 50 }
 }
