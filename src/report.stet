@@ -1,72 +1,133 @@
 // Words the findings for a reader.
+import cores
 import io
 import unicode
 import ./events { Category }
-import ./layout { Layout, bit_name }
-import ./packed { Entry, Packed }
+import ./layout { Layout }
+import ./packed { Entry }
 import ./plan { Test }
+import ./runs { Chain }
 import ./sorter { Findings }
 
-pub fn write(
-  tests: [Test],
-  findings: [Findings],
-  layout: Layout,
-  lists_events: Bool,
-  add: fn([u8]) fails io.Error,
-) {
+// A stretch of the report that can be worded by itself. A lead begins each event's line.
+type Part =
+  | text(Text)
+  | bits(lead: Text, block: [u8])
+  | clusters(lead: Text, block: [u8])
+  | faults(lead: Text, runs: [Chain])
+
+// About this many lines are worded on one core, and then written together.
+const batch_lines = 1024
+
+// Prints the report. The other cores word what comes next while one of them writes.
+pub fn print(tests: [Test], findings: [Findings], layout: Layout, lists_events: Bool) {
   require tests.size == findings.size
 
+  var parts = List<Part>()
   for i, test in tests {
-    add("test {test.name}: {test.writes.size.with_noun("write", "writes")}, ")
-    add("{test.dumps().size.with_noun("read", "reads")}\n")
-    if lists_events { write_events(findings[i], layout, test.dumps(), add) }
-    add(counts_table(findings[i]))
-    add("\n")
+    dumps = test.dumps()
+    writes = test.writes.size.with_noun("write", "writes")
+    parts.push(:text("test {test.name}: {writes}, {dumps.size.with_noun("read", "reads")}\n"))
+    if lists_events { parts.append(event_parts(findings[i], dumps)) }
+    parts.push(:text("{counts_table(findings[i])}\n"))
   }
 
-  add("differing bits in all tests: {findings.sum(each => each.differing_bits())}\n")
+  parts.push(:text("differing bits in all tests: {findings.sum(each => each.differing_bits())}\n"))
+  _ = cores.fold(
+    batches(parts),
+    :in_order,
+    0,
+    batch => word(batch, layout),
+    (edit _, take text) => io.with_stdout(add => add(text)),
+  )
 }
 
 // `dumps` has the name of each of the test's reads.
-fn write_events(findings: Findings, layout: Layout, dumps: [Text], add: fn([u8]) fails io.Error) {
-  for i, read in findings.reads {
-    for flip in entries(read.singles.listed) {
-      add("  single in {dumps[i]}: {describe(flip, layout)}\n")
+fn event_parts(findings: Findings, dumps: [Text]) -> List<Part> {
+  from findings
+
+  var parts = List<Part>()
+  for category in Category.all {
+    for i, read in findings.reads {
+      lead = "  {category.name} in {dumps[i]}: "
+      match category {
+        :single => for block in read.singles.listed.blocks { parts.push(:bits(lead, block)) }
+        :cluster => for block in read.clusters.listed.blocks { parts.push(:clusters(lead, block)) }
+        :stuck => for block in read.stuck.listed.blocks { parts.push(:bits(lead, block)) }
+        :readout => for runs in read.runs.chunks(batch_lines) { parts.push(:faults(lead, runs)) }
+      }
     }
   }
 
-  for i, read in findings.reads {
-    for flip in entries(read.clusters.listed) {
-      if flip.cluster_size > 0 { add("  cluster in {dumps[i]}: {flip.cluster_size} bits\n") }
-      add("    {describe(flip, layout)}\n")
+  parts
+}
+
+fn batches(parts: [Part]) -> List<[Part]> {
+  var found = List<[Part]>(), start: Size = 0, lines = 0
+  for i, part in parts {
+    lines += part.rough_lines()
+    if lines >= batch_lines or i == parts.size - 1 {
+      found.push(parts[start..i + 1])
+      (start, lines) = (i + 1, 0)
     }
   }
 
-  for i, read in findings.reads {
-    for bit in entries(read.stuck.listed) {
-      add("  stuck in {dumps[i]}: {describe(bit, layout)}\n")
-    }
-  }
+  found
+}
 
-  for i, read in findings.reads {
-    for run in read.runs {
-      add("  readout in {dumps[i]}: 0x{run.first.hex(1)} to 0x{run.last.hex(1)}, ")
-      add("{run.bits} bits in {run.bytes} bytes\n")
-    }
+fn Part.rough_lines(self) -> Int {
+  match self {
+    :text(_) => 1
+    :bits(_, block) | :clusters(_, block) => block.size / 2
+    :faults(_, runs) => runs.size
   }
 }
 
-fn entries(list: Packed) -> List<Entry> {
-  var unpacked = List<Entry>()
-  for block in list.blocks { packed.unpack(block, entry => unpacked.push(entry)) }
-  unpacked
+fn word(parts: [Part], layout: Layout) -> List<u8> {
+  var out = List<u8>()
+  out.reserve(64 * parts.sum(part => part.rough_lines()))
+  for part in parts {
+    match part {
+      :text(text) => out.extend(text)
+      :bits(lead, block) => packed.unpack(block, bit => {
+        out.extend(lead)
+        describe(edit out, bit, layout)
+      })
+      :clusters(lead, block) => packed.unpack(block, flip => {
+        if flip.cluster_size > 0 {
+          out.extend(lead)
+          out.extend_number(flip.cluster_size, 10)
+          out.extend(" bits\n")
+        }
+
+        out.extend("    ")
+        describe(edit out, flip, layout)
+      })
+      :faults(lead, runs) => for run in runs {
+        out.extend("{lead}0x{run.first.hex(1)} to 0x{run.last.hex(1)}, ")
+        out.extend("{run.bits} bits in {run.bytes} bytes\n")
+      }
+    }
+  }
+
+  out
 }
 
-fn describe(upset: Entry, layout: Layout) -> Text {
+inline fn describe(edit out: List<u8>, upset: Entry, layout: Layout) {
+  bit = layout.bit(upset.place)
   cell = layout.grid.cell(upset.place)
-  place = "bank {cell.bank} row {cell.row} column {cell.column}"
-  reads = Int(upset.sightings).with_noun("read", "reads")
-  "{bit_name(layout.bit(upset.place))} is {Int(upset.value)} at {place}, wrong in {reads}"
+  out.extend("0x")
+  out.extend_number(bit / 8, 16)
+  out.extend(['.', '0' + u8(bit % 8), ' ', 'i', 's', ' ', '0' + u8(upset.value)])
+  out.extend(" at bank ")
+  out.extend_number(cell.bank, 10)
+  out.extend(" row ")
+  out.extend_number(cell.row, 10)
+  out.extend(" column ")
+  out.extend_number(cell.column, 10)
+  out.extend(", wrong in ")
+  out.extend_number(upset.sightings, 10)
+  if upset.sightings == 1 { out.extend(" read\n") } else { out.extend(" reads\n") }
 }
 
 fn counts_table(findings: Findings) -> Text {
