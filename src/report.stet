@@ -2,6 +2,7 @@
 import cores
 import io
 import unicode
+import ./digits { put, put_decimal, put_hex, put_small_decimal }
 import ./events { Category }
 import ./layout { Layout }
 import ./packed { Entry }
@@ -83,51 +84,74 @@ fn Part.rough_lines(self) -> Int {
   }
 }
 
-fn word(parts: [Part], layout: Layout) -> List<u8> {
-  var out = List<u8>()
+simd fn word(parts: [Part], layout: Layout) -> List<u8> {
+  var out = List<u8>(), at: Size = 0
   out.reserve(64 * parts.sum(part => part.rough_lines()))
   for part in parts {
     match part {
-      :text(text) => out.extend(text)
+      :text(text) => {
+        make_room(edit out, at + text.size)
+        put(edit out, edit at, text)
+      }
       :bits(lead, block) => packed.unpack(block, bit => {
-        out.extend(lead)
-        describe(edit out, bit, layout)
+        make_room(edit out, at + lead.size + max_line)
+        put(edit out, edit at, lead)
+        describe(edit out, edit at, bit, layout)
       })
       :clusters(lead, block) => packed.unpack(block, flip => {
+        make_room(edit out, at + lead.size + max_line)
         if flip.cluster_size > 0 {
-          out.extend(lead)
-          out.extend_number(flip.cluster_size, 10)
-          out.extend(" bits\n")
+          put(edit out, edit at, lead)
+          put_small_decimal(edit out, edit at, flip.cluster_size)
+          put(edit out, edit at, " bits\n")
         }
 
-        out.extend("    ")
-        describe(edit out, flip, layout)
+        put(edit out, edit at, "    ")
+        describe(edit out, edit at, flip, layout)
       })
       :faults(lead, runs) => for run in runs {
-        out.extend("{lead}0x{run.first.hex(1)} to 0x{run.last.hex(1)}, ")
-        out.extend("{run.bits} bits in {run.bytes} bytes\n")
+        make_room(edit out, at + lead.size + max_line)
+        put(edit out, edit at, "{lead}0x{run.first.hex(1)} to 0x{run.last.hex(1)}, ")
+        put(edit out, edit at, "{run.bits} bits in {run.bytes} bytes\n")
       }
     }
   }
 
+  out.truncate(at)
   out
 }
 
-inline fn describe(edit out: List<u8>, upset: Entry, layout: Layout) {
+// More than enough for all that follows a lead.
+const max_line = 256
+
+inline fn make_room(edit out: List<u8>, size: Size) {
+  if out.size < size { out.grow_to(size + 4096, 0) }
+}
+
+inline fn describe(edit out: [u8], edit at: Size, upset: Entry, layout: Layout) {
   bit = layout.bit(upset.place)
   cell = layout.grid.cell(upset.place)
-  out.extend("0x")
-  out.extend_number(bit / 8, 16)
-  out.extend(['.', '0' + u8(bit % 8), ' ', 'i', 's', ' ', '0' + u8(upset.value)])
-  out.extend(" at bank ")
-  out.extend_number(cell.bank, 10)
-  out.extend(" row ")
-  out.extend_number(cell.row, 10)
-  out.extend(" column ")
-  out.extend_number(cell.column, 10)
-  out.extend(", wrong in ")
-  out.extend_number(upset.sightings, 10)
-  if upset.sightings == 1 { out.extend(" read\n") } else { out.extend(" reads\n") }
+  edit line = out[at..][..max_line - 32]
+  var size: Size = 0
+  put(edit line, edit size, "0x")
+  put_hex(edit line, edit size, bit / 8)
+  put(edit line, edit size, ".0 is 0 at bank ")
+  line[size - 15] = '0' + u8(bit % 8)
+  line[size - 10] = '0' + u8(upset.value)
+  put_small_decimal(edit line, edit size, cell.bank)
+  put(edit line, edit size, " row ")
+  put_decimal(edit line, edit size, cell.row)
+  put(edit line, edit size, " column ")
+  put_decimal(edit line, edit size, cell.column)
+  put(edit line, edit size, ", wrong in ")
+  put_small_decimal(edit line, edit size, upset.sightings)
+  if upset.sightings == 1 {
+    put(edit line, edit size, " read\n")
+  } else {
+    put(edit line, edit size, " reads\n")
+  }
+
+  at += size
 }
 
 fn counts_table(findings: Findings) -> Text {
