@@ -32,7 +32,14 @@ pub fn Pattern.excerpt<E>(start: Size, size: Size, load: fn(edit [u8]) fails E) 
 pub fn Pattern.window(self, address: Size, size: Size) -> [u8] {
   require size <= max_window
 
-  @bytes[(address - @start) % @period..][..size]
+  @bytes[@position(address)..][..size]
 }
 
-pub fn Pattern.byte_at(self, address: Size) -> u8 { @bytes[(address - @start) % @period] }
+pub inline fn Pattern.byte_at(self, address: Size) -> u8 { @bytes[@position(address)] }
+
+// Division is slow, and the usual patterns don't need it.
+inline fn Pattern.position(self, address: Size) -> Size {
+  offset = address - @start
+  if @period.is_power_of_two() { return offset & (@period - 1) }
+  if offset < @period { offset } else { offset % @period }
+}

@@ -3,11 +3,12 @@ import ./pattern { Pattern }
 import ./runs { Chain, Reading, RunRule }
 import ./scan { Mark, bits_in, max_window }
 
-// A piece of a dump and of a pattern file fit together in a core's cache.
-const usual_size = 256 * 1024
+// The most bytes that the runtime reads in one system call. That much of a dump and of a pattern
+// file fit together in a core's cache.
+pub const max_read = 256 * 1024
 
-// The most bytes to read at a time. A usual piece and its margins take a single read.
-pub const max_read = 2 * usual_size
+// With its margins, a piece usually takes a single read.
+const usual_size = max_read - 4096
 
 // The addresses from `start` up to `end`. A run may cross either edge, so the piece is compared
 // together with a margin on each side, from `view_start` up to `view_end`.

@@ -30,7 +30,11 @@ pub type Reading {
     }
   }
 
-pub fn Reading.new(rule: RunRule) -> Reading { Reading { rule } }
+pub fn Reading.new(rule: RunRule) -> Reading {
+  var marks = List<Mark>()
+  marks.reserve(256)
+  Reading { rule, marks }
+}
 
 spec fn Reading.total(self) -> Int { @runs.sum(run => run.bits) + bits_in(@marks) }
 

@@ -76,12 +76,32 @@ pub fn Tracker.observe(edit self, found: Differences, pattern: Pattern, read: Re
     if upset.is_stuck { may_be_stuck(upset, old @upsets, found.marks, pattern, read) }
   }
 
-  if @write != read.write { @rewrite(pattern, read) }
+  is_after_write = @write != read.write
+  if is_after_write { @rewrite(pattern, read) }
   if not found.runs.is_empty() { @excuse_hidden(found.runs, read) }
 
-  wrong = wrong_bits(found.marks)
+  var wrong = wrong_bits(found.marks)
+  if not is_after_write and not @upsets.is_empty() { @see_persisting(edit wrong, read) }
   @make_room(wrong.size)
   for bit in wrong { @see(bit, not written_value(pattern, bit), read) }
+}
+
+// Counts most of the bits that have stayed wrong since the last write, and removes them from
+// `wrong`. This is a shortcut for `see`, in which it's hard to predict whether a bit is new. It has
+// no branch.
+fn Tracker.see_persisting(edit self, edit wrong: List<Bit>, read: Read) {
+  var kept: Size = 0
+  for i in 0..wrong.size {
+    bit = wrong[i]
+    edit upset = @upsets[max(@slots[@first_slot(bit)], 1) - 1]
+    persists = (upset.bit == bit) & (upset.due == read.number) & (upset.write == read.write)
+    upset.sightings += u32(persists)
+    upset.due += u32(persists)
+    wrong[kept] = bit
+    kept += Int(not persists)
+  }
+
+  wrong.truncate(kept)
 }
 
 // Works out which upsets the new pattern would show.
@@ -153,12 +173,16 @@ inline fn Tracker.see(edit self, bit: Bit, value: Bool, read: Read) {
 
 // The slot that has a bit's latest upset, or else the empty one that would.
 inline fn Tracker.slot_of(self, bit: Bit) -> Size {
-  var slot = Size((u64(bit) *% 0x9e37_79b9_7f4a_7c15).mul_high(u64(@slots.size)))
+  var slot = @first_slot(bit)
   while @slots[slot] != 0 and @upsets[@slots[slot] - 1].bit != bit {
     slot = (slot + 1) & (@slots.size - 1)
   }
 
   slot
+}
+
+inline fn Tracker.first_slot(self, bit: Bit) -> Size {
+  Size((u64(bit) *% 0x9e37_79b9_7f4a_7c15).mul_high(u64(@slots.size)))
 }
 
 fn Tracker.make_room(edit self, more: Size) {
@@ -186,6 +210,7 @@ fn wrong_bits(marks: [Mark]) -> List<Bit> {
   claim result.size == bits_in(marks)
 
   var bits = List<Bit>()
+  bits.reserve(2 * marks.size)
   for at, mark in marks {
     invariant bits.size == bits_in(marks[..at])
 
