@@ -1,9 +1,10 @@
 // Carries out a plan. Each core takes a piece of the memory and follows it through every dump, so
 // what's known about that piece stays in the core's cache, and no file is ever held whole.
 import cores
+import ./events { Haul }
 import ./files { Image }
 import ./pattern { Pattern }
-import ./pieces { Comparison, Piece }
+import ./pieces { Comparison, Differences, Piece, max_read }
 import ./plan { Source, Test }
 import ./runs { RunRule }
 import ./sorter { Sorter, Survey }
@@ -51,58 +52,75 @@ fn Campaign.open_image(self, folder: Path, name: Str, max_open: Int) -> Image {
   Image.open(folder, name, @memory_size, stays_open: @fills.size + @steps.size < max_open)
 }
 
+// Hands out the pieces of the memory, in order.
+type Pieces { memory_size: Size, rule: RunRule, piece_size: Size, start: Size = 0 }
+
+fn Pieces.next(edit self) -> Piece? {
+  if @start >= @memory_size { return none }
+  piece = Piece(@start, min(@start + @piece_size, @memory_size), @memory_size, @rule)
+  @start = piece.end
+  piece
+}
+
+locked port Dealer = Pieces { next }
+
 // Compares every dump with what was written. The result is the same for any `piece_size`.
 pub fn Campaign.compare(self, rule: RunRule, piece_size: Size) -> Sorter {
   require piece_size > 0
 
-  (sorter, _) = cores.fold_stream(
-    Size(0),
-    (edit start) => {
-      if start >= @memory_size { return none }
-      piece = Piece(start, min(start + piece_size, @memory_size), @memory_size, rule)
-      start = piece.end
-      piece
-    },
-    :in_order,
-    Sorter(@steps.map(step => step.read.test)),
-    piece => @follow(piece, rule).finish(),
-    (edit sorter, take found) => sorter.add(found),
-  )
+  workers = List.filled(min(cores.count(), @memory_size.ceil_div(piece_size)), rule)
+  surveys = with Dealer = Pieces { memory_size: @memory_size, rule, piece_size } {
+    cores.map(workers, each => @follow_pieces(each))
+  }
 
   for fill in @fills {
     if fill is :image(image) { image.fail_if_changed() }
   }
 
   for step in @steps { step.dump.fail_if_changed() }
-  sorter
+  Sorter(@steps.map(step => step.read.test), surveys)
 }
 
-fn Campaign.follow(self, piece: Piece, rule: RunRule) -> Survey {
-  size = piece.view_end - piece.view_start
-  var survey = Survey(), buffer = List.filled(min(size, pieces.max_read), u8(0))
+// One core's work, which goes on until no piece is left.
+fn Campaign.follow_pieces(self, rule: RunRule) -> List<Haul> {
+  var survey = Survey(@steps.size), buffer = List.filled(min(@memory_size, max_read), u8(0))
 
   // The piece's part of the latest pattern file, which a later write often uses again.
-  var excerpt = Pattern.repeating([0]), excerpt_fill: Size? = none
-  for step in @steps {
-    if @fills[step.fill] is :image(image) and excerpt_fill != step.fill {
-      excerpt = Pattern.excerpt(
-        piece.view_start,
-        size,
-        (edit bytes) => image.read(piece.view_start, edit bytes),
-      )
-      excerpt_fill = step.fill
+  var excerpt = Pattern.repeating([0])
+  while Dealer.next() is some(piece) {
+    var excerpt_fill: Size? = none
+    for step in @steps {
+      if @fills[step.fill] is :image(image) and excerpt_fill != step.fill {
+        excerpt = excerpt.into_excerpt(piece.view_start, piece.view_end, (edit bytes) => {
+          image.read(piece.view_start, edit bytes)
+        })
+
+        excerpt_fill = step.fill
+      }
+
+      pattern = if @fills[step.fill] is :repeat(repeating) { repeating } else { excerpt }
+      survey.add(compare_piece(step.dump, piece, pattern, rule, edit buffer), pattern, step.read)
     }
 
-    pattern = if @fills[step.fill] is :repeat(repeating) { repeating } else { excerpt }
-    var comparison = Comparison(piece, rule)
-    for at in piece.view_start..piece.view_end by pieces.max_read {
-      edit bytes = buffer.first_items(piece.view_end - at)
-      step.dump.read(at, edit bytes)
-      comparison.add(bytes, at, pattern)
-    }
-
-    survey.add(comparison.finish(), pattern, step.read)
+    survey.end_piece()
   }
 
-  survey
+  survey.finish()
+}
+
+fn compare_piece(
+  dump: Image,
+  piece: Piece,
+  pattern: Pattern,
+  rule: RunRule,
+  edit buffer: [u8],
+) -> Differences {
+  var comparison = Comparison(piece, rule)
+  for at in piece.view_start..piece.view_end by max_read {
+    edit bytes = buffer.first_items(piece.view_end - at)
+    dump.read(at, edit bytes)
+    comparison.add(bytes, at, pattern)
+  }
+
+  comparison.finish()
 }

@@ -3,10 +3,11 @@ import sorted/numbers
 import ./clusters { Tagged, key_of, tag_width }
 import ./layout { Layout }
 import ./packed { Entry, Packed }
+import ./pieces
 import ./runs { Chain }
 
-// What one read found: its runs, and the upsets that its test saw first in it. Their places are
-// Bits.
+// What one read found in some pieces of the memory: its runs, and the upsets that its test saw
+// first in it. Their places are Bits.
 pub data Haul {
   // Counted from the comparisons, before anything was sorted.
   differing_bits: Int = 0,
@@ -45,9 +46,17 @@ pub fn Events.count(self, category: Category) -> Count {
 }
 
 // Flips are neighbors if they're at most `reach` cells apart.
-pub fn sort(take haul: Haul, layout: Layout, reach: Size, lists_events: Bool) -> Events {
-  Haul { differing_bits, runs, flips, stuck } = take haul
-  var events = Events { differing_bits, runs }
+pub fn sort(take hauls: List<Haul>, layout: Layout, reach: Size, lists_events: Bool) -> Events {
+  var events = Events {
+    differing_bits: hauls.sum(haul => haul.differing_bits),
+    runs: pieces.join_runs(hauls.flat_map(haul => haul.runs)),
+  }
+
+  var stuck = List<Packed>(), flips = List<Packed>()
+  for haul in take hauls {
+    stuck.push(take haul.stuck)
+    flips.push(take haul.flips)
+  }
 
   stuck_cells = Cells(stuck, layout)
   events.stuck.count = stuck_cells.count(_ => true)
@@ -106,16 +115,18 @@ type Cells { tagged: List<Tagged>, many_sightings: Map<Int, u32> }
 
 const many = (1 << (tag_width - 1)) - 1
 
-fn Cells.new(take upsets: Packed, layout: Layout) -> Cells {
+fn Cells.new(take lists: List<Packed>, layout: Layout) -> Cells {
   var tagged = List<Tagged>(), many_sightings = Map<Int, u32>()
-  tagged.reserve_exact(upsets.size)
-  for block in upsets.blocks {
-    packed.unpack(block, upset => {
-      key = layout.key(upset.place)
-      if upset.sightings >= many { many_sightings[key] = upset.sightings }
-      tag = (u64(min(upset.sightings, many)) << 1) | u64(upset.value)
-      tagged.push((u64(key) << tag_width) | tag)
-    })
+  tagged.reserve_exact(lists.sum(list => list.size))
+  for list in lists {
+    for block in list.blocks {
+      packed.unpack(block, upset => {
+        key = layout.key(upset.place)
+        if upset.sightings >= many { many_sightings[key] = upset.sightings }
+        tag = (u64(min(upset.sightings, many)) << 1) | u64(upset.value)
+        tagged.push((u64(key) << tag_width) | tag)
+      })
+    }
   }
 
   numbers.sort_u64s(edit tagged)

@@ -18,14 +18,21 @@ pub fn Pattern.repeating(take unit: List<u8>) -> Pattern {
   Pattern { start: 0, bytes: unit, period }
 }
 
-// A part of a pattern, which only answers for the `size` bytes from `start` on. `load` supplies
-// them.
-pub fn Pattern.excerpt<E>(start: Size, size: Size, load: fn(edit [u8]) fails E) -> Pattern {
-  require size > 0
+// Reuses this pattern's memory for a part of another, which only answers for the addresses from
+// `start` up to `end`. `load` supplies their bytes.
+pub fn Pattern.into_excerpt<E>(
+  take self,
+  start: Size,
+  end: Size,
+  load: fn(edit [u8]) fails E,
+) -> Pattern {
+  require start < end
 
-  var bytes = List.filled(size + max_window, u8(0))
-  load(edit bytes[..size])
-  Pattern { start, bytes, period: size }
+  var bytes = take @bytes
+  bytes.grow_to(end - start + max_window, 0)
+  bytes.truncate(end - start + max_window)
+  load(edit bytes[..end - start])
+  Pattern { start, bytes, period: end - start }
 }
 
 // The bytes that were written from `address` on.

@@ -98,16 +98,20 @@ fn Comparison.own_part(self, run: Chain) -> Chain? {
   part
 }
 
-// Adds the runs of a dump's next piece to those of the pieces before it. The two parts of a run
-// that crosses the edge between them overlap, and are joined.
-pub fn append_runs(edit whole: List<Chain>, parts: [Chain]) {
-  tested claim whole.sum(run => run.bits)
-    == (old whole).sum(run => run.bits) + parts.sum(run => run.bits)
+// Puts the runs of all a dump's pieces in order. The parts of a run that crosses an edge overlap,
+// and are joined.
+pub fn join_runs(take parts: List<Chain>) -> List<Chain> {
+  tested claim result.sum(run => run.bits) == (old parts).sum(run => run.bits)
 
-  if whole.last() is some(before) and parts.first() is some(part) and part.first <= before.last {
-    whole[whole.size - 1] = runs.join(before, part)
-    whole.extend(parts[1..])
-  } else {
-    whole.extend(parts)
+  parts.sort_by_int(part => part.first)
+  var whole = List<Chain>()
+  for part in parts {
+    if whole.last() is some(before) and part.first <= before.last {
+      whole[whole.size - 1] = Chain { ..runs.join(before, part), last: max(before.last, part.last) }
+    } else {
+      whole.push(part)
+    }
   }
+
+  whole
 }

@@ -40,12 +40,13 @@ test "no bit is lost, and it doesn't matter where a dump is cut" (
   cuts.push(dump.size)
   cuts.dedup()
   var joined = Differences { runs: [], marks: [] }
-  for i in 1..cuts.size {
+  for i in reverse 1..cuts.size {
     found = compare_piece(dump, cuts[i - 1], cuts[i], rule, 1 + 7 * read_size)
-    append_runs(edit joined.runs, found.runs)
-    joined.marks.extend(found.marks)
+    joined.runs.extend(found.runs)
+    joined.marks = found.marks + joined.marks
   }
 
+  joined.runs = join_runs(joined.runs)
   expect joined == Differences { runs: whole.runs, marks: whole.marks }
   expect joined.bits() == steps.sum(step => Int(step.bits.count_ones()))
 }

@@ -5,8 +5,7 @@ import ./layout { Layout }
 import ./packed { Entry }
 import ./pattern { Pattern }
 import ./pieces { Differences }
-import ./runs { Chain }
-import ./tracker { Read, Tracker, Upset }
+import ./tracker { Read, Tracker }
 
 // What one test found, in each of its reads.
 pub data Findings { reads: List<Events> = [] }
@@ -22,47 +21,51 @@ pub fn Findings.count(self, category: Category) -> Count {
 
 pub fn Findings.differing_bits(self) -> Int { @reads.sum(read => read.differing_bits) }
 
-// What was found in one piece of the memory. `reads` has each read's differing bits and runs.
-pub data Share { reads: List<(Int, List<Chain>)>, upsets: List<Upset> }
+// Follows pieces of the memory, one after another, each through all of a plan's reads in order.
+pub type Survey { tracker: Tracker, hauls: List<Haul> }
 
-// Follows one piece of the memory through a plan's reads, in order.
-pub type Survey { tracker: Tracker, reads: List<(Int, List<Chain>)> }
-
-pub fn Survey.new() -> Survey { Survey { tracker: Tracker(), reads: [] } }
+pub fn Survey.new(reads: Size) -> Survey {
+  Survey { tracker: Tracker(), hauls: List.filled(reads, Haul {}) }
+}
 
 pub fn Survey.add(edit self, found: Differences, pattern: Pattern, read: Read) {
-  @reads.push((found.bits(), found.runs))
+  @hauls[read.number].differing_bits += found.bits()
+  @hauls[read.number].runs.extend(found.runs)
   @tracker.observe(found, pattern, read)
 }
 
-pub fn Survey.finish(take self) -> Share { Share { reads: @reads, upsets: @tracker.finish() } }
-
-// Has a test's number and a haul for each read.
-pub type Sorter { tests: List<u32>, hauls: List<Haul> }
-
-pub fn Sorter.new(take tests: List<u32>) -> Sorter {
-  Sorter { hauls: List.filled(tests.size, Haul {}), tests }
-}
-
-// Takes the next piece's share, in address order.
-pub fn Sorter.add(edit self, share: Share) {
-  for read, (differing_bits, runs) in share.reads {
-    @hauls[read].differing_bits += differing_bits
-    pieces.append_runs(edit @hauls[read].runs, runs)
-  }
-
-  for upset in share.upsets {
+// Only after the last read is it known which of a piece's upsets are stuck.
+pub fn Survey.end_piece(edit self) {
+  for upset in @tracker.upsets {
     edit haul = @hauls[upset.first_read]
     edit list = if upset.is_stuck { haul.stuck } else { haul.flips }
     list.push(Entry { place: upset.bit, value: upset.value, sightings: upset.sightings })
   }
+
+  @tracker.clear()
+}
+
+// Returns a haul for each read.
+pub fn Survey.finish(take self) -> List<Haul> { @hauls }
+
+// Has a test's number for each read, and the hauls that different surveys made in it.
+pub type Sorter { tests: List<u32>, hauls: List<List<Haul>> }
+
+// The surveys have to cover each piece once.
+pub fn Sorter.new(take tests: List<u32>, take surveys: List<List<Haul>>) -> Sorter {
+  var hauls = List.filled(tests.size, List<Haul>())
+  for survey in take surveys {
+    for read, haul in take survey { hauls[read].push(haul) }
+  }
+
+  Sorter { tests, hauls }
 }
 
 // Returns each test's findings. Flips are neighbors if they're at most `reach` cells apart.
 pub fn Sorter.finish(take self, layout: Layout, reach: Size, lists_events: Bool) -> List<Findings> {
   var hauls = take @hauls, reads = List.filled(hauls.size, Events {})
   parallel.each_index(hauls.size, read => {
-    reads[read] = events.sort(replace(edit hauls[read], Haul {}), layout, reach, lists_events)
+    reads[read] = events.sort(hauls[read].take(), layout, reach, lists_events)
   })
 
   var tests = List<Findings>()

@@ -7,7 +7,7 @@ const interleaved = "size 64\nrow a5..a2\ncolumn b2..b0 a1 a0"
 // Sorts one test that writes zeros. Each of its writes has a list of reads, and each read lists the
 // bytes that aren't zero.
 fn sort_zeros(writes: List<List<List<(Int, u8)>>>) -> Findings {
-  var survey = Survey(), number: u32 = 0
+  var survey = Survey(writes.sum(reads => reads.size)), number: u32 = 0
   for write, reads in writes {
     for bytes in reads {
       var reading = Reading(RunRule { min_bytes: 4, max_gap: 0 })
@@ -18,9 +18,9 @@ fn sort_zeros(writes: List<List<List<(Int, u8)>>>) -> Findings {
     }
   }
 
-  var sorter = Sorter(List.filled(number, u32(0)))
-  sorter.add(survey.finish())
-  sorter.finish(layout.parse(interleaved), 1, lists_events: false)[0]
+  survey.end_piece()
+  Sorter(List.filled(number, u32(0)), [survey.finish()])
+    .finish(layout.parse(interleaved), 1, lists_events: false)[0]
 }
 
 // The events of each category, in the order single, cluster, stuck, readout.

@@ -30,15 +30,17 @@ pub data Upset {
 // If the pattern has an upset's own value, a stuck bit looks right, so a match doesn't clear it.
 const not_due = u32.max_value()
 
+const min_slots = 16
+
 // A read that matches costs nothing here. An upset ends just by missing the read that it's due in.
 pub type Tracker {
   // In order of their first reads, and then of their bits.
-  upsets: List<Upset> = [],
+  pub readonly upsets: List<Upset> = [],
   // The positions of those that may not have ended.
   open: List<Size> = [],
   // A hash table with 1 more than the position of each bit's latest upset, and 0 in an empty slot.
   // Its size is a power of two, and at least four times the number of upsets.
-  slots: List<u32> = List.filled(16, u32(0)),
+  slots: List<u32> = List.filled(min_slots, u32(0)),
   write: u32? = none,
 }
 
@@ -186,20 +188,25 @@ inline fn Tracker.first_slot(self, bit: Bit) -> Size {
 }
 
 fn Tracker.make_room(edit self, more: Size) {
-  var size = @slots.size
-  while size < 4 * (@upsets.size + more) { size *= 4 }
-  if size == @slots.size { return }
+  if @slots.size >= 4 * (@upsets.size + more) { return }
 
-  @slots = List.filled(size, u32(0))
+  @empty_slots(@upsets.size + more)
   for at, upset in @upsets { @slots[@slot_of(upset.bit)] = u32(at + 1) }
 }
 
-// Returns every upset, in order of first reads and then of bits. Only now is it known which of them
-// are stuck.
-pub fn Tracker.finish(take self) -> List<Upset> {
-  claim sightings_in(result) == old @sightings()
+fn Tracker.empty_slots(edit self, upset_count: Size) {
+  var size = min_slots
+  while size < 4 * upset_count { size *= 2 }
+  @slots.clear()
+  @slots.grow_to(size, 0)
+}
 
-  @upsets
+// Starts again, for another piece of the memory, which will probably have about as many upsets.
+pub fn Tracker.clear(edit self) {
+  @empty_slots(@upsets.size)
+  @upsets.clear()
+  @open.clear()
+  @write = none
 }
 
 fn written_value(pattern: Pattern, bit: Bit) -> Bool {

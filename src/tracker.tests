@@ -28,7 +28,7 @@ fn follow(story: Str) -> Text {
     }
   }
 
-  tracker.finish().map(upset => describe(upset)).join(", ")
+  tracker.upsets.map(upset => describe(upset)).join(", ")
 }
 
 fn describe(upset: Upset) -> Text {
