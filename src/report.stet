@@ -1,6 +1,6 @@
 // Words the findings for a reader.
-import cores
 import io
+import parallel
 import unicode
 import ./digits { put, put_decimal, put_hex, put_small_decimal }
 import ./events { Category }
@@ -34,13 +34,34 @@ pub fn print(tests: [Test], findings: [Findings], layout: Layout, lists_events: 
   }
 
   parts.push(:text("differing bits in all tests: {findings.sum(each => each.differing_bits())}\n"))
-  _ = cores.fold(
-    batches(parts),
-    :in_order,
-    0,
-    batch => word(batch, layout),
-    (edit _, take text) => io.with_stdout(add => add(text)),
-  )
+  print_batches(batches(parts), layout)
+}
+
+// One round of batches is written while the other cores word the next.
+fn print_batches(all: [[Part]], layout: Layout) {
+  var ready = List<Sheet>(), next = List<Sheet>()
+  for round in all.chunks(round_size) {
+    next.grow_to(round.size, Sheet {})
+    next.truncate(round.size)
+    _ = parallel.both_complete(
+      () => write(ready),
+      () => next.parallel_each((i, edit sheet) => {
+        sheet.size = word(round[i], layout, edit sheet.buffer)
+      }),
+    )
+    swap(edit ready, edit next)
+  }
+
+  write(ready)
+}
+
+// A batch's words are the first `size` bytes of `buffer`, which is used again for later ones.
+data Sheet { buffer: List<u8> = [], size: Size = 0 }
+
+const round_size = 6
+
+fn write(sheets: [Sheet]) {
+  io.with_stdout(add => for sheet in sheets { add(sheet.buffer[..sheet.size]) })
 }
 
 // `dumps` has the name of each of the test's reads.
@@ -84,9 +105,9 @@ fn Part.rough_lines(self) -> Int {
   }
 }
 
-simd fn word(parts: [Part], layout: Layout) -> List<u8> {
-  var out = List<u8>(), at: Size = 0
-  out.reserve(64 * parts.sum(part => part.rough_lines()))
+// Words some parts at the start of `out`, which grows as needed, and returns their size.
+simd fn word(parts: [Part], layout: Layout, edit out: List<u8>) -> Size {
+  var at: Size = 0
   for part in parts {
     match part {
       :text(text) => {
@@ -117,8 +138,7 @@ simd fn word(parts: [Part], layout: Layout) -> List<u8> {
     }
   }
 
-  out.truncate(at)
-  out
+  at
 }
 
 // More than enough for all that follows a lead.
