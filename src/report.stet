@@ -164,11 +164,13 @@ inline fn describe(edit out: [u8], edit at: Size, upset: Entry, layout: Layout) 
   put(edit line, edit size, " column ")
   put_decimal(edit line, edit size, cell.column)
   put(edit line, edit size, ", wrong in ")
-  put_small_decimal(edit line, edit size, upset.sightings)
-  if upset.sightings == 1 {
-    put(edit line, edit size, " read\n")
-  } else {
-    put(edit line, edit size, " reads\n")
+  match upset.sightings {
+    1 => put(edit line, edit size, "1 read\n")
+    2..=999 => {
+      put_small_decimal(edit line, edit size, upset.sightings)
+      put(edit line, edit size, " reads\n")
+    }
+    else => put(edit line, edit size, "{Int(upset.sightings).with_commas()} reads\n")
   }
 
   at += size

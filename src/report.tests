@@ -1,0 +1,37 @@
+import ./layout { bit_name }
+import ./packed { Packed }
+
+const widest = "size 256TiB\nbank a47..a20\nrow a19..a10 ~a9^a40\ncolumn a8..a0 b2..b0"
+const one_row = "size 256TiB\nrow\ncolumn a47..a0 b2..b0"
+
+fn plain_description(upset: Entry, chip: Layout) -> Text {
+  cell = chip.grid.cell(upset.place)
+  place = "bank {cell.bank} row {cell.row} column {cell.column}"
+  reads = Int(upset.sightings).with_noun("read", "reads")
+  "{bit_name(chip.bit(upset.place))} is {Int(upset.value)} at {place}, wrong in {reads}"
+}
+
+fn expect_plain_words(upsets: [Entry], chip: Layout) {
+  var list = Packed(), bits = "", clusters = "", out = List<u8>()
+  for upset in upsets {
+    list.push(upset)
+    bits.add("lead {plain_description(upset, chip)}\n")
+    if upset.cluster_size > 0 { clusters.add("lead {upset.cluster_size} bits\n") }
+    clusters.add("    {plain_description(upset, chip)}\n")
+  }
+
+  parts = list.blocks.map(block => Part.bits("lead ", block))
+    + list.blocks.map(block => Part.clusters("lead ", block))
+  size = word(parts, chip, edit out)
+  expect out[..size].utf8() == bits + clusters
+}
+
+test "any upsets are worded as plain formatting words them" (upsets: List<Entry>) {
+  for map in [widest, one_row] { expect_plain_words(upsets, layout.parse(map)) }
+}
+
+test "a thousand reads or more have commas, and the longest line fits" {
+  sightings: u32 = each(1, 9, 10, 999, 1000, 6000, u32.max_value())
+  upset = Entry { place: (1 << 51) - 1, value: true, sightings, cluster_size: u32.max_value() }
+  expect_plain_words([upset], layout.parse(each(widest, one_row)))
+}
