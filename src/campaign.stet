@@ -7,11 +7,13 @@ import ./pattern { Pattern }
 import ./pieces { Comparison, Differences, Piece, max_read }
 import ./plan { Source, Test }
 import ./runs { RunRule }
+import ./scan { max_window }
 import ./sorter { Sorter, Survey }
 import ./tracker { Read }
 
-// What a write put in the memory.
-type Fill = repeat(Pattern) | image(Image)
+// What a write put in the memory. A Pattern takes at least a window's memory, and a plan may have
+// thousands of short ones, so each is made only while it's needed.
+type Fill = short(List<u8>) | long(Pattern) | image(Image)
 
 // A read of the plan, and the position in `fills` of what was written before it.
 data Step { read: Read, dump: Image, fill: Size }
@@ -28,7 +30,8 @@ pub fn Campaign.open(folder: Path, tests: [Test], memory_size: Size, max_open: I
       fill = fills.get_or_insert(write.source, campaign.fills.size)
       if fill == campaign.fills.size {
         campaign.fills.push(match write.source {
-          :repeat(bytes) => :repeat(Pattern.repeating(bytes))
+          :repeat(bytes) if bytes.size < max_window => :short(bytes)
+          :repeat(bytes) => :long(Pattern.repeating(bytes))
           :image(name) => :image(campaign.open_image(folder, name, max_open))
         })
       }
@@ -85,20 +88,32 @@ pub fn Campaign.compare(self, rule: RunRule, piece_size: Size) -> Sorter {
 fn Campaign.follow_pieces(self, rule: RunRule) -> List<Haul> {
   var survey = Survey(@steps.size), buffer = List.filled(min(@memory_size, max_read), u8(0))
 
-  // The piece's part of the latest pattern file, which a later write often uses again.
-  var excerpt = Pattern.repeating([0])
+  // The latest short pattern, and the piece's part of the latest file, which is often used again.
+  var short = Pattern.repeating([0]), short_fill: Size? = none, excerpt = Pattern.repeating([0])
   while Dealer.next() is some(piece) {
     var excerpt_fill: Size? = none
     for step in @steps {
-      if @fills[step.fill] is :image(image) and excerpt_fill != step.fill {
-        excerpt = excerpt.into_excerpt(piece.view_start, piece.view_end, (edit bytes) => {
-          image.read(piece.view_start, edit bytes)
-        })
+      match @fills[step.fill] {
+        :short(bytes) if short_fill != step.fill => {
+          short = Pattern.repeating(bytes)
+          short_fill = step.fill
+        }
+        :image(image) if excerpt_fill != step.fill => {
+          excerpt = excerpt.into_excerpt(piece.view_start, piece.view_end, (edit bytes) => {
+            image.read(piece.view_start, edit bytes)
+          })
 
-        excerpt_fill = step.fill
+          excerpt_fill = step.fill
+        }
+        else => {}
       }
 
-      pattern = if @fills[step.fill] is :repeat(repeating) { repeating } else { excerpt }
+      pattern = match @fills[step.fill] {
+        :short(_) => short
+        :long(long) => long
+        :image(_) => excerpt
+      }
+
       survey.add(compare_piece(step.dump, piece, pattern, rule, edit buffer), pattern, step.read)
     }
 

@@ -1,4 +1,5 @@
 import cli
+import cores
 import io
 import system
 import ./campaign { Campaign }
@@ -31,7 +32,7 @@ fn run(options: Options, piece_size: Size?, max_open: Int) -> u8 {
   tests = files.load_plan(folder)
   rule = RunRule { min_bytes: options.run, max_gap: options.gap }
   findings = Campaign.open(folder, tests, layout.size, max_open)
-    .compare(rule, piece_size else pieces.best_size(rule, layout.size))
+    .compare(rule, piece_size else pieces.best_size(rule, layout.size, cores.count()))
     .finish(layout, options.reach, lists_events: not options.counts)
   report.print(tests, findings, layout, lists_events: not options.counts) catch e {
     return io.report(3, "upsets: the output is incomplete: {e}")

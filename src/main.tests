@@ -90,6 +90,13 @@ test "the options change what's a neighbor and what's a run" with scenarios {
   })
 }
 
+test "a pattern may be longer than a window, and than the memory" with scenarios {
+  with_tool(() => {
+    write_file("d/plan.txt", plan_text.replace("55aa", "55aa".repeat(scan.max_window / 2) + "00"))
+    expect run_command("map d") == CommandResult { stdout: title + events + counts }
+  })
+}
+
 fn refused(message: Str) -> CommandResult {
   CommandResult { exit_code: 2, stderr: "upsets: {message}\n" }
 }
@@ -220,7 +227,13 @@ fn irradiate(edit chip: Chip, edit dumps: List<model.Dump>) -> List<Int> {
     for step in 0..chip.rng.between(1, 3) {
       unit = units[chip.rng.below(units.size)]
       written = List.filled_by(model.memory_size, i => unit[i % unit.size])
-      text.add("write {codec.hex(unit)}\n")
+      if chip.rng.chance(0.3) {
+        write_file("d/{codec.hex(unit)}", written)
+        text.add("write-file {codec.hex(unit)}\n")
+      } else {
+        text.add("write {codec.hex(unit)}\n")
+      }
+
       chip.cells = written
       writes[test] += 1
       for _ in 0..chip.rng.between(Int(step == 0), 3) {

@@ -26,9 +26,11 @@ fn margin(rule: RunRule, memory_size: Size) -> Size {
   min(Int(rule.min_bytes).checked_mul(rule.max_gap + 1) else memory_size, memory_size)
 }
 
-// Margins are read twice, so a rule that needs wide ones gets larger pieces.
-pub fn best_size(rule: RunRule, memory_size: Size) -> Size {
-  max(usual_size, 8 * margin(rule, memory_size))
+// Margins are read twice, so a rule that needs wide ones gets larger pieces, as long as that leaves
+// one for each core.
+pub fn best_size(rule: RunRule, memory_size: Size, cores: Int) -> Size {
+  margin = margin(rule, memory_size)
+  max(usual_size, max(margin, min(8 * margin, memory_size.ceil_div(cores))))
 }
 
 // How a piece differs from its pattern. Each of its differing bytes is either in one of the `runs`

@@ -52,5 +52,5 @@ test "no bit is lost, and it doesn't matter where a dump is cut" (
 }
 
 test "the widest rule makes the whole memory one piece" {
-  expect best_size(RunRule { min_bytes: 1 << 48, max_gap: 1 << 56 }, 1 << 30) >= 1 << 30
+  expect best_size(RunRule { min_bytes: 1 << 48, max_gap: 1 << 56 }, 1 << 30, 4) >= 1 << 30
 }
