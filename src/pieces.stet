@@ -39,7 +39,7 @@ pub fn best_size(rule: RunRule, memory_size: Size, cores: Int) -> Size {
 pub data Differences { runs: List<Chain>, marks: List<Mark> }
 
 pub fn Differences.bits(self) -> Int {
-  tested claim result == @runs.sum(run => run.bits) + bits_in(@marks)
+  claim result == @runs.sum(run => run.bits) + bits_in(@marks)
 
   @runs.sum(run => run.bits) + @marks.sum(mark => Int(mark.bits.count_ones()))
 }
@@ -103,7 +103,7 @@ fn Comparison.own_part(self, run: Chain) -> Chain? {
 // Puts the runs of all a dump's pieces in order. The parts of a run that crosses an edge overlap,
 // and are joined.
 pub fn join_runs(take parts: List<Chain>) -> List<Chain> {
-  tested claim result.sum(run => run.bits) == (old parts).sum(run => run.bits)
+  claim result.sum(run => run.bits) == (old parts).sum(run => run.bits)
 
   parts.sort_by_int(part => part.first)
   var whole = List<Chain>()

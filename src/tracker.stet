@@ -68,13 +68,29 @@ spec fn may_be_stuck(
   }
 }
 
+spec fn was_seen(upset: Upset, earlier: [Upset]) -> Bool {
+  any before in earlier {
+    before.bit == upset.bit and before.value == upset.value and before.write == upset.write
+  }
+}
+
+// The upsets differ at most in their sightings, and in when they're due.
+spec fn same_verdicts(upsets: [Upset], earlier: [Upset]) -> Bool {
+  upsets.size == earlier.size and every i in 0..upsets.size {
+    upsets[i].bit == earlier[i].bit
+      and upsets[i].value == earlier[i].value
+      and upsets[i].write == earlier[i].write
+      and upsets[i].is_stuck == earlier[i].is_stuck
+  }
+}
+
 // Takes the next read of the plan, which was compared with `pattern`.
 pub fn Tracker.observe(edit self, found: Differences, pattern: Pattern, read: Read) {
   // Each differing bit outside the runs is counted exactly once, and no earlier count is lost.
-  tested claim @sightings() == old @sightings() + bits_in(found.marks)
+  claim @sightings() == old @sightings() + bits_in(found.marks)
 
   // A bit is called stuck only after it has survived a rewrite.
-  tested claim every upset in @upsets {
+  claim every upset in @upsets {
     if upset.is_stuck { may_be_stuck(upset, old @upsets, found.marks, pattern, read) }
   }
 
@@ -85,15 +101,32 @@ pub fn Tracker.observe(edit self, found: Differences, pattern: Pattern, read: Re
   var wrong = wrong_bits(found.marks)
   if not is_after_write and not @upsets.is_empty() { @see_persisting(edit wrong, read) }
   @make_room(wrong.size)
-  for bit in wrong { @see(bit, not written_value(pattern, bit), read) }
+  for at, bit in wrong {
+    invariant @sightings() + wrong.size - at == old @sightings() + bits_in(found.marks)
+    invariant every upset in @upsets {
+      if upset.is_stuck { may_be_stuck(upset, old @upsets, found.marks, pattern, read) }
+    }
+
+    invariant every upset in @upsets { upset.write == read.write or was_seen(upset, old @upsets) }
+
+    @see(bit, not written_value(pattern, bit), read)
+  }
 }
 
 // Counts most of the bits that have stayed wrong since the last write, and removes them from
 // `wrong`. This is a shortcut for `see`, in which it's hard to predict whether a bit is new. It has
 // no branch.
 fn Tracker.see_persisting(edit self, edit wrong: List<Bit>, read: Read) {
+  claim @sightings() + wrong.size == old @sightings() + old wrong.size
+  claim same_verdicts(@upsets, old @upsets)
+  claim every bit in wrong { (old wrong).has(bit) }
+
   var kept: Size = 0
   for i in 0..wrong.size {
+    invariant kept <= i and @sightings() + kept == old @sightings() + i
+    invariant same_verdicts(@upsets, old @upsets)
+    invariant every each in wrong { (old wrong).has(each) }
+
     bit = wrong[i]
     edit upset = @upsets[max(@slots[@first_slot(bit)], 1) - 1]
     persists = (upset.bit == bit) & (upset.due == read.number) & (upset.write == read.write)
@@ -108,9 +141,15 @@ fn Tracker.see_persisting(edit self, edit wrong: List<Bit>, read: Read) {
 
 // Works out which upsets the new pattern would show.
 fn Tracker.rewrite(edit self, pattern: Pattern, read: Read) {
+  claim @sightings() == old @sightings()
+  claim same_verdicts(@upsets, old @upsets)
+
   @write = read.write
   @forget_ended(read)
   for at in @open {
+    invariant @sightings() == old @sightings()
+    invariant same_verdicts(@upsets, old @upsets)
+
     edit upset = @upsets[at]
     upset.due = if written_value(pattern, upset.bit) == upset.value { not_due } else { read.number }
   }
@@ -118,8 +157,14 @@ fn Tracker.rewrite(edit self, pattern: Pattern, read: Read) {
 
 // A read says nothing about a bit that's inside a run.
 fn Tracker.excuse_hidden(edit self, runs: [Chain], read: Read) {
+  claim @sightings() == old @sightings()
+  claim same_verdicts(@upsets, old @upsets)
+
   @forget_ended(read)
   for at in @open {
+    invariant @sightings() == old @sightings()
+    invariant same_verdicts(@upsets, old @upsets)
+
     edit upset = @upsets[at]
     address = upset.bit / 8
     next = runs.partition_point(run => run.last < address)
@@ -175,6 +220,8 @@ inline fn Tracker.see(edit self, bit: Bit, value: Bool, read: Read) {
 
 // The slot that has a bit's latest upset, or else the empty one that would.
 inline fn Tracker.slot_of(self, bit: Bit) -> Size {
+  claim @slots[result] == 0 or @upsets[@slots[result] - 1].bit == bit
+
   var slot = @first_slot(bit)
   while @slots[slot] != 0 and @upsets[@slots[slot] - 1].bit != bit {
     slot = (slot + 1) & (@slots.size - 1)
@@ -188,6 +235,8 @@ inline fn Tracker.first_slot(self, bit: Bit) -> Size {
 }
 
 fn Tracker.make_room(edit self, more: Size) {
+  claim @upsets == old @upsets
+
   if @slots.size >= 4 * (@upsets.size + more) { return }
 
   @empty_slots(@upsets.size + more)
