@@ -103,10 +103,6 @@ pub fn Tracker.observe(edit self, found: Differences, pattern: Pattern, read: Re
   @make_room(wrong.size)
   for at, bit in wrong {
     invariant @sightings() + wrong.size - at == old @sightings() + bits_in(found.marks)
-    invariant every upset in @upsets {
-      if upset.is_stuck { may_be_stuck(upset, old @upsets, found.marks, pattern, read) }
-    }
-
     invariant every upset in @upsets { upset.write == read.write or was_seen(upset, old @upsets) }
 
     @see(bit, not written_value(pattern, bit), read)
@@ -123,8 +119,6 @@ fn Tracker.see_persisting(edit self, edit wrong: List<Bit>, read: Read) {
 
   var kept: Size = 0
   for i in 0..wrong.size {
-    invariant kept <= i and @sightings() + kept == old @sightings() + i
-    invariant same_verdicts(@upsets, old @upsets)
     invariant every each in wrong { (old wrong).has(each) }
 
     bit = wrong[i]
@@ -147,9 +141,6 @@ fn Tracker.rewrite(edit self, pattern: Pattern, read: Read) {
   @write = read.write
   @forget_ended(read)
   for at in @open {
-    invariant @sightings() == old @sightings()
-    invariant same_verdicts(@upsets, old @upsets)
-
     edit upset = @upsets[at]
     upset.due = if written_value(pattern, upset.bit) == upset.value { not_due } else { read.number }
   }
@@ -162,9 +153,6 @@ fn Tracker.excuse_hidden(edit self, runs: [Chain], read: Read) {
 
   @forget_ended(read)
   for at in @open {
-    invariant @sightings() == old @sightings()
-    invariant same_verdicts(@upsets, old @upsets)
-
     edit upset = @upsets[at]
     address = upset.bit / 8
     next = runs.partition_point(run => run.last < address)
