@@ -1,5 +1,5 @@
 // Carries out a plan. Each core takes a piece of the memory and follows it through every dump, so
-// what's known about that piece stays in the core's cache, and no file is ever held whole.
+// what's known about that piece stays in the core's cache, and files needn't be held whole.
 import cores
 import ./events { Haul }
 import ./files { Image }

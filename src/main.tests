@@ -27,6 +27,7 @@ fn with_program(program: concurrent fn() -> u8, scene: fn()) {
   scenarios.run(
     program,
     autostart: false,
+    settings: ["STET_CORES=3"],
     files: [
       ("map", map),
       ("d/plan.txt", plan_text),
@@ -131,17 +132,28 @@ test "a mistake in the map or the plan is reported with its place" with scenario
   })
 }
 
+fn expect_right_or_refused(right: CommandResult) {
+  result = simulate(() => run_command("map d"))
+  match result.exit_code {
+    2 => expect result.stdout == "" and result.stderr.starts_with("upsets: ")
+    3 => expect result.stderr.starts_with("upsets: the output is incomplete")
+    137 => expect right.stdout.starts_with(result.stdout)  // The simulation killed it.
+    else => expect result == right
+  }
+}
+
 test "whatever fails, the report is right, missing or said to be incomplete" with scenarios {
-  with_tool(() => {
-    right = run_command("map d")
-    result = simulate(() => run_command("map d"))
-    match result.exit_code {
-      2 => expect result.stdout == "" and result.stderr.starts_with("upsets: ")
-      3 => expect result.stderr.starts_with("upsets: the output is incomplete")
-      137 => expect right.stdout.starts_with(result.stdout)  // The simulation killed it.
-      else => expect result == right
-    }
-  })
+  with_tool(() => expect_right_or_refused(run_command("map d")))
+}
+
+test "so it is when several cores share the pieces, and open each file again for each"
+    with scenarios {
+  with_program(
+    () => command(5, max_open: 0),
+    () => {
+      expect_right_or_refused(CommandResult { stdout: title + events + counts })
+    },
+  )
 }
 
 test "a dump or a pattern that changes while it's being read gives no counts" with scenarios {

@@ -8,6 +8,7 @@ import subprocess
 MIB = 1 << 20
 SIZE = 48 * MIB + 77  # This ends in part of a block.
 ROW = 4096
+PIECE = 252 * 1024  # This is usual_size in src/pieces.stet.
 
 rng = random.Random(1)
 os.mkdir("dumps")
@@ -25,9 +26,12 @@ singles = sites[:100_000] + [0, 128 * 1024 - 1, 128 * 1024 + ROW * 2, SIZE - 1]
 clusters = [site + step for site in sites[100_000:101_000] for step in (0, 1, ROW + 2)]
 stuck = sites[101_000:101_500]
 
-# The last of these is a byte too short to be a run. It spans two rows, so it makes two clusters.
+# The last of each of these lists is a byte too short to be a run. It spans two rows, so it makes two
+# clusters. The second list's cross the edges of pieces.
 runs = [range(4 * MIB - 8, 4 * MIB + 8), range(8 * MIB - 1, 8 * MIB + 127, 8),
         range(12 * MIB - 1000, 12 * MIB + 1), range(16 * MIB - 8, 16 * MIB + 7)]
+runs += [range(65 * PIECE - 8, 65 * PIECE + 8), range(130 * PIECE - 1, 130 * PIECE + 127, 8),
+         range(195 * PIECE - 8, 195 * PIECE + 7)]
 
 pattern = (b"\x55\xaa\x0f" * (SIZE // 3 + 1))[:SIZE]
 image = bytearray(rng.randbytes(SIZE))
@@ -59,9 +63,9 @@ expected = f"""
     test beam: 2 writes, 4 reads
     category events bits differing
     single 100004 100004 300012
-    cluster 1002 3015 6015
+    cluster 1004 3030 6030
     stuck 500 500 2000
-    readout 3 1033 1033
+    readout 5 1065 1065
     total {beam_total}
     test dead: 1 write, 1 read
     category events bits differing

@@ -28,6 +28,16 @@ expect_text out 'differing bits in all tests: 1'
 expect_exit 2 "$PROGRAM" map missing
 expect_text err 'no such file or folder'
 
+# A plan may name more dumps than can be open at once.
+for _ in $(seq 200); do echo 'read first'; done >> dumps/plan.txt
+expect_exit 0 sh -c 'ulimit -n 64 && exec "$PROGRAM" map dumps'
+expect_text out 'wrong in 201 reads'
+
+if [ -w /dev/full ]; then
+  expect_exit 3 sh -c 'exec "$PROGRAM" map dumps > /dev/full'
+  expect_text err 'the output is incomplete'
+fi
+
 # A named pipe is refused, and not waited for.
 rm dumps/first
 mkfifo dumps/first
