@@ -35,5 +35,6 @@
   readout fault in every read, and not stuck bits.
 - Events are listed by category, then by read, and then by bank, row and column, or for runs by address.
 - Test names are unique. A file's name has no `.` or `..` part, and no link may lead out of the folder.
-- A dump that changes while it's being read is an error.
+- All the dumps and pattern files are read side by side, so one that changes before the last has been
+  read is an error.
 - A memory has at most 256 TiB. Its size needn't be a power of two, and K, M and G are powers of 1,024.

@@ -85,28 +85,36 @@ It needs one term for each address bit and three more, and is refused if two bit
 | `~a1`, `~a1^a4` | The inverse. |
 
 ## Speed
-On four cores with AVX2, and with the files in the page cache:
+On four cores with AVX-512, and with the files in the page cache:
 
 | Input | Time | Memory |
 |-|-|-|
-| Four dumps of 1 GiB, with 10,000 flips | 0.2 s | 13 MB |
-| The same with 4 million flips, all listed | 1.6 s | 300 MB |
-| One dump of 1 GiB that's all garbage | 1.7 s | 13 MB |
+| A campaign of 32 dumps of 256 MiB, with 2.6 million flips, and `--counts` | 0.45 s | 15 MB |
+| The same with every event listed to a file, which takes 217 MB | 0.5 s | 16 MB |
+| The same plan six times over, all listed | 2.9 s | 64 MB |
+| One dump of 1 GiB that's all garbage | 0.08 s | 4 MB |
 
-Dumps are streamed. Each flip takes about 80 bytes, and a `write-file` pattern is held whole.
+[bench/campaign.py](bench/campaign.py) writes that campaign. Just reading its dumps takes 0.3 s.
+
+Each core follows 252 KiB of addresses at a time through all the dumps, so dumps and `write-file`
+patterns are streamed. Each flip takes about 3 bytes, and 12 more while its read is being sorted. The
+pieces overlap by `--run` times one more than `--gap`, so if that comes to megabytes, the program
+takes more time and memory, and may hold a pattern whole.
 
 ## What's proved, and what isn't
 **Proved,** for every input:
-- Separating the long runs from the other differences, and joining the pieces of a dump, leaves the
-  count of differing bits unchanged.
-- Following bits across reads adds exactly as many sightings as there are differing bits outside the
-  runs, and loses no earlier one.
+- Adding a differing byte, or a block of them, to the runs or to the other differences adds just its
+  bits to the count, and joining the parts of runs from different pieces leaves the count unchanged.
+  Finding those bytes, and leaving out the ones where pieces overlap, are only tested.
+- Following a piece's bits across reads adds exactly as many sightings as there are differing bits
+  outside the runs, and loses no earlier one.
 - A bit becomes stuck only in a read where it has the wrong value that it had under another write.
   Telling which write each read follows, and looking up what was written, are only tested.
 
 **Checked on every run:** each test's four categories add up to the bits that its comparisons found.
 
-**Only tested:** that the SIMD comparison agrees with a plain loop, that a flip which persists counts
-once, that a bit which survives a rewrite is always called stuck, where runs begin and end, which
-flips form a cluster, and that bad maps, plans and dumps are refused. The whole report is compared
-with a plain model on simulated chips, and the built program is run on dumps of 48 MiB with known events.
+**Only tested:** that the SIMD comparison agrees with a plain loop, that it doesn't matter where the
+pieces are cut, that a flip which persists counts once, that a bit which survives a rewrite is always
+called stuck, where runs begin and end, which flips form a cluster, that events are stored and worded
+faithfully, and that bad maps, plans and dumps are refused. The whole report is compared with a plain
+model on simulated chips, and the built program is run on dumps of 48 MiB with known events.
