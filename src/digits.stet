@@ -1,8 +1,6 @@
 // Writes text and numbers into a buffer, eight digits at a time and with no branch on their count.
 // Each call moves `at` past what it wrote, and may spoil the eight bytes after that.
 
-import hint
-
 pub inline fn put(edit out: [u8], edit at: Size, text: [u8]) {
   out[at..][..text.size].copy_from(text)
   at += text.size
@@ -10,7 +8,6 @@ pub inline fn put(edit out: [u8], edit at: Size, text: [u8]) {
 
 pub inline fn put_decimal(edit out: [u8], edit at: Size, n: Size) {
   if n >= 100_000_000 {
-    hint.cold_path()
     put(edit out, edit at, "{n}")
   } else {
     digits = decimal_digits(u64(n))
