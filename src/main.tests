@@ -137,7 +137,8 @@ fn expect_right_or_refused(right: CommandResult) {
   match result.exit_code {
     2 => expect result.stdout == "" and result.stderr.starts_with("upsets: ")
     3 => expect result.stderr.starts_with("upsets: the output is incomplete")
-    137 => expect right.stdout.starts_with(result.stdout)  // The simulation killed it.
+    // The simulation sent it SIGKILL or SIGTERM.
+    137 | 143 => expect right.stdout.starts_with(result.stdout)
     else => expect result == right
   }
 }
