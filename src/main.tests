@@ -98,6 +98,26 @@ test "a pattern may be longer than a window, and than the memory" with scenarios
   })
 }
 
+// No shorter pattern gives the same bytes, so each of them has to be kept, in its place.
+test "a pattern of any length is compared whole, and repeats from address 0" with scenarios {
+  period = each(scan.max_window - 1, scan.max_window, scan.max_window + 1, 20_000, 70_000)
+  piece_size: Size? = each(none, 25_000)
+  var rng = random.new(1)
+  unit = rng.bytes(period)
+  perfect = List.filled_by(64 * 1024, i => unit[i % period])
+  var flipped = copy perfect
+  flipped[0xfffe] ^= 1
+  scenarios.run(() => command(piece_size, 9), autostart: false, () => {
+    write_file("map", "size 64KiB\nrow a15..a0\ncolumn b2..b0")
+    write_file("d/plan.txt", "test long\nwrite {codec.hex(unit)}\nread perfect\nread flipped")
+    write_file("d/perfect", perfect)
+    write_file("d/flipped", flipped)
+    printed = run_command("map d").stdout
+    expect printed.ends_with("differing bits in all tests: 1\n")
+    expect printed.contains("single in flipped: 0xfffe.0 is {flipped[0xfffe] & 1} at")
+  })
+}
+
 fn refused(message: Str) -> CommandResult {
   CommandResult { exit_code: 2, stderr: "upsets: {message}\n" }
 }
