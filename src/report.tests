@@ -1,3 +1,4 @@
+import server/scenarios { CommandResult, run_command }
 import ./layout { bit_name }
 import ./packed { Packed }
 
@@ -34,4 +35,19 @@ test "a thousand reads or more have commas, and the longest line fits" {
   sightings: u32 = each(1, 9, 10, 999, 1000, 6000, u32.max_value())
   upset = Entry { place: (1 << 51) - 1, value: true, sightings, cluster_size: u32.max_value() }
   expect_plain_words([upset], layout.parse(each(widest, one_row)))
+}
+
+// Each line is shorter than the one before, so a buffer that's used again has stale bytes.
+test "each batch is printed once and in order, however full the last round is" with scenarios {
+  count = each(0..=3 * round_size + 1)
+  texts = List.filled_by(count, i => "{i}{"-".repeat(2 * (count - i))}\n")
+  scenarios.run(() => print_as_batches(texts), autostart: false, () => {
+    expect run_command("") == CommandResult { stdout: texts.join("") }
+  })
+}
+
+fn print_as_batches(texts: [Text]) -> u8 {
+  parts = texts.map(text => Part.text(text))
+  print_batches(parts.chunks(1).list(), layout.parse(one_row)) catch _ { return 1 }
+  0
 }

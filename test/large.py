@@ -1,6 +1,7 @@
 #!/usr/bin/env python3
-# Plants known events in large dumps, and checks the built program's counts. The dumps are large
-# enough to be split among the cores, and some events lie across those splits.
+# Plants known events in large dumps, and checks every line of the built program's report. The dumps
+# are large enough to be split among the cores, and some events lie across those splits.
+import itertools
 import os
 import random
 import subprocess
@@ -78,11 +79,55 @@ expected = f"""
 """
 
 
-def run(options, cores):
+def report(options, cores):
     return subprocess.run([os.environ["PROGRAM"], "map", "dumps", *options], check=True, text=True,
                           stdout=subprocess.PIPE, env={**os.environ, "STET_CORES": cores}).stdout
 
 
-counts = run(["--counts"], "4")
+def describe(address, reads):
+    """Words an inverted bit 0. In this map, those cells are in the order of their addresses."""
+    return (f"{address:#x}.0 is {~pattern[address] & 1} at bank 0 row {address // ROW} "
+            f"column {address % ROW}, wrong in {reads}")
+
+
+def planted_events():
+    """Yields the line that each planted event should have, in order."""
+    for address in sorted(singles):
+        yield f"  single in a: {describe(address, '3 reads')}"
+    groups = [(clusters[i:i + 3], "2 reads") for i in range(0, len(clusters), 3)]
+    groups += [(list(row), "1 read") for run in runs if len(run) < 16 for row in (run[:8], run[8:])]
+    for group, reads in sorted(groups):
+        yield f"  cluster in b: {len(group)} bits"
+        for address in group:
+            yield f"    {describe(address, reads)}"
+    for address in sorted(stuck):
+        yield f"  stuck in a: {describe(address, '4 reads')}"
+    for run in sorted((run for run in runs if len(run) >= 16), key=min):
+        yield f"  readout in b: {run[0]:#x} to {run[-1]:#x}, {len(run)} bits in {len(run)} bytes"
+
+
+def expect_lines(printed, lines):
+    for number, (found, wanted) in enumerate(itertools.zip_longest(printed.splitlines(), lines)):
+        assert found == wanted, f"line {number + 1} is {found!r}, and should be {wanted!r}"
+
+
+counts = report(["--counts"], "4")
 assert counts.split() == expected.split(), counts
-assert run([], "4") == run([], "1"), "the report depends on the number of cores"
+
+listing = []
+for line in counts.splitlines():
+    listing.append(line)
+    if line.startswith("test beam"):
+        listing += planted_events()
+    elif line.startswith("test dead"):
+        listing.append(f"  readout in e: 0x0 to {SIZE - 1:#x}, {8 * SIZE} bits in {SIZE} bytes")
+
+listed = report([], "4")
+expect_lines(listed, listing)
+assert listed == report([], "1"), "the report depends on the number of cores"
+
+# A wide gap makes pieces that take several reads each, and chains that cross them.
+for gap in ("3000", "100000"):
+    wide = report(["--counts", "--gap", gap], "4")
+    totals = [int(line.split()[1]) for line in wide.splitlines() if line.startswith("  total")]
+    assert totals == [beam_total, 8 * SIZE], wide
