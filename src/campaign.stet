@@ -5,7 +5,7 @@ import ./events { Haul }
 import ./files { Image }
 import ./pattern { Pattern }
 import ./pieces { Comparison, Differences, Piece, max_read }
-import ./plan { Source, Test }
+import ./plan { PlannedRead, Source, Test, reads_after, reads_into, reads_of, writes_in }
 import ./runs { RunRule }
 import ./scan { max_window }
 import ./sorter { Sorter, Survey }
@@ -21,12 +21,45 @@ data Step { read: Read, dump: Image, fill: Size }
 // Writes that are alike share a fill.
 pub type Campaign { memory_size: Size, fills: List<Fill> = [], steps: List<Step> = [] }
 
+spec fn Fill.is_from(self, source: Source, folder: Path) -> Bool {
+  match self {
+    :short(bytes) => source is :repeat(unit) and bytes == unit
+    :long(pattern) => source is :repeat(unit) and pattern.is_repeating(unit)
+    :image(image) => source is :image(name) and image.is_named(folder, name)
+  }
+}
+
+// There's a step for each read, in order, with its dump and the whole pattern that was written
+// before it. The write numbers are all that tell the tracker of a rewrite.
+spec fn carries_out(steps: [Step], fills: [Fill], reads: [PlannedRead], folder: Path) -> Bool {
+  steps.size == reads.size and every i, step in steps {
+    step.read.number == i
+      and step.read.test == reads[i].test
+      and step.read.write == reads[i].write
+      and step.dump.is_named(folder, reads[i].dump)
+      and step.fill < fills.size
+      and fills[step.fill].is_from(reads[i].source, folder)
+  }
+}
+
 // Checks every file that the plan names, in order, and keeps at most `max_open` of them open.
 pub fn Campaign.open(folder: Path, tests: [Test], memory_size: Size, max_open: Int) -> Campaign {
+  claim if succeeds {
+    carries_out(result.steps, result.fills, reads_of(tests), folder)
+  }
+
   var campaign = Campaign { memory_size }, fills = Map<Source, Size>()
   var next = Read { test: 0, write: 0, number: 0 }
-  for test in tests {
-    for write in test.writes {
+  for t, test in tests {
+    invariant next.test == t and next.write == writes_in(tests[..t])
+    invariant campaign.has_opened(reads_of(tests[..t]), next, fills, folder)
+
+    for w, write in test.writes {
+      spec earlier = reads_of(tests[..t]) + reads_after(test.writes[..w], t, writes_in(tests[..t]))
+
+      invariant next.test == t and next.write == writes_in(tests[..t]) + w
+      invariant campaign.has_opened(earlier, next, fills, folder)
+
       fill = fills.get_or_insert(write.source, campaign.fills.size)
       if fill == campaign.fills.size {
         campaign.fills.push(match write.source {
@@ -36,7 +69,11 @@ pub fn Campaign.open(folder: Path, tests: [Test], memory_size: Size, max_open: I
         })
       }
 
-      for name in write.dumps {
+      for d, name in write.dumps {
+        spec done = earlier + reads_into(write.dumps[..d], t, next.write, write.source)
+
+        invariant campaign.has_opened(done, next, fills, folder)
+
         dump = campaign.open_image(folder, name, max_open)
         campaign.steps.push(Step { read: next, dump, fill })
         next.number += 1
@@ -49,6 +86,18 @@ pub fn Campaign.open(folder: Path, tests: [Test], memory_size: Size, max_open: I
   }
 
   campaign
+}
+
+spec fn Campaign.has_opened(
+  self,
+  reads: [PlannedRead],
+  next: Read,
+  fills: Map<Source, Size>,
+  folder: Path,
+) -> Bool {
+  carries_out(@steps, @fills, reads, folder)
+    and next.number == @steps.size
+    and every source, fill in fills { fill < @fills.size and @fills[fill].is_from(source, folder) }
 }
 
 fn Campaign.open_image(self, folder: Path, name: Str, max_open: Int) -> Image {

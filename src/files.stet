@@ -30,7 +30,13 @@ pub fn max_open() -> Int {
 // open, so one that has no `file` is opened again for each use.
 pub type Image { path: Path, stat: Stat, file: io.File? }
 
+pub spec fn Image.is_named(self, folder: Path, name: Text) -> Bool {
+  name.size <= Size.max_items() and folder.inside(name) == @path
+}
+
 pub fn Image.open(folder: Path, name: Str, memory_size: Size, stays_open: Bool) -> Image {
+  claim if succeeds { result.is_named(folder, name) }
+
   path = path_in(folder, name)
   file = io.open(path)
   stat = file.stat()

@@ -12,6 +12,29 @@ pub type Source = repeat(List<u8>) | image(Text)
 
 pub fn Test.dumps(self) -> List<Text> { @writes.flat_map(write => write.dumps) }
 
+// A read, its test, and the latest write before it. Both count from 0 through the whole plan.
+pub spec data PlannedRead { test: Int, write: Int, source: Source, dump: Text }
+
+// All of a plan's reads, in order.
+pub spec fn reads_of(tests: [Test]) -> [PlannedRead] {
+  last = tests.last() else return []
+  earlier = tests[..tests.size - 1]
+  reads_of(earlier) + reads_after(last.writes, earlier.size, writes_in(earlier))
+}
+
+pub spec fn writes_in(tests: [Test]) -> Int { tests.sum(test => test.writes.size) }
+
+pub spec fn reads_after(writes: [Write], test: Int, first_write: Int) -> [PlannedRead] {
+  last = writes.last() else return []
+  earlier = writes[..writes.size - 1]
+  reads_after(earlier, test, first_write)
+    + reads_into(last.dumps, test, first_write + earlier.size, last.source)
+}
+
+pub spec fn reads_into(dumps: [Text], test: Int, write: Int, source: Source) -> [PlannedRead] {
+  dumps.map(dump => PlannedRead { test, write, source, dump })
+}
+
 pub fn parse(text: Str) -> List<Test> {
   var tests = List<Test>(), names = Set<Text>()
   for line in lines.split(text) {
