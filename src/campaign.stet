@@ -4,10 +4,10 @@ import cores
 import ./events { Haul }
 import ./files { Image }
 import ./pattern { Pattern }
-import ./pieces { Comparison, Differences, Piece, max_read }
+import ./pieces { Comparison, Differences, Piece, flipped_in, max_read }
 import ./plan { PlannedRead, Source, Test, reads_after, reads_into, reads_of, writes_in }
 import ./runs { RunRule }
-import ./scan { max_window }
+import ./scan { max_window, ones_in }
 import ./sorter { Sorter, Survey }
 import ./tracker { Read }
 
@@ -20,6 +20,11 @@ data Step { read: Read, dump: Image, fill: Size }
 
 // Writes that are alike share a fill.
 pub type Campaign { memory_size: Size, fills: List<Fill> = [], steps: List<Step> = [] }
+  claim every fill in @fills {
+    if fill is :long(pattern) {
+      every end: Size { pattern.covers(0, end) }
+    }
+  }
 
 spec fn Fill.is_from(self, source: Source, folder: Path) -> Bool {
   match self {
@@ -108,6 +113,13 @@ fn Campaign.open_image(self, folder: Path, name: Str, max_open: Int) -> Image {
 type Pieces { memory_size: Size, rule: RunRule, piece_size: Size, start: Size = 0 }
 
 fn Pieces.next(edit self) -> Piece? {
+  // Each begins where the one before ended, and they go on to the end of the memory.
+  claim match result {
+    some(piece) =>
+      piece.start == old @start and piece.end == @start and piece.view_end <= @memory_size
+    none => @start == old @start and @start >= @memory_size
+  }
+
   if @start >= @memory_size { return none }
   piece = Piece(@start, min(@start + @piece_size, @memory_size), @memory_size, @rule)
   @start = piece.end
@@ -133,15 +145,49 @@ pub fn Campaign.compare(self, rule: RunRule, piece_size: Size) -> Sorter {
   Sorter(@steps.map(step => step.read.test), surveys)
 }
 
+spec fn Fill.is_given_by(self, pattern: Pattern, piece: Piece) -> Bool {
+  match self {
+    :short(bytes) => pattern.is_repeating(bytes)
+    :long(long) => pattern == long
+    :image(image) => pattern.covers(piece.view_start, piece.view_end) and every contents: List<u8> {
+      if image.holds(contents) {
+        every address in piece.view_start..piece.view_end {
+          contents.get(address) == pattern.written(address)
+        }
+      }
+    }
+  }
+}
+
+spec fn Campaign.has_kept(self, fill: Size?, pattern: Pattern) -> Bool {
+  if fill is some(at) {
+    @fills.get(at) is some(:short(bytes)) and pattern.is_repeating(bytes)
+  } else {
+    true
+  }
+}
+
 // One core's work, which goes on until no piece is left.
 fn Campaign.follow_pieces(self, rule: RunRule) -> List<Haul> {
+  // The patterns that are kept for the next step are never stale.
+  claim before compare_piece(step, piece, pattern, _, _) {
+    @fills.get(step.fill) is some(fill) and fill.is_given_by(pattern, piece)
+  }
+
   var survey = Survey(@steps.size), buffer = List.filled(min(@memory_size, max_read), u8(0))
 
   // The latest short pattern, and the piece's part of the latest file, which is often used again.
   var short = Pattern.repeating([0]), short_fill: Size? = none, excerpt = Pattern.repeating([0])
   while Dealer.next() is some(piece) {
+    invariant @has_kept(short_fill, short)
+
     var excerpt_fill: Size? = none
     for step in @steps {
+      invariant @has_kept(short_fill, short)
+      invariant if excerpt_fill is some(at) {
+        @fills.get(at) is some(fill) and fill is :image(_) and fill.is_given_by(excerpt, piece)
+      }
+
       match @fills[step.fill] {
         :short(bytes) if short_fill != step.fill => {
           short = Pattern.repeating(bytes)
@@ -163,7 +209,7 @@ fn Campaign.follow_pieces(self, rule: RunRule) -> List<Haul> {
         :image(_) => excerpt
       }
 
-      survey.add(compare_piece(step.dump, piece, pattern, rule, edit buffer), pattern, step.read)
+      survey.add(compare_piece(step, piece, pattern, rule, edit buffer), pattern, step.read)
     }
 
     survey.end_piece()
@@ -173,16 +219,37 @@ fn Campaign.follow_pieces(self, rule: RunRule) -> List<Haul> {
 }
 
 fn compare_piece(
-  dump: Image,
+  step: Step,
   piece: Piece,
   pattern: Pattern,
   rule: RunRule,
   edit buffer: [u8],
 ) -> Differences {
+  proved require pattern.covers(piece.view_start, piece.view_end)
+  claim never uses files except [files.read]
+
+  // The total is that of a plain comparison of the file's bytes at the piece's own addresses.
+  claim every contents: List<u8> {
+    if succeeds and step.dump.holds(contents) {
+      piece.end <= contents.size
+        and result.total() == ones_in(flipped_in(contents, 0, pattern)[piece.start..piece.end])
+    }
+  }
+
+  claim if succeeds { runs.are_apart(result.runs, result.marks) }
+
   var comparison = Comparison(piece, rule)
-  for at in piece.view_start..piece.view_end by max_read {
+  for at in piece.view_start..piece.view_end by buffer.size {
+    invariant comparison.piece == piece and at == piece.view_start + comparison.flipped.size
+    invariant every contents: List<u8> {
+      if step.dump.holds(contents) and at > piece.view_start {
+        at <= contents.size
+          and comparison.flipped == flipped_in(contents, 0, pattern)[piece.view_start..at]
+      }
+    }
+
     edit bytes = buffer.first_items(piece.view_end - at)
-    dump.read(at, edit bytes)
+    step.dump.read(at, edit bytes)
     comparison.add(bytes, at, pattern)
   }
 

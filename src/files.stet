@@ -29,6 +29,10 @@ pub fn max_open() -> Int {
 // A file that has the whole memory's contents. A plan may name more of them than a process can have
 // open, so one that has no `file` is opened again for each use.
 pub type Image { path: Path, stat: Stat, file: io.File? }
+  claim if @file is some(file) { file.name == @path.display() }
+
+// Every read of the file so far has agreed with `contents`.
+pub spec fn Image.holds(self, contents: [u8]) -> Bool { io.holds(@path.display(), contents) }
 
 pub spec fn Image.is_named(self, folder: Path, name: Text) -> Bool {
   name.size <= Size.max_items() and folder.inside(name) == @path
@@ -50,6 +54,12 @@ pub fn Image.open(folder: Path, name: Str, memory_size: Size, stays_open: Bool) 
 }
 
 pub fn Image.read(self, at: Size, edit into: [u8]) {
+  claim every contents: List<u8> {
+    if succeeds and into.size > 0 and @holds(contents) {
+      at + into.size <= contents.size and into == contents[at..at + into.size]
+    }
+  }
+
   size = if @file is some(file) {
     file.read_at(at, edit into)
   } else {

@@ -1,7 +1,7 @@
 // Compares one piece of a dump with its pattern, independently of the other pieces.
 import ./pattern { Pattern }
-import ./runs { Chain, Reading, RunRule }
-import ./scan { Mark, bits_in, max_window }
+import ./runs { Chain, Cut, Reading, RunRule }
+import ./scan { Mark, bits_in, max_window, ones_in }
 
 // The most bytes that the runtime reads in one system call. That much of a dump and of a pattern
 // file fit together in a core's cache.
@@ -38,51 +38,129 @@ pub fn best_size(rule: RunRule, memory_size: Size, cores: Int) -> Size {
 // has its `first` or `last` outside it, but counts only the bytes and bits that are inside.
 pub data Differences { runs: List<Chain>, marks: List<Mark> }
 
+pub spec fn Differences.total(self) -> Int { @runs.sum(run => run.bits) + bits_in(@marks) }
+
 pub fn Differences.bits(self) -> Int {
-  claim result == @runs.sum(run => run.bits) + bits_in(@marks)
+  claim result == @total()
 
   @runs.sum(run => run.bits) + @marks.sum(mark => Int(mark.bits.count_ones()))
 }
 
 pub type Comparison {
-  piece: Piece,
+  pub readonly piece: Piece,
   reading: Reading,
   // The latest chain before each edge of the piece, as far as that edge.
   at_start: Chain? = none,
   at_end: Chain? = none,
+  // What a plain comparison gives for the view so far.
+  pub readonly flipped: ProofOnly<List<u8>> = proof_only([]),
+}
+  claim @reading.ends_before(@piece.view_start + @flipped.size)
+  claim @reading.total() == ones_in(@flipped)
+  claim @piece.start > @piece.view_start + @flipped.size
+    or @reading.has_cut(@piece.cut(@piece.start, @flipped, @at_start))
+  claim @piece.end > @piece.view_start + @flipped.size
+    or @reading.has_cut(@piece.cut(@piece.end, @flipped, @at_end))
+
+spec fn Piece.cut(self, edge: Int, flipped: [u8], latest: Chain?) -> Cut {
+  size = min(max(edge - @view_start, 0), flipped.size)
+  Cut { edge, bits: ones_in(flipped[..size]), chain_bits: latest?.bits else 0 }
+}
+
+// A plain comparison of the bytes that begin at address `at`. It has a 1 for each bit that differs.
+pub spec fn flipped_in(bytes: [u8], at: Int, pattern: Pattern) -> [u8] {
+  range_list(0, bytes.size).map(i => bytes[i] ^ pattern.written(at + i))
 }
 
 pub fn Comparison.new(piece: Piece, rule: RunRule) -> Comparison {
+  claim result.piece == piece and result.flipped.is_empty()
+
   Comparison { piece, reading: Reading(rule) }
 }
 
 // Takes the next bytes of the piece's view, which begin at address `at`.
 pub fn Comparison.add(edit self, bytes: [u8], at: Size, pattern: Pattern) {
+  proved require at == @piece.view_start + @flipped.size, pattern.covers(at, at + bytes.size)
+  claim @flipped == old @flipped + flipped_in(bytes, at, pattern)
+
   start = (@piece.start - at).clamp(0, bytes.size)
   end = (@piece.end - at).clamp(0, bytes.size)
-  @compare(bytes[..start], at, pattern)
+  spec before = flipped_in(bytes[..start], at, pattern)
+  spec inside = flipped_in(bytes[start..end], at + start, pattern)
+  spec all = @flipped + flipped_in(bytes, at, pattern)
+  prove all[..@flipped.size + start] == @flipped + before
+  prove all[..@flipped.size + end] == @flipped + before + inside
+  prove all == @flipped + before + inside + flipped_in(bytes[end..], at + end, pattern)
+  compare(edit @reading, bytes[..start], at, pattern)
   if at < @piece.start { @at_start = @reading.latest }
-  @compare(bytes[start..end], at + start, pattern)
+  proof runs.can_be_cut(@reading, at + start)
+  prove @piece.start > at + bytes.size or @reading.has_cut(@piece.cut(@piece.start, all, @at_start))
+  compare(edit @reading, bytes[start..end], at + start, pattern)
   if at < @piece.end { @at_end = @reading.latest }
-  @compare(bytes[end..], at + end, pattern)
+  proof runs.can_be_cut(@reading, at + end)
+  prove @piece.end > at + bytes.size or @reading.has_cut(@piece.cut(@piece.end, all, @at_end))
+  compare(edit @reading, bytes[end..], at + end, pattern)
+  @flipped = proof_only(all)
 }
 
-fn Comparison.compare(edit self, bytes: [u8], start: Size, pattern: Pattern) {
+fn compare(edit reading: Reading, bytes: [u8], start: Size, pattern: Pattern) {
+  require start + bytes.size <= scan.max_memory_size
+  proved require reading.ends_before(start), pattern.covers(start, start + bytes.size)
+  claim reading.has_added(old reading, flipped_in(bytes, start, pattern), start)
+
+  spec flipped = flipped_in(bytes, start, pattern)
   for at in 0..bytes.size by max_window {
+    invariant reading.has_added(old reading, flipped[..at], start)
+
     read = bytes[at..].first_items(max_window)
-    @reading.compare(read, pattern.window(start + at, read.size), start + at)
+    written = pattern.window(start + at, read.size)
+    prove flipped[..at + read.size] == flipped[..at] + scan.xor(read, written)
+    reading.compare(read, written, start + at)
   }
 }
 
 // Leaves out what's in the margins.
 pub fn Comparison.finish(self) -> Differences {
+  proved require @flipped.size == @piece.view_end - @piece.view_start
+
+  // It keeps as many bits as a plain comparison finds at the piece's own addresses.
+  claim result.total()
+    == ones_in(@flipped[@piece.start - @piece.view_start..@piece.end - @piece.view_start])
+  claim runs.are_apart(result.runs, result.marks)
+
   marks = @reading.marks
   first = marks.partition_point(mark => mark.address < @piece.start)
   end = marks.partition_point(mark => mark.address < @piece.end)
-  Differences { runs: @reading.runs.filter_map(run => @own_part(run)), marks: marks[first..end] }
+  prove @cut_at_start().of_marks(marks) == bits_in(marks[..first])
+  prove @cut_at_end().of_marks(marks) == bits_in(marks[..end])
+  var parts = List<Chain>()
+  for at, run in @reading.runs {
+    spec done = @reading.runs[..at]
+
+    invariant parts.sum(each => each.bits)
+      == done.sum(each => @cut_at_end().of_run(each))
+        - done.sum(each => @cut_at_start().of_run(each))
+    invariant runs.are_apart(parts, marks)
+    invariant every each in parts {
+      every i in at..@reading.runs.size { each.last < @reading.runs[i].first }
+    }
+
+    if @own_part(run) is some(part) { parts.push(part) }
+  }
+
+  Differences { runs: parts, marks: marks[first..end] }
 }
 
+spec fn Comparison.cut_at_start(self) -> Cut { @piece.cut(@piece.start, @flipped, @at_start) }
+spec fn Comparison.cut_at_end(self) -> Cut { @piece.cut(@piece.end, @flipped, @at_end) }
+
 fn Comparison.own_part(self, run: Chain) -> Chain? {
+  claim if run.first <= run.last {
+    (result?.bits else 0) == @cut_at_end().of_run(run) - @cut_at_start().of_run(run)
+  }
+
+  claim if result is some(part) { part.first == run.first and part.last == run.last }
+
   if run.last < @piece.start or run.first >= @piece.end { return none }
 
   var part = run
