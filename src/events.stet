@@ -120,12 +120,12 @@ fn Cells.new(take lists: List<Packed>, layout: Layout) -> Cells {
   tagged.reserve_exact(lists.sum(list => list.size))
   for list in lists {
     for block in list.blocks {
-      packed.unpack(block, upset => {
+      for upset in block.unpack() {
         key = layout.key(upset.place)
         if upset.sightings >= many { many_sightings[key] = upset.sightings }
         tag = (u64(min(upset.sightings, many)) << 1) | u64(upset.value)
         tagged.push((u64(key) << tag_width) | tag)
-      })
+      }
     }
   }
 

@@ -11,7 +11,7 @@ test "sightings that don't fit in a tag are kept, in the widest memory" {
   var haul = Haul {}, listed = List<Entry>()
   haul.flips.push(flip)
   singles = sort([haul], widest, 1, lists_events: true).singles
-  packed.unpack(singles.listed.blocks[0], entry => listed.push(entry))
+  for entry in singles.listed.blocks[0].unpack() { listed.push(entry) }
   expect listed == [flip]
   expect singles.count == Count { events: 1, bits: 1, differing: sightings }
 }

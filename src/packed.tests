@@ -3,7 +3,7 @@ import random
 fn round_trip(entries: [Entry]) -> List<Entry> {
   var packed = Packed(), unpacked = List<Entry>()
   for entry in entries { packed.push(entry) }
-  for block in packed.blocks { unpack(block, entry => unpacked.push(entry)) }
+  for block in packed.blocks { unpacked.append(block.unpack().list()) }
   expect packed.size == entries.size
   unpacked
 }

@@ -5,7 +5,7 @@ import unicode
 import ./digits { put, put_decimal, put_hex, put_small_decimal }
 import ./events { Category }
 import ./layout { Layout }
-import ./packed { Entry }
+import ./packed { Block, Entry }
 import ./plan { Test }
 import ./runs { Chain }
 import ./sorter { Findings }
@@ -13,8 +13,8 @@ import ./sorter { Findings }
 // A stretch of the report that can be worded by itself. A lead begins each event's line.
 type Part =
   | text(Text)
-  | bits(lead: Text, block: [u8])
-  | clusters(lead: Text, block: [u8])
+  | bits(lead: Text, block: read Block)
+  | clusters(lead: Text, block: read Block)
   | faults(lead: Text, runs: [Chain])
 
 // About this many lines are worded on one core, and then written together.
@@ -100,7 +100,7 @@ fn batches(parts: [Part]) -> List<[Part]> {
 fn Part.rough_lines(self) -> Int {
   match self {
     :text(_) => 1
-    :bits(_, block) | :clusters(_, block) => block.size / 2
+    :bits(_, block) | :clusters(_, block) => block.bytes.size / 2
     :faults(_, runs) => runs.size
   }
 }
@@ -114,12 +114,12 @@ simd fn word(parts: [Part], layout: Layout, edit out: List<u8>) -> Size {
         make_room(edit out, at + text.size)
         put(edit out, edit at, text)
       }
-      :bits(lead, block) => packed.unpack(block, bit => {
+      :bits(lead, block) => for bit in block.unpack() {
         make_room(edit out, at + lead.size + max_line)
         put(edit out, edit at, lead)
         describe(edit out, edit at, bit, layout)
-      })
-      :clusters(lead, block) => packed.unpack(block, flip => {
+      }
+      :clusters(lead, block) => for flip in block.unpack() {
         make_room(edit out, at + lead.size + max_line)
         if flip.cluster_size > 0 {
           put(edit out, edit at, lead)
@@ -129,7 +129,7 @@ simd fn word(parts: [Part], layout: Layout, edit out: List<u8>) -> Size {
 
         put(edit out, edit at, "    ")
         describe(edit out, edit at, flip, layout)
-      })
+      }
       :faults(lead, runs) => for run in runs {
         make_room(edit out, at + lead.size + max_line)
         put(edit out, edit at, "{lead}0x{run.first.hex(1)} to 0x{run.last.hex(1)}, ")
