@@ -169,6 +169,8 @@ spec fn Campaign.has_kept(self, fill: Size?, pattern: Pattern) -> Bool {
 
 // One core's work, which goes on until no piece is left.
 fn Campaign.follow_pieces(self, rule: RunRule) -> List<Haul> {
+  claim if succeeds { sorter.missing_from(result) == 0 }
+
   // The patterns that are kept for the next step are never stale.
   claim before compare_piece(step, piece, pattern, _, _) {
     @fills.get(step.fill) is some(fill) and fill.is_given_by(pattern, piece)
@@ -179,7 +181,7 @@ fn Campaign.follow_pieces(self, rule: RunRule) -> List<Haul> {
   // The latest short pattern, and the piece's part of the latest file, which is often used again.
   var short = Pattern.repeating([0]), short_fill: Size? = none, excerpt = Pattern.repeating([0])
   while Dealer.next() is some(piece) {
-    invariant @has_kept(short_fill, short)
+    invariant @has_kept(short_fill, short) and survey.is_between_pieces()
 
     var excerpt_fill: Size? = none
     for step in @steps {

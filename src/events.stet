@@ -1,8 +1,8 @@
 // Sorts what one read found into single flips, clusters, stuck bits and readout faults.
 import sorted/numbers
 import ./clusters { Tagged, key_of, tag_width }
-import ./layout { Layout }
-import ./packed { Entry, Packed }
+import ./layout { Layout, max_width }
+import ./packed { Block, Entry, Packed, sightings_in }
 import ./pieces
 import ./runs { Chain }
 
@@ -15,6 +15,10 @@ pub data Haul {
   flips: Packed = Packed(),
   stuck: Packed = Packed(),
 }
+
+pub spec fn Haul.run_bits(self) -> Int { @runs.sum(run => run.bits) }
+
+pub spec fn Haul.total(self) -> Int { @run_bits() + @flips.sightings() + @stuck.sightings() }
 
 pub type Category = single | cluster | stuck | readout
 
@@ -33,7 +37,22 @@ pub data Events {
   stuck: Tally = Tally {},
 }
 
+pub spec fn Events.differing(self, category: Category) -> Int {
+  match category {
+    :single => @singles.count.differing
+    :cluster => @clusters.count.differing
+    :stuck => @stuck.count.differing
+    :readout => @runs.sum(run => run.bits)
+  }
+}
+
+pub spec fn Events.total(self) -> Int {
+  @differing(:single) + @differing(:cluster) + @differing(:stuck) + @differing(:readout)
+}
+
 pub fn Events.count(self, category: Category) -> Count {
+  claim result.differing == @differing(category)
+
   match category {
     :single => @singles.count
     :cluster => @clusters.count
@@ -47,24 +66,40 @@ pub fn Events.count(self, category: Category) -> Count {
 
 // Flips are neighbors if they're at most `reach` cells apart.
 pub fn sort(take hauls: List<Haul>, layout: Layout, reach: Size, lists_events: Bool) -> Events {
+  // Each sighting is counted once, in a category of its own kind.
+  claim result.differing(:single) + result.differing(:cluster)
+    == (old hauls).sum(haul => haul.flips.sightings())
+  claim result.differing(:stuck) == (old hauls).sum(haul => haul.stuck.sightings())
+  claim result.differing(:readout) == (old hauls).sum(haul => haul.run_bits())
+  claim result.total() == (old hauls).sum(haul => haul.total())
+  claim result.differing_bits == (old hauls).sum(haul => haul.differing_bits)
+
+  // Each upset is one bit, however many reads it lasted.
+  claim result.singles.count.bits + result.clusters.count.bits
+    == (old hauls).sum(haul => haul.flips.size)
+  claim result.stuck.count.bits == (old hauls).sum(haul => haul.stuck.size)
+
+  proof runs_add_up(hauls)
   var events = Events {
     differing_bits: hauls.sum(haul => haul.differing_bits),
     runs: pieces.join_runs(hauls.flat_map(haul => haul.runs)),
   }
 
   var stuck = List<Packed>(), flips = List<Packed>()
-  for haul in take hauls {
+  for at, haul in take hauls {
+    invariant stuck == (old hauls)[..at].map(each => each.stuck)
+    invariant flips == (old hauls)[..at].map(each => each.flips)
+
     stuck.push(take haul.stuck)
     flips.push(take haul.flips)
   }
 
   stuck_cells = Cells(stuck, layout)
-  events.stuck.count = stuck_cells.count(_ => true)
+  events.stuck.count = stuck_cells.count(_ => true).0
 
   cells = Cells(flips, layout)
   next = rings(clusters.label(cells.tagged, layout.grid, reach))
-  events.singles.count = cells.count(i => next[i] == i)
-  events.clusters.count = cells.count(i => next[i] != i)
+  (events.singles.count, events.clusters.count) = cells.count(i => next[i] == i)
   events.clusters.count.events = 0
   for i, after in next { events.clusters.count.events += Int(after < i) }
 
@@ -74,6 +109,10 @@ pub fn sort(take hauls: List<Haul>, layout: Layout, reach: Size, lists_events: B
   }
 
   events
+}
+
+proof fn runs_add_up(hauls: [Haul]) {
+  claim hauls.flat_map(haul => haul.runs).sum(run => run.bits) == hauls.sum(haul => haul.run_bits())
 }
 
 // Links each cell to the next in its group, and the last back to the first, in place of its label.
@@ -89,6 +128,8 @@ fn rings(take labels: List<u32>) -> List<u32> {
 }
 
 fn Events.list_flips(edit self, cells: Cells, take next: List<u32>) {
+  claim @singles.count == old @singles.count and @clusters.count == old @clusters.count
+
   for first in 0..next.size {
     if next[first] == first { @singles.listed.push(cells.entry(first)) }
     if next[first] <= first { continue }
@@ -112,28 +153,85 @@ fn Events.list_flips(edit self, cells: Cells, take next: List<u32>) {
 // Upsets in order of their cells. A tag has the value in its lowest bit, and the sightings above
 // that, or `many` if they're in `many_sightings`, by key.
 type Cells { tagged: List<Tagged>, many_sightings: Map<Int, u32> }
+  claim every cell in @tagged {
+    if ((cell >> 1) & many) == many { @many_sightings.has(key_of(cell)) }
+  }
 
 const many = (1 << (tag_width - 1)) - 1
 
+spec fn sightings_of(cell: Tagged, many_sightings: Map<Int, u32>) -> Int {
+  if ((cell >> 1) & many) == many {
+    many_sightings.get(key_of(cell)) else 0
+  } else {
+    (cell >> 1) & many
+  }
+}
+
+spec fn Cells.sightings(self) -> Int { @tagged.sum(cell => sightings_of(cell, @many_sightings)) }
+
 fn Cells.new(take lists: List<Packed>, layout: Layout) -> Cells {
-  var tagged = List<Tagged>(), many_sightings = Map<Int, u32>()
-  tagged.reserve_exact(lists.sum(list => list.size))
-  for list in lists {
-    for block in list.blocks {
-      for upset in block.unpack() {
-        key = layout.key(upset.place)
-        if upset.sightings >= many { many_sightings[key] = upset.sightings }
-        tag = (u64(min(upset.sightings, many)) << 1) | u64(upset.value)
-        tagged.push((u64(key) << tag_width) | tag)
-      }
+  claim result.sightings() == (old lists).sum(list => list.sightings())
+  claim result.tagged.size == (old lists).sum(list => list.size)
+
+  var cells = Cells { tagged: [], many_sightings: Map() }
+  cells.tagged.reserve_exact(lists.sum(list => list.size))
+  for i, list in lists {
+    invariant cells.sightings() == lists[..i].sum(each => each.sightings())
+    invariant cells.tagged.size == lists[..i].sum(each => each.size)
+
+    spec before = cells
+    for j, block in list.blocks {
+      invariant cells.sightings()
+        == before.sightings() + list.blocks[..j].sum(each => sightings_in(each.entries))
+      invariant cells.tagged.size
+        == before.tagged.size + list.blocks[..j].sum(each => each.entries.size)
+
+      cells.add_block(block, layout)
     }
   }
 
-  numbers.sort_u64s(edit tagged)
-  Cells { tagged, many_sightings }
+  numbers.sort_u64s(edit cells.tagged)
+  cells
+}
+
+inline fn Cells.add_block(edit self, block: Block, layout: Layout) {
+  claim @sightings() == old @sightings() + sightings_in(block.entries)
+  claim @tagged.size == old @tagged.size + block.entries.size
+
+  for upset in block.unpack() {
+    invariant @sightings() + sightings_in(_rest.remaining())
+      == old @sightings() + sightings_in(block.entries)
+    invariant @tagged.size + _rest.remaining().size == old @tagged.size + block.entries.size
+
+    @add(layout.key(upset.place), upset)
+  }
+}
+
+inline fn Cells.add(edit self, key: Int, upset: Entry) {
+  claim @sightings() == old @sightings() + upset.sightings
+  claim @tagged.size == old @tagged.size + 1
+
+  if upset.sightings >= many and @many_sightings.put(key, upset.sightings) is not none {
+    panic("a cell has two upsets that began in one read")
+  }
+
+  prove every cell in @tagged {
+    sightings_of(cell, @many_sightings) == sightings_of(cell, old @many_sightings)
+  }
+
+  @tagged.push(tag(key, min(upset.sightings, many), upset.value))
+}
+
+inline fn tag(key: Int, sightings: u32, value: Bool) -> Tagged {
+  require 0 <= key < 1 << max_width, sightings <= many
+  claim key_of(result) == key and ((result >> 1) & many) == sightings
+
+  (u64(key) << tag_width) | (u64(sightings) << 1) | u64(value)
 }
 
 inline fn Cells.entry(self, i: Size) -> Entry {
+  claim result.sightings == sightings_of(@tagged[i], @many_sightings)
+
   cell = @tagged[i]
   var sightings = u32((cell >> 1) & many)
   if sightings == many {
@@ -143,14 +241,28 @@ inline fn Cells.entry(self, i: Size) -> Entry {
   Entry { place: key_of(cell), value: (cell & 1) == 1, sightings }
 }
 
-// Counts each cell that's picked as an event.
-inline fn Cells.count(self, is_picked: fn(Size) -> Bool) -> Count {
-  var bits = 0, differing = 0
+// Counts each cell as an event, those that are picked in the first count and the rest in the
+// second.
+inline fn Cells.count(self, is_picked: fn(Size) -> Bool) -> (Count, Count) {
+  claim result.0.differing + result.1.differing == @sightings()
+  claim result.0.bits + result.1.bits == @tagged.size
+  claim if every i in 0..@tagged.size { is_picked(i) } { result.1 == Count {} }
+
+  var bits = 0, differing = 0, all = 0
   for i in 0..@tagged.size {
+    invariant all == @tagged[..i].sum(cell => sightings_of(cell, @many_sightings))
+    invariant if every k in 0..i { is_picked(k) } { bits == i and differing == all }
+
     picked = Int(is_picked(i))
+    sightings = Int(@entry(i).sightings)
     bits += picked
-    differing += picked * Int(@entry(i).sightings)
+    differing += picked * sightings
+    all += sightings
   }
 
-  Count { events: bits, bits, differing }
+  others = @tagged.size - bits
+  (
+    Count { events: bits, bits, differing },
+    Count { events: others, bits: others, differing: all - differing },
+  )
 }

@@ -22,6 +22,7 @@ pub type Block {
   claim @latest_sightings == (@entries.last()?.sightings else 0)
 
 pub type Packed { pub readonly blocks: List<Block> = [], pub readonly size: Size = 0 }
+  claim @size == @blocks.sum(block => block.entries.size)
 
 const block_bytes = 4096
 const max_entry_bytes = 24

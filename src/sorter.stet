@@ -5,12 +5,14 @@ import ./layout { Layout }
 import ./packed { Entry }
 import ./pattern { Pattern }
 import ./pieces { Differences }
-import ./tracker { Read, Tracker }
+import ./tracker { Read, Tracker, Upset }
 
 // What one test found, in each of its reads.
 pub data Findings { reads: List<Events> = [] }
 
 pub fn Findings.count(self, category: Category) -> Count {
+  claim result.differing == @reads.sum(read => read.differing(category))
+
   counts = @reads.map(read => read.count(category))
   Count {
     events: counts.sum(count => count.events),
@@ -19,24 +21,72 @@ pub fn Findings.count(self, category: Category) -> Count {
   }
 }
 
-pub fn Findings.differing_bits(self) -> Int { @reads.sum(read => read.differing_bits) }
+pub fn Findings.differing_bits(self) -> Int {
+  claim result == @compared()
+
+  @reads.sum(read => read.differing_bits)
+}
+
+// The differing bits that the comparisons found, and those in the four categories.
+spec fn Findings.compared(self) -> Int { @reads.sum(read => read.differing_bits) }
+spec fn Findings.total(self) -> Int { @reads.sum(read => read.total()) }
+
+// The differing bits that were found, and aren't in the hauls' runs, flips or stuck bits.
+pub spec fn missing_from(hauls: [Haul]) -> Int {
+  hauls.sum(haul => haul.differing_bits - haul.total())
+}
 
 // Follows pieces of the memory, one after another, each through all of a plan's reads in order.
 pub type Survey { tracker: Tracker, hauls: List<Haul> }
+  // Each differing bit is in a haul, or else is still being followed.
+  claim missing_from(@hauls) == @tracker.sightings()
+
+pub spec fn Survey.is_between_pieces(self) -> Bool { @tracker.upsets.is_empty() }
 
 pub fn Survey.new(reads: Size) -> Survey {
+  claim result.is_between_pieces()
+
   Survey { tracker: Tracker(), hauls: List.filled(reads, Haul {}) }
 }
 
 pub fn Survey.add(edit self, found: Differences, pattern: Pattern, read: Read) {
-  @hauls[read.number].differing_bits += found.bits()
-  @hauls[read.number].runs.extend(found.runs)
+  claim @hauls.size == old @hauls.size and every i, haul in @hauls {
+    haul.differing_bits
+      == (old @hauls)[i].differing_bits + if i == read.number { found.total() } else { 0 }
+  }
+
+  edit haul = @hauls[read.number]
+  haul.differing_bits += found.bits()
+  haul.runs.extend(found.runs)
   @tracker.observe(found, pattern, read)
+}
+
+// The stuck bits, or else the flips, that were first seen in one read.
+spec fn entries_of(upsets: [Upset], read: Int, is_stuck: Bool) -> [Entry] {
+  upsets
+    .filter(upset => upset.first_read == read and upset.is_stuck == is_stuck)
+    .map(upset => Entry { place: upset.bit, value: upset.value, sightings: upset.sightings })
+}
+
+spec fn are_handed_on(upsets: [Upset], hauls: [Haul], earlier: [Haul]) -> Bool {
+  hauls.size == earlier.size and every read, haul in hauls {
+    haul.flips.entries()
+        == earlier[read].flips.entries() + entries_of(upsets, read, is_stuck: false)
+      and haul.stuck.entries()
+        == earlier[read].stuck.entries() + entries_of(upsets, read, is_stuck: true)
+  }
 }
 
 // Only after the last read is it known which of a piece's upsets are stuck.
 pub fn Survey.end_piece(edit self) {
-  for upset in @tracker.upsets {
+  // Each upset is handed on once, with all of its sightings.
+  claim are_handed_on(old @tracker.upsets, @hauls, old @hauls)
+  claim @is_between_pieces()
+
+  for at, upset in @tracker.upsets {
+    invariant missing_from(@hauls) == tracker.sightings_in(@tracker.upsets[at..])
+    invariant are_handed_on(@tracker.upsets[..at], @hauls, old @hauls)
+
     edit haul = @hauls[upset.first_read]
     edit list = if upset.is_stuck { haul.stuck } else { haul.flips }
     list.push(Entry { place: upset.bit, value: upset.value, sightings: upset.sightings })
@@ -46,16 +96,39 @@ pub fn Survey.end_piece(edit self) {
 }
 
 // Returns a haul for each read.
-pub fn Survey.finish(take self) -> List<Haul> { @hauls }
+pub fn Survey.finish(take self) -> List<Haul> {
+  proved require @is_between_pieces()
+  claim result == old @hauls and missing_from(result) == 0
+
+  @hauls
+}
 
 // Has a test's number for each read, and the hauls that different surveys made in it.
 pub type Sorter { tests: List<u32>, hauls: List<List<Haul>> }
+  claim @hauls.sum(each => missing_from(each)) == 0
+
+spec fn compared_in(lists: [List<Haul>]) -> Int {
+  lists.sum(hauls => hauls.sum(haul => haul.differing_bits))
+}
 
 // The surveys have to cover each piece once.
 pub fn Sorter.new(take tests: List<u32>, take surveys: List<List<Haul>>) -> Sorter {
+  proved require every survey in surveys { missing_from(survey) == 0 }
+  claim compared_in(result.hauls) == compared_in(old surveys)
+
   var hauls = List.filled(tests.size, List<Haul>())
-  for survey in take surveys {
-    for read, haul in take survey { hauls[read].push(haul) }
+  for at, survey in take surveys {
+    invariant hauls.sum(each => missing_from(each)) == 0
+    invariant compared_in(hauls) == compared_in((old surveys)[..at])
+
+    spec all = survey
+    for read, haul in take survey {
+      invariant hauls.sum(each => missing_from(each)) == missing_from(all[..read])
+      invariant compared_in(hauls)
+        == compared_in((old surveys)[..at]) + all[..read].sum(each => each.differing_bits)
+
+      hauls[read].push(haul)
+    }
   }
 
   Sorter { tests, hauls }
@@ -63,17 +136,22 @@ pub fn Sorter.new(take tests: List<u32>, take surveys: List<List<Haul>>) -> Sort
 
 // Returns each test's findings. Flips are neighbors if they're at most `reach` cells apart.
 pub fn Sorter.finish(take self, layout: Layout, reach: Size, lists_events: Bool) -> List<Findings> {
-  var hauls = take @hauls, reads = List.filled(hauls.size, Events {})
-  parallel.each_index(hauls.size, read => {
-    reads[read] = events.sort(hauls[read].take(), layout, reach, lists_events)
-  })
+  // The tests' totals add up to the bits that the comparisons found, and so do their categories.
+  claim result.sum(findings => findings.compared()) == compared_in(old @hauls)
+  claim result.sum(findings => findings.total()) == compared_in(old @hauls)
 
+  reads = sort_reads(take @hauls, layout, reach, lists_events)
+  spec all = reads
   var tests = List<Findings>()
   for read, found in take reads {
+    invariant tests.sum(each => each.compared()) == all[..read].sum(each => each.differing_bits)
+    invariant tests.sum(each => each.total()) == all[..read].sum(each => each.total())
+
     tests.grow_to(@tests[read] + 1, Findings {})
     tests[@tests[read]].reads.push(found)
   }
 
+  // The claims are about the whole plan, and this checks each test by itself.
   for findings in tests {
     if Category.all.sum(category => findings.count(category).differing)
         != findings.differing_bits() {
@@ -82,4 +160,28 @@ pub fn Sorter.finish(take self, layout: Layout, reach: Size, lists_events: Bool)
   }
 
   tests
+}
+
+fn sort_reads(
+  take hauls: List<List<Haul>>,
+  layout: Layout,
+  reach: Size,
+  lists_events: Bool,
+) -> List<Events> {
+  claim result.sum(read => read.differing_bits) == compared_in(old hauls)
+  claim result.sum(read => read.differing_bits - read.total())
+    == (old hauls).sum(each => missing_from(each))
+
+  spec all = hauls
+  var reads = List.filled(hauls.size, Events {})
+  parallel.each_index(hauls.size, read => {
+    invariant reads.size == all.size and hauls.size == all.size and hauls[read..] == all[read..]
+    invariant reads[..read].sum(each => each.differing_bits) == compared_in(all[..read])
+    invariant reads[..read].sum(each => each.differing_bits - each.total())
+      == all[..read].sum(each => missing_from(each))
+
+    reads[read] = events.sort(hauls[read].take(), layout, reach, lists_events)
+  })
+
+  reads
 }
