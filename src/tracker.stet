@@ -1,4 +1,5 @@
 // Follows each wrong bit from read to read, and across rewrites.
+import ./index { Index }
 import ./pattern { Pattern }
 import ./pieces { Differences }
 import ./runs { Chain }
@@ -30,19 +31,16 @@ pub data Upset {
 // If the pattern has an upset's own value, a stuck bit looks right, so a match doesn't clear it.
 const not_due = u32.max_value()
 
-const min_slots = 16
-
 // A read that matches costs nothing here. An upset ends just by missing the read that it's due in.
 pub type Tracker {
   // In order of their first reads, and then of their bits.
   pub readonly upsets: List<Upset> = [],
   // The positions of those that may not have ended.
   open: List<Size> = [],
-  // A hash table with 1 more than the position of each bit's latest upset, and 0 in an empty slot.
-  // Its size is a power of two, and at least four times the number of upsets.
-  slots: List<u32> = List.filled(min_slots, u32(0)),
+  index: Index = Index(),
   write: u32? = none,
 }
+  claim @index.is_of(@upsets)
 
 pub fn Tracker.new() -> Tracker { Tracker {} }
 
@@ -100,7 +98,7 @@ pub fn Tracker.observe(edit self, found: Differences, pattern: Pattern, read: Re
 
   var wrong = wrong_bits(found.marks)
   if not is_after_write and not @upsets.is_empty() { @see_persisting(edit wrong, read) }
-  @make_room(wrong.size)
+  @index.make_room(@upsets, wrong.size)
   for at, bit in wrong {
     invariant @sightings() + wrong.size - at == old @sightings() + bits_in(found.marks)
     invariant every upset in @upsets { upset.write == read.write or was_seen(upset, old @upsets) }
@@ -122,7 +120,7 @@ fn Tracker.see_persisting(edit self, edit wrong: List<Bit>, read: Read) {
     invariant every each in wrong { (old wrong).has(each) }
 
     bit = wrong[i]
-    edit upset = @upsets[max(@slots[@first_slot(bit)], 1) - 1]
+    edit upset = @upsets[@index.guess(bit)]
     persists = (upset.bit == bit) & (upset.due == read.number) & (upset.write == read.write)
     upset.sightings += u32(persists)
     upset.due += u32(persists)
@@ -175,10 +173,10 @@ fn Tracker.forget_ended(edit self, read: Read) {
 
 // Counts a sighting of a bit that has the wrong `value`.
 inline fn Tracker.see(edit self, bit: Bit, value: Bool, read: Read) {
-  slot = @slot_of(bit)
+  slot = @index.slot_of(bit, @upsets)
   var is_stuck = false
-  if @slots[slot] != 0 {
-    edit upset = @upsets[@slots[slot] - 1]
+  if @index.slots[slot] != 0 {
+    edit upset = @upsets[@index.slots[slot] - 1]
     if upset.due == read.number and upset.value == value {
       upset.is_stuck |= upset.write != read.write
       if upset.test == read.test {
@@ -203,44 +201,12 @@ inline fn Tracker.see(edit self, bit: Bit, value: Bool, read: Read) {
     due: read.number + 1,
   })
 
-  @slots[slot] = u32(@upsets.size)
-}
-
-// The slot that has a bit's latest upset, or else the empty one that would.
-inline fn Tracker.slot_of(self, bit: Bit) -> Size {
-  claim @slots[result] == 0 or @upsets[@slots[result] - 1].bit == bit
-
-  var slot = @first_slot(bit)
-  while @slots[slot] != 0 and @upsets[@slots[slot] - 1].bit != bit {
-    slot = (slot + 1) & (@slots.size - 1)
-  }
-
-  slot
-}
-
-inline fn Tracker.first_slot(self, bit: Bit) -> Size {
-  Size((u64(bit) *% 0x9e37_79b9_7f4a_7c15).mul_high(u64(@slots.size)))
-}
-
-fn Tracker.make_room(edit self, more: Size) {
-  claim @upsets == old @upsets
-
-  if @slots.size >= 4 * (@upsets.size + more) { return }
-
-  @empty_slots(@upsets.size + more)
-  for at, upset in @upsets { @slots[@slot_of(upset.bit)] = u32(at + 1) }
-}
-
-fn Tracker.empty_slots(edit self, upset_count: Size) {
-  var size = min_slots
-  while size < 4 * upset_count { size *= 2 }
-  @slots.clear()
-  @slots.grow_to(size, 0)
+  @index.add_last(slot, @upsets)
 }
 
 // Starts again, for another piece of the memory, which will probably have about as many upsets.
 pub fn Tracker.clear(edit self) {
-  @empty_slots(@upsets.size)
+  @index.clear(@upsets.size)
   @upsets.clear()
   @open.clear()
   @write = none
