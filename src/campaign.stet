@@ -20,11 +20,19 @@ data Step { read: Read, dump: Image, fill: Size }
 
 // Writes that are alike share a fill.
 pub type Campaign { memory_size: Size, fills: List<Fill> = [], steps: List<Step> = [] }
+  claim are_in_order(@steps)
   claim every fill in @fills {
     if fill is :long(pattern) {
       every end: Size { pattern.covers(0, end) }
     }
   }
+
+spec fn are_in_order(steps: [Step]) -> Bool {
+  every i in 1..steps.size {
+    steps[i].read.follows(steps[i - 1].read)
+      and (steps[i].read.write != steps[i - 1].read.write or steps[i].fill == steps[i - 1].fill)
+  }
+}
 
 spec fn Fill.is_from(self, source: Source, folder: Path) -> Bool {
   match self {
@@ -58,12 +66,14 @@ pub fn Campaign.open(folder: Path, tests: [Test], memory_size: Size, max_open: I
   for t, test in tests {
     invariant next.test == t and next.write == writes_in(tests[..t])
     invariant campaign.has_opened(reads_of(tests[..t]), next, fills, folder)
+    invariant if campaign.steps.last() is some(last) { last.read.write < next.write }
 
     for w, write in test.writes {
       spec earlier = reads_of(tests[..t]) + reads_after(test.writes[..w], t, writes_in(tests[..t]))
 
       invariant next.test == t and next.write == writes_in(tests[..t]) + w
       invariant campaign.has_opened(earlier, next, fills, folder)
+      invariant if campaign.steps.last() is some(last) { last.read.write < next.write }
 
       fill = fills.get_or_insert(write.source, campaign.fills.size)
       if fill == campaign.fills.size {
@@ -78,6 +88,9 @@ pub fn Campaign.open(folder: Path, tests: [Test], memory_size: Size, max_open: I
         spec done = earlier + reads_into(write.dumps[..d], t, next.write, write.source)
 
         invariant campaign.has_opened(done, next, fills, folder)
+        invariant if campaign.steps.last() is some(last) {
+          next.follows(last.read) and (last.read.write != next.write or last.fill == fill)
+        }
 
         dump = campaign.open_image(folder, name, max_open)
         campaign.steps.push(Step { read: next, dump, fill })
@@ -184,7 +197,22 @@ fn Campaign.follow_pieces(self, rule: RunRule) -> List<Haul> {
     invariant @has_kept(short_fill, short) and survey.is_between_pieces()
 
     var excerpt_fill: Size? = none
-    for step in @steps {
+    spec var latest = short
+    for n, step in @steps {
+      invariant if n == 0 {
+        survey.is_between_pieces()
+      } else {
+        survey.tracker.has_observed(latest, @steps[n - 1].read)
+      }
+
+      invariant if n > 0 {
+        match @fills.get(@steps[n - 1].fill) {
+          some(:short(_)) => short_fill == @steps[n - 1].fill and latest == short
+          some(:long(long)) => latest == long
+          else => excerpt_fill == @steps[n - 1].fill and latest == excerpt
+        }
+      }
+
       invariant @has_kept(short_fill, short)
       invariant if excerpt_fill is some(at) {
         @fills.get(at) is some(fill) and fill is :image(_) and fill.is_given_by(excerpt, piece)
@@ -212,6 +240,7 @@ fn Campaign.follow_pieces(self, rule: RunRule) -> List<Haul> {
       }
 
       survey.add(compare_piece(step, piece, pattern, rule, edit buffer), pattern, step.read)
+      spec latest = pattern
     }
 
     survey.end_piece()

@@ -75,14 +75,15 @@ pub fn Pattern.window(self, address: Size, size: Size) -> [u8] {
 }
 
 pub inline fn Pattern.byte_at(self, address: Size) -> u8 {
-  claim if @covers(address, address + 1) { result == @written(address) }
+  claim result == @written(address)
 
   @bytes[@position(address)]
 }
 
 // Division is slow, and the usual patterns don't need it.
 inline fn Pattern.position(self, address: Size) -> Size {
-  claim if address >= @start { result == (address - @start) % @period }
+  require address >= @start
+  claim result == (address - @start) % @period
 
   offset = address - @start
   if @period.is_power_of_two() { return offset & (@period - 1) }

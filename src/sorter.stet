@@ -5,6 +5,7 @@ import ./layout { Layout }
 import ./packed { Entry }
 import ./pattern { Pattern }
 import ./pieces { Differences }
+import ./runs
 import ./tracker { Read, Tracker, Upset }
 
 // What one test found, in each of its reads.
@@ -37,7 +38,7 @@ pub spec fn missing_from(hauls: [Haul]) -> Int {
 }
 
 // Follows pieces of the memory, one after another, each through all of a plan's reads in order.
-pub type Survey { tracker: Tracker, hauls: List<Haul> }
+pub type Survey { pub readonly tracker: Tracker, hauls: List<Haul> }
   // Each differing bit is in a haul, or else is still being followed.
   claim missing_from(@hauls) == @tracker.sightings()
 
@@ -50,6 +51,9 @@ pub fn Survey.new(reads: Size) -> Survey {
 }
 
 pub fn Survey.add(edit self, found: Differences, pattern: Pattern, read: Read) {
+  proved require @tracker.is_ready_for(pattern, read, read.number),
+    runs.are_apart(found.runs, found.marks)
+  claim @tracker.has_observed(pattern, read)
   claim @hauls.size == old @hauls.size and every i, haul in @hauls {
     haul.differing_bits
       == (old @hauls)[i].differing_bits + if i == read.number { found.total() } else { 0 }

@@ -1,8 +1,10 @@
 // Follows each wrong bit from read to read, and across rewrites.
+part proofs/tracker
+
 import ./index { Index }
 import ./pattern { Pattern }
 import ./pieces { Differences }
-import ./runs { Chain }
+import ./runs { Chain, are_apart }
 import ./scan { Mark, bits_in, max_memory_size }
 
 // Eight times a byte's address, plus the bit's place in it, where 0 is the least significant.
@@ -11,6 +13,11 @@ pub type Bit = Int where 0 <= it < 8 * max_memory_size
 // Where a read stands in the plan. All three count from 0 through the whole plan, and `write` is
 // the latest write before the read.
 pub data Read { test: u32, write: u32, number: u32 }
+
+pub spec fn Read.follows(self, earlier: Read) -> Bool {
+  @number == earlier.number + 1
+    and (@write > earlier.write or (@write == earlier.write and @test == earlier.test))
+}
 
 // A cell that took a wrong value and held it, as one test saw it. `sightings` counts that test's
 // reads in which it differed. A stuck bit has an Upset for each test that saw it.
@@ -48,6 +55,41 @@ pub spec fn sightings_in(upsets: [Upset]) -> Int { upsets.sum(upset => Int(upset
 
 pub spec fn Tracker.sightings(self) -> Int { sightings_in(@upsets) }
 
+spec fn is_marked(marks: [Mark], bit: Bit) -> Bool {
+  any mark in marks { mark.address == bit / 8 and has_bit(mark.bits, bit % 8) }
+}
+
+spec fn is_hidden(runs: [Chain], bit: Bit) -> Bool {
+  any run in runs { run.first <= bit / 8 <= run.last }
+}
+
+spec fn was_written(pattern: Pattern, bit: Bit) -> Bool {
+  has_bit(pattern.written(bit / 8), bit % 8)
+}
+
+// The upset at `i` is its bit's latest, and no read before this one has shown that the cell
+// changed.
+spec fn lasts_until(upsets: [Upset], i: Int, read_number: Int) -> Bool {
+  0 <= i < upsets.size
+    and upsets[i].due >= read_number
+    and every later in i + 1..upsets.size { upsets[later].bit != upsets[i].bit }
+}
+
+// The upset at `i` has lasted, and this read finds its cell with the same wrong value.
+spec fn shows_again(upsets: [Upset], i: Int, marks: [Mark], pattern: Pattern, read: Read) -> Bool {
+  lasts_until(upsets, i, read.number)
+    and is_marked(marks, upsets[i].bit)
+    and was_written(pattern, upsets[i].bit) != upsets[i].value
+}
+
+spec fn Upset.begins_in(self, pattern: Pattern, read: Read) -> Bool {
+  @value != was_written(pattern, @bit)
+    and @write == read.write
+    and @test == read.test
+    and @first_read == read.number
+    and @sightings == 1
+}
+
 // An upset may be stuck after `read` only if it already was, or if the same cell had the same wrong
 // value under another write, and has it again now.
 spec fn may_be_stuck(
@@ -57,8 +99,7 @@ spec fn may_be_stuck(
   pattern: Pattern,
   read: Read,
 ) -> Bool {
-  is_wrong_now =
-    wrong_bits(marks).has(upset.bit) and written_value(pattern, upset.bit) != upset.value
+  is_wrong_now = is_marked(marks, upset.bit) and was_written(pattern, upset.bit) != upset.value
   any before in earlier {
     before.bit == upset.bit
       and before.value == upset.value
@@ -66,24 +107,26 @@ spec fn may_be_stuck(
   }
 }
 
-spec fn was_seen(upset: Upset, earlier: [Upset]) -> Bool {
-  any before in earlier {
-    before.bit == upset.bit and before.value == upset.value and before.write == upset.write
+// The tracker can take a read with this number, under this write and its pattern.
+pub spec fn Tracker.is_ready_for(self, pattern: Pattern, read: Read, number: Int) -> Bool {
+  @has_open(number) and every upset in @upsets {
+    (upset.write < read.write or (upset.write == read.write and upset.test == read.test))
+      and (@write != read.write
+        or upset.due < number
+        or upset.due == upset.due_under(pattern, number))
   }
 }
 
-// The upsets differ at most in their sightings, and in when they're due.
-spec fn same_verdicts(upsets: [Upset], earlier: [Upset]) -> Bool {
-  upsets.size == earlier.size and every i in 0..upsets.size {
-    upsets[i].bit == earlier[i].bit
-      and upsets[i].value == earlier[i].value
-      and upsets[i].write == earlier[i].write
-      and upsets[i].is_stuck == earlier[i].is_stuck
-  }
+pub spec fn Tracker.has_observed(self, pattern: Pattern, read: Read) -> Bool {
+  @write == read.write and @is_ready_for(pattern, read, read.number + 1)
 }
 
 // Takes the next read of the plan, which was compared with `pattern`.
 pub fn Tracker.observe(edit self, found: Differences, pattern: Pattern, read: Read) {
+  require read.number < not_due
+  proved require @is_ready_for(pattern, read, read.number), are_apart(found.runs, found.marks)
+  claim @has_observed(pattern, read)
+
   // Each differing bit outside the runs is counted exactly once, and no earlier count is lost.
   claim @sightings() == old @sightings() + bits_in(found.marks)
 
@@ -92,53 +135,148 @@ pub fn Tracker.observe(edit self, found: Differences, pattern: Pattern, read: Re
     if upset.is_stuck { may_be_stuck(upset, old @upsets, found.marks, pattern, read) }
   }
 
+  // A bit that survives a rewrite is always called stuck, and a sighting goes to its own upset.
+  claim @upsets.size >= old @upsets.size and every i, was in old @upsets {
+    shows = shows_again(old @upsets, i, found.marks, pattern, read)
+    now = @upsets[i]
+    now.is_stuck == (was.is_stuck or (shows and was.write != read.write))
+      and now.sightings == was.sightings + Int(shows and was.test == read.test)
+      and now == Upset { ..was, is_stuck: now.is_stuck, sightings: now.sightings, due: now.due }
+  }
+
+  // A flip that persists counts once: it stays its bit's latest upset, even through a run that
+  // hides it or a pattern that has its value. Any other read ends it, unless another test takes it
+  // over.
+  claim every i, was in old @upsets {
+    lasts_until(@upsets, i, read.number + 1)
+      == if is_marked(found.marks, was.bit) {
+        shows_again(old @upsets, i, found.marks, pattern, read)
+          and (was.write == read.write or was.test == read.test)
+      } else {
+        lasts_until(old @upsets, i, read.number)
+          and (is_hidden(found.runs, was.bit) or was_written(pattern, was.bit) == was.value)
+      }
+  }
+
+  // Each new upset is a different wrong bit. It's stuck just if it goes on from an earlier test.
+  claim every j in old @upsets.size..@upsets.size {
+    is_marked(found.marks, @upsets[j].bit)
+      and @upsets[j].begins_in(pattern, read)
+      and lasts_until(@upsets, j, read.number + 1)
+      and @upsets[j].is_stuck == any i, was in old @upsets {
+        was.bit == @upsets[j].bit and shows_again(old @upsets, i, found.marks, pattern, read)
+      }
+  }
+
   is_after_write = @write != read.write
   if is_after_write { @rewrite(pattern, read) }
   if not found.runs.is_empty() { @excuse_hidden(found.runs, read) }
 
-  var wrong = wrong_bits(found.marks)
-  if not is_after_write and not @upsets.is_empty() { @see_persisting(edit wrong, read) }
+  spec expected = @upsets
+  prove are_expected(expected, old @upsets, found.runs, pattern, read)
+  wrong = wrong_bits(found.marks)
+  spec all = wrong
+  spec open = @open
+  @see_all(wrong, pattern, read, is_after_write)
+  prove every i in expected.size..@upsets.size {
+    @open[open.size + i - expected.size] == i and @open.has(i)
+  }
+
+  proof sums_up(old @upsets, expected, @upsets, found, all, pattern, read)
+}
+
+fn Tracker.see_all(
+  edit self,
+  take wrong: List<Bit>,
+  pattern: Pattern,
+  read: Read,
+  is_after_write: Bool,
+) {
+  proved require is_rising(wrong), can_see(@upsets, pattern, read)
+  claim @sightings() == old @sightings() + old wrong.size
+  claim have_seen(@upsets, old @upsets, old wrong, pattern, read)
+  claim @open == old @open + range_list(old @upsets.size, @upsets.size)
+
+  spec var seen = wrong[..0]
+  if not is_after_write and not @upsets.is_empty() {
+    persisting = @see_persisting(edit wrong, proof_only(pattern), read)
+    spec seen = persisting
+  }
+
   @index.make_room(@upsets, wrong.size)
   for at, bit in wrong {
-    invariant @sightings() + wrong.size - at == old @sightings() + bits_in(found.marks)
-    invariant every upset in @upsets { upset.write == read.write or was_seen(upset, old @upsets) }
+    invariant @sightings() + wrong.size - at == old @sightings() + old wrong.size
+    invariant have_seen(@upsets, old @upsets, seen + wrong[..at], pattern, read)
+    invariant @open == old @open + range_list(old @upsets.size, @upsets.size)
 
-    @see(bit, not written_value(pattern, bit), read)
+    spec before = @upsets
+    entry = @see(bit, not written_value(pattern, bit), read)
+    prove seen + wrong[..at + 1] == seen + wrong[..at] + [bit]
+    proof sees_one_more(old @upsets, before, @upsets, seen + wrong[..at], bit, entry, pattern, read)
   }
+
+  proof order_is_ignored(@upsets, old @upsets, seen + wrong, old wrong, pattern, read)
 }
 
 // Counts most of the bits that have stayed wrong since the last write, and removes them from
 // `wrong`. This is a shortcut for `see`, in which it's hard to predict whether a bit is new. It has
 // no branch.
-fn Tracker.see_persisting(edit self, edit wrong: List<Bit>, read: Read) {
+fn Tracker.see_persisting(
+  edit self,
+  edit wrong: List<Bit>,
+  pattern: ProofOnly<Pattern>,
+  read: Read,
+) -> ProofOnly<List<Bit>> {
+  proved require is_rising(wrong), can_see(@upsets, pattern, read)
   claim @sightings() + wrong.size == old @sightings() + old wrong.size
-  claim same_verdicts(@upsets, old @upsets)
-  claim every bit in wrong { (old wrong).has(bit) }
+  claim @upsets.size == old @upsets.size and have_seen(@upsets, old @upsets, result, pattern, read)
+  claim is_split(old wrong, result, wrong)
 
   var kept: Size = 0
+  spec var seen = wrong[..0]
   for i in 0..wrong.size {
-    invariant every each in wrong { (old wrong).has(each) }
+    invariant kept <= i and wrong[i..] == (old wrong)[i..]
+    invariant @sightings() + kept == old @sightings() + i
+    invariant is_split((old wrong)[..i], seen, wrong[..kept])
+    invariant @index.is_of(@upsets) and have_seen(@upsets, old @upsets, seen, pattern, read)
 
     bit = wrong[i]
-    edit upset = @upsets[@index.guess(bit)]
+    spec before = @upsets
+    at = @index.guess(bit)
+    edit upset = @upsets[at]
     persists = (upset.bit == bit) & (upset.due == read.number) & (upset.write == read.write)
     upset.sightings += u32(persists)
     upset.due += u32(persists)
+    proof splits_one_more(old wrong, i, seen, wrong[..kept])
+    prove if persists { have_seen(@upsets, old @upsets, seen + [bit], pattern, read) } by {
+      sees_one_more(old @upsets, before, @upsets, seen, bit, at + 1, pattern, read)
+    }
+
+    prove persists or @upsets == before
+    spec seen = if persists { seen + [bit] } else { seen }
+    spec rest = wrong[..kept]
     wrong[kept] = bit
     kept += Int(not persists)
+    prove wrong[..kept] == if persists { rest } else { rest + [bit] }
   }
 
   wrong.truncate(kept)
+  proof_only(seen)
 }
 
 // Works out which upsets the new pattern would show.
 fn Tracker.rewrite(edit self, pattern: Pattern, read: Read) {
-  claim @sightings() == old @sightings()
-  claim same_verdicts(@upsets, old @upsets)
+  proved require @has_open(read.number)
+  claim @has_open(read.number) and @write == read.write and @sightings() == old @sightings()
+  claim @upsets == (old @upsets).map(upset => upset.rewritten(pattern, read))
 
   @write = read.write
   @forget_ended(read)
-  for at in @open {
+  for n, at in @open {
+    invariant every i, was in old @upsets {
+      @upsets[i] == if @open[..n].has(i) { was.rewritten(pattern, read) } else { was }
+    }
+
     edit upset = @upsets[at]
     upset.due = if written_value(pattern, upset.bit) == upset.value { not_due } else { read.number }
   }
@@ -146,23 +284,39 @@ fn Tracker.rewrite(edit self, pattern: Pattern, read: Read) {
 
 // A read says nothing about a bit that's inside a run.
 fn Tracker.excuse_hidden(edit self, runs: [Chain], read: Read) {
-  claim @sightings() == old @sightings()
-  claim same_verdicts(@upsets, old @upsets)
+  proved require @has_open(read.number), are_apart(runs, [])
+  claim @has_open(read.number) and @sightings() == old @sightings()
+  claim @upsets == (old @upsets).map(upset => upset.excused(runs, read))
 
   @forget_ended(read)
-  for at in @open {
-    edit upset = @upsets[at]
-    address = upset.bit / 8
-    next = runs.partition_point(run => run.last < address)
-    if runs.get(next) is some(run) and run.first <= address {
-      upset.due = max(upset.due, read.number + 1)
+  for n, at in @open {
+    invariant every i, was in old @upsets {
+      @upsets[i] == if @open[..n].has(i) { was.excused(runs, read) } else { was }
     }
+
+    edit upset = @upsets[at]
+    if hides(runs, upset.bit) { upset.due = max(upset.due, read.number + 1) }
   }
 }
 
+inline fn hides(runs: [Chain], bit: Bit) -> Bool {
+  proved require are_apart(runs, [])
+  claim result == is_hidden(runs, bit)
+
+  address = bit / 8
+  next = runs.partition_point(run => run.last < address)
+  runs.get(next) is some(run) and run.first <= address
+}
+
 fn Tracker.forget_ended(edit self, read: Read) {
+  claim @open == (old @open).filter(at => at < @upsets.size and @upsets[at].due >= read.number)
+
   var kept: Size = 0
   for i in 0..@open.size {
+    invariant kept <= i and @open[i..] == (old @open)[i..]
+    invariant @open[..kept]
+      == (old @open)[..i].filter(each => each < @upsets.size and @upsets[each].due >= read.number)
+
     at = @open[i]
     @open[kept] = at
     kept += Int(@upsets[at].due >= read.number)
@@ -172,17 +326,22 @@ fn Tracker.forget_ended(edit self, read: Read) {
 }
 
 // Counts a sighting of a bit that has the wrong `value`.
-inline fn Tracker.see(edit self, bit: Bit, value: Bool, read: Read) {
+inline fn Tracker.see(edit self, bit: Bit, value: Bool, read: Read) -> ProofOnly<u32> {
+  claim @sightings() == old @sightings() + 1
+  claim is_sighting(@upsets, old @upsets, bit, value, result, read)
+  claim @open == old @open + range_list(old @upsets.size, @upsets.size)
+
   slot = @index.slot_of(bit, @upsets)
+  entry = @index.slots[slot]
   var is_stuck = false
-  if @index.slots[slot] != 0 {
-    edit upset = @upsets[@index.slots[slot] - 1]
+  if entry != 0 {
+    edit upset = @upsets[entry - 1]
     if upset.due == read.number and upset.value == value {
       upset.is_stuck |= upset.write != read.write
       if upset.test == read.test {
         upset.sightings += 1
         upset.due = read.number + 1
-        return
+        return proof_only(entry)
       }
 
       is_stuck = upset.is_stuck
@@ -202,6 +361,7 @@ inline fn Tracker.see(edit self, bit: Bit, value: Bool, read: Read) {
   })
 
   @index.add_last(slot, @upsets)
+  proof_only(entry)
 }
 
 // Starts again, for another piece of the memory, which will probably have about as many upsets.
@@ -213,25 +373,55 @@ pub fn Tracker.clear(edit self) {
 }
 
 fn written_value(pattern: Pattern, bit: Bit) -> Bool {
+  claim result == was_written(pattern, bit)
+
   ((pattern.byte_at(bit / 8) >> (bit % 8)) & 1) == 1
 }
 
 fn wrong_bits(marks: [Mark]) -> List<Bit> {
-  claim result.size == bits_in(marks)
+  proved require are_apart([], marks)
+  claim result.size == bits_in(marks) and is_rising(result)
+  claim every bit: Bit { result.has(bit) == is_marked(marks, bit) }
 
   var bits = List<Bit>()
   bits.reserve(2 * marks.size)
   for at, mark in marks {
-    invariant bits.size == bits_in(marks[..at])
+    invariant bits.size == bits_in(marks[..at]) and is_rising(bits)
+    invariant every bit: Bit { bits.has(bit) == is_marked(marks[..at], bit) }
 
-    var left = mark.bits
-    while left != 0 {
-      invariant bits.size + left.count_ones() == bits_in(marks[..at]) + mark.bits.count_ones()
-
-      bits.push(8 * mark.address + left.trailing_zeros())
-      left &= left - 1
-    }
+    push_bits(edit bits, mark)
   }
 
   bits
+}
+
+inline fn push_bits(edit bits: List<Bit>, mark: Mark) {
+  proved require is_rising(bits), every bit in bits { bit / 8 < mark.address }
+  claim bits.size == old bits.size + mark.bits.count_ones() and is_rising(bits)
+  claim every bit: Bit {
+    bits.has(bit)
+      == ((old bits).has(bit) or (bit / 8 == mark.address and has_bit(mark.bits, bit % 8)))
+  }
+
+  var left = mark.bits
+  while left != 0 {
+    invariant bits.size + left.count_ones() == old bits.size + mark.bits.count_ones()
+    invariant is_rising(bits)
+      and every bit in bits { bit < 8 * mark.address + left.trailing_zeros() }
+    invariant every k in 0..8 {
+      has_bit(left, k) == (k >= left.trailing_zeros() and has_bit(mark.bits, k))
+    }
+
+    invariant every bit: Bit {
+      bits.has(bit)
+        == ((old bits).has(bit)
+          or (bit / 8 == mark.address
+            and bit % 8 < left.trailing_zeros()
+            and has_bit(mark.bits, bit % 8)))
+    }
+
+    proof clears_lowest_bit(left)
+    bits.push(8 * mark.address + left.trailing_zeros())
+    left &= left - 1
+  }
 }
