@@ -264,6 +264,7 @@ fn compare_piece(
     if succeeds and step.dump.holds(contents) {
       piece.end <= contents.size
         and result.total() == ones_in(flipped_in(contents, 0, pattern)[piece.start..piece.end])
+        and result.has_marks_of(flipped_in(contents, 0, pattern), 0, piece)
     }
   }
 

@@ -1,7 +1,7 @@
 // Compares one piece of a dump with its pattern, independently of the other pieces.
 import ./pattern { Pattern }
-import ./runs { Chain, Cut, Reading, RunRule }
-import ./scan { Mark, bits_in, max_window, ones_in }
+import ./runs { Chain, Cut, Reading, RunRule, is_in_run, marked_at }
+import ./scan { Address, Mark, bits_in, max_window, ones_in }
 
 // The most bytes that the runtime reads in one system call. That much of a dump and of a pattern
 // file fit together in a core's cache.
@@ -40,6 +40,18 @@ pub data Differences { runs: List<Chain>, marks: List<Mark> }
 
 pub spec fn Differences.total(self) -> Int { @runs.sum(run => run.bits) + bits_in(@marks) }
 
+// Outside the runs, the piece's marks are exactly the 1s of `flipped`, which begins at address
+// `at`.
+pub spec fn Differences.has_marks_of(self, flipped: [u8], at: Int, piece: Piece) -> Bool {
+  every address: Address {
+    if piece.start <= address < piece.end {
+      is_in_run(@runs, address) or marked_at(@marks, address) == (flipped.get(address - at) else 0)
+    } else {
+      marked_at(@marks, address) == 0
+    }
+  }
+}
+
 pub fn Differences.bits(self) -> Int {
   claim result == @total()
 
@@ -57,6 +69,10 @@ pub type Comparison {
 }
   claim @reading.ends_before(@piece.view_start + @flipped.size)
   claim @reading.total() == ones_in(@flipped)
+  claim every address: Address {
+    is_in_run(@reading.runs, address)
+      or marked_at(@reading.marks, address) == (@flipped.get(address - @piece.view_start) else 0)
+  }
   claim @piece.start > @piece.view_start + @flipped.size
     or @reading.has_cut(@piece.cut(@piece.start, @flipped, @at_start))
   claim @piece.end > @piece.view_start + @flipped.size
@@ -127,12 +143,21 @@ pub fn Comparison.finish(self) -> Differences {
   claim result.total()
     == ones_in(@flipped[@piece.start - @piece.view_start..@piece.end - @piece.view_start])
   claim runs.are_apart(result.runs, result.marks)
+  claim result.has_marks_of(@flipped, @piece.view_start, @piece)
 
   marks = @reading.marks
   first = marks.partition_point(mark => mark.address < @piece.start)
   end = marks.partition_point(mark => mark.address < @piece.end)
   prove @cut_at_start().of_marks(marks) == bits_in(marks[..first])
   prove @cut_at_end().of_marks(marks) == bits_in(marks[..end])
+  prove every address: Address {
+    marked_at(marks[first..end], address)
+      == if @piece.start <= address < @piece.end { marked_at(marks, address) } else { 0 }
+  } by {
+    prove if address >= @piece.start { marked_at(marks[..first], address) == 0 }
+    prove if address < @piece.end { marked_at(marks[end..], address) == 0 }
+  }
+
   var parts = List<Chain>()
   for at, run in @reading.runs {
     spec done = @reading.runs[..at]
@@ -141,6 +166,10 @@ pub fn Comparison.finish(self) -> Differences {
       == done.sum(each => @cut_at_end().of_run(each))
         - done.sum(each => @cut_at_start().of_run(each))
     invariant runs.are_apart(parts, marks)
+    invariant every address in @piece.start..@piece.end {
+      is_in_run(parts, address) == is_in_run(done, address)
+    }
+
     invariant every each in parts {
       every i in at..@reading.runs.size { each.last < @reading.runs[i].first }
     }

@@ -50,6 +50,14 @@ pub spec fn are_apart(runs: [Chain], marks: [Mark]) -> Bool {
     }
 }
 
+pub spec fn is_in_run(runs: [Chain], address: Int) -> Bool {
+  any run in runs { run.first <= address <= run.last }
+}
+
+pub spec fn marked_at(marks: [Mark], address: Int) -> Int {
+  marks.sum(mark => if mark.address == address { Int(mark.bits) } else { 0 })
+}
+
 pub fn Reading.new(rule: RunRule) -> Reading {
   claim result.latest is none
 
@@ -98,9 +106,22 @@ pub spec fn Reading.keeps_cuts(self, earlier: Reading, address: Int) -> Bool {
 
 // Just the 1s of `flipped` have been added, and not before its address, `start`.
 pub spec fn Reading.has_added(self, earlier: Reading, flipped: [u8], start: Int) -> Bool {
+  opaque
+
   @total() == earlier.total() + ones_in(flipped)
     and @ends_before(start + flipped.size)
     and @keeps_cuts(earlier, start)
+    and @has_marked(earlier, flipped, start)
+}
+
+// Outside the runs, the marks have gained just the bits of `flipped`, each at its own address.
+pub spec fn Reading.has_marked(self, earlier: Reading, flipped: [u8], start: Int) -> Bool {
+  every address: Address {
+    is_in_run(@runs, address)
+      or (not is_in_run(earlier.runs, address)
+        and marked_at(@marks, address)
+          == marked_at(earlier.marks, address) + (flipped.get(address - start) else 0))
+  }
 }
 
 // Adds each byte of `read` that differs from `written`. Both begin at address `start`, which has to
@@ -120,30 +141,34 @@ pub simd fn Reading.compare(edit self, read: [u8], written: [u8], start: Size) {
     invariant self == Reading.plain_compare.after(done).self
 
     at = Int(block) * block_size
-    proof matches_add_nothing(read, written, done, at)
+    proof matches_add_nothing(old self, self, read, written, start, done, at)
     proof skips_matches(old self, read, written, start, done, at)
-    proof resumes(old self, read, written, start, at, at + block_size, block_size)
-    prove xor(read, written)[..at + block_size]
-      == xor(read, written)[..at] + xor(read[at..at + block_size], written[at..at + block_size])
+    end = at + block_size
+    proof resumes(old self, read, written, start, at, end, block_size)
     spec paused = self
     prove paused == Reading.plain_compare.after(at).self
-    @compare_block(read[at..at + block_size], written[at..at + block_size], start + at)
-    prove self
-      == Reading.plain_compare.given(
-        paused,
-        read[at..at + block_size],
-        written[at..at + block_size],
-        start + at,
-      ).after(block_size).self
-    prove self == Reading.plain_compare.after(at + block_size).self
+    @compare_block(read[at..end], written[at..end], start + at)
+    prove self == Reading.plain_compare.after(end).self by {
+      prove self
+        == Reading.plain_compare.given(paused, read[at..end], written[at..end], start + at)
+          .after(block_size).self
+    }
+
+    proof xor_of_parts(read, written, at, end)
+    proof additions_join(old self, paused, self, xor(read, written), start, at, end)
   }
 
   tail = read.size - read.size % block_size
-  proof matches_add_nothing(read, written, scan.end_of(blocks[..count], count), tail)
-  proof skips_matches(old self, read, written, start, scan.end_of(blocks[..count], count), tail)
+  spec done = scan.end_of(blocks[..count], count)
+  proof matches_add_nothing(old self, self, read, written, start, done, tail)
+  proof skips_matches(old self, read, written, start, done, tail)
   proof resumes(old self, read, written, start, tail, read.size, read.size - tail)
-  prove xor(read, written) == xor(read, written)[..tail] + xor(read[tail..], written[tail..])
-  if tail < read.size { @plain_compare(read[tail..], written[tail..], start + tail) }
+  spec before_tail = self
+  if tail < read.size {
+    @plain_compare(read[tail..], written[tail..], start + tail)
+    proof xor_of_parts(read, written, tail, read.size)
+    proof additions_join(old self, before_tail, self, xor(read, written), start, tail, read.size)
+  }
 }
 
 inline fn Reading.compare_block(edit self, read: [u8], written: [u8], start: Size) {
@@ -168,6 +193,7 @@ inline fn Reading.compare_block(edit self, read: [u8], written: [u8], start: Siz
       proof mask_fits_its_span(differing)
       proof ones_are_under_mask(differing, read, written, block_size)
       proof adds_one_chain(self, read, written, start, differing, block_size)
+      prove every k in 0..block_size { block[k] == 0 or next.first <= start + k <= next.last }
       @add_to_run(next)
       proof has_one_extension(
         old self,
@@ -188,15 +214,17 @@ inline fn Reading.compare_block(edit self, read: [u8], written: [u8], start: Siz
     invariant self == Reading.plain_compare.after(from).self
 
     i = masks.first_set_bit(left)
-    proof matches_add_nothing(read, written, from, i)
+    proof matches_add_nothing(old self, self, read, written, start, from, i)
     proof skips_matches(old self, read, written, start, from, i)
-    prove ones_in(block[..i + 1]) == ones_in(block[..i]) + (read[i] ^ written[i]).count_ones()
+    spec paused = self
     @add(Mark { address: start + i, bits: read[i] ^ written[i] })
+    prove block[i..i + 1] == [read[i] ^ written[i]]
+    proof additions_join(old self, paused, self, block, start, i, i + 1)
     left = masks.clear_first_set_bit(left)
     spec from = i + 1
   }
 
-  proof matches_add_nothing(read, written, from, block_size)
+  proof matches_add_nothing(old self, self, read, written, start, from, block_size)
   proof skips_matches(old self, read, written, start, from, block_size)
 }
 
@@ -258,7 +286,7 @@ pub inline fn Reading.add(edit self, mark: Mark) {
     bits: mark.bits.count_ones(),
   })
 
-  claim @ends_before(mark.address + 1), @keeps_cuts(old self, mark.address)
+  claim @has_added(old self, [mark.bits], mark.address)
 
   bits = Int(mark.bits.count_ones())
   next = Chain { first: mark.address, last: mark.address, bytes: 1, bits }
@@ -285,6 +313,8 @@ inline fn Reading.add_to_run(edit self, next: Chain) {
   })
 
   claim @ends_before(next.last + 1), @keeps_cuts(old self, next.first)
+  claim @has_marked(old self, [], next.first)
+  claim every address in next.first..=next.last { is_in_run(@runs, address) }
 
   var run = next
   if @chain_before(next) is some(before) {

@@ -32,6 +32,9 @@ spec fn below(mask: u64, k: Int) -> u64 {
 proof fn mask_fits_its_span(mask: u64) {
   require mask != 0
   claim mask.count_ones() <= mask.bit_width() - mask.trailing_zeros() by bits
+  claim every k in 0..64 {
+    if has_bit(mask, k) { mask.trailing_zeros() <= k < mask.bit_width() }
+  } by bits
 }
 
 proof fn one_more_bit(mask: u64, k: Int) {
@@ -281,11 +284,50 @@ proof fn extensions_join(earlier: Reading, a: Span, between: Reading, b: Span, l
   })
 }
 
-proof fn matches_add_nothing(read: [u8], written: [u8], from: Int, to: Int) {
-  require scan.matches(read, written, from, to)
-  claim ones_in(xor(read, written)[..to]) == ones_in(xor(read, written)[..from])
+proof fn matches_add_nothing(
+  earlier: Reading,
+  later: Reading,
+  read: [u8],
+  written: [u8],
+  start: Int,
+  from: Int,
+  to: Int,
+) {
+  require scan.matches(read, written, from, to),
+    later.has_added(earlier, xor(read, written)[..from], start)
+  claim later.has_added(earlier, xor(read, written)[..to], start)
 
-  prove ones_in(xor(read, written)[from..to]) == 0
+  spec flipped = xor(read, written)
+  prove every i in from..to { flipped[i] == 0 }
+  prove ones_in(flipped[from..to]) == 0
+  prove every address: Address {
+    (flipped[..to].get(address - start) else 0) == (flipped[..from].get(address - start) else 0)
+  }
+}
+
+pub proof fn additions_join(
+  earlier: Reading,
+  between: Reading,
+  later: Reading,
+  flipped: [u8],
+  start: Int,
+  from: Int,
+  to: Int,
+) {
+  require 0 <= from <= to <= flipped.size, between.has_added(earlier, flipped[..from], start)
+  require later.has_added(between, flipped[from..to], start + from)
+  claim later.has_added(earlier, flipped[..to], start)
+
+  prove every address: Address {
+    (flipped[..to].get(address - start) else 0)
+      == (flipped[..from].get(address - start) else 0)
+        + (flipped[from..to].get(address - (start + from)) else 0)
+  }
+}
+
+proof fn xor_of_parts(read: [u8], written: [u8], from: Int, to: Int) {
+  require 0 <= from <= to <= read.size, read.size == written.size
+  claim xor(read[from..to], written[from..to]) == xor(read, written)[from..to]
 }
 
 proof fn has_one_extension(earlier: Reading, next: Span, a: Reading, b: Reading) {
