@@ -1,3 +1,5 @@
+import random
+
 fn place(map: Str, address: Int, bit: Int) -> (Int, Int, Int) {
   layout = parse(map)
   cell = layout.grid.cell(layout.key(8 * address + bit))
@@ -35,6 +37,7 @@ test refusal {
   "size 2\nrow a0..b0"                    => "2: a0..b0 mixes a and b"
   "size 2\nrow a0\ncolumn b1 b0"          => "0: 2 bytes need 4 terms in all, but there are 3"
   "size 2\nrow a0^b0\ncolumn b2 b1 b0^a0" => "0: 0x0.1 and 0x1.0 share a cell"
+  "size 2\nrow a0^a0\ncolumn b2..b0"      => "0: 0x0.0 and 0x1.0 share a cell"
 }
 
 // A term of a map of 3 or 4 bytes, as a bit for each of b0, b1, b2, a0 and a1.
@@ -60,4 +63,43 @@ test "a map is accepted just if each bit has its own cell" (terms: [Inputs; 5], 
     expect List.filled_by(cells.size, bit => layout.grid.cell(layout.key(bit))) == cells
     for bit in 0..cells.size { expect layout.bit(layout.key(bit)) == bit }
   }
+}
+
+// A map with one row, and a term for each mask of a Bit's bits.
+fn one_row_map(terms: [u64]) -> Text {
+  names = List.filled_by(terms.size, i => if i < 3 { "b{i}" } else { "a{i - 3}" })
+  words = terms.map(term => {
+    List
+      .filled_by(terms.size, i => i)
+      .filter(i => ((term >> i) & 1) == 1)
+      .map(i => names[i])
+      .join("^")
+  })
+
+  "size {1 << (terms.size - 3)}\nrow\ncolumn {words.join(" ")}"
+}
+
+test "a scrambled map of any width is followed both ways, or refused if it shares a cell" (
+  seed: u32,
+) {
+  var rng = random.new(seed)
+  width = rng.between(4, max_width)
+
+  // XORing one term into another leaves each bit its own cell.
+  var terms = List.filled_by(width, i => u64(1) << i)
+  for _ in 0..3 * width {
+    (a, b) = (rng.below(width), rng.below(width))
+    if a != b { terms[a] ^= terms[b] }
+  }
+
+  layout = parse(one_row_map(terms))
+  for _ in 0..20 {
+    bit = rng.below(1 << width)
+    var key = 0
+    for term in terms { key = 2 * key + (term & u64(bit)).count_ones() % 2 }
+    expect layout.key(bit) == key and layout.bit(key) == bit
+  }
+
+  terms[0] = terms[1] ^ terms[width - 1]
+  expect refusal(one_row_map(terms)).ends_with("share a cell")
 }

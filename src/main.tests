@@ -91,6 +91,22 @@ test "the options change what's a neighbor and what's a run" with scenarios {
   })
 }
 
+test "by default, a run has 16 bytes with gaps of up to 7, and neighbors touch" with scenarios {
+  (bytes, gap, row) = each(
+    (16, 7, "readout 1 16 16"),
+    (16, 8, "single 16 16 16"),
+    (15, 1, "single 15 15 15"),
+    (15, 0, "cluster 1 15 15"),
+  )
+
+  with_tool(() => {
+    write_file("map", "size 256\nrow\ncolumn b2..b0 a7..a0")
+    write_file("d/plan.txt", "test t\nwrite 00\nread a")
+    write_file("d/a", List.filled_by(256, i => u8(i % (gap + 1) == 0 and i / (gap + 1) < bytes)))
+    expect run_command("map d --counts").stdout.words().list().join(" ").contains(row)
+  })
+}
+
 test "a pattern may be longer than a window, and than the memory" with scenarios {
   with_tool(() => {
     write_file("d/plan.txt", plan_text.replace("55aa", "55aa".repeat(scan.max_window / 2) + "00"))

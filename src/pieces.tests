@@ -51,6 +51,26 @@ test "no bit is lost, and it doesn't matter where a dump is cut" (
   expect joined.bits() == steps.sum(step => Int(step.bits.count_ones()))
 }
 
+test "the sparsest run is found from either side of any cut, and a byte less isn't one" {
+  rule = RunRule { min_bytes: each(2, 3, 5), max_gap: each(0, 1, 3) }
+  bytes = rule.min_bytes - each(0, 1)
+  marks = List.filled_by(bytes, i => Mark { address: 1 + i * (rule.max_gap + 1), bits: 3 })
+  last = marks[bytes - 1].address
+  var dump = List.filled(last + 2, u8(0))
+  for mark in marks { dump[mark.address] = mark.bits }
+
+  for cut in 1..dump.size {
+    (a, b) = (compare_piece(dump, 0, cut, rule, 64), compare_piece(dump, cut, dump.size, rule, 64))
+    found = Differences { runs: join_runs(a.runs + b.runs), marks: a.marks + b.marks }
+    expect found
+      == if bytes == rule.min_bytes {
+        Differences { runs: [Chain { first: 1, last, bytes, bits: 2 * bytes }], marks: [] }
+      } else {
+        Differences { runs: [], marks }
+      }
+  }
+}
+
 test "the widest rule makes the whole memory one piece" {
   expect best_size(RunRule { min_bytes: 1 << 48, max_gap: 1 << 56 }, 1 << 30, 4) >= 1 << 30
 }
