@@ -51,3 +51,13 @@ fn print_as_batches(texts: [Text]) -> u8 {
   print_batches(parts.chunks(1).list(), layout.parse(one_row)) catch _ { return 1 }
   0
 }
+
+test "a dump's name may be longer than a buffer's spare room" {
+  lead = "n".repeat(5000)
+  var list = Packed(), out = List<u8>()
+  list.push(Entry { place: 0, value: true, sightings: 1, cluster_size: 2 })
+  faults = [Chain { first: 0, last: 1, bytes: 2, bits: 2 }]
+  parts = [Part.bits(lead, list.blocks[0]), :clusters(lead, list.blocks[0]), :faults(lead, faults)]
+  size = word(parts[each(0..3)..][..1], layout.parse(one_row), edit out)
+  expect out[..size].starts_with(lead) and out[..size].ends_with("\n")
+}
