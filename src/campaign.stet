@@ -182,6 +182,7 @@ spec fn Campaign.has_kept(self, fill: Size?, pattern: Pattern) -> Bool {
 
 // One core's work, which goes on until no piece is left.
 fn Campaign.follow_pieces(self, rule: RunRule) -> List<Haul> {
+  claim never uses files except [files.read]
   claim if succeeds { sorter.missing_from(result) == 0 }
 
   // The patterns that are kept for the next step are never stale.
