@@ -177,7 +177,6 @@ fn Cells.new(take lists: List<Packed>, layout: Layout) -> Cells {
   cells.tagged.reserve_exact(lists.sum(list => list.size))
   for i, list in lists {
     invariant cells.sightings() == lists[..i].sum(each => each.sightings())
-    invariant cells.tagged.size == lists[..i].sum(each => each.size)
 
     spec before = cells
     for j, block in list.blocks {
@@ -201,7 +200,6 @@ inline fn Cells.add_block(edit self, block: Block, layout: Layout) {
   for upset in block.unpack() {
     invariant @sightings() + sightings_in(_rest.remaining())
       == old @sightings() + sightings_in(block.entries)
-    invariant @tagged.size + _rest.remaining().size == old @tagged.size + block.entries.size
 
     @add(layout.key(upset.place), upset)
   }
@@ -250,7 +248,6 @@ inline fn Cells.count(self, is_picked: fn(Size) -> Bool) -> (Count, Count) {
 
   var bits = 0, differing = 0, all = 0
   for i in 0..@tagged.size {
-    invariant all == @tagged[..i].sum(cell => sightings_of(cell, @many_sightings))
     invariant if every k in 0..i { is_picked(k) } { bits == i and differing == all }
 
     picked = Int(is_picked(i))

@@ -64,11 +64,10 @@ pub inline fn Index.slot_of(self, bit: Bit, upsets: [Upset]) -> Size {
 
   var slot = first_slot(bit, @slots.size)
   while @slots[slot] != 0 and upsets[@slots[slot] - 1].bit != bit {
-    invariant slot < @slots.size and leads_to(@slots, @bits, bit, slot)
-
     slot = if slot + 1 == @slots.size { 0 } else { slot + 1 }
   }
 
+  // A search stops at the same slot as every earlier one for its bit did.
   prove every i, home in @homes {
     if @bits[i] == bit { home == slot }
   }
@@ -79,13 +78,6 @@ pub inline fn Index.slot_of(self, bit: Bit, upsets: [Upset]) -> Size {
 // A position that takes no search. If the upset there is this bit's, it's the latest.
 pub inline fn Index.guess(self, bit: Bit) -> Size {
   claim if @bits.get(result) == bit { @is_entry_for(result + 1, bit) }
-
-  spec slot = first_slot(bit, @slots.size)
-  prove every i, home in @homes {
-    if @bits[i] == bit and home != slot {
-      @bits.get(@slots[slot] - 1) is some(other) and other != bit
-    }
-  }
 
   max(@slots[first_slot(bit, @slots.size)], 1) - 1
 }
@@ -107,11 +99,7 @@ pub fn Index.make_room(edit self, upsets: [Upset], more: Size) {
   if @slots.size >= 4 * (upsets.size + more) { return }
 
   @clear(upsets.size + more)
-  for at, upset in upsets {
-    invariant @bits.size == at and @begins(upsets)
-
-    @add_last(@slot_of(upset.bit, upsets), upsets[..at + 1])
-  }
+  for at, upset in upsets { @add_last(@slot_of(upset.bit, upsets), upsets[..at + 1]) }
 }
 
 // Leaves room for `upset_count` upsets.

@@ -129,11 +129,6 @@ inline fn next_number(block: [u8], edit at: Size) -> u64 {
   }
 
   word = block.le64(at) else block[at..].load_le64_padded()
-  prove every k in 0..8 {
-    if at + k < block.size { byte_of(word, k) == block[at + k] }
-  } by {
-    cases k
-  }
 
   prove every n: u64 {
     if has_number(block, at, n) {

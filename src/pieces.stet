@@ -109,6 +109,8 @@ pub fn Comparison.add(edit self, bytes: [u8], at: Size, pattern: Pattern) {
   prove all == @flipped + before + inside + flipped_in(bytes[end..], at + end, pattern)
   compare(edit @reading, bytes[..start], at, pattern)
   if at < @piece.start { @at_start = @reading.latest }
+
+  // A cut is made just as the reading reaches an edge, and all that's added later keeps it.
   proof runs.can_be_cut(@reading, at + start)
   prove @piece.start > at + bytes.size or @reading.has_cut(@piece.cut(@piece.start, all, @at_start))
   compare(edit @reading, bytes[start..end], at + start, pattern)

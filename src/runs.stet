@@ -249,7 +249,6 @@ inline fn is_one_chain(mask: u64, max_gap: Size) -> Bool {
   var filled = mask >> mask.trailing_zeros()
   spec shifted = filled
   for passes in 0..max_gap {
-    invariant filled >= shifted
     invariant every k in 0..64 {
       if has_bit(filled, k) { (shifted >> k).trailing_zeros() <= passes }
     }
@@ -257,8 +256,6 @@ inline fn is_one_chain(mask: u64, max_gap: Size) -> Bool {
     if (filled & (filled +% 1)) == 0 { break }
     prove every k in 0..64 {
       if has_bit(filled | (filled >> 1), k) { (shifted >> k).trailing_zeros() <= passes + 1 }
-    } by {
-      fills_one_more(filled, shifted, k)
     }
 
     filled |= filled >> 1

@@ -179,8 +179,6 @@ fn sort_reads(
   spec all = hauls
   var reads = List.filled(hauls.size, Events {})
   parallel.each_index(hauls.size, read => {
-    invariant reads.size == all.size and hauls.size == all.size and hauls[read..] == all[read..]
-    invariant reads[..read].sum(each => each.differing_bits) == compared_in(all[..read])
     invariant reads[..read].sum(each => each.differing_bits - each.total())
       == all[..read].sum(each => missing_from(each))
 

@@ -145,8 +145,7 @@ pub fn Tracker.observe(edit self, found: Differences, pattern: Pattern, read: Re
   }
 
   // A flip that persists counts once: it stays its bit's latest upset, even through a run that
-  // hides it or a pattern that has its value. Any other read ends it, unless another test takes it
-  // over.
+  // hides it or a pattern that has its value. It ends if the cell changes, or another test sees it.
   claim every i, was in old @upsets {
     lasts_until(@upsets, i, read.number + 1)
       == if is_marked(found.marks, was.bit) {
@@ -173,7 +172,6 @@ pub fn Tracker.observe(edit self, found: Differences, pattern: Pattern, read: Re
   if not found.runs.is_empty() { @excuse_hidden(found.runs, read) }
 
   spec expected = @upsets
-  prove are_expected(expected, old @upsets, found.runs, pattern, read)
   wrong = wrong_bits(found.marks)
   spec all = wrong
   spec open = @open
@@ -185,6 +183,7 @@ pub fn Tracker.observe(edit self, found: Differences, pattern: Pattern, read: Re
   proof sums_up(old @upsets, expected, @upsets, found, all, pattern, read)
 }
 
+// Counts one sighting of each wrong bit.
 fn Tracker.see_all(
   edit self,
   take wrong: List<Bit>,
@@ -205,13 +204,12 @@ fn Tracker.see_all(
 
   @index.make_room(@upsets, wrong.size)
   for at, bit in wrong {
-    invariant @sightings() + wrong.size - at == old @sightings() + old wrong.size
+    // The bits that the shortcut took, and those so far, have each had one sighting.
     invariant have_seen(@upsets, old @upsets, seen + wrong[..at], pattern, read)
-    invariant @open == old @open + range_list(old @upsets.size, @upsets.size)
+    invariant @sightings() + wrong.size - at == old @sightings() + old wrong.size
 
     spec before = @upsets
     entry = @see(bit, not written_value(pattern, bit), read)
-    prove seen + wrong[..at + 1] == seen + wrong[..at] + [bit]
     proof sees_one_more(old @upsets, before, @upsets, seen + wrong[..at], bit, entry, pattern, read)
   }
 
@@ -220,7 +218,7 @@ fn Tracker.see_all(
 
 // Counts most of the bits that have stayed wrong since the last write, and removes them from
 // `wrong`. This is a shortcut for `see`, in which it's hard to predict whether a bit is new. It has
-// no branch.
+// no branch. It returns the bits that it removed, for the proof.
 fn Tracker.see_persisting(
   edit self,
   edit wrong: List<Bit>,
@@ -236,9 +234,6 @@ fn Tracker.see_persisting(
   spec var seen = wrong[..0]
   for i in 0..wrong.size {
     invariant kept <= i and wrong[i..] == (old wrong)[i..]
-    invariant @sightings() + kept == old @sightings() + i
-    invariant is_split((old wrong)[..i], seen, wrong[..kept])
-    invariant @index.is_of(@upsets) and have_seen(@upsets, old @upsets, seen, pattern, read)
 
     bit = wrong[i]
     spec before = @upsets
@@ -252,12 +247,9 @@ fn Tracker.see_persisting(
       sees_one_more(old @upsets, before, @upsets, seen, bit, at + 1, pattern, read)
     }
 
-    prove persists or @upsets == before
     spec seen = if persists { seen + [bit] } else { seen }
-    spec rest = wrong[..kept]
     wrong[kept] = bit
     kept += Int(not persists)
-    prove wrong[..kept] == if persists { rest } else { rest + [bit] }
   }
 
   wrong.truncate(kept)
@@ -325,7 +317,8 @@ fn Tracker.forget_ended(edit self, read: Read) {
   @open.truncate(kept)
 }
 
-// Counts a sighting of a bit that has the wrong `value`.
+// Counts a sighting of a bit that has the wrong `value`. It returns the bit's entry in the index as
+// it was before, for the proof.
 inline fn Tracker.see(edit self, bit: Bit, value: Bool, read: Read) -> ProofOnly<u32> {
   claim @sightings() == old @sightings() + 1
   claim is_sighting(@upsets, old @upsets, bit, value, result, read)
@@ -385,12 +378,7 @@ fn wrong_bits(marks: [Mark]) -> List<Bit> {
 
   var bits = List<Bit>()
   bits.reserve(2 * marks.size)
-  for at, mark in marks {
-    invariant bits.size == bits_in(marks[..at]) and is_rising(bits)
-    invariant every bit: Bit { bits.has(bit) == is_marked(marks[..at], bit) }
-
-    push_bits(edit bits, mark)
-  }
+  for mark in marks { push_bits(edit bits, mark) }
 
   bits
 }

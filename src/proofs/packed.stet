@@ -1,3 +1,4 @@
+// The format of a block, and why its numbers read back.
 part of packed
 
 // The bytes of some entries, after one that had this place and these sightings.
@@ -68,17 +69,9 @@ proof fn word_has_number(bytes: [u8], at: Int, word: u64, n: u64) {
   claim Int(word & 7) == number_size(n) - 1
   claim (word & (u64.max_value() >> (56 - 8 * Int(word & 7)))) >> 3 == n
 
-  prove every k in 0..8 {
-    if k < number_size(n) { byte_of(word, k) == byte_of(number_word(n), k) }
-  } by {
-    prove bytes[at + k] == number_bytes(n)[k]
-  }
-
   same_low_bytes(word, number_word(n), number_size(n))
   spec mask = u64.max_value() >> (64 - 8 * number_size(n))
   prove (number_word(n) & mask) >> 3 == n by bits
-  prove Int((number_word(n) & mask) & 7) == number_size(n) - 1 by bits
-  prove ((word & mask) & 7) == (word & 7) by bits
 }
 
 proof fn same_low_bytes(a: u64, b: u64, size: Int) {

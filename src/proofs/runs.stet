@@ -1,3 +1,4 @@
+// Why adding a block at a time gives what adding a byte at a time does.
 part of runs
 
 spec fn Chain.is_possible(self) -> Bool {
@@ -61,6 +62,11 @@ proof fn ones_are_under_mask(mask: u64, read: [u8], written: [u8], k: Int) {
   if k > 0 {
     ones_are_under_mask(mask, read, written, k - 1)
     one_more_bit(mask, k - 1)
+
+    // The last byte adds at most eight, and only if the mask has it.
+    spec last = (read[k - 1] ^ written[k - 1]).count_ones()
+    prove ones_in(xor(read, written)[..k]) == ones_in(xor(read, written)[..k - 1]) + last
+    prove last <= 8 * Int(has_bit(mask, k - 1))
   }
 }
 
@@ -71,23 +77,12 @@ pub proof fn can_be_cut(reading: Reading, edge: Int) {
     bits: reading.total(),
     chain_bits: reading.latest?.bits else 0,
   })
-
-  prove every run in reading.runs { run.last < edge }
-  prove every mark in reading.marks { mark.address < edge }
 }
 
 spec fn has_short_gaps(mask: u64, max_gap: Int) -> Bool {
   every k in 0..64 {
     if has_bit(mask, k) and below(mask, k) != 0 { k - below(mask, k).bit_width() <= max_gap }
   }
-}
-
-proof fn fills_one_more(filled: u64, mask: u64, k: Int) {
-  require 0 <= k < 64
-  claim has_bit(filled | (filled >> 1), k) == (has_bit(filled, k) or has_bit(filled, k + 1)) by bits
-  claim if k < 63 {
-    (mask >> k).trailing_zeros() <= (mask >> (k + 1)).trailing_zeros() + 1
-  } by bits
 }
 
 // If `filled` has no gaps, it has the place where the mask's gap below bit `k` begins.
@@ -299,10 +294,6 @@ proof fn matches_add_nothing(
 
   spec flipped = xor(read, written)
   prove every i in from..to { flipped[i] == 0 }
-  prove ones_in(flipped[from..to]) == 0
-  prove every address: Address {
-    (flipped[..to].get(address - start) else 0) == (flipped[..from].get(address - start) else 0)
-  }
 }
 
 pub proof fn additions_join(
@@ -317,12 +308,6 @@ pub proof fn additions_join(
   require 0 <= from <= to <= flipped.size, between.has_added(earlier, flipped[..from], start)
   require later.has_added(between, flipped[from..to], start + from)
   claim later.has_added(earlier, flipped[..to], start)
-
-  prove every address: Address {
-    (flipped[..to].get(address - start) else 0)
-      == (flipped[..from].get(address - start) else 0)
-        + (flipped[from..to].get(address - (start + from)) else 0)
-  }
 }
 
 proof fn xor_of_parts(read: [u8], written: [u8], from: Int, to: Int) {
@@ -334,11 +319,4 @@ proof fn has_one_extension(earlier: Reading, next: Span, a: Reading, b: Reading)
   require a.extends(earlier, next), b.extends(earlier, next)
   require a.latest is some(chain) and chain.bytes >= a.rule.min_bytes
   claim a == b
-
-  prove a.latest == b.latest
-
-  if a.latest is some(chain) {
-    prove a.runs == a.settled_runs() + [chain]
-    prove b.runs == b.settled_runs() + [chain]
-  }
 }

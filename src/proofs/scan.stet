@@ -1,3 +1,4 @@
+// Why counting a word's differing bits counts those of its bytes.
 part of scan
 
 spec fn byte_ones(a: u64, b: u64, k: Int) -> Int {
@@ -20,7 +21,7 @@ proof fn ones_add_up_by_bytes(a: u64, b: u64) {
 
 proof fn word_has_its_bytes(bytes: [u8], at: Int, k: Int) {
   require 0 <= at, at + 8 <= bytes.size, 0 <= k < 8
-  claim u8.wrap(bytes.load_le64(at) >> (8 * k)) == bytes[at + k] by { cases k }
+  claim u8.wrap(bytes.load_le64(at) >> (8 * k)) == bytes[at + k]
 }
 
 proof fn word_has_its_bytes_ones(read: [u8], written: [u8], at: Int) {

@@ -148,20 +148,6 @@ proof fn sees_one_more(
     not seen.has(bit)
   require is_sighting(after, before, bit, not was_written(pattern, bit), entry, read)
   claim have_seen(after, earlier, seen + [bit], pattern, read)
-
-  prove entry <= earlier.size
-  prove every i, was in earlier {
-    before[i].bit == was.bit and (was.bit != bit or before[i] == was)
-  }
-
-  prove every i, was in earlier {
-    (was.bit == bit and is_due(earlier, i, read)) == (i == entry - 1 and was.due == read.number)
-  }
-
-  prove every j in earlier.size..before.size { after[j] == before[j] and before[j].bit != bit }
-  prove every j in earlier.size..after.size { lasts_until(after, j, read.number + 1) }
-  prove if after.size > before.size { after[before.size].bit == bit }
-  prove if after.size > before.size { may_begin(after[before.size], earlier, read) }
 }
 
 proof fn order_is_ignored(
@@ -197,15 +183,6 @@ proof fn sums_up(
     (wrong.has(was.bit) and is_due(expected, i, read))
       == shows_again(earlier, i, found.marks, pattern, read)
   }
-
-  prove every was in earlier {
-    not (is_marked(found.marks, was.bit) and is_hidden(found.runs, was.bit))
-  }
-
-  prove every i, was in earlier { expected[i].bit == was.bit }
-  prove every i in 0..earlier.size {
-    lasts_until(expected, i, read.number) == lasts_until(earlier, i, read.number)
-  }
 }
 
 spec fn is_rising(bits: [Bit]) -> Bool {
@@ -226,10 +203,6 @@ proof fn splits_one_more(bits: [Bit], i: Int, seen: [Bit], rest: [Bit]) {
   claim not seen.has(bits[i])
   claim is_split(bits[..i + 1], seen + [bits[i]], rest)
     and is_split(bits[..i + 1], seen, rest + [bits[i]])
-
-  prove bits[..i + 1] == bits[..i] + [bits[i]]
-  prove not bits[..i].has(bits[i])
-  prove every bit in rest { bits[..i].has(bit) and bit < bits[i] }
 }
 
 proof fn clears_lowest_bit(byte: u8) {
