@@ -102,19 +102,36 @@ pieces overlap by `--run` times one more than `--gap`, so if that comes to megab
 takes more time and memory, and may hold a pattern whole.
 
 ## What's proved, and what isn't
-**Proved,** for every input:
-- Adding a differing byte, or a block of them, to the runs or to the other differences adds just its
-  bits to the count, and joining the parts of runs from different pieces leaves the count unchanged.
-  Finding those bytes, and leaving out the ones where pieces overlap, are only tested.
-- Following a piece's bits across reads adds exactly as many sightings as there are differing bits
-  outside the runs, and loses no earlier one.
-- A bit becomes stuck only in a read where it has the wrong value that it had under another write.
-  Telling which write each read follows, and looking up what was written, are only tested.
+The memory is cut into pieces, and each is followed through all the dumps. The proofs cover every
+input, but only calls that finish. They don't rule out a crash, or a good campaign being refused.
 
-**Checked on every run:** each test's four categories add up to the bits that its comparisons found.
+**Proved,** and where each proof stops:
+- **Each read is matched with its write.** It gets its own dump, its test, the number of the write
+  before it, and that write's whole pattern, whatever its length (`Campaign.open`,
+  `Campaign.follow_pieces`). Reading the plan's text is only tested.
+- **The SIMD comparison gives just what a plain loop does** (`Reading.compare`). Both use the same
+  code for where a run begins and ends, and that those are the right places is only tested.
+- **A piece's total matches a plain comparison** of the file at the piece's own addresses, with the
+  overlap left out. Outside the runs, just the bits that differ are marked, and none is both marked
+  and in a run (`compare_piece`). This supposes that no file changes meanwhile. Each piece begins
+  where the one before ended (`Pieces.next`). That the cores between them take every piece through
+  every read, and that the cuts don't change what's a run, are only tested.
+- **A flip that persists counts once.** Each marked bit is one sighting. If the cell has kept its
+  wrong value, that goes to the event that it already has in this test, even if a run hid it for a
+  while. Once the cell is seen to change, the event is over (`Tracker.observe`).
+- **A bit is called stuck just when it has survived a rewrite:** it has the same wrong value under
+  another write, outside any run, and wasn't seen to change in between (`Tracker.observe`). All of
+  that event's sightings are then stuck, and none is a flip (`Survey.end_piece`).
+- **No differing bit is lost or counted twice on its way to a category.** Each wrong bit is handed on
+  once, and is unpacked as it was packed. A read's flips add up to its singles and clusters, and its
+  stuck bits and runs to theirs (`events.sort`). Over the whole plan, the four categories add up to
+  the bits that the comparisons found (`Sorter.finish`). Which flips form a cluster, the counts of
+  events, and all that's listed and printed are only tested.
 
-**Only tested:** that the SIMD comparison agrees with a plain loop, that it doesn't matter where the
-pieces are cut, that a flip which persists counts once, that a bit which survives a rewrite is always
-called stuck, where runs begin and end, which flips form a cluster, that events are stored and worded
-faithfully, and that bad maps, plans and dumps are refused. The whole report is compared with a plain
-model on simulated chips, and the built program is run on dumps of 48 MiB with known events.
+**Checked on every run:** that the four categories add up in each test by itself, that every file has
+the map's size, and that its size and times haven't changed by the end.
+
+**Only tested,** besides what's named above: that the map gives each bit its cell, and that bad maps,
+plans and dumps are refused. The whole report is compared with a plain model on simulated chips. The
+built program is run on dumps of 48 MiB, and on crowded ones with thousands of events of each
+category, and every line that it prints is compared with what was planted.
