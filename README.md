@@ -103,7 +103,8 @@ takes more time and memory, and may hold a pattern whole.
 
 ## What's proved, and what isn't
 The memory is cut into pieces, and each is followed through all the dumps. The proofs cover every
-input, but only calls that finish. They don't rule out a crash, or a good campaign being refused.
+input, but only calls that finish. They don't rule out a crash, or a good campaign being refused, and
+they suppose that no file changes while it's being read.
 
 **Proved,** and where each proof stops:
 - **Each read is matched with its write.** It gets its own dump, its test, the number of the write
@@ -113,9 +114,9 @@ input, but only calls that finish. They don't rule out a crash, or a good campai
   code for where a run begins and ends, and that those are the right places is only tested.
 - **A piece's total matches a plain comparison** of the file at the piece's own addresses, with the
   overlap left out. Outside the runs, just the bits that differ are marked, and none is both marked
-  and in a run (`compare_piece`). This supposes that no file changes meanwhile. Each piece begins
-  where the one before ended (`Pieces.next`). That the cores between them take every piece through
-  every read, and that the cuts don't change what's a run, are only tested.
+  and in a run (`compare_piece`). Each piece begins where the one before ended (`Pieces.next`). That
+  the cores between them compare every piece of every dump and pass on the result, and that the cuts
+  don't change what's a run, are only tested.
 - **A flip that persists counts once.** Each marked bit is one sighting. If the cell has kept its
   wrong value, that goes to the event that it already has in this test, even if a run hid it for a
   while. Once the cell is seen to change, the event is over (`Tracker.observe`).
@@ -129,7 +130,7 @@ input, but only calls that finish. They don't rule out a crash, or a good campai
   events, and all that's listed and printed are only tested.
 
 **Checked on every run:** that the four categories add up in each test by itself, that every file has
-the map's size, and that its size and times haven't changed by the end.
+the map's size, and that its size and modification time haven't changed by the end.
 
 **Only tested,** besides what's named above: that the map gives each bit its cell, and that bad maps,
 plans and dumps are refused. The whole report is compared with a plain model on simulated chips. The
