@@ -47,3 +47,10 @@ def expect_groups(shape, reach, is_one_cluster):
 
 save([divmod(n, 1 << 13) for n in random.Random(1).sample(range(1 << 26), FLIPS)])
 expect_groups("scattered flips", 1 << 13, is_one_cluster=True)
+
+# Lattices of every shape from one row to one column, solid and spaced out.
+for rows in (1, 1 << 4, 1 << 9, 1 << 14, FLIPS):
+    for spacing in (1, 8):
+        save([(n % rows * spacing, n // rows * spacing) for n in range(FLIPS)])
+        for reach in (1, 4, 7, 8, 300, 10_000, 1 << 56):
+            expect_groups(f"{rows} rows spaced by {spacing}", reach, spacing <= reach)
