@@ -1,5 +1,6 @@
 // Groups cells that are physical neighbors.
 import masks
+import sorted { SortedMap }
 import ./layout { Grid, max_width }
 
 // A cell's key, with a tag in the bits below it that's for the caller's use.
@@ -12,11 +13,57 @@ pub inline fn key_of(cell: Tagged) -> Int { Int(cell >> tag_width) }
 // Unless the flips are crowded, a cell's earlier neighbors are among this many cells before it.
 const lookback = 8
 
+// Up to this reach, a cell has so few neighbors that it's quickest to visit them all.
+const max_narrow_reach = 4
+
 // Gives each cell the position of the first cell in its group. Two cells are neighbors if they're
 // in one bank, and at most `reach` rows and `reach` columns apart. A group has all of its members'
 // neighbors. The cells have to be in order.
-pub simd fn label(cells: [Tagged], grid: Grid, reach: Size) -> List<u32> {
+pub fn label(cells: [Tagged], grid: Grid, reach: Size) -> List<u32> {
   // Each cell points to an earlier one in its group, or else to itself.
+  var parents = if reach <= max_narrow_reach {
+    join_all_neighbors(cells, grid, reach)
+  } else {
+    join_nearest_neighbors(cells, grid, reach)
+  }
+
+  for i in 0..parents.size { parents[i] = parents[parents[i]] }
+  parents
+}
+
+// A cell's earlier neighbors on one side are all neighbors of each other, so it's enough to join
+// the one whose column is nearest on each side. The time for that doesn't grow with the reach.
+fn join_nearest_neighbors(cells: [Tagged], grid: Grid, reach: Size) -> List<u32> {
+  var parents = List.filled_by(cells.size, i => u32(i))
+
+  // The position of each column's latest cell, among those from `oldest` on, whose rows are in
+  // reach.
+  var latest = SortedMap<Int, Size>(), oldest: Size = 0
+  for i, tagged in cells {
+    key = key_of(tagged)
+    cell = grid.cell(key)
+    loop {
+      other = grid.cell(key_of(cells[oldest]))
+      if other.bank == cell.bank and cell.row - other.row <= reach { break }
+      if latest.get(other.column) == oldest { _ = latest.remove(other.column) }
+      oldest += 1
+    }
+
+    left = latest.iter().at_most(cell.column).descending().first()?.value
+    right = latest.iter().greater_than(cell.column).first()?.value
+    for nearest in [left, right] {
+      if nearest is some(j) and are_neighbors(key_of(cells[j]), key, grid, reach) {
+        join(edit parents, j, i)
+      }
+    }
+
+    _ = latest.put(cell.column, i)
+  }
+
+  parents
+}
+
+simd fn join_all_neighbors(cells: [Tagged], grid: Grid, reach: Size) -> List<u32> {
   var parents = List.filled(cells.size, u32(0)), corner: Size = 0
 
   // Only earlier cells are visited, since the later ones will visit this one.
@@ -42,7 +89,6 @@ pub simd fn label(cells: [Tagged], grid: Grid, reach: Size) -> List<u32> {
     }
   }
 
-  for i in 0..parents.size { parents[i] = parents[parents[i]] }
   parents
 }
 

@@ -1,13 +1,14 @@
 import random
-import ./layout { Cell }
+import ./layout { Cell, Width }
 
-fn label_cells(cells: [Cell], reach: Size) -> List<u32> {
+// Each bank is a square, whose rows and columns have `width` bits.
+fn label_cells(cells: [Cell], width: Width, reach: Size) -> List<u32> {
   tagged = cells.map(cell => {
-    (u64(256 * cell.bank + 16 * cell.row + cell.column) << tag_width)
+    (u64((((cell.bank << width) | cell.row) << width) | cell.column) << tag_width)
       | u64(1000 * (cell.column % 9))
   })
 
-  label(tagged, Grid { row_width: 4, column_width: 4 }, reach)
+  label(tagged, Grid { row_width: width, column_width: width }, reach)
 }
 
 // Draws the groups of the #s in a picture, with a letter for each. A / ends a row, and a | a bank.
@@ -22,7 +23,7 @@ fn lettered(picture: Str, reach: Size) -> Text {
     }
   }
 
-  labels = label_cells(cells, reach)
+  labels = label_cells(cells, 4, reach)
   var drawn = "", next = 0
   for c in picture.bytes {
     drawn.push(if c == '#' { 'a' + u8(labels[next]) } else { c })
@@ -54,6 +55,23 @@ test "the groups are those found by trying every pair" (seed: u32) {
     }
   }
 
+  expect_groups_of_pairs(cells, 4, reach)
+}
+
+test "so they are with a wide reach, and cells that are about that far apart" (seed: u32) {
+  var rng = random.new(seed), cells = List<Cell>()
+  reach = rng.between(max_narrow_reach, 30)
+  odds = rng.between(reach * reach / 2, 3 * reach * reach) + 30
+  for n in 0..2 * 64 * 64 {
+    if rng.below(odds) == 0 {
+      cells.push(Cell { bank: n / 4096, row: n / 64 % 64, column: n % 64 })
+    }
+  }
+
+  expect_groups_of_pairs(cells, 6, reach)
+}
+
+fn expect_groups_of_pairs(cells: [Cell], width: Width, reach: Size) {
   var expected = List.filled_by(cells.size, i => i)
   for i, a in cells {
     for j, b in cells {
@@ -66,5 +84,5 @@ test "the groups are those found by trying every pair" (seed: u32) {
     }
   }
 
-  expect label_cells(cells, reach).map(each => Int(each)) == expected
+  expect label_cells(cells, width, reach).map(each => Int(each)) == expected
 }
