@@ -33,6 +33,16 @@ for _ in $(seq 200); do echo 'read first'; done >> dumps/plan.txt
 expect_exit 0 sh -c 'ulimit -n 64 && exec "$PROGRAM" map dumps'
 expect_text out 'wrong in 201 reads'
 
+# Each core takes descriptors too. This memory has a piece for each of 256 cores.
+mkdir wide
+printf 'size 64MiB\nrow a25..a0\ncolumn b2..b0\n' > wide/map
+printf 'test one\nwrite 00\n' > wide/plan.txt
+for _ in $(seq 70); do echo 'read dump'; done >> wide/plan.txt
+printf '\001' > wide/dump
+truncate -s 64M wide/dump
+expect_exit 0 sh -c 'ulimit -n 64 && STET_CORES=16 exec "$PROGRAM" wide/map wide'
+expect_text out 'wrong in 70 reads'
+
 if [ -w /dev/full ]; then
   expect_exit 3 sh -c 'exec "$PROGRAM" map dumps > /dev/full'
   expect_text err 'the output is incomplete'
