@@ -40,8 +40,12 @@ printf 'test one\nwrite 00\n' > wide/plan.txt
 for _ in $(seq 70); do echo 'read dump'; done >> wide/plan.txt
 printf '\001' > wide/dump
 truncate -s 64M wide/dump
-expect_exit 0 sh -c 'ulimit -n 64 && STET_CORES=16 exec "$PROGRAM" wide/map wide'
-expect_text out 'wrong in 70 reads'
+for limit in 24 64 256; do
+  for cores in 1 4 16 256; do
+    expect_exit 0 sh -c "ulimit -n $limit && STET_CORES=$cores exec \"\$PROGRAM\" wide/map wide"
+    expect_text out 'wrong in 70 reads'
+  done
+done
 
 if [ -w /dev/full ]; then
   expect_exit 3 sh -c 'exec "$PROGRAM" map dumps > /dev/full'
