@@ -1,4 +1,5 @@
 // Reads the map, the plan and the dumps.
+import cores
 import io
 import system { Stat }
 import unix { Process }
@@ -21,9 +22,19 @@ pub fn load_plan(folder: Path) -> List<Test> {
   }
 }
 
-// How many files may stay open, which leaves room for those that each core needs.
-pub fn max_open() -> Int {
-  if Process.resource_limit(:files) is :ok(limit, _) { limit / 4 } else { 0 }
+// The standard streams and the runtime take about half of these, and others may be inherited.
+const reserved_descriptors = 16
+
+// The runtime takes two, and the core may have opened a file again.
+const descriptors_per_core = 3
+
+// Shares the limit on open files between the cores, which it may limit, and the files that stay
+// open. Returns how many of those there may be.
+pub fn share_descriptors() -> Int {
+  :ok(limit, _) = Process.resource_limit(:files) else return 0
+  max_open = limit / 4
+  cores.at_most(max((limit - max_open - reserved_descriptors) / descriptors_per_core, 1))
+  max_open
 }
 
 // A file that has the whole memory's contents. A plan may name more of them than a process can have

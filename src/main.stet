@@ -41,7 +41,7 @@ fn run(options: Options, piece_size: Size?, max_open: Int) -> u8 {
   0
 }
 
-fn main() -> u8 { command(piece_size: none, files.max_open()) }
+fn main() -> u8 { command(piece_size: none, files.share_descriptors()) }
 
 // Tests pass small limits, so that a tiny memory has several pieces.
 fn command(piece_size: Size?, max_open: Int) -> u8 {

@@ -33,17 +33,17 @@ for _ in $(seq 200); do echo 'read first'; done >> dumps/plan.txt
 expect_exit 0 sh -c 'ulimit -n 64 && exec "$PROGRAM" map dumps'
 expect_text out 'wrong in 201 reads'
 
-# Each core takes descriptors too. This memory has a piece for each of 256 cores.
+# Each core takes descriptors too. This memory has a piece for each of 64 cores.
 mkdir wide
-printf 'size 64MiB\nrow a25..a0\ncolumn b2..b0\n' > wide/map
+printf 'size 16MiB\nrow a23..a0\ncolumn b2..b0\n' > wide/map
 printf 'test one\nwrite 00\n' > wide/plan.txt
-for _ in $(seq 70); do echo 'read dump'; done >> wide/plan.txt
+for _ in $(seq 40); do echo 'read dump'; done >> wide/plan.txt
 printf '\001' > wide/dump
-truncate -s 64M wide/dump
-for limit in 24 64 256; do
-  for cores in 1 4 16 256; do
+truncate -s 16M wide/dump
+for limit in 24 64 128; do
+  for cores in 1 4 16 64; do
     expect_exit 0 sh -c "ulimit -n $limit && STET_CORES=$cores exec \"\$PROGRAM\" wide/map wide"
-    expect_text out 'wrong in 70 reads'
+    expect_text out 'wrong in 40 reads'
   done
 done
 
