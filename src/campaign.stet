@@ -190,6 +190,13 @@ fn Campaign.follow_pieces(self, rule: RunRule) -> List<Haul> {
     @fills.get(step.fill) is some(fill) and fill.is_given_by(pattern, piece)
   }
 
+  // A comparison is passed on as it is, with its own pattern and read.
+  claim before Survey.add(_, found, pattern, read) {
+    last compare_piece(step, _, pattern, _, _) returned compared
+      and compared == found
+      and step.read == read
+  }
+
   var survey = Survey(@steps.size), buffer = List.filled(min(@memory_size, max_read), u8(0))
 
   // The latest short pattern, and the piece's part of the latest file, which is often used again.

@@ -59,6 +59,14 @@ pub fn Survey.add(edit self, found: Differences, pattern: Pattern, read: Read) {
       == (old @hauls)[i].differing_bits + if i == read.number { found.total() } else { 0 }
   }
 
+  claim every i, haul in @hauls {
+    haul.runs == (old @hauls)[i].runs + if i == read.number { found.runs } else { [] }
+  }
+
+  // The tracker is told all that was found, so it knows which bits a run hid.
+  claim Tracker.observe(_, found, pattern, read) called
+  claim Tracker.observe.calls.size <= 1
+
   edit haul = @hauls[read.number]
   haul.differing_bits += found.bits()
   haul.runs.extend(found.runs)
