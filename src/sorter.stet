@@ -123,21 +123,34 @@ spec fn compared_in(lists: [List<Haul>]) -> Int {
   lists.sum(hauls => hauls.sum(haul => haul.differing_bits))
 }
 
+// What the surveys found in one read.
+spec fn hauls_of(surveys: [List<Haul>], read: Int) -> [Haul] {
+  surveys.filter_map(survey => survey.get(read))
+}
+
 // The surveys have to cover each piece once.
 pub fn Sorter.new(take tests: List<u32>, take surveys: List<List<Haul>>) -> Sorter {
   proved require every survey in surveys { missing_from(survey) == 0 }
   claim compared_in(result.hauls) == compared_in(old surveys)
 
+  // Each haul stays with its own read.
+  claim result.tests == old tests and result.hauls.size == old tests.size
+  claim every read, each in result.hauls { each == hauls_of(old surveys, read) }
+
   var hauls = List.filled(tests.size, List<Haul>())
   for at, survey in take surveys {
     invariant hauls.sum(each => missing_from(each)) == 0
     invariant compared_in(hauls) == compared_in((old surveys)[..at])
+    invariant every i, each in hauls { each == hauls_of((old surveys)[..at], i) }
 
     spec all = survey
     for read, haul in take survey {
       invariant hauls.sum(each => missing_from(each)) == missing_from(all[..read])
       invariant compared_in(hauls)
         == compared_in((old surveys)[..at]) + all[..read].sum(each => each.differing_bits)
+      invariant every i, each in hauls {
+        each == hauls_of((old surveys)[..at], i) + if i < read { [all[i]] } else { [] }
+      }
 
       hauls[read].push(haul)
     }
@@ -152,18 +165,17 @@ pub fn Sorter.finish(take self, layout: Layout, reach: Size, lists_events: Bool)
   claim result.sum(findings => findings.compared()) == compared_in(old @hauls)
   claim result.sum(findings => findings.total()) == compared_in(old @hauls)
 
-  reads = sort_reads(take @hauls, layout, reach, lists_events)
-  spec all = reads
-  var tests = List<Findings>()
-  for read, found in take reads {
-    invariant tests.sum(each => each.compared()) == all[..read].sum(each => each.differing_bits)
-    invariant tests.sum(each => each.total()) == all[..read].sum(each => each.total())
-
-    tests.grow_to(@tests[read] + 1, Findings {})
-    tests[@tests[read]].reads.push(found)
+  // Each test's total is that of its own reads.
+  claim every test, findings in result {
+    findings.compared() == compared_in_test(test, old @hauls, old @tests)
   }
 
-  // The claims are about the whole plan, and this checks each test by itself.
+  spec before = self
+  reads = sort_reads(take @hauls, layout, reach, lists_events)
+  proof totals_agree(reads, before.hauls, before.tests)
+  tests = group_by_test(reads, @tests)
+
+  // The categories are proved to add up over the whole plan, and this checks each test by itself.
   for findings in tests {
     if Category.all.sum(category => findings.count(category).differing)
         != findings.differing_bits() {
@@ -172,6 +184,67 @@ pub fn Sorter.finish(take self, layout: Layout, reach: Size, lists_events: Bool)
   }
 
   tests
+}
+
+spec fn reads_in(test: Int, reads: [Events], tests: [u32]) -> [Events] {
+  last = reads.last() else return []
+  earlier = reads[..reads.size - 1]
+  reads_in(test, earlier, tests)
+    + if tests.get(earlier.size) is some(t) and t == test { [last] } else { [] }
+}
+
+spec fn compared_in_test(test: Int, hauls: [List<Haul>], tests: [u32]) -> Int {
+  last = hauls.last() else return 0
+  earlier = hauls[..hauls.size - 1]
+  is_own = tests.get(earlier.size) is some(t) and t == test
+  compared_in_test(test, earlier, tests)
+    + if is_own { last.sum(haul => haul.differing_bits) } else { 0 }
+}
+
+proof fn totals_agree(reads: [Events], hauls: [List<Haul>], tests: [u32]) {
+  require reads.size == hauls.size, every i, found in reads { are_sorted_from(found, hauls[i]) }
+  claim every test: Size {
+    reads_in(test, reads, tests).sum(read => read.differing_bits)
+      == compared_in_test(test, hauls, tests)
+  }
+
+  if not reads.is_empty() {
+    totals_agree(reads[..reads.size - 1], hauls[..hauls.size - 1], tests)
+  }
+}
+
+// `tests` has the number of each read's test.
+fn group_by_test(take reads: List<Events>, tests: [u32]) -> List<Findings> {
+  claim result.sum(each => each.compared()) == (old reads).sum(each => each.differing_bits)
+  claim result.sum(each => each.total()) == (old reads).sum(each => each.total())
+
+  // Each test gets just its own reads, in order.
+  claim every test: Size {
+    (result.get(test)?.reads else []) == reads_in(test, old reads, tests)
+  }
+
+  spec all = reads
+  var groups = List<Findings>()
+  for read, found in take reads {
+    invariant groups.sum(each => each.compared()) == all[..read].sum(each => each.differing_bits)
+    invariant groups.sum(each => each.total()) == all[..read].sum(each => each.total())
+    invariant every test: Size {
+      (groups.get(test)?.reads else []) == reads_in(test, all[..read], tests)
+    }
+
+    groups.grow_to(tests[read] + 1, Findings {})
+    groups[tests[read]].reads.push(found)
+  }
+
+  groups
+}
+
+// The events have as many differing bits as the hauls, of each kind.
+spec fn are_sorted_from(found: Events, hauls: [Haul]) -> Bool {
+  found.differing_bits == hauls.sum(haul => haul.differing_bits)
+    and found.total() == hauls.sum(haul => haul.total())
+    and found.differing(:stuck) == hauls.sum(haul => haul.stuck.sightings())
+    and found.differing(:readout) == hauls.sum(haul => haul.run_bits())
 }
 
 fn sort_reads(
@@ -183,12 +256,15 @@ fn sort_reads(
   claim result.sum(read => read.differing_bits) == compared_in(old hauls)
   claim result.sum(read => read.differing_bits - read.total())
     == (old hauls).sum(each => missing_from(each))
+  claim result.size == old hauls.size
+    and every i, found in result { are_sorted_from(found, (old hauls)[i]) }
 
   spec all = hauls
   var reads = List.filled(hauls.size, Events {})
   parallel.each_index(hauls.size, read => {
     invariant reads[..read].sum(each => each.differing_bits - each.total())
       == all[..read].sum(each => missing_from(each))
+    invariant every i in 0..read { are_sorted_from(reads[i], all[i]) }
 
     reads[read] = events.sort(hauls[read].take(), layout, reach, lists_events)
   })
