@@ -40,20 +40,55 @@ inline fn put_digits(edit out: [u8], edit at: Size, digits: u64, chars: u64) {
   at += 8 - zeros
 }
 
-// Has a digit in each byte, with the first in the lowest. Each step halves every group of digits,
-// and divides all the groups at once, by multiplying.
+// Has one of a number's last eight digits in each byte, with the first in the lowest.
+spec fn spread(n: Int, base: Int) -> Int {
+  require base > 0
+
+  four_digits(n / (base * base * base * base), base)
+    + (1 << 32) * four_digits(n % (base * base * base * base), base)
+}
+
+spec fn four_digits(n: Int, base: Int) -> Int {
+  require base > 0
+
+  (high, low) = (n / (base * base), n % (base * base))
+  high / base + 256 * (high % base) + 65_536 * (low / base + 256 * (low % base))
+}
+
+// Each step halves every group of digits, and divides all the groups at once, by multiplying.
 inline fn decimal_digits(n: u64) -> u64 {
   require n < 100_000_000
+  claim result == spread(n, 10)
 
-  fours = (n / 10_000) | ((n % 10_000) << 32)
+  (high, low) = (n / 10_000, n % 10_000)
+  fours = high + (low << 32)
+  proof divides_by_100(high, low)
   hundreds = ((fours * 10_486) >> 20) & 0x0000_007f_0000_007f
-  twos = hundreds | ((fours - 100 * hundreds) << 16)
+  twos = hundreds + ((fours - 100 * hundreds) << 16)
+  prove twos == quarters(high / 100, high % 100, low / 100, low % 100)
+  proof divides_by_10(high / 100, high % 100, low / 100, low % 100, twos)
   tens = ((twos * 103) >> 10) & 0x000f_000f_000f_000f
-  tens | ((twos - 10 * tens) << 8)
+  tens + ((twos - 10 * tens) << 8)
+}
+
+spec fn quarters(a: Int, b: Int, c: Int, d: Int) -> Int {
+  a + (1 << 16) * b + (1 << 32) * c + (1 << 48) * d
+}
+
+proof fn divides_by_100(a: u64, b: u64) {
+  require a < 10_000, b < 10_000
+  claim ((((a + (b << 32)) *% 10_486) >> 20) & 0x0000_007f_0000_007f)
+    == quarters(a / 100, 0, b / 100, 0)
+}
+
+proof fn divides_by_10(a: Int, b: Int, c: Int, d: Int, twos: u64) {
+  require 0 <= a < 100, 0 <= b < 100, 0 <= c < 100, 0 <= d < 100, twos == quarters(a, b, c, d)
+  claim (((twos *% 103) >> 10) & 0x000f_000f_000f_000f) == quarters(a / 10, b / 10, c / 10, d / 10)
 }
 
 inline fn hex_digits(n: u64) -> u64 {
   require n < 1 << 32
+  claim result == spread(n, 16)
 
   fours = (n | (n << 16)) & 0x0000_ffff_0000_ffff
   twos = (fours | (fours << 8)) & 0x00ff_00ff_00ff_00ff
