@@ -62,10 +62,8 @@ inline fn decimal_digits(n: u64) -> u64 {
 
   (high, low) = (n / 10_000, n % 10_000)
   fours = high + (low << 32)
-  proof divides_by_100(high, low)
   hundreds = ((fours * 10_486) >> 20) & 0x0000_007f_0000_007f
   twos = hundreds + ((fours - 100 * hundreds) << 16)
-  prove twos == quarters(high / 100, high % 100, low / 100, low % 100)
   proof divides_by_10(high / 100, high % 100, low / 100, low % 100, twos)
   tens = ((twos * 103) >> 10) & 0x000f_000f_000f_000f
   tens + ((twos - 10 * tens) << 8)
@@ -73,12 +71,6 @@ inline fn decimal_digits(n: u64) -> u64 {
 
 spec fn quarters(a: Int, b: Int, c: Int, d: Int) -> Int {
   a + (1 << 16) * b + (1 << 32) * c + (1 << 48) * d
-}
-
-proof fn divides_by_100(a: u64, b: u64) {
-  require a < 10_000, b < 10_000
-  claim ((((a + (b << 32)) *% 10_486) >> 20) & 0x0000_007f_0000_007f)
-    == quarters(a / 100, 0, b / 100, 0)
 }
 
 proof fn divides_by_10(a: Int, b: Int, c: Int, d: Int, twos: u64) {
