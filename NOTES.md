@@ -9,9 +9,15 @@
 - **Are the tests independent?** Here the tests of one plan ran in order on one chip, so a bit can
   survive the write that starts the next test, and a later test can change an earlier one's counts.
 - **How long is a long run?** Here it's 16 differing bytes in address order, with at most 7 matching
-  bytes between one and the next, which catches a bad data line on a 64-bit bus.
+  bytes between one and the next. That catches a bad data line on a 64-bit bus only if it's wrong in
+  every word. Under a pseudorandom pattern, a stuck line is right in half of them, so 16 MiB gives half
+  a million false singles and clusters. `--gap 255` makes that one fault, but as a default it would
+  also take crowded real flips for one.
 - **Which flips are neighbors?** Here, those that first show in the same read, and whose cells touch
   at a side or a corner in one bank.
+- **May a plan name one dump twice?** Here it may, and each line is a read of its own, so that a
+  campaign can be repeated for timing. But if a `read` line is copied by mistake to follow another write
+  of that pattern, all of the dump's flips are called stuck. The alternative is to refuse such a plan.
 
 ## Rules that must always hold
 1. Every differing bit belongs to exactly one category, and the total matches a plain comparison.
@@ -35,6 +41,8 @@
   readout fault in every read, and not stuck bits.
 - Events are listed by category, then by read, and then by bank, row and column, or for runs by address.
 - Test names are unique. A file's name has no `.` or `..` part, and no link may lead out of the folder.
-- All the dumps and pattern files are read side by side, so one that changes before the last has been
-  read is an error.
+- All the dumps and pattern files are read side by side, so one whose size or modification time changes
+  before the last has been read is an error. One that's replaced by a rename is either read as it was
+  or refused.
+- Under a low limit on open files, fewer cores are used.
 - A memory has at most 256 TiB. Its size needn't be a power of two, and K, M and G are powers of 1,024.

@@ -56,6 +56,7 @@ once for each read, so its total is what a plain comparison gives.
 | `--gap N` | 7 | with at most N matching bytes between one and the next. |
 
 It exits with 0 after a report, 2 for a bad option or input, and 3 if the report couldn't be written.
+A closed pipe, as with `| head`, ends it with 141.
 
 ## The plan
 plan.txt lists what was done to one chip, in order, as in [example/plan.txt](example/plan.txt). In it
@@ -97,9 +98,13 @@ On four cores with AVX-512, and with the files in the page cache:
 [bench/campaign.py](bench/campaign.py) writes that campaign. Just reading its dumps takes 0.3 s.
 
 Each core follows 252 KiB of addresses at a time through all the dumps, so dumps and `write-file`
-patterns are streamed. Each flip takes about 3 bytes, and 12 more while its read is being sorted. The
-pieces overlap by `--run` times one more than `--gap`, so if that comes to megabytes, the program
-takes more time and memory, and may hold a pattern whole.
+patterns are streamed. Each flip takes 60 to 80 bytes while its piece is being followed. After that it
+takes about 3, and 12 more while its read is being sorted. So a memory that's only a piece or two gains
+nothing from streaming: 5 million flips in one of 128 KiB take 314 MB.
+
+The pieces overlap by `--run` times one more than `--gap`, so if that comes to megabytes, the program
+takes more time and memory, and may hold a pattern whole. If those options keep garbage from being a
+run, each of its wrong bits is a flip, and 16 MiB of it can take 5 GB.
 
 ## What's proved, and what isn't
 The memory is cut into pieces, and each is followed through all the dumps. The proofs cover every
@@ -114,9 +119,10 @@ they suppose that no file changes while it's being read.
   code for where a run begins and ends, and that those are the right places is only tested.
 - **A piece's total matches a plain comparison** of the file at the piece's own addresses, with the
   overlap left out. Outside the runs, just the bits that differ are marked, and none is both marked
-  and in a run (`compare_piece`). Each piece begins where the one before ended (`Pieces.next`). That
-  the cores between them compare every piece of every dump and pass on the result, and that the cuts
-  don't change what's a run, are only tested.
+  and in a run (`compare_piece`). Each piece begins where the one before ended (`Pieces.next`), and
+  the tracker is only given whole comparisons, each with its own pattern and read (`Survey.add`,
+  `Campaign.follow_pieces`). That the cores between them compare every piece of every dump and pass on
+  the result, and that the cuts don't change what's a run, are only tested.
 - **A flip that persists counts once.** Each marked bit is one sighting. If the cell has kept its
   wrong value, that goes to the event that it already has in this test, even if a run hid it for a
   while. Once the cell is seen to change, the event is over (`Tracker.observe`).
@@ -126,8 +132,9 @@ they suppose that no file changes while it's being read.
 - **No differing bit is lost or counted twice on its way to a category.** Each wrong bit is handed on
   once, and is unpacked as it was packed. A read's flips add up to its singles and clusters, and its
   stuck bits and runs to theirs (`events.sort`). Over the whole plan, the four categories add up to
-  the bits that the comparisons found (`Sorter.finish`). Which flips form a cluster, the counts of
-  events, and all that's listed and printed are only tested.
+  the bits that the comparisons found, and each test's total is that of the reads which it's said to
+  have (`Sorter.finish`). Telling the sorter each read's test, which flips form a cluster, the counts
+  of events, and all that's listed and printed are only tested.
 
 **Checked on every run:** that the four categories add up in each test by itself, that every file has
 the map's size, and that its size and modification time haven't changed by the end.
@@ -135,4 +142,5 @@ the map's size, and that its size and modification time haven't changed by the e
 **Only tested,** besides what's named above: that the map gives each bit its cell, and that bad maps,
 plans and dumps are refused. The whole report is compared with a plain model on simulated chips. The
 built program is run on dumps of 48 MiB, and on crowded ones with thousands of events of each
-category, and every line that it prints is compared with what was planted.
+category, and every line that it prints is compared with what was planted. It's also run with few
+file descriptors, and under a time limit on 262,144 flips at each of several reaches.
