@@ -29,7 +29,10 @@ expect_exit 2 "$PROGRAM" map missing
 expect_text err 'no such file or folder'
 
 # A plan may name more dumps than can be open at once.
-for _ in $(seq 200); do echo 'read first'; done >> dumps/plan.txt
+for n in $(seq 200); do
+  cp dumps/first "dumps/copy$n"
+  echo "read copy$n"
+done >> dumps/plan.txt
 expect_exit 0 sh -c 'ulimit -n 64 && exec "$PROGRAM" map dumps'
 expect_text out 'wrong in 201 reads'
 
@@ -37,9 +40,12 @@ expect_text out 'wrong in 201 reads'
 mkdir wide
 printf 'size 16MiB\nrow a23..a0\ncolumn b2..b0\n' > wide/map
 printf 'test one\nwrite 00\n' > wide/plan.txt
-for _ in $(seq 40); do echo 'read dump'; done >> wide/plan.txt
 printf '\001' > wide/dump
 truncate -s 16M wide/dump
+for n in $(seq 40); do
+  ln wide/dump "wide/link$n"
+  echo "read link$n"
+done >> wide/plan.txt
 for limit in 24 64 128; do
   for cores in 1 4 16 64; do
     expect_exit 0 sh -c "ulimit -n $limit && STET_CORES=$cores exec \"\$PROGRAM\" wide/map wide"
