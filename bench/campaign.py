@@ -1,16 +1,21 @@
 #!/usr/bin/env python3
-"""Writes a beam campaign to time the program on: campaign.py FOLDER [MIB [STRIKES]]
+"""Writes a beam campaign to time the program on: campaign.py FOLDER [MIB [STRIKES [ROUNDS]]]
 
 FOLDER gets chip.map, plan.txt and 32 dumps of MIB each, which has to be a power of two. With the
 defaults that takes 8.25 GiB. Then run `upsets FOLDER/chip.map FOLDER`.
+
+The plan goes through the campaign ROUNDS times. Each later round reads hard links to the same dumps,
+which have names of their own, and take no more disk or page cache.
 """
 import os
+import pathlib
 import random
 import sys
 
 folder = sys.argv[1]
 size = (int(sys.argv[2]) if len(sys.argv) > 2 else 256) << 20
 strikes = int(sys.argv[3]) if len(sys.argv) > 3 else 50_000
+rounds = int(sys.argv[4]) if len(sys.argv) > 4 else 1
 rng = random.Random(1)
 
 # Four banks, with rows of 2 KiB whose bits are interleaved. The lowest row line is an XOR.
@@ -47,6 +52,19 @@ def save(name, contents):
         file.write(contents)
 
 
+def repeat(line, round_number):
+    """Returns a line of the plan as a later round has it, and makes the link that it reads."""
+    keyword, name = line.split(" ", 1)
+    if keyword == "test":
+        return f"{line} of round {round_number}"
+    if keyword == "read":
+        link = pathlib.Path(folder, f"{round_number}-{name}")
+        link.unlink(missing_ok=True)
+        os.link(os.path.join(folder, name), link)
+        return f"read {link.name}"
+    return line
+
+
 os.makedirs(folder, exist_ok=True)
 noise = b"".join(rng.randbytes(1 << 20) for _ in range(size >> 20))
 save("noise.bin", noise)
@@ -76,4 +94,5 @@ for write in range(8):
         save(f"dump{read:02}.bin", dump)
         plan.append(f"read dump{read:02}.bin")
 
+plan += [repeat(line, n) for n in range(2, rounds + 1) for line in plan]
 save("plan.txt", "\n".join(plan + [""]).encode())
