@@ -168,6 +168,49 @@ test "a mistake in the map or the plan is reported with its place" with scenario
   })
 }
 
+const tiny_map = "size 4\nrow a1 a0\ncolumn b2..b0\n"
+
+// Runs a plan on four bytes. Under the pattern 41, every dump but b.bin has 0x1.1 wrong.
+fn run_plan(plan: Str) -> CommandResult {
+  write_file("map", tiny_map)
+  write_file("d/plan.txt", plan)
+  for name in ["a.bin", "day2/a.bin"] { write_file("d/{name}", "ACAA") }
+  write_file("d/b.bin", "AAAA")
+  run_command("map d")
+}
+
+const one_stuck_bit = """
+    stuck in a.bin: 0x1.1 is 1 at bank 0 row 1 column 1, wrong in 2 reads
+    category  events  bits  differing
+    single         0     0          0
+    cluster        0     0          0
+    stuck          1     1          2
+    readout        0     0          0
+    total                           2
+
+  differing bits in all tests: 2
+
+  """
+
+test "a dump that's read twice gives no counts" with scenarios {
+  with_tool(() => {
+    expect run_plan("test t\nwrite 41\nread a.bin\nwrite 41\nread a.bin\n")
+      == refused("plan.txt:5: a.bin was already read on line 3")
+    expect run_plan("test t\nwrite 41\nread a.bin\nread b.bin\nread a.bin\nread b.bin\n")
+      == refused("plan.txt:5: a.bin was already read on line 3")
+    expect run_plan(
+      "test one\nwrite 41\nread a.bin\nread b.bin\n\ntest two\nwrite 43\nread   b.bin \n"
+    ) == refused("plan.txt:8: b.bin was already read on line 4")
+  })
+}
+
+test "a dump may be written back many times, and may be just like another" with scenarios {
+  plan = "test t\nwrite 41\nread b.bin\nwrite-file b.bin\nread a.bin\nwrite-file b.bin\nread day2/a.bin\n"
+  with_tool(() => {
+    expect run_plan(plan) == CommandResult { stdout: "test t: 3 writes, 3 reads\n" + one_stuck_bit }
+  })
+}
+
 fn expect_right_or_refused(right: CommandResult) {
   result = simulate(() => run_command("map d"))
   match result.exit_code {
