@@ -35,7 +35,22 @@ pub spec fn reads_into(dumps: [Text], test: Int, write: Int, source: Source) -> 
   dumps.map(dump => PlannedRead { test, write, source, dump })
 }
 
+spec fn times_read(tests: [Test], name: Text) -> Int {
+  tests.sum(test => test.writes.sum(write => write.dumps.count(dump => dump == name)))
+}
+
+spec fn lines_that_read(given: [Line], name: Text) -> Int {
+  given.count(line => line.keyword == "read" and line.rest == name)
+}
+
 pub fn parse(text: Str) -> List<Test> {
+  // No two lines read the same name, and a dump is read just as often as the lines say.
+  claim every name: Text {
+    if succeeds {
+      times_read(result, name) == lines_that_read(lines.split(text), name) <= 1
+    }
+  }
+
   var tests = List<Test>(), names = Set<Text>()
   for line in lines.split(text) {
     match line.keyword {

@@ -42,3 +42,37 @@ test refusal {
   "test a\nwrite 555"                        => "2: expected whole bytes in hex, such as 00 or 55aa"
   "test a\nerase"                            => "2: expected test, write, write-file or read"
 }
+
+// These are all different names, however alike they look.
+const alike: List<Text> = ["a", "A", "a.bin", "d/a", "a b", "a  b", "\u{e9}", "e\u{301}"]
+
+type Name = Int where 0 <= it < alike.size
+type Entry = read(Name) | write_file(Name) | write | next_test | comment(Name) | misspelled
+
+test "a plan is refused at its first misspelled line or repeated read, and only then" (
+  entries: List<Entry>,
+) {
+  var written: List<Text> = ["test first", "write 00", "read first"], faults = List<Text>()
+  for i, entry in entries {
+    number = written.size + 1
+    match entry {
+      :read(name) => {
+        if written.find("read {alike[name]}") is some(at) {
+          faults.push("{number}: {alike[name]} was already read on line {at + 1}")
+        }
+
+        written.push("read {alike[name]}")
+      }
+      :write_file(name) => written.push("write-file {alike[name]}")
+      :write => written.push("write 00")
+      :next_test => written.append(["test t{i}", "write ff", "read t{i}"])
+      :comment(name) => written.push("# read {alike[name]}")
+      :misspelled => {
+        faults.push("{number}: expected test, write, write-file or read")
+        written.push("red a")
+      }
+    }
+  }
+
+  expect refusal(written.join("\n")) == (faults.first() else "accepted")
+}
