@@ -15,9 +15,6 @@
   also take crowded real flips for one.
 - **Which flips are neighbors?** Here, those that first show in the same read, and whose cells touch
   at a side or a corner in one bank.
-- **May a plan name one dump twice?** Here it may, and each line is a read of its own, so that a
-  campaign can be repeated for timing. But if a `read` line is copied by mistake to follow another write
-  of that pattern, all of the dump's flips are called stuck. The alternative is to refuse such a plan.
 
 ## Rules that must always hold
 1. Every differing bit belongs to exactly one category, and the total matches a plain comparison.
@@ -27,6 +24,7 @@
    addresses are.
 5. A long run is never counted as flips, and never makes a bit stuck.
 6. A missing or cut-off dump, or a map that puts two bits in one cell, gives an error and no counts.
+7. No plan that's accepted has two `read` lines with the same name.
 
 ## Other rules
 - A bit that reads right and then wrong again is a new event, even with no rewrite between. So a stuck
@@ -40,6 +38,8 @@
 - A run is a new event in each read that has it, so a dead row that's long enough to be a run is a
   readout fault in every read, and not stuck bits.
 - Events are listed by category, then by read, and then by bank, row and column, or for runs by address.
+- Of a plan's faulty lines, the first is reported, and a repeated `read` is at fault where it repeats.
+  No dump is opened until the whole plan has been accepted, so a bad path or file is reported later.
 - Test names are unique. A file's name has no `.` or `..` part, and no link may lead out of the folder.
 - All the dumps and pattern files are read side by side, so one whose size or modification time changes
   before the last has been read is an error. One that's replaced by a rename is either read as it was

@@ -72,6 +72,10 @@ and in the map, a line that begins with `#` is a comment.
 Each file is inside the plan's folder, and has the raw bytes of the whole memory. End a plan with a
 rewrite and a read, since a bit that sticks after the last rewrite can only be counted as a flip.
 
+A plan is refused if two `read` lines give the same name, even in different tests. Only the names are
+compared, exactly, so a copy of a dump, or a link to it, is taken for another read of the memory.
+`write-file` may name one file many times, and may name a dump.
+
 ## The map
 A map gives the memory's `size`, such as `256` or `64MiB`, and the bits of each cell's `bank`
 (optional), `row` and `column`, most significant first, as in [example/chip.map](example/chip.map).
@@ -112,9 +116,12 @@ input, but only calls that finish. They don't rule out a crash, or a good campai
 they suppose that no file changes while it's being read.
 
 **Proved,** and where each proof stops:
+- **No plan that's accepted has two `read` lines with the same name,** and each such line gives one
+  read (`plan.parse`). Splitting the text into lines and words, which line is reported, and that a
+  plan with no repeat is accepted are only tested.
 - **Each read is matched with its write.** It gets its own dump, its test, the number of the write
   before it, and that write's whole pattern, whatever its length (`Campaign.open`,
-  `Campaign.follow_pieces`). Reading the plan's text is only tested.
+  `Campaign.follow_pieces`). Finding the tests and writes in the plan's text is only tested.
 - **The SIMD comparison gives just what a plain loop does** (`Reading.compare`). Both use the same
   code for where a run begins and ends, and that those are the right places is only tested.
 - **A piece's total matches a plain comparison** of the file at the piece's own addresses, with the
@@ -143,4 +150,5 @@ the map's size, and that its size and modification time haven't changed by the e
 plans and dumps are refused. The whole report is compared with a plain model on simulated chips. The
 built program is run on dumps of 48 MiB, and on crowded ones with thousands of events of each
 category, and every line that it prints is compared with what was planted. It's also run with few
-file descriptors, and under a time limit on 262,144 flips at each of several reaches.
+file descriptors, and under a time limit on a plan of 200,000 reads, and on 262,144 flips at each of
+several reaches.

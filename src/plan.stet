@@ -51,8 +51,13 @@ pub fn parse(text: Str) -> List<Test> {
     }
   }
 
-  var tests = List<Test>(), names = Set<Text>()
-  for line in lines.split(text) {
+  var tests = List<Test>(), names = Set<Text>(), line_of_dump = Map<Text, Int>()
+  given = lines.split(text)
+  for i, line in given {
+    invariant every name: Text {
+      times_read(tests, name) == lines_that_read(given[..i], name) == Int(line_of_dump.has(name))
+    }
+
     match line.keyword {
       "test" => {
         name = parse_name(line)
@@ -68,7 +73,13 @@ pub fn parse(text: Str) -> List<Test> {
         edit test = tests.last() else fail line.mistake("a read has to be in a test")
         edit write =
           test.writes.last() else fail line.mistake("a test has to write before it reads")
-        write.dumps.push(parse_name(line))
+        name = parse_name(line)
+        if line_of_dump.get(name) is some(earlier) {
+          fail line.mistake("{name} was already read on line {earlier}")
+        }
+
+        line_of_dump[name] = line.number
+        write.dumps.push(name)
       }
       else => fail line.mistake("expected test, write, write-file or read")
     }
