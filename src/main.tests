@@ -171,10 +171,10 @@ test "a mistake in the map or the plan is reported with its place" with scenario
 const tiny_map = "size 4\nrow a1 a0\ncolumn b2..b0\n"
 
 // Runs a plan on four bytes. Under the pattern 41, every dump but b.bin has 0x1.1 wrong.
-fn run_plan(plan: Str) -> CommandResult {
-  write_file("map", tiny_map)
+fn run_plan(plan: Str, map_text: Str = tiny_map) -> CommandResult {
+  write_file("map", map_text)
   write_file("d/plan.txt", plan)
-  for name in ["a.bin", "day2/a.bin"] { write_file("d/{name}", "ACAA") }
+  for name in ["a.bin", "a2.bin", "day2/a.bin"] { write_file("d/{name}", "ACAA") }
   write_file("d/b.bin", "AAAA")
   run_command("map d")
 }
@@ -208,6 +208,42 @@ test "a dump may be written back many times, and may be just like another" with 
   plan = "test t\nwrite 41\nread b.bin\nwrite-file b.bin\nread a.bin\nwrite-file b.bin\nread day2/a.bin\n"
   with_tool(() => {
     expect run_plan(plan) == CommandResult { stdout: "test t: 3 writes, 3 reads\n" + one_stuck_bit }
+  })
+}
+
+test "a comment that ends in a bare CR doesn't hide the next line" with scenarios {
+  with_tool(() => {
+    expect run_plan("test t\nwrite 41\nread a.bin\n# rewrite\rwrite 41\nread a2.bin\n")
+      == CommandResult { stdout: "test t: 2 writes, 2 reads\n" + one_stuck_bit }
+  })
+}
+
+test "a map and a plan may end every line in a bare CR" with scenarios {
+  report = """
+    test t: 1 write, 2 reads
+      single in a.bin: 0x1.1 is 1 at bank 0 row 1 column 1, wrong in 2 reads
+      category  events  bits  differing
+      single         1     1          2
+      cluster        0     0          0
+      stuck          0     0          0
+      readout        0     0          0
+      total                           2
+
+    differing bits in all tests: 2
+
+    """
+
+  map_text = "# four rows\rsize 4\rrow a1 a0\rcolumn b2..b0\r"
+  with_tool(() => {
+    expect run_plan("test t\rwrite 41\rread a.bin\rread a2.bin\r", map_text)
+      == CommandResult { stdout: report }
+  })
+}
+
+test "a message counts LF, CR LF and a bare CR as one line end each" with scenarios {
+  with_tool(() => {
+    expect run_plan("test t\r\nwrite 41\r\r\n# note\n\rred a.bin\n")
+      == refused("plan.txt:6: expected test, write, write-file or read")
   })
 }
 
