@@ -247,6 +247,22 @@ test "a message counts LF, CR LF and a bare CR as one line end each" with scenar
   })
 }
 
+// Puts one more line anywhere in a good map or plan, which may spoil it.
+test "a map or a plan gives the same report or message with any line end" with scenarios {
+  (path, good) = each(("map", map), ("d/plan.txt", plan_text))
+  extra = each("", "# note", "oops", "row a0", "write 00", "read a")
+  var rows = good.lines()
+  rows.insert(each(0..=rows.size), extra)
+  with_tool(() => {
+    write_file(path, rows.join("\n") + "\n")
+    with_lf = run_command("map d")
+    for end in ["\r\n", "\r"] {
+      write_file(path, rows.join(end) + end)
+      expect run_command("map d") == with_lf
+    }
+  })
+}
+
 fn expect_right_or_refused(right: CommandResult) {
   result = simulate(() => run_command("map d"))
   match result.exit_code {
