@@ -25,6 +25,7 @@
 5. A long run is never counted as flips, and never makes a bit stuck.
 6. A missing or cut-off dump, or a map that puts two bits in one cell, gives an error and no counts.
 7. No plan that's accepted has two `read` lines with the same name.
+8. A plan or a map gives the same report, or the same message, whether its lines end in LF, CR LF or CR.
 
 ## Other rules
 - A bit that reads right and then wrong again is a new event, even with no rewrite between. So a stuck
@@ -38,6 +39,7 @@
 - A run is a new event in each read that has it, so a dead row that's long enough to be a run is a
   readout fault in every read, and not stuck bits.
 - Events are listed by category, then by read, and then by bank, row and column, or for runs by address.
+- The line numbers in messages count an LF, a CR LF and a bare CR as one line end each.
 - Of a plan's faulty lines, the first is reported, and a repeated `read` is at fault where it repeats.
   No dump is opened until the whole plan has been accepted, so a bad path or file is reported later.
 - Test names are unique. A file's name has no `.` or `..` part, and no link may lead out of the folder.

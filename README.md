@@ -60,7 +60,8 @@ A closed pipe, as with `| head`, ends it with 141.
 
 ## The plan
 plan.txt lists what was done to one chip, in order, as in [example/plan.txt](example/plan.txt). In it
-and in the map, a line that begins with `#` is a comment.
+and in the map, a line that begins with `#` is a comment. A line ends at LF, at CR LF or at a CR alone,
+and at nothing else. One file may mix them.
 
 | Line | Meaning |
 |-|-|
@@ -146,9 +147,9 @@ they suppose that no file changes while it's being read.
 **Checked on every run:** that the four categories add up in each test by itself, that every file has
 the map's size, and that its size and modification time haven't changed by the end.
 
-**Only tested,** besides what's named above: that the map gives each bit its cell, and that bad maps,
-plans and dumps are refused. The whole report is compared with a plain model on simulated chips. The
-built program is run on dumps of 48 MiB, and on crowded ones with thousands of events of each
-category, and every line that it prints is compared with what was planted. It's also run with few
-file descriptors, and under a time limit on a plan of 200,000 reads, and on 262,144 flips at each of
-several reaches.
+**Only tested,** besides what's named above: that the map gives each bit its cell, that bad maps,
+plans and dumps are refused, and that the kind of line end makes no difference. The whole report is
+compared with a plain model on simulated chips. The built program is run on dumps of 48 MiB, and on
+crowded ones with thousands of events of each category, and every line that it prints is compared with
+what was planted. It's also run with few file descriptors, and under a time limit on a plan of 200,000
+reads, and on 262,144 flips at each of several reaches.

@@ -5,10 +5,12 @@ pub data Mistake { line: Int?, message: Text }
 
 pub data Line { number: Int, keyword: Str, rest: Str }
 
-// Leaves out blank lines, and comments, which are lines that begin with #.
+// Leaves out blank lines, and comments, which are lines that begin with #. A line ends at LF, at
+// CR LF or at a bare CR.
 pub fn split(text: Str) -> List<Line> {
+  all = text.trim_prefix("\u{feff}").lines().flat_map(part => part.split('\r').list())
   var found = List<Line>()
-  for index, whole in text.trim_prefix("\u{feff}").lines() {
+  for index, whole in all {
     line = whole.trim()
     keyword = line.words().first() else continue
     if keyword.starts_with("#") { continue }
