@@ -1,20 +1,7 @@
 # Notes
 
 ## Open questions about the spec
-- **What does the supplied map look like?** The spec gives no format. Here a map says how the address
-  lines are wired: each bit of a bank, a row and a column is an XOR of address bits. That covers
-  interleaving, scrambling and mirroring, but not a few remapped spare rows.
-- **Was a stuck bit a flip before it survived a rewrite?** Here it wasn't. Once it has survived one,
-  its earlier sightings are stuck too, so that it doesn't inflate the count of flips.
-- **Are the tests independent?** Here the tests of one plan ran in order on one chip, so a bit can
-  survive the write that starts the next test, and a later test can change an earlier one's counts.
-- **How long is a long run?** Here it's 16 differing bytes in address order, with at most 7 matching
-  bytes between one and the next. That catches a bad data line on a 64-bit bus only if it's wrong in
-  every word. Under a pseudorandom pattern, a stuck line is right in half of them, so 16 MiB gives half
-  a million false singles and clusters. `--gap 255` makes that one fault, but as a default it would
-  also take crowded real flips for one.
-- **Which flips are neighbors?** Here, those that first show in the same read, and whose cells touch
-  at a side or a corner in one bank.
+None.
 
 ## Rules that must always hold
 1. Every differing bit belongs to exactly one category, and the total matches a plain comparison.
@@ -28,6 +15,16 @@
 8. A plan or a map gives the same report, or the same message, whether its lines end in LF, CR LF or CR.
 
 ## Other rules
+- A map says how the address lines are wired: each bit of a bank, a row and a column is an XOR of
+  address bits. That covers interleaving, scrambling and mirroring, but not a few remapped spare rows.
+- Once a bit has survived a rewrite, its earlier sightings are stuck too, so that it doesn't inflate
+  the count of flips.
+- The tests of one plan ran in order on one chip, so a bit can survive the write that starts the next
+  test, and a later test can change an earlier one's counts.
+- By default, a long run is 16 differing bytes in address order, with at most 7 matching bytes between
+  one and the next. A wider gap isn't the default, since it would take crowded real flips for a run.
+- Flips are neighbors if they first show in the same read, and their cells touch at a side or a corner
+  in one bank. `--reach` changes how near they have to be.
 - A bit that reads right and then wrong again is a new event, even with no rewrite between. So a stuck
   bit that recovers and sticks again is listed and counted twice.
 - A write of a bit's own wrong value neither clears it nor shows that it's stuck. A bit that reads 1
