@@ -55,6 +55,11 @@ once for each read, so its total is what a plain comparison gives.
 | `--run N` | 16 | A readout fault has at least N differing bytes, |
 | `--gap N` | 7 | with at most N matching bytes between one and the next. |
 
+The defaults of `--run` and `--gap` catch a bad data line on a 64-bit bus only if it's wrong in every
+word. Under a pseudorandom pattern, a stuck data line is right in half of them, so it shows as a flood
+of singles and clusters: about half a million in 16 MiB. `--gap 255` makes it one readout fault, at the
+risk of swallowing crowded real flips.
+
 It exits with 0 after a report, 2 for a bad option or input, and 3 if the report couldn't be written.
 A closed pipe, as with `| head`, ends it with 141.
 

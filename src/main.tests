@@ -107,6 +107,25 @@ test "by default, a run has 16 bytes with gaps of up to 7, and neighbors touch" 
   })
 }
 
+test "a stuck data line under a pseudorandom pattern is one fault with --gap 255" with scenarios {
+  var rng = random.new(1)
+  noise = rng.bytes(4096)
+  read = List.filled_by(noise.size, i => noise[i] | u8(i % 8 == 0))
+  wrong = List.filled_by(noise.size / 8, word => noise[8 * word]).count(byte => byte % 2 == 0)
+  with_tool(() => {
+    write_file("map", "size 4096\nrow a11..a6\ncolumn b2..b0 a5..a0")
+    write_file("d/plan.txt", "test t\nwrite-file noise\nread a")
+    write_file("d/noise", noise)
+    write_file("d/a", read)
+    expect run_command("map d --counts").stdout.words().list().join(" ").contains("readout 0 0 0")
+    expect run_command("map d --counts --gap 255").stdout
+      .words()
+      .list()
+      .join(" ")
+      .contains("readout 1 {wrong} {wrong} total {wrong} ")
+  })
+}
+
 test "a pattern may be longer than a window, and than the memory" with scenarios {
   with_tool(() => {
     write_file("d/plan.txt", plan_text.replace("55aa", "55aa".repeat(scan.max_window / 2) + "00"))
