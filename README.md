@@ -102,10 +102,11 @@ On four cores with AVX-512, and with the files in the page cache:
 |-|-|-|
 | A campaign of 32 dumps of 256 MiB, with 2.6 million flips, and `--counts` | 0.45 s | 15 MB |
 | The same with every event listed to a file, which takes 217 MB | 0.5 s | 16 MB |
-| The same plan six times over, all listed | 2.9 s | 64 MB |
+| The same six times over, through hard links with new names, all listed | 3.3 s | 65 MB |
 | One dump of 1 GiB that's all garbage | 0.08 s | 4 MB |
 
-[bench/campaign.py](bench/campaign.py) writes that campaign. Just reading its dumps takes 0.3 s.
+[bench/campaign.py](bench/campaign.py) writes that campaign, or with `FOLDER 256 50000 6` the one
+that's six times over. Just reading the 32 dumps takes 0.3 s.
 
 Each core follows 252 KiB of addresses at a time through all the dumps, so dumps and `write-file`
 patterns are streamed. Each flip takes 60 to 80 bytes while its piece is being followed. After that it
