@@ -1,7 +1,12 @@
 # Notes
 
 ## Open questions about the spec
-None.
+1. Should a flip be under beam if a run hid its cell in every read from before the beam? It may be
+   older than the beam. The program counts it, since it goes by the read that first shows it.
+2. Should a cluster that a run hides in part be one event? The rest first shows in a later read, so
+   it's listed as another event, as it always was, and the cross-sections count the events as listed.
+3. Should `--csv` guard a test's name that begins with `=`, `+`, `-` or `@`, which a spreadsheet may
+   take for a formula? The program writes it as it is.
 
 ## Rules that must always hold
 1. Every differing bit belongs to exactly one category, and the total matches a plain comparison.
@@ -13,6 +18,9 @@ None.
 6. A missing or cut-off dump, or a map that puts two bits in one cell, gives an error and no counts.
 7. No plan that's accepted has two `read` lines with the same name.
 8. A plan or a map gives the same report, or the same message, whether its lines end in LF, CR LF or CR.
+9. No event is counted under beam twice in a plan, or in cells that its test's exposure leaves out.
+10. Fluence lines change no listed event, and nothing in the table of categories.
+11. A cross-section lies between its limits.
 
 ## Other rules
 - A map says how the address lines are wired: each bit of a bank, a row and a column is an XOR of
@@ -29,13 +37,21 @@ None.
   bit that recovers and sticks again is listed and counted twice.
 - A write of a bit's own wrong value neither clears it nor shows that it's stuck. A bit that reads 1
   under patterns 00, ff and 00 is stuck, and one that's wrong under both 00 and ff is two flips.
-- A stuck bit is counted once in each test in which it differs.
+- In the table of categories, a stuck bit is counted once in each test in which it differs. Under beam
+  it counts only in the test that first saw it, so if that was with no beam, it counts in none.
 - A stuck bit is never part of a cluster, and doesn't join the flips on either side of it.
 - A run takes every differing bit from its first byte to its last, even a real flip, and says nothing
   about the cells there. A flip that it hides from the start is dated by the first read that shows it.
 - A run is a new event in each read that has it, so a dead row that's long enough to be a run is a
   readout fault in every read, and not stuck bits.
 - Events are listed by category, then by read, and then by bank, row and column, or for runs by address.
+- A fluence has digits on both sides of any point, and no sign but its exponent's. Its range is checked
+  as it's written, before any rounding, so 100000000000000000001 is refused.
+- A run leaves every byte from its first to its last out of the exposure, even those that match, unless
+  another read after the fluence line, and under the same write, shows them.
+- Once a write has had fluence, the new events of all its later reads are under beam, even if no more
+  fluence came between those reads.
+- With no fluence in any test, `--csv` prints just its first line.
 - The line numbers in messages count an LF, a CR LF and a bare CR as one line end each.
 - Of a plan's faulty lines, the first is reported, and a repeated `read` is at fault where it repeats.
   No dump is opened until the whole plan has been accepted, so a bad path or file is reported later.
