@@ -262,14 +262,24 @@ test "a map and a plan may end every line in a bare CR" with scenarios {
 test "a message counts LF, CR LF and a bare CR as one line end each" with scenarios {
   with_tool(() => {
     expect run_plan("test t\r\nwrite 41\r\r\n# note\n\rred a.bin\n")
-      == refused("plan.txt:6: expected test, write, write-file or read")
+      == refused("plan.txt:6: expected test, write, write-file, fluence or read")
+  })
+}
+
+test "a fluence that's out of range, or before its test's first write, gives no counts"
+    with scenarios {
+  with_tool(() => {
+    expect run_plan("test one\nwrite 41\nread a.bin\ntest two\nfluence 1e6\nwrite 41\nread b.bin\n")
+      == refused("plan.txt:5: a test has to write before it has fluence")
+    expect run_plan("test one\nwrite 41\nfluence 1e20\nfluence 0.001\nfluence 0\nread a.bin\n")
+      == refused("plan.txt:5: expected a fluence from 0.001 to 1e20, such as 2500 or 1.2e7")
   })
 }
 
 // Puts one more line anywhere in a good map or plan, which may spoil it.
 test "a map or a plan gives the same report or message with any line end" with scenarios {
   (path, good) = each(("map", map), ("d/plan.txt", plan_text))
-  extra = each("", "# note", "oops", "row a0", "write 00", "read a")
+  extra = each("", "# note", "oops", "row a0", "write 00", "read a", "fluence 1e6")
   var rows = good.lines()
   rows.insert(each(0..=rows.size), extra)
   with_tool(() => {

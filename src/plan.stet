@@ -4,8 +4,13 @@ import ./lines { Line, Mistake }
 
 pub data Test { name: Text, writes: List<Write> }
 
-// A write of the whole memory, and the files that it was then read into, in order.
-pub data Write { source: Source, dumps: List<Text> }
+// A write of the whole memory, the files that it was then read into, and the particles that arrived
+// before the next write. Both lists are in order.
+pub data Write { source: Source, dumps: List<Text>, shots: List<Shot> = [] }
+
+// A `fluence` line, in particles per square centimeter, and how many of its write's reads came
+// before it.
+pub data Shot { fluence: F64, reads_before: Size }
 
 // Bytes that repeat, or the name of a file that has the whole memory's contents.
 pub type Source = repeat(List<u8>) | image(Text)
@@ -81,7 +86,15 @@ pub fn parse(text: Str) -> List<Test> {
         line_of_dump[name] = line.number
         write.dumps.push(name)
       }
-      else => fail line.mistake("expected test, write, write-file or read")
+      "fluence" => {
+        edit test = tests.last() else fail line.mistake("a fluence has to be in a test")
+        edit write =
+          test.writes.last() else fail line.mistake("a test has to write before it has fluence")
+        fluence = parse_fluence(line.rest)
+          else fail line.mistake("expected a fluence from 0.001 to 1e20, such as 2500 or 1.2e7")
+        write.shots.push(Shot { fluence, reads_before: write.dumps.size })
+      }
+      else => fail line.mistake("expected test, write, write-file, fluence or read")
     }
   }
 
@@ -98,6 +111,24 @@ fn parse_source(line: Line) -> Source {
   if line.keyword == "write-file" { return :image(parse_name(line)) }
   if codec.from_hex(line.rest) is some(bytes) and bytes.size > 0 { return :repeat(bytes) }
   fail line.mistake("expected whole bytes in hex, such as 00 or 55aa")
+}
+
+// The range is checked on the digits, since a number that's just outside it may round to its edge.
+fn parse_fluence(text: Str) -> F64? {
+  lower = text.lower_ascii()
+  (mantissa, exponent) = lower.cut('e')
+  (whole, fraction) = mantissa.cut('.')
+  if not is_digits(whole) or (fraction is some(part) and not is_digits(part)) { return none }
+
+  digits = "{whole}{fraction else ""}"
+  first = try digits.bytes.find_where(digit => digit != '0')
+  power = try (try (exponent else "0").to_int()).checked_add(whole.size - 1 - first)
+  is_in_range = -3 <= power < 20 or (power == 20 and digits.trim_chars("0") == "1")
+  if is_in_range { text.to_float() } else { none }
+}
+
+fn is_digits(text: Str) -> Bool {
+  not text.is_empty() and text.bytes.all(byte => byte.is_digit())
 }
 
 fn parse_name(line: Line) -> Text {

@@ -24,6 +24,43 @@ test "a plan lists its tests, their writes, and the reads after each" {
   ]
 }
 
+test "a fluence belongs to the latest write, and keeps its place among the reads" {
+  text = "test t\nwrite 00\nfluence 1\nread a\nfluence 2\nfluence 3\nwrite 00\nread b\nfluence 4"
+  expect parse(text)[0].writes
+      .map(write => write.shots.map(shot => (shot.fluence, shot.reads_before)))
+    == [[(1.0, 0), (2.0, 1), (3.0, 1)], [(4.0, 1)]]
+}
+
+test "a fluence is digits, with an optional fraction and exponent" {
+  expect parse_fluence("2500") == 2500.0
+  expect parse_fluence("0.5") == 0.5
+  expect parse_fluence("1.2e7") == 1.2e7
+  expect parse_fluence("5.0E+05") == 5e5
+  expect parse_fluence("007") == 7.0
+  expect parse_fluence("0.001") == 0.001
+  expect parse_fluence("10e-4") == 0.001
+  expect parse_fluence("1e20") == 1e20
+  expect parse_fluence("0.0100e22") == 1e20
+  expect parse_fluence("99999999999999999999.9") == 1e20
+  expect parse_fluence("1e0000000000000000000000002") == 100.0
+}
+
+test "a fluence of any other form is refused" {
+  expect parse_fluence(
+    each("", ".5", "5.", "5.e3", "+5", "-5", "1e", "e5", "1e+", "1e2.0", "1e2e1")
+  ) is none
+  expect parse_fluence(
+    each("1.2.3", "1,000", "1_000", "1e1_0", "1 000", "1e 3", "0x10", "inf", "nan")
+  ) is none
+}
+
+test "a fluence that's out of range is refused, however slightly" {
+  expect parse_fluence(each("0", "0.0e5", "0.0009", "0.00099999999999999999999")) is none
+  expect parse_fluence(each("2e20", "1e21", "100000000000000000001", "1.00000000000000000001e20"))
+    is none
+  expect parse_fluence(each("10e9223372036854775807", "1e99999999999999999999", "1e-400")) is none
+}
+
 fn refusal(text: Str) -> Text {
   _ = parse(text) catch mistake { return "{mistake.line else 0}: {mistake.message}" }
   "accepted"
@@ -40,7 +77,10 @@ test refusal {
   "test a\nwrite 00\nread x\ntest b\nread y" => "5: a test has to write before it reads"
   "test a\nwrite"                            => "2: expected whole bytes in hex, such as 00 or 55aa"
   "test a\nwrite 555"                        => "2: expected whole bytes in hex, such as 00 or 55aa"
-  "test a\nerase"                            => "2: expected test, write, write-file or read"
+  "fluence 1"                                => "1: a fluence has to be in a test"
+  "test a\nwrite 00\ntest b\nfluence 1"      => "4: a test has to write before it has fluence"
+  "test a\nwrite 00\nfluence"                => "3: expected a fluence from 0.001 to 1e20, such as 2500 or 1.2e7"
+  "test a\nerase"                            => "2: expected test, write, write-file, fluence or read"
 }
 
 // These are all different names, however alike they look.
@@ -68,7 +108,7 @@ test "a plan is refused at its first misspelled line or repeated read, and only 
       :next_test => written.append(["test t{i}", "write ff", "read t{i}"])
       :comment(name) => written.push("# read {alike[name]}")
       :misspelled => {
-        faults.push("{number}: expected test, write, write-file or read")
+        faults.push("{number}: expected test, write, write-file, fluence or read")
         written.push("red a")
       }
     }
