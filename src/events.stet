@@ -14,6 +14,8 @@ pub data Haul {
   runs: List<Chain> = [],
   flips: Packed = Packed(),
   stuck: Packed = Packed(),
+  // How many of the stuck bits no earlier test saw.
+  newly_stuck: Int = 0,
 }
 
 pub spec fn Haul.run_bits(self) -> Int { @runs.sum(run => run.bits) }
@@ -35,6 +37,8 @@ pub data Events {
   singles: Tally = Tally {},
   clusters: Tally = Tally {},
   stuck: Tally = Tally {},
+  // How many of the stuck bits no earlier test saw.
+  newly_stuck: Int = 0,
 }
 
 pub spec fn Events.differing(self, category: Category) -> Int {
@@ -83,6 +87,7 @@ pub fn sort(take hauls: List<Haul>, layout: Layout, reach: Size, lists_events: B
   var events = Events {
     differing_bits: hauls.sum(haul => haul.differing_bits),
     runs: pieces.join_runs(hauls.flat_map(haul => haul.runs)),
+    newly_stuck: hauls.sum(haul => haul.newly_stuck),
   }
 
   var stuck = List<Packed>(), flips = List<Packed>()

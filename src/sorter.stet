@@ -100,6 +100,7 @@ pub fn Survey.end_piece(edit self) {
     invariant are_handed_on(@tracker.upsets[..at], @hauls, old @hauls)
 
     edit haul = @hauls[upset.first_read]
+    haul.newly_stuck += Int(upset.is_stuck and not upset.is_inherited)
     edit list = if upset.is_stuck { haul.stuck } else { haul.flips }
     list.push(Entry { place: upset.bit, value: upset.value, sightings: upset.sightings })
   }

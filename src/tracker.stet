@@ -26,6 +26,8 @@ pub data Upset {
   value: Bool,
   // It was wrong under two writes, and was never seen with the other value in between.
   is_stuck: Bool,
+  // It goes on from an upset that an earlier test saw.
+  is_inherited: Bool,
   // The write before its first read.
   write: u32,
   test: u32,
@@ -346,6 +348,7 @@ inline fn Tracker.see(edit self, bit: Bit, value: Bool, read: Read) -> ProofOnly
     bit,
     value,
     is_stuck,
+    is_inherited: is_stuck,
     write: read.write,
     test: read.test,
     first_read: read.number,

@@ -33,7 +33,7 @@ fn follow(story: Str) -> Text {
 
 fn describe(upset: Upset) -> Text {
   kind = if upset.is_stuck { "stuck at" } else { "flip to" }
-  "{kind} {Int(upset.value)} x{upset.sightings}"
+  "{if upset.is_inherited { "still " } else { "" }}{kind} {Int(upset.value)} x{upset.sightings}"
 }
 
 test "a flip that persists counts once" {
@@ -72,5 +72,12 @@ test "a run says nothing about the bits inside it" {
 }
 
 test "a stuck bit shows in each test that saw it" {
-  expect follow("w0 1 1 test w1 1 test w0 1") == "stuck at 1 x2, stuck at 1 x1"
+  expect follow("w0 1 1 test w1 1 test w0 1") == "stuck at 1 x2, still stuck at 1 x1"
+}
+
+test "a stuck bit is new only to the first test that saw it, unless it recovers" {
+  expect follow("w0 1 test w0 fault test w0 1 test w0 1")
+    == "stuck at 1 x1, still stuck at 1 x1, still stuck at 1 x1"
+  expect follow("w0 1 test w0 1 0 1 w0 1") == "stuck at 1 x1, still stuck at 1 x1, stuck at 1 x2"
+  expect follow("w0 fault test w0 1 w0 1") == "stuck at 1 x2"
 }
