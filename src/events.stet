@@ -36,6 +36,8 @@ pub data Events {
   runs: List<Chain> = [],
   singles: Tally = Tally {},
   clusters: Tally = Tally {},
+  // How many clusters have each number of bits.
+  cluster_sizes: Map<u32, Int> = Map(),
   stuck: Tally = Tally {},
   // How many of the stuck bits no earlier test saw.
   newly_stuck: Int = 0,
@@ -105,8 +107,8 @@ pub fn sort(take hauls: List<Haul>, layout: Layout, reach: Size, lists_events: B
   cells = Cells(flips, layout)
   next = rings(clusters.label(cells.tagged, layout.grid, reach))
   (events.singles.count, events.clusters.count) = cells.count(i => next[i] == i)
-  events.clusters.count.events = 0
-  for i, after in next { events.clusters.count.events += Int(after < i) }
+  events.cluster_sizes = count_sizes(next)
+  events.clusters.count.events = events.cluster_sizes.values().sum()
 
   if lists_events {
     for i in 0..stuck_cells.tagged.size { events.stuck.listed.push(stuck_cells.entry(i)) }
@@ -132,6 +134,26 @@ fn rings(take labels: List<u32>) -> List<u32> {
   labels
 }
 
+fn ring_size(next: [u32], start: Size) -> u32 {
+  var size: u32 = 1, at = Int(next[start])
+  while at != start {
+    size += 1
+    at = next[at]
+  }
+
+  size
+}
+
+// Counts the clusters of each size. Only a cluster's last member links to an earlier cell.
+fn count_sizes(next: [u32]) -> Map<u32, Int> {
+  var counts = Map<u32, Int>()
+  for i, after in next {
+    if after < i { counts.increment(ring_size(next, i)) }
+  }
+
+  counts
+}
+
 fn Events.list_flips(edit self, cells: Cells, take next: List<u32>) {
   claim @singles.count == old @singles.count and @clusters.count == old @clusters.count
 
@@ -139,15 +161,9 @@ fn Events.list_flips(edit self, cells: Cells, take next: List<u32>) {
     if next[first] == first { @singles.listed.push(cells.entry(first)) }
     if next[first] <= first { continue }
 
-    var size: u32 = 1, at = Int(next[first])
-    while at != first {
-      size += 1
-      at = next[at]
-    }
-
     // Each member is linked to the first as it's listed, so that it's passed over later.
-    @clusters.listed.push(Entry { ..cells.entry(first), cluster_size: size })
-    at = next[first]
+    @clusters.listed.push(Entry { ..cells.entry(first), cluster_size: ring_size(next, first) })
+    var at = Int(next[first])
     while at != first {
       @clusters.listed.push(cells.entry(at))
       at = replace(edit next[at], u32(first))

@@ -4,6 +4,11 @@ test rings {
   [0, 1, 0, 3, 1, 0] => [2, 4, 5, 3, 1, 0]
 }
 
+test "clusters are counted by size, and singles aren't" {
+  expect count_sizes(rings([0, 1, 2])) == Map()
+  expect count_sizes(rings([0, 1, 0, 3, 1, 0, 6, 6])) == Map.of_pairs([(u32(2), 2), (u32(3), 1)])
+}
+
 test "sightings that don't fit in a tag are kept, in the widest memory" {
   widest = layout.parse("size 256TiB\nrow a47..a20\ncolumn a19..a0 b2..b0")
   sightings: u32 = each(many - 1, many, many + 1, u32.max_value())
