@@ -1,0 +1,35 @@
+// In a picture of a read, # is a byte in a run. Two runs may touch, as in ##%%.
+fn read_of(picture: Str) -> Events {
+  var found = List<Chain>(), at = 0
+  for same in picture.bytes.chunks_by(byte => byte) {
+    if same[0] != '.' {
+      found.push(Chain { first: at, last: at + same.size - 1, bytes: 2, bits: 2 })
+    }
+
+    at += same.size
+  }
+
+  Events { runs: found }
+}
+
+fn shown_in(pictures: [Text], memory_size: Size) -> List<Int> {
+  bytes_from_each(pictures.map(picture => read_of(picture)), memory_size)
+}
+
+test "a byte is left out only if every read from there on hides it" {
+  expect shown_in([], 8) == []
+  expect shown_in(["########"], 8) == [0]
+  expect shown_in(["........", "########"], 8) == [8, 0]
+  expect shown_in(["########", "........"], 8) == [8, 8]
+  expect shown_in(["####....", "....####"], 8) == [8, 4]
+  expect shown_in(["######..", "##..####", ".###.##."], 8) == [6, 5, 3]
+}
+
+type Byte = shown | hidden | hidden_by_another_run
+
+test "the counts agree with looking at each byte" (reads: List<[Byte; 12]>) {
+  pictures = reads.map(bytes => bytes.map(byte => ".#%"[Int(byte)..][..1]).join(""))
+  expect shown_in(pictures, 12) == List.filled_by(reads.size, from => {
+    List.filled_by(12, at => reads[from..].any(bytes => bytes[at] is :shown)).count(seen => seen)
+  })
+}
