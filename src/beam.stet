@@ -1,0 +1,94 @@
+// Works out a test's cross-sections, from its fluence lines and what its reads found.
+import ./events { Events }
+import ./plan { Test, Write }
+import ./poisson
+import ./shown
+import ./sorter { Findings }
+
+// What a cross-section counts. A cluster's bits don't flip independently, so `bits` has no limits.
+pub type Kind = single | cluster | events | bits | stuck
+
+// A test's fluence and exposure, and the events that were under beam.
+pub data Beam {
+  fluence: F64 = 0.0,
+  exposure: F64 = 0.0,
+  singles: Int = 0,
+  clusters: Int = 0,
+  bits: Int = 0,
+  stuck: Int = 0,
+  // How many clusters have each number of bits.
+  cluster_sizes: Map<u32, Int> = Map(),
+  // The pairs of flips that first showed in the same read, wherever they fell.
+  pairs: F64 = 0.0,
+}
+
+// In square centimeters per bit.
+pub data CrossSection { value: F64, limits: Limits? }
+  where if limits is some(both) { both.low <= value <= both.high } else { true }
+
+pub data Limits { low: F64, high: F64 }
+
+// Returns none if the test has no fluence line.
+pub fn measure(test: Test, findings: Findings, memory_size: Size) -> Beam? {
+  if test.writes.all(write => write.shots.is_empty()) { return none }
+
+  var beam = Beam {}, at: Size = 0
+  for write in test.writes {
+    beam.add_write(write, findings.reads[at..at + write.dumps.size], memory_size)
+    at += write.dumps.size
+  }
+
+  beam
+}
+
+// `reads` has what was found in each of the write's dumps.
+fn Beam.add_write(edit self, write: Write, reads: [Events], memory_size: Size) {
+  first = write.shots.map(shot => shot.reads_before).min() else return
+  under_beam = reads[first..]
+  shown_bytes = shown.bytes_from_each(under_beam, memory_size)
+  for shot in write.shots {
+    @fluence += shot.fluence
+    if shot.reads_before < reads.size {
+      @exposure += shot.fluence * F64(8 * shown_bytes[shot.reads_before - first])
+    }
+  }
+
+  for read in under_beam { @add_read(read) }
+}
+
+fn Beam.add_read(edit self, read: Events) {
+  bits = read.singles.count.bits + read.clusters.count.bits
+  @singles += read.singles.count.events
+  @clusters += read.clusters.count.events
+  @bits += bits
+  @stuck += read.newly_stuck
+  @pairs += F64(bits) * F64(bits - 1) / 2.0
+  for size, count in read.cluster_sizes { @cluster_sizes.get_or_insert(size, 0) += count }
+}
+
+pub fn Beam.count(self, kind: Kind) -> Int {
+  match kind {
+    :single => @singles
+    :cluster => @clusters
+    :events => @singles + @clusters
+    :bits => @bits
+    :stuck => @stuck
+  }
+}
+
+// Returns none if there was no exposure.
+pub fn Beam.cross_section(self, kind: Kind) -> CrossSection? {
+  if @exposure == 0.0 { return none }
+
+  count = @count(kind)
+  value = F64(count) / @exposure
+  if kind is :bits { return CrossSection { value, limits: none } }
+  limits = Limits { low: poisson.low(count) / @exposure, high: poisson.high(count) / @exposure }
+  CrossSection { value, limits }
+}
+
+// How many pairs of flips would be neighbors, if they all fell independently.
+pub fn Beam.chance_pairs(self, reach: Size, memory_size: Size) -> F64 {
+  side = F64(2 * reach + 1)
+  @pairs * min((side * side - 1.0) / F64(8 * memory_size - 1), 1.0)
+}
