@@ -34,7 +34,7 @@ fn run(options: Options, piece_size: Size?, max_open: Int) -> u8 {
   findings = Campaign.open(folder, tests, layout.size, max_open)
     .compare(rule, piece_size else pieces.best_size(rule, layout.size, cores.count()))
     .finish(layout, options.reach, lists_events: not options.counts)
-  report.print(tests, findings, layout, lists_events: not options.counts) catch e {
+  report.print(tests, findings, layout, options.reach, lists_events: not options.counts) catch e {
     return io.report(3, "upsets: the output is incomplete: {e}")
   }
 

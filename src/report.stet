@@ -2,6 +2,8 @@
 import io
 import parallel
 import unicode
+import ./beam
+import ./beam_report
 import ./digits { put, put_decimal, put_hex, put_small_decimal }
 import ./events { Category }
 import ./layout { Layout }
@@ -21,7 +23,7 @@ type Part =
 const batch_lines = 1024
 
 // Prints the report. The other cores word what comes next while one of them writes.
-pub fn print(tests: [Test], findings: [Findings], layout: Layout, lists_events: Bool) {
+pub fn print(tests: [Test], findings: [Findings], layout: Layout, reach: Size, lists_events: Bool) {
   require tests.size == findings.size
 
   var parts = List<Part>()
@@ -30,7 +32,9 @@ pub fn print(tests: [Test], findings: [Findings], layout: Layout, lists_events: 
     writes = test.writes.size.with_noun("write", "writes")
     parts.push(:text("test {test.name}: {writes}, {dumps.size.with_noun("read", "reads")}\n"))
     if lists_events { parts.append(event_parts(findings[i], dumps)) }
-    parts.push(:text("{counts_table(findings[i])}\n"))
+    measured = beam.measure(test, findings[i], layout.size)
+    section = measured.map(each => beam_report.section(each, reach, layout.size)) else ""
+    parts.push(:text("{counts_table(findings[i])}{section}\n"))
   }
 
   parts.push(:text("differing bits in all tests: {findings.sum(each => each.differing_bits())}\n"))

@@ -1,0 +1,40 @@
+// Words the tests' cross-sections.
+import printf
+import unicode
+import ./beam { Beam, Kind }
+
+// The lines that follow a test's total.
+pub fn section(beam: Beam, reach: Size, memory_size: Size) -> Text {
+  var rows: List<List<Text>> = [["", "under beam", "count", "cm2/bit", "low", "high"]]
+  for kind in Kind.all { rows.push([""] + cells(beam, kind, missing: "-")) }
+
+  "  fluence {figure(beam.fluence)}, exposure {figure(beam.exposure)}\n"
+    + unicode.format_table(rows, [:left, :left, :right, :right, :right, :right])
+    + "  cluster sizes: {cluster_sizes(beam)}\n"
+    + "  chance pairs: {figure(beam.chance_pairs(reach, memory_size))}\n"
+}
+
+// A kind's name, count, cross-section and limits.
+fn cells(beam: Beam, kind: Kind, missing: Str) -> List<Text> {
+  found = beam.cross_section(kind)
+  figures = [found?.value, found?.limits?.low, found?.limits?.high]
+  var row: List<Text> = [kind.name, "{beam.count(kind)}"]
+  for each in figures {
+    row.push(if each is some(value) { figure(value) } else { missing })
+  }
+
+  row
+}
+
+fn cluster_sizes(beam: Beam) -> Text {
+  if beam.cluster_sizes.is_empty() { return "none" }
+  beam.cluster_sizes
+    .map((size, count) => (size, count))
+    .sorted()
+    .map(((size, count)) => "{count} of {size} bits")
+    .join(", ")
+}
+
+fn figure(value: F64) -> Text { printf.format_double(value, 'e', 2) }
+
+expect figure(0.0) == "0.00e+00" and figure(9.996e-10) == "1.00e-09"

@@ -1,0 +1,221 @@
+// These tests run the real main on plans with fluence.
+import server/scenarios { CommandResult, run_command, write_file }
+import ./main
+
+// Each byte of the memory is a row.
+fn expect_printed(options: Str, plan: Str, dumps: [(Str, Str)], printed: Str) {
+  size = dumps[0].1.size
+  scenarios.run(main.main, autostart: false, () => {
+    write_file("map", "size {size}\nrow a{(size - 1).bit_width() - 1}..a0\ncolumn b2..b0\n")
+    write_file("d/plan.txt", plan)
+    for (name, bytes) in dumps { write_file("d/{name}", bytes) }
+    expect run_command("map d {options}") == CommandResult { stdout: printed }
+  })
+}
+
+test "a test with fluence gets its cross-sections after its total" with scenarios {
+  plan =
+    "test argon\nwrite 41\nfluence 1e6\nread a.bin\nfluence 1500000\nfluence 5.0E+05\nread b.bin\n"
+  dumps = [("a.bin", "ACAAGCAAAAAAAAAA"), ("b.bin", "ACAAGCAAAIAAQQAA")]
+  printed = """
+    test argon: 1 write, 2 reads
+      single in a.bin: 0x1.1 is 1 at bank 0 row 1 column 1, wrong in 2 reads
+      single in b.bin: 0x9.3 is 1 at bank 0 row 9 column 3, wrong in 1 read
+      cluster in a.bin: 3 bits
+        0x4.1 is 1 at bank 0 row 4 column 1, wrong in 2 reads
+        0x4.2 is 1 at bank 0 row 4 column 2, wrong in 2 reads
+        0x5.1 is 1 at bank 0 row 5 column 1, wrong in 2 reads
+      cluster in b.bin: 2 bits
+        0xc.4 is 1 at bank 0 row 12 column 4, wrong in 1 read
+        0xd.4 is 1 at bank 0 row 13 column 4, wrong in 1 read
+      category  events  bits  differing
+      single         2     2          3
+      cluster        2     5          8
+      stuck          0     0          0
+      readout        0     0          0
+      total                          11
+      fluence 3.00e+06, exposure 3.84e+08
+      under beam  count   cm2/bit       low      high
+      single          2  5.21e-09  6.31e-10  1.88e-08
+      cluster         2  5.21e-09  6.31e-10  1.88e-08
+      events          4  1.04e-08  2.84e-09  2.67e-08
+      bits            7  1.82e-08         -         -
+      stuck           0  0.00e+00  0.00e+00  9.61e-09
+      cluster sizes: 1 of 2 bits, 1 of 3 bits
+      chance pairs: 5.67e-01
+
+    differing bits in all tests: 11
+
+    """
+
+  expect_printed("", plan, dumps, printed)
+}
+
+test "events with no beam don't count, and nor does fluence that no read follows" with scenarios {
+  plan = "test bench\nwrite 41\nread z.bin\ntest protons\nwrite 41\nread a.bin\nfluence 7e9\nread b.bin\nfluence 2e9\nwrite 41\nread c.bin\n"
+  dumps = [
+    ("z.bin", "AAAAAAAA"),
+    ("a.bin", "CAAAAAAA"),
+    ("b.bin", "CAAAAEAA"),
+    ("c.bin", "AAAIAAAA"),
+  ]
+  printed = """
+    test bench: 1 write, 1 read
+      category  events  bits  differing
+      single         0     0          0
+      cluster        0     0          0
+      stuck          0     0          0
+      readout        0     0          0
+      total                           0
+
+    test protons: 2 writes, 3 reads
+      category  events  bits  differing
+      single         3     3          4
+      cluster        0     0          0
+      stuck          0     0          0
+      readout        0     0          0
+      total                           4
+      fluence 9.00e+09, exposure 4.48e+11
+      under beam  count   cm2/bit       low      high
+      single          1  2.23e-12  5.65e-14  1.24e-11
+      cluster         0  0.00e+00  0.00e+00  8.23e-12
+      events          1  2.23e-12  5.65e-14  1.24e-11
+      bits            1  2.23e-12         -         -
+      stuck           0  0.00e+00  0.00e+00  8.23e-12
+      cluster sizes: none
+      chance pairs: 0.00e+00
+
+    differing bits in all tests: 4
+
+    """
+
+  expect_printed("--counts", plan, dumps, printed)
+}
+
+test "the exposure leaves out what runs hid from every later read" with scenarios {
+  plan = "test iron\nwrite 41\nfluence 1000\nread a.bin\nfluence 300\nread b.bin\n"
+  dumps = [("a.bin", "zzzzzzAAAAAAAAAA"), ("b.bin", "CAAAzzAzzAAAAAAA")]
+  printed = """
+    test iron: 1 write, 2 reads
+      single in b.bin: 0x0.1 is 1 at bank 0 row 0 column 1, wrong in 1 read
+      readout in a.bin: 0x0 to 0x5, 30 bits in 6 bytes
+      readout in b.bin: 0x4 to 0x8, 20 bits in 4 bytes
+      category  events  bits  differing
+      single         1     1          1
+      cluster        0     0          0
+      stuck          0     0          0
+      readout        2    50         50
+      total                          51
+      fluence 1.30e+03, exposure 1.38e+05
+      under beam  count   cm2/bit       low      high
+      single          1  7.23e-06  1.83e-07  4.03e-05
+      cluster         0  0.00e+00  0.00e+00  2.67e-05
+      events          1  7.23e-06  1.83e-07  4.03e-05
+      bits            1  7.23e-06         -         -
+      stuck           0  0.00e+00  0.00e+00  2.67e-05
+      cluster sizes: none
+      chance pairs: 0.00e+00
+
+    differing bits in all tests: 51
+
+    """
+
+  expect_printed("--run 3 --gap 1", plan, dumps, printed)
+}
+
+test "a stuck bit counts only in the test that first saw it" with scenarios {
+  plan = "test one\nwrite 41\nread a.bin\nfluence 3e4\nread b.bin\ntest two\nwrite 41\nfluence 7e4\nread c.bin\nwrite 41\nread d.bin\n"
+  dumps = [
+    ("a.bin", "CAAAAAAA"),
+    ("b.bin", "CAAEAAAA"),
+    ("c.bin", "CAAEAAIA"),
+    ("d.bin", "CAAEAAIA"),
+  ]
+  printed = """
+    test one: 1 write, 2 reads
+      category  events  bits  differing
+      single         0     0          0
+      cluster        0     0          0
+      stuck          2     2          3
+      readout        0     0          0
+      total                           3
+      fluence 3.00e+04, exposure 1.92e+06
+      under beam  count   cm2/bit       low      high
+      single          0  0.00e+00  0.00e+00  1.92e-06
+      cluster         0  0.00e+00  0.00e+00  1.92e-06
+      events          0  0.00e+00  0.00e+00  1.92e-06
+      bits            0  0.00e+00         -         -
+      stuck           1  5.21e-07  1.32e-08  2.90e-06
+      cluster sizes: none
+      chance pairs: 0.00e+00
+
+    test two: 2 writes, 2 reads
+      category  events  bits  differing
+      single         0     0          0
+      cluster        0     0          0
+      stuck          3     3          6
+      readout        0     0          0
+      total                           6
+      fluence 7.00e+04, exposure 4.48e+06
+      under beam  count   cm2/bit       low      high
+      single          0  0.00e+00  0.00e+00  8.23e-07
+      cluster         0  0.00e+00  0.00e+00  8.23e-07
+      events          0  0.00e+00  0.00e+00  8.23e-07
+      bits            0  0.00e+00         -         -
+      stuck           1  2.23e-07  5.65e-09  1.24e-06
+      cluster sizes: none
+      chance pairs: 0.00e+00
+
+    differing bits in all tests: 9
+
+    """
+
+  expect_printed("--counts", plan, dumps, printed)
+}
+
+test "no exposure gives no cross-sections, and a wide reach makes every pair neighbors"
+    with scenarios {
+  plan =
+    "test blind\nwrite 41\nread a.bin\nfluence 0.75\ntest wide\nwrite 41\nfluence 11\nread b.bin\n"
+  dumps = [("a.bin", "ACAAAAAA"), ("b.bin", "AAEAAIAQ")]
+  printed = """
+    test blind: 1 write, 1 read
+      category  events  bits  differing
+      single         1     1          1
+      cluster        0     0          0
+      stuck          0     0          0
+      readout        0     0          0
+      total                           1
+      fluence 7.50e-01, exposure 0.00e+00
+      under beam  count  cm2/bit  low  high
+      single          0        -    -     -
+      cluster         0        -    -     -
+      events          0        -    -     -
+      bits            0        -    -     -
+      stuck           0        -    -     -
+      cluster sizes: none
+      chance pairs: 0.00e+00
+
+    test wide: 1 write, 1 read
+      category  events  bits  differing
+      single         0     0          0
+      cluster        1     3          3
+      stuck          0     0          0
+      readout        0     0          0
+      total                           3
+      fluence 1.10e+01, exposure 7.04e+02
+      under beam  count   cm2/bit       low      high
+      single          0  0.00e+00  0.00e+00  5.24e-03
+      cluster         1  1.42e-03  3.60e-05  7.91e-03
+      events          1  1.42e-03  3.60e-05  7.91e-03
+      bits            3  4.26e-03         -         -
+      stuck           0  0.00e+00  0.00e+00  5.24e-03
+      cluster sizes: 1 of 3 bits
+      chance pairs: 3.00e+00
+
+    differing bits in all tests: 4
+
+    """
+
+  expect_printed("--counts --reach 9", plan, dumps, printed)
+}
