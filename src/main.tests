@@ -3,7 +3,9 @@ import codec
 import random
 import sim
 import tasks
-import server/scenarios { CommandResult, read_file_bytes, run_command, start_command, write_file }
+import server/scenarios {
+  CommandResult, read_file, read_file_bytes, run_command, start_command, write_file,
+}
 import ./model
 
 const map = "size 32\nrow a4..a2\ncolumn b2..b0 a1 a0\n"
@@ -391,7 +393,11 @@ fn Chip.read(edit self) -> List<u8> {
 }
 
 // Runs a few tests on a chip, and saves their plan and dumps. Returns each test's count of writes.
-fn irradiate(edit chip: Chip, edit dumps: List<model.Dump>) -> List<Int> {
+fn irradiate(
+  edit chip: Chip,
+  edit dumps: List<model.Dump>,
+  edit shots: List<model.Shot>,
+) -> List<Int> {
   units: List<List<u8>> = [[0], [0], [0xff], [0x55, 0xaa], [1, 2, 3, 4, 5]]
   var text = "", writes = List<Int>()
   for test in 0..chip.rng.between(1, 3) {
@@ -409,7 +415,16 @@ fn irradiate(edit chip: Chip, edit dumps: List<model.Dump>) -> List<Int> {
 
       chip.cells = written
       writes[test] += 1
-      for _ in 0..chip.rng.between(Int(step == 0), 3) {
+      reads = chip.rng.between(Int(step == 0), 3)
+      for done in 0..=reads {
+        while chip.rng.chance(0.3) {
+          // Sums of these are exact, so a tie is rounded as the model rounds it.
+          fluence = F64(chip.rng.between(1, 4000)) / 4.0
+          text.add("fluence {fluence}\n")
+          shots.push(model.Shot { test, write: writes.sum(), fluence, dumps_before: dumps.size })
+        }
+
+        if done == reads { break }
         name = "r{dumps.size}"
         read = chip.read()
         text.add("read {name}\n")
@@ -423,7 +438,14 @@ fn irradiate(edit chip: Chip, edit dumps: List<model.Dump>) -> List<Int> {
   writes
 }
 
-test "the whole report agrees with a plain model" (seed: u32) with scenarios {
+fn expect_lines(command_line: Str, lines: [Text]) {
+  result = run_command(command_line)
+  expect result.exit_code == 0
+  expect result.stdout.lines().map(line => line.words().list().join(" ")) == lines
+}
+
+test "the whole report agrees with a plain model, with the fluence lines and without" (seed: u32)
+    with scenarios {
   var rng = random.new(seed)
   piece_size: Size? = if rng.chance(0.2) { none } else { rng.between(1, model.memory_size) }
   max_open = rng.below(12)
@@ -432,13 +454,19 @@ test "the whole report agrees with a plain model" (seed: u32) with scenarios {
     autostart: false,
     files: [("map", model.map)],
     () => {
-      var chip = Chip { rng }, dumps = List<model.Dump>()
-      writes = irradiate(edit chip, edit dumps)
+      var chip = Chip { rng }, dumps = List<model.Dump>(), shots = List<model.Shot>()
+      writes = irradiate(edit chip, edit dumps, edit shots)
       (reach, run, gap) = (chip.rng.below(5), chip.rng.between(2, 8), chip.rng.below(4))
-      result = run_command("map d --reach {reach} --run {run} --gap {gap}")
-      expect result.exit_code == 0
-      expect result.stdout.lines().map(line => line.words().list().join(" "))
-        == model.report(dumps, writes, model.Rules { reach, run, gap })
+      rules = model.Rules { reach, run, gap }
+      command_line = "map d --reach {reach} --run {run} --gap {gap}"
+      expect_lines(command_line, model.report(dumps, writes, shots, rules))
+
+      text = read_file("d/plan.txt") else panic("it was saved")
+      write_file(
+        "d/plan.txt",
+        text.lines().filter(line => not line.starts_with("fluence")).join("\n"),
+      )
+      expect_lines(command_line, model.report(dumps, writes, [], rules))
     },
   )
 }

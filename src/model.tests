@@ -1,5 +1,6 @@
 // A slow, plain version of the whole program, which calls none of its code. It looks at one cell's
 // whole history at a time, where the program looks at one dump at a time.
+import printf
 
 pub const memory_size = 48
 
@@ -13,6 +14,9 @@ fn cell_of(bit: Int) -> (Int, Int, Int) {
 }
 
 pub data Dump { name: Text, test: Int, write: Int, written: List<u8>, read: List<u8> }
+
+// A fluence line, and how many of the whole plan's dumps came before it.
+pub data Shot { test: Int, write: Int, fluence: F64, dumps_before: Int }
 pub data Rules { reach: Int, run: Int, gap: Int }
 
 // A cell's unbroken stretch of one value, and the positions of the dumps in which that was wrong.
@@ -96,8 +100,86 @@ fn count_line(category: Str, events: Int, bits: [Stretch]) -> Text {
   "{category} {events} {bits.size} {bits.sum(bit => bit.wrong_in.size)}"
 }
 
+fn figure(value: F64) -> Text { printf.format_double(value, 'e', 2) }
+
+// The mean at which the chance of at most `count` is `chance`.
+fn poisson_mean(count: Int, chance: F64) -> F64 {
+  var low = 0.0, high = 500.0
+  for _ in 0..60 {
+    mean = (low + high) / 2.0
+    var sum = 0.0, term = (-mean).exp()
+    for k in 0..=count {
+      sum += term
+      term *= mean / F64(k + 1)
+    }
+
+    if sum > chance { low = mean } else { high = mean }
+  }
+
+  low
+}
+
+fn cross_section_line(kind: Str, count: Int, exposure: F64) -> Text {
+  if exposure == 0.0 { return "{kind} {count} - - -" }
+  line = "{kind} {count} {figure(F64(count) / exposure)}"
+  if kind == "bits" { return "{line} - -" }
+  low = if count == 0 { 0.0 } else { poisson_mean(count - 1, 0.975) }
+  "{line} {figure(low / exposure)} {figure(poisson_mean(count, 0.025) / exposure)}"
+}
+
+// Whether some later read under the same write shows this bit outside a run.
+fn is_exposed(bit: Int, shot: Shot, dumps: [Dump], runs: [List<List<Int>>]) -> Bool {
+  for i in shot.dumps_before..dumps.size {
+    is_hidden = runs[i].any(run => run[0] <= bit / 8 <= run[run.size - 1])
+    if dumps[i].write == shot.write and not is_hidden { return true }
+  }
+
+  false
+}
+
+// `shots` are one test's, and `stretches` are the whole plan's, so each is counted by its very
+// first sighting, and in only one test.
+fn beam_lines(shots: [Shot], stretches: [Stretch], dumps: [Dump], rules: Rules) -> List<Text> {
+  runs = dumps.map(dump => runs_of(dump, rules))
+  var fluence = 0.0, exposure = 0.0
+  for shot in shots {
+    fluence += shot.fluence
+    for bit in 0..8 * memory_size {
+      if is_exposed(bit, shot, dumps, runs) { exposure += shot.fluence }
+    }
+  }
+
+  under_beam = stretches.filter(
+    each => each.wrong_in.first() is some(i)
+      and shots.any(shot => shot.write == dumps[i].write and shot.dumps_before <= i)
+  )
+  for each in under_beam {
+    expect shots.any(shot => is_exposed(each.bit, shot, dumps, runs))
+  }
+
+  flips = under_beam.filter(each => not each.is_stuck)
+  sizes = groups_of(flips, rules.reach).map(group => group.size).sorted()
+  listed = sizes
+    .filter(size => size > 1)
+    .chunks_by(size => size)
+    .map(same => "{same.size} of {same[0]} bits")
+  pairs = flips.sum(a => flips.count(b => a.wrong_in[0] == b.wrong_in[0] and a.bit < b.bit))
+  chance = F64((2 * rules.reach + 1).pow(2) - 1) / F64(8 * memory_size - 1)
+  [
+    "fluence {figure(fluence)}, exposure {figure(exposure)}",
+    "under beam count cm2/bit low high",
+    cross_section_line("single", sizes.count(size => size == 1), exposure),
+    cross_section_line("cluster", sizes.count(size => size > 1), exposure),
+    cross_section_line("events", sizes.size, exposure),
+    cross_section_line("bits", flips.size, exposure),
+    cross_section_line("stuck", under_beam.count(each => each.is_stuck), exposure),
+    "cluster sizes: {if listed.is_empty() { "none" } else { listed.join(", ") }}",
+    "chance pairs: {figure(F64(pairs) * min(chance, 1.0))}",
+  ]
+}
+
 // The report's lines, with single spaces between words. `writes` has each test's count of writes.
-pub fn report(dumps: [Dump], writes: [Int], rules: Rules) -> List<Text> {
+pub fn report(dumps: [Dump], writes: [Int], shots: [Shot], rules: Rules) -> List<Text> {
   stretches = stretches_of(dumps, rules)
   var out = List<Text>()
   for test, write_count in writes {
@@ -145,8 +227,11 @@ pub fn report(dumps: [Dump], writes: [Int], rules: Rules) -> List<Text> {
       count_line("stuck", stuck.size, stuck),
       "readout {faults} {fault_bits} {fault_bits}",
       "total {own.sum(dump => differing_bits(dump, 0, memory_size - 1))}",
-      "",
     ])
+
+    own_shots = shots.filter(shot => shot.test == test)
+    if not own_shots.is_empty() { out.append(beam_lines(own_shots, stretches, dumps, rules)) }
+    out.push("")
   }
 
   total = dumps.sum(dump => differing_bits(dump, 0, memory_size - 1))
