@@ -1,4 +1,4 @@
-// Words the tests' cross-sections.
+// Words the tests' cross-sections, for the report or for a spreadsheet.
 import printf
 import unicode
 import ./beam { Beam, Kind }
@@ -12,6 +12,18 @@ pub fn section(beam: Beam, reach: Size, memory_size: Size) -> Text {
     + unicode.format_table(rows, [:left, :left, :right, :right, :right, :right])
     + "  cluster sizes: {cluster_sizes(beam)}\n"
     + "  chance pairs: {figure(beam.chance_pairs(reach, memory_size))}\n"
+}
+
+pub const csv_header = "test,fluence,exposure,kind,count,cross_section,low,high\n"
+
+pub fn csv_rows(name: Str, beam: Beam) -> Text {
+  lead = "{csv_field(name)},{figure(beam.fluence)},{figure(beam.exposure)}"
+  Kind.all.map(kind => "{lead},{cells(beam, kind, missing: "").join(",")}\n").join("")
+}
+
+// A test's name never has a line end.
+fn csv_field(name: Str) -> Text {
+  if name.has(',') or name.has('"') { "\"{name.replace("\"", "\"\"")}\"" } else { name }
 }
 
 // A kind's name, count, cross-section and limits.

@@ -219,3 +219,34 @@ test "no exposure gives no cross-sections, and a wide reach makes every pair nei
 
   expect_printed("--counts --reach 9", plan, dumps, printed)
 }
+
+test "--csv has five rows for each test with fluence, with or without --counts" with scenarios {
+  plan = "test bench\nwrite 41\nread z.bin\ntest Xe, \"hot\"\nwrite 41\nfluence 1.2e7\nread a.bin\ntest lost\nwrite 41\nread b.bin\nfluence 40\n"
+  dumps = [("z.bin", "AAAAAAAA"), ("a.bin", "CCAAAIAA"), ("b.bin", "AAAAAAAA")]
+  printed = [
+    `test,fluence,exposure,kind,count,cross_section,low,high`,
+    `"Xe, ""hot""",1.20e+07,7.68e+08,single,1,1.30e-09,3.30e-11,7.25e-09`,
+    `"Xe, ""hot""",1.20e+07,7.68e+08,cluster,1,1.30e-09,3.30e-11,7.25e-09`,
+    `"Xe, ""hot""",1.20e+07,7.68e+08,events,2,2.60e-09,3.15e-10,9.41e-09`,
+    `"Xe, ""hot""",1.20e+07,7.68e+08,bits,3,3.91e-09,,`,
+    `"Xe, ""hot""",1.20e+07,7.68e+08,stuck,0,0.00e+00,0.00e+00,4.80e-09`,
+    `lost,4.00e+01,0.00e+00,single,0,,,`,
+    `lost,4.00e+01,0.00e+00,cluster,0,,,`,
+    `lost,4.00e+01,0.00e+00,events,0,,,`,
+    `lost,4.00e+01,0.00e+00,bits,0,,,`,
+    `lost,4.00e+01,0.00e+00,stuck,0,,,`,
+  ]
+    .map(line => "{line}\n")
+    .join("")
+  expect_printed(each("--csv", "--csv --counts"), plan, dumps, printed)
+}
+
+test "with no fluence, --csv prints just its first line" with scenarios {
+  expect_printed("--csv", "test t\nwrite 41\nread a", [("a", "AAAC")], csv_header)
+}
+
+test "a name is quoted just if it has a comma or a double quote" {
+  expect csv_field("a,b") == `"a,b"` and csv_field(`5" wafer`) == `"5"" wafer"`
+  name = each("-", "a b", "a;b", "it's", "#1", "=1", "\u{e9}")
+  expect csv_rows(name, Beam { fluence: 1.0 }).starts_with("{name},1.00e+00,0.00e+00,single,0,,,\n")
+}

@@ -17,6 +17,7 @@ data Options {
   map: cli.File,      // the map from addresses to cells
   folder: cli.File,   // has plan.txt, and the dumps that it names
   counts: Bool,       // print only the counts, and not each event
+  csv: Bool,          // print only the cross-sections, for a spreadsheet
   reach: Size = 1,    // flips at most N rows and N columns apart are neighbors
   run: RunSize = 16,  // a readout fault has at least N differing bytes
   gap: Size = 7,      // with at most N matching bytes between one and the next
@@ -31,10 +32,15 @@ fn run(options: Options, piece_size: Size?, max_open: Int) -> u8 {
   layout = files.load_layout(options.map.path(), "{options.map}")
   tests = files.load_plan(folder)
   rule = RunRule { min_bytes: options.run, max_gap: options.gap }
+  lists_events = not options.counts and not options.csv
   findings = Campaign.open(folder, tests, layout.size, max_open)
     .compare(rule, piece_size else pieces.best_size(rule, layout.size, cores.count()))
-    .finish(layout, options.reach, lists_events: not options.counts)
-  report.print(tests, findings, layout, options.reach, lists_events: not options.counts) catch e {
+    .finish(layout, options.reach, lists_events)
+  (if options.csv {
+    report.print_csv(tests, findings, layout)
+  } else {
+    report.print(tests, findings, layout, options.reach, lists_events)
+  }) catch e {
     return io.report(3, "upsets: the output is incomplete: {e}")
   }
 

@@ -275,6 +275,7 @@ test "a fluence that's out of range, or before its test's first write, gives no 
       == refused("plan.txt:5: a test has to write before it has fluence")
     expect run_plan("test one\nwrite 41\nfluence 1e20\nfluence 0.001\nfluence 0\nread a.bin\n")
       == refused("plan.txt:5: expected a fluence from 0.001 to 1e20, such as 2500 or 1.2e7")
+    expect run_command("--csv map d") == run_command("map d")
   })
 }
 
@@ -294,8 +295,8 @@ test "a map or a plan gives the same report or message with any line end" with s
   })
 }
 
-fn expect_right_or_refused(right: CommandResult) {
-  result = simulate(() => run_command("map d"))
+fn expect_right_or_refused(right: CommandResult, command_line: Str = "map d") {
+  result = simulate(() => run_command(command_line))
   match result.exit_code {
     2 => expect result.stdout == "" and result.stderr.starts_with("upsets: ")
     3 => expect result.stderr.starts_with("upsets: the output is incomplete")
@@ -307,6 +308,13 @@ fn expect_right_or_refused(right: CommandResult) {
 
 test "whatever fails, the report is right, missing or said to be incomplete" with scenarios {
   with_tool(() => expect_right_or_refused(run_command("map d")))
+}
+
+test "so it is with --csv" with scenarios {
+  with_tool(() => {
+    write_file("d/plan.txt", plan_text.replace("read b", "fluence 1e6\nread b"))
+    expect_right_or_refused(run_command("map d --csv"), "map d --csv")
+  })
 }
 
 test "so it is when several cores share the pieces, and open each file again for each"
@@ -356,7 +364,7 @@ test "a dump or a pattern that changes while it's being read gives no counts" wi
 
 test "a reader that goes away ends the tool with 141" with scenarios {
   with_tool(() => {
-    process = start_command("map d")
+    process = start_command(each("map d", "map d --csv"))
     process.close_output()
     expect process.wait_for_exit(1m) == 141
   })

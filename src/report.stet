@@ -41,6 +41,20 @@ pub fn print(tests: [Test], findings: [Findings], layout: Layout, reach: Size, l
   print_batches(batches(parts), layout)
 }
 
+// Prints just the cross-sections, for a spreadsheet.
+pub fn print_csv(tests: [Test], findings: [Findings], layout: Layout) {
+  require tests.size == findings.size
+
+  io.with_stdout(add => {
+    add(beam_report.csv_header)
+    for i, test in tests {
+      if beam.measure(test, findings[i], layout.size) is some(measured) {
+        add(beam_report.csv_rows(test.name, measured))
+      }
+    }
+  })
+}
+
 // One round of batches is written while the other cores word the next.
 fn print_batches(all: [[Part]], layout: Layout) {
   var ready = List<Sheet>(), next = List<Sheet>()

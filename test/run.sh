@@ -56,6 +56,8 @@ done
 if [ -w /dev/full ]; then
   expect_exit 3 sh -c 'exec "$PROGRAM" map dumps > /dev/full'
   expect_text err 'the output is incomplete'
+  expect_exit 3 sh -c 'exec "$PROGRAM" map dumps --csv > /dev/full'
+  expect_text err 'the output is incomplete'
 fi
 
 # A named pipe is refused, and not waited for.
