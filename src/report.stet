@@ -2,7 +2,7 @@
 import io
 import parallel
 import unicode
-import ./beam
+import ./beam { Beam }
 import ./beam_report
 import ./digits { put, put_decimal, put_hex, put_small_decimal }
 import ./events { Category }
@@ -26,15 +26,19 @@ const batch_lines = 1024
 pub fn print(tests: [Test], findings: [Findings], layout: Layout, reach: Size, lists_events: Bool) {
   require tests.size == findings.size
 
+  sections = word_beams(
+    tests,
+    findings,
+    layout,
+    (_, measured) => beam_report.section(measured, reach, layout.size),
+  )
   var parts = List<Part>()
   for i, test in tests {
     dumps = test.dumps()
     writes = test.writes.size.with_noun("write", "writes")
     parts.push(:text("test {test.name}: {writes}, {dumps.size.with_noun("read", "reads")}\n"))
     if lists_events { parts.append(event_parts(findings[i], dumps)) }
-    measured = beam.measure(test, findings[i], layout.size)
-    section = measured.map(each => beam_report.section(each, reach, layout.size)) else ""
-    parts.push(:text("{counts_table(findings[i])}{section}\n"))
+    parts.push(:text("{counts_table(findings[i])}{sections[i]}\n"))
   }
 
   parts.push(:text("differing bits in all tests: {findings.sum(each => each.differing_bits())}\n"))
@@ -45,14 +49,33 @@ pub fn print(tests: [Test], findings: [Findings], layout: Layout, reach: Size, l
 pub fn print_csv(tests: [Test], findings: [Findings], layout: Layout) {
   require tests.size == findings.size
 
+  rows = word_beams(
+    tests,
+    findings,
+    layout,
+    (test, measured) => beam_report.csv_rows(test.name, measured),
+  )
   io.with_stdout(add => {
     add(beam_report.csv_header)
-    for i, test in tests {
-      if beam.measure(test, findings[i], layout.size) is some(measured) {
-        add(beam_report.csv_rows(test.name, measured))
-      }
+    for text in rows { add(text) }
+  })
+}
+
+// Measures and words the tests on all cores. A test with no fluence gets an empty text.
+inline fn word_beams(
+  tests: [Test],
+  findings: [Findings],
+  layout: Layout,
+  words: concurrent fn(Test, Beam) -> Text,
+) -> List<Text> {
+  var texts = List.filled(tests.size, Text())
+  texts.parallel_each((i, edit text) => {
+    if beam.measure(tests[i], findings[i], layout.size) is some(measured) {
+      text = words(tests[i], measured)
     }
   })
+
+  texts
 }
 
 // One round of batches is written while the other cores word the next.
