@@ -92,6 +92,7 @@ for write in range(8):
             dump, start = bytearray(memory), rng.randrange(size - size // 64)
             dump[start:start + size // 64] = rng.randbytes(size // 64)
         save(f"dump{read:02}.bin", dump)
+        plan.append("fluence 2.5e6")
         plan.append(f"read dump{read:02}.bin")
 
 plan += [repeat(line, n) for n in range(2, rounds + 1) for line in plan]

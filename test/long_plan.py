@@ -1,6 +1,7 @@
 #!/usr/bin/env python3
 # Checks that a plan of 200,000 reads opens promptly, and that a repeat at its very end is found.
-# Comparing every pair of its names would take minutes.
+# Comparing every pair of its names would take minutes, and so would going through the later reads
+# for each fluence line.
 import os
 import resource
 import subprocess
@@ -25,9 +26,9 @@ def limit_time():
     resource.setrlimit(resource.RLIMIT_CPU, (CPU_SECONDS, CPU_SECONDS))
 
 
-def run(numbers):
+def run(numbers, before_each=""):
     with open("dumps/plan.txt", "w") as file:
-        file.write("test long\nwrite 41\n" + "".join(f"read {n}.bin\n" for n in numbers))
+        file.write("test long\nwrite 41\n" + "".join(f"{before_each}read {n}.bin\n" for n in numbers))
     return subprocess.run([os.environ["PROGRAM"], "map", "dumps"], text=True, capture_output=True,
                           preexec_fn=limit_time)
 
@@ -36,6 +37,11 @@ result = run(range(READS))
 assert result.returncode == 0, result
 single = f"  single in 0.bin: 0x1.1 is 1 at bank 0 row 1 column 1, wrong in {READS:,} reads"
 assert single in result.stdout.splitlines(), result
+
+result = run(range(READS), "fluence 0.1\n")
+assert result.returncode == 0, result
+assert "  fluence 2.00e+04, exposure 6.40e+05" in result.stdout.splitlines(), result
+assert "  single          1  1.56e-06  3.96e-08  8.71e-06" in result.stdout.splitlines(), result
 
 result = run([*range(READS), 0])
 assert (result.returncode, result.stdout) == (2, ""), result

@@ -1,0 +1,62 @@
+#!/usr/bin/env python3
+# Checks the cross-sections of large campaigns: a million events, runs that cross the edges of
+# pieces, and one read of many runs after a long stretch of garbage.
+import os
+import subprocess
+
+MIB = 1 << 20
+SIZE = 16 * MIB
+BITS = 8 * SIZE
+
+os.mkdir("dumps")
+with open("map", "w") as file:
+    file.write(f"size {SIZE}\nrow a23..a12\ncolumn b2..b0 a11..a0\n")
+
+
+def save(name, *spans):
+    """Saves a dump with bit 0 set at these ranges of addresses."""
+    dump = bytearray(SIZE)
+    for span in spans:
+        dump[span.start:span.stop:span.step] = b"\x01" * len(span)
+    with open(f"dumps/{name}", "wb") as file:
+        file.write(dump)
+
+
+def report(plan, *options):
+    with open("dumps/plan.txt", "w") as file:
+        file.write(plan)
+    return subprocess.run([os.environ["PROGRAM"], "map", "dumps", *options], check=True, text=True,
+                          stdout=subprocess.PIPE).stdout
+
+
+# In this map, flips 10 addresses apart are never neighbors, even in the next row.
+save("million", range(0, 10_000_000, 10))
+save("a", range(11 * MIB - 5, 14 * MIB))
+save("b", range(12 * MIB + 1, 15 * MIB))
+plan = "test t\nwrite 00\nfluence 1e6\nread million\nfluence 3e6\nread a\nfluence 5e6\nread b\n"
+exposure = 1e6 * BITS + 3e6 * (BITS - 8 * (2 * MIB - 1)) + 5e6 * (BITS - 8 * (3 * MIB - 1))
+low, high = 998040.98334 / exposure, 1001961.91195 / exposure
+expected = f"""
+    fluence 9.00e+06, exposure {exposure:.2e}
+    under beam count cm2/bit low high
+    single 1000000 {1e6 / exposure:.2e} {low:.2e} {high:.2e}
+    cluster 0 0.00e+00 0.00e+00 {3.68888 / exposure:.2e}
+    events 1000000 {1e6 / exposure:.2e} {low:.2e} {high:.2e}
+    bits 1000000 {1e6 / exposure:.2e} - -
+    stuck 0 0.00e+00 0.00e+00 {3.68888 / exposure:.2e}
+    cluster sizes: none
+    chance pairs: {1e6 * 999_999 / 2 * 8 / (BITS - 1):.2e}
+    differing bits in all tests: {1_000_000 + 6 * MIB + 4}
+"""
+printed = report(plan, "--counts")
+assert printed[printed.index("fluence"):].split() == expected.split(), printed
+
+# The last read has half a million runs, and shows the other half of the memory for every fluence.
+save("garbage", range(SIZE))
+save("striped", *(range(offset, SIZE, 32) for offset in range(16)))
+plan = "test t\nwrite 00\n"
+for n in range(199):
+    os.link("dumps/garbage", f"dumps/{n}")
+    plan += f"fluence 0.5\nread {n}\n"
+printed = report(plan + "fluence 0.5\nread striped\n", "--csv")
+assert printed.splitlines()[1].startswith(f"t,1.00e+02,{100 * BITS / 2:.2e},single,0,"), printed
