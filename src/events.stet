@@ -84,6 +84,7 @@ pub fn sort(take hauls: List<Haul>, layout: Layout, reach: Size, lists_events: B
   claim result.singles.count.bits + result.clusters.count.bits
     == (old hauls).sum(haul => haul.flips.size)
   claim result.stuck.count.bits == (old hauls).sum(haul => haul.stuck.size)
+  claim result.newly_stuck == (old hauls).sum(haul => haul.newly_stuck)
 
   proof runs_add_up(hauls)
   var events = Events {
@@ -156,6 +157,7 @@ fn count_sizes(next: [u32]) -> Map<u32, Int> {
 
 fn Events.list_flips(edit self, cells: Cells, take next: List<u32>) {
   claim @singles.count == old @singles.count and @clusters.count == old @clusters.count
+  claim @newly_stuck == old @newly_stuck
 
   for first in 0..next.size {
     if next[first] == first { @singles.listed.push(cells.entry(first)) }

@@ -89,15 +89,28 @@ spec fn are_handed_on(upsets: [Upset], hauls: [Haul], earlier: [Haul]) -> Bool {
   }
 }
 
+spec fn newly_stuck_in(upsets: [Upset], read: Int) -> Int {
+  upsets.count(upset => upset.first_read == read and upset.is_stuck and not upset.is_inherited)
+}
+
 // Only after the last read is it known which of a piece's upsets are stuck.
 pub fn Survey.end_piece(edit self) {
   // Each upset is handed on once, with all of its sightings.
   claim are_handed_on(old @tracker.upsets, @hauls, old @hauls)
   claim @is_between_pieces()
 
+  // A stuck bit that an earlier test saw is never counted as a new one.
+  claim every read, haul in @hauls {
+    haul.newly_stuck == (old @hauls)[read].newly_stuck + newly_stuck_in(old @tracker.upsets, read)
+  }
+
   for at, upset in @tracker.upsets {
     invariant missing_from(@hauls) == tracker.sightings_in(@tracker.upsets[at..])
     invariant are_handed_on(@tracker.upsets[..at], @hauls, old @hauls)
+    invariant every read, haul in @hauls {
+      haul.newly_stuck
+        == (old @hauls)[read].newly_stuck + newly_stuck_in(@tracker.upsets[..at], read)
+    }
 
     edit haul = @hauls[upset.first_read]
     haul.newly_stuck += Int(upset.is_stuck and not upset.is_inherited)
@@ -221,7 +234,7 @@ fn group_by_test(take reads: List<Events>, tests: [u32]) -> List<Findings> {
 
   // Each test gets just its own reads, in order.
   claim every test: Size {
-    (result.get(test)?.reads else []) == reads_in(test, old reads, tests)
+    identical(result.get(test)?.reads else [], reads_in(test, old reads, tests))
   }
 
   spec all = reads
@@ -230,7 +243,7 @@ fn group_by_test(take reads: List<Events>, tests: [u32]) -> List<Findings> {
     invariant groups.sum(each => each.compared()) == all[..read].sum(each => each.differing_bits)
     invariant groups.sum(each => each.total()) == all[..read].sum(each => each.total())
     invariant every test: Size {
-      (groups.get(test)?.reads else []) == reads_in(test, all[..read], tests)
+      identical(groups.get(test)?.reads else [], reads_in(test, all[..read], tests))
     }
 
     groups.grow_to(tests[read] + 1, Findings {})

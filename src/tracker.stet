@@ -90,6 +90,7 @@ spec fn Upset.begins_in(self, pattern: Pattern, read: Read) -> Bool {
     and @test == read.test
     and @first_read == read.number
     and @sightings == 1
+    and @is_inherited == @is_stuck
 }
 
 // An upset may be stuck after `read` only if it already was, or if the same cell had the same wrong
@@ -159,7 +160,8 @@ pub fn Tracker.observe(edit self, found: Differences, pattern: Pattern, read: Re
       }
   }
 
-  // Each new upset is a different wrong bit. It's stuck just if it goes on from an earlier test.
+  // Each new upset is a different wrong bit. It's stuck, and inherited, just if it goes on from an
+  // earlier test.
   claim every j in old @upsets.size..@upsets.size {
     is_marked(found.marks, @upsets[j].bit)
       and @upsets[j].begins_in(pattern, read)

@@ -89,6 +89,7 @@ spec fn is_sighting(
         and new.sightings == 1
         and new.due == read.number + 1
         and new.is_stuck == (continues and upsets[entry - 1].is_stuck)
+        and new.is_inherited == new.is_stuck
     } else {
       true
     }
