@@ -28,12 +28,76 @@ pub data CrossSection { value: F64, limits: Limits? }
 
 pub data Limits { low: F64, high: F64 }
 
+spec fn count_in(read: Events, kind: Kind) -> Int {
+  match kind {
+    :single => read.singles.count.events
+    :cluster => read.clusters.count.events
+    :events => read.singles.count.events + read.clusters.count.events
+    :bits => read.singles.count.bits + read.clusters.count.bits
+    :stuck => read.newly_stuck
+  }
+}
+
+spec fn count_of(beam: Beam, kind: Kind) -> Int {
+  match kind {
+    :single => beam.singles
+    :cluster => beam.clusters
+    :events => beam.singles + beam.clusters
+    :bits => beam.bits
+    :stuck => beam.stuck
+  }
+}
+
+// Counts in each of a write's reads that has a fluence line between the write and itself.
+spec fn count_in_write(write: Write, reads: [Events], kind: Kind) -> Int {
+  last = reads.last() else return 0
+  earlier = reads[..reads.size - 1]
+  is_under_beam = any shot in write.shots { shot.reads_before <= earlier.size }
+  count_in_write(write, earlier, kind) + if is_under_beam { count_in(last, kind) } else { 0 }
+}
+
+// Each write has the next of the reads, one for each of its dumps.
+spec fn count_in_writes(writes: [Write], reads: [Events], kind: Kind) -> Int {
+  last = writes.last() else return 0
+  earlier = writes[..writes.size - 1]
+  start = earlier.sum(write => write.dumps.size)
+  count_in_writes(earlier, reads, kind)
+    + count_in_write(last, reads.slice(start, start + last.dumps.size) else [], kind)
+}
+
 // Returns none if the test has no fluence line.
 pub fn measure(test: Test, findings: Findings, memory_size: Size) -> Beam? {
+  claim (result is none) == every write in test.writes { write.shots.is_empty() }
+
+  // The counts are those of just the reads that were under beam, each taken once.
+  claim every kind: Kind {
+    if result is some(beam) {
+      count_of(beam, kind) == count_in_writes(test.writes, findings.reads, kind)
+    }
+  }
+
+  // So however the fluence lines fall, no more is counted than the test found.
+  claim every kind: Kind {
+    if result is some(beam) and every read in findings.reads { count_in(read, kind) >= 0 } {
+      count_of(beam, kind) <= findings.reads.sum(read => count_in(read, kind))
+    }
+  }
+
   if test.writes.all(write => write.shots.is_empty()) { return none }
 
   var beam = Beam {}, at: Size = 0
-  for write in test.writes {
+  for w, write in test.writes {
+    invariant at == test.writes[..w].sum(each => each.dumps.size) and at <= findings.reads.size
+    invariant every kind: Kind {
+      count_of(beam, kind) == count_in_writes(test.writes[..w], findings.reads, kind)
+    }
+
+    invariant every kind: Kind {
+      if every read in findings.reads { count_in(read, kind) >= 0 } {
+        count_of(beam, kind) <= findings.reads[..at].sum(read => count_in(read, kind))
+      }
+    }
+
     beam.add_write(write, findings.reads[at..at + write.dumps.size], memory_size)
     at += write.dumps.size
   }
@@ -43,6 +107,16 @@ pub fn measure(test: Test, findings: Findings, memory_size: Size) -> Beam? {
 
 // `reads` has what was found in each of the write's dumps.
 fn Beam.add_write(edit self, write: Write, reads: [Events], memory_size: Size) {
+  claim every kind: Kind {
+    count_of(self, kind) == count_of(old self, kind) + count_in_write(write, reads, kind)
+  }
+
+  claim every kind: Kind {
+    if every read in reads { count_in(read, kind) >= 0 } {
+      count_of(self, kind) <= count_of(old self, kind) + reads.sum(read => count_in(read, kind))
+    }
+  }
+
   first = write.shots.map(shot => shot.reads_before).min() else return
   under_beam = reads[first..]
   shown_bytes = shown.bytes_from_each(under_beam, memory_size)
@@ -57,6 +131,10 @@ fn Beam.add_write(edit self, write: Write, reads: [Events], memory_size: Size) {
 }
 
 fn Beam.add_read(edit self, read: Events) {
+  claim every kind: Kind {
+    count_of(self, kind) == count_of(old self, kind) + count_in(read, kind)
+  }
+
   bits = read.singles.count.bits + read.clusters.count.bits
   @singles += read.singles.count.events
   @clusters += read.clusters.count.events
@@ -67,6 +145,8 @@ fn Beam.add_read(edit self, read: Events) {
 }
 
 pub fn Beam.count(self, kind: Kind) -> Int {
+  claim result == count_of(self, kind)
+
   match kind {
     :single => @singles
     :cluster => @clusters
