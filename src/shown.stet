@@ -1,7 +1,9 @@
 // Works out how much of the memory some reads show between them, outside their runs.
+part proofs/shown
+
 import parallel
 import ./events { Events }
-import ./runs { Chain }
+import ./runs { Chain, are_apart, is_in_run }
 
 // The addresses from `start` up to `end`, and the position of the last read that shows them, or -1
 // if none does. A list of these covers a piece of the memory, in order.
@@ -12,6 +14,20 @@ data Piece { start: Size, end: Size } where start < end
 // However many runs a piece of this size has, its stretches fit in a core's cache.
 const usual_size = 256 * 1024
 
+spec fn are_in_order(reads: [Events]) -> Bool {
+  every read in reads { are_apart(read.runs, []) }
+}
+
+// Counts the addresses from `start` up to `end` that some read from `first` on has outside its
+// runs.
+spec fn count_shown(reads: [Events], first: Int, start: Int, end: Int) -> Int {
+  decreases end - start
+
+  if end <= start { return 0 }
+  is_shown = any i, read in reads { i >= first and not is_in_run(read.runs, end - 1) }
+  count_shown(reads, first, start, end - 1) + Int(is_shown)
+}
+
 // For each of the reads, counts the bytes that it or a later one shows outside a run. The result is
 // the same for any `piece_size`.
 pub fn bytes_from_each(
@@ -20,6 +36,10 @@ pub fn bytes_from_each(
   piece_size: Size = usual_size,
 ) -> List<Int> {
   require piece_size > 0
+  claim result.size == reads.size
+  claim if are_in_order(reads) {
+    every i, count in result { count == count_shown(reads, i, 0, memory_size) }
+  }
 
   if reads.is_empty() { return [] }
   by_piece = parallel.filled_by(memory_size.ceil_div(piece_size), n => {
@@ -27,16 +47,65 @@ pub fn bytes_from_each(
     bytes_in_piece(reads, Piece { start, end: min(start + piece_size, memory_size) })
   })
 
-  List.filled_by(reads.size, i => by_piece.sum(counts => counts[i]))
+  var totals = List.filled(reads.size, 0)
+  for n, counts in by_piece {
+    spec start = min(n * piece_size, memory_size)
+
+    invariant if are_in_order(reads) {
+      every i, total in totals { total == count_shown(reads, i, 0, start) }
+    }
+
+    spec end = min(start + piece_size, memory_size)
+    prove every i in 0..reads.size {
+      count_shown(reads, i, 0, end)
+        == count_shown(reads, i, 0, start) + count_shown(reads, i, start, end)
+    } by {
+      counts_join(reads, i, 0, start, end)
+    }
+
+    for i, count in counts { totals[i] += count }
+  }
+
+  totals
 }
 
 fn bytes_in_piece(reads: [Events], piece: Piece) -> List<Int> {
+  claim result.size == reads.size
+  claim if are_in_order(reads) {
+    every i, count in result { count == count_shown(reads, i, piece.start, piece.end) }
+  }
+
   var counts = List.filled(reads.size, 0)
-  for stretch in stretches(reads, 0, reads.size, piece) {
+  all = stretches(reads, 0, reads.size, piece)
+  for n, stretch in all {
+    invariant if are_in_order(reads) {
+      every i in 0..reads.size {
+        counts[i..].sum() == count_shown(reads, i, piece.start, end_of(all[..n], piece.start))
+      }
+    }
+
+    prove every i in 0..reads.size {
+      if are_in_order(reads) {
+        count_shown(reads, i, piece.start, stretch.end)
+          == count_shown(reads, i, piece.start, stretch.start)
+            + if stretch.last >= i { stretch.end - stretch.start } else { 0 }
+      }
+    } by {
+      if are_in_order(reads) { counts_stretch(reads, i, piece.start, stretch, stretch.end) }
+    }
+
     if stretch.last >= 0 { counts[stretch.last] += stretch.end - stretch.start }
   }
 
-  for i in reverse 1..counts.size { counts[i - 1] += counts[i] }
+  spec by_last = counts
+  for i in reverse 1..counts.size {
+    invariant every k, count in counts {
+      count == if k >= i - 1 { by_last[k..].sum() } else { by_last[k] }
+    }
+
+    counts[i - 1] += counts[i]
+  }
+
   counts
 }
 
@@ -44,6 +113,10 @@ fn bytes_in_piece(reads: [Events], piece: Piece) -> List<Int> {
 // many runs again for each of a long plan's other reads, so this takes them by halves.
 fn stretches(reads: [Events], first: Size, end: Size, piece: Piece) -> List<Stretch> {
   require first < end <= reads.size
+  claim if are_in_order(reads) {
+    covers(result, piece.start, piece.end)
+      and every stretch in result { stretch.is_right(reads, first, end) }
+  }
 
   if end - first == 1 { return stretches_of_read(reads[first].runs, first, piece) }
 
@@ -54,8 +127,26 @@ fn stretches(reads: [Events], first: Size, end: Size, piece: Piece) -> List<Stre
 }
 
 fn stretches_of_read(runs: [Chain], read: Size, piece: Piece) -> List<Stretch> {
+  claim if are_apart(runs, []) {
+    covers(result, piece.start, piece.end) and follow_runs(result, runs, read)
+  }
+
   var found = List<Stretch>(), at = piece.start
-  for run in runs[runs.partition_point(run => run.last < piece.start)..] {
+  skipped = runs.partition_point(run => run.last < piece.start)
+  for n, run in runs[skipped..] {
+    invariant if are_apart(runs, []) {
+      covers(found, piece.start, at)
+        and follow_runs(found, runs, read)
+        and at <= piece.end
+        and every k, each in runs {
+          if at < piece.end {
+            (each.last < at) == (k < skipped + n)
+          } else {
+            k < skipped + n or each.first >= at
+          }
+        }
+    }
+
     if run.first >= piece.end { break }
     if run.first > at {
       add(edit found, Stretch { start: at, end: run.first, last: read })
@@ -75,8 +166,26 @@ fn stretches_of_read(runs: [Chain], read: Size, piece: Piece) -> List<Stretch> {
 
 // Gives each address the later of its two reads.
 fn overlay(a: [Stretch], b: [Stretch]) -> List<Stretch> {
+  spec start = a.first()?.start else 0
+  spec is_aligned = a.size > 0
+    and b.size > 0
+    and covers(a, start, end_of(a, start))
+    and covers(b, start, end_of(a, start))
+  claim if is_aligned {
+    covers(result, start, end_of(a, start)) and are_later_of(result, a, b)
+  }
+
   var found = List<Stretch>(), i: Size = 0, j: Size = 0
   while i < a.size and j < b.size {
+    invariant if is_aligned {
+      at = end_of(found, start)
+      covers(found, start, at)
+        and are_later_of(found, a, b)
+        and (i == a.size or j == b.size or at == max(a[i].start, b[j].start))
+        and (if i < a.size { a[i].has(at) } else { at == end_of(a, start) })
+        and (if j < b.size { b[j].has(at) } else { at == end_of(a, start) })
+    }
+
     end = min(a[i].end, b[j].end)
     add(edit found, Stretch {
       start: max(a[i].start, b[j].start),
@@ -91,7 +200,22 @@ fn overlay(a: [Stretch], b: [Stretch]) -> List<Stretch> {
   found
 }
 
-inline fn add(edit found: List<Stretch>, next: Stretch) {
+fn add(edit found: List<Stretch>, next: Stretch) {
+  claim every start: Int {
+    if covers(old found, start, next.start) and next.start < next.end {
+      covers(found, start, next.end)
+    }
+  }
+
+  claim every stretch in found {
+    every address in stretch.start..stretch.end {
+      if end_of(old found, next.start) == next.start {
+        (next.has(address) and next.last == stretch.last)
+          or any was in old found { was.has(address) and was.last == stretch.last }
+      }
+    }
+  }
+
   if edit found.last() is some(latest) and latest.last == next.last {
     latest.end = next.end
   } else {
