@@ -55,14 +55,6 @@ pub fn bytes_from_each(
       every i, total in totals { total == count_shown(reads, i, 0, start) }
     }
 
-    spec end = min(start + piece_size, memory_size)
-    prove every i in 0..reads.size {
-      count_shown(reads, i, 0, end)
-        == count_shown(reads, i, 0, start) + count_shown(reads, i, start, end)
-    } by {
-      counts_join(reads, i, 0, start, end)
-    }
-
     for i, count in counts { totals[i] += count }
   }
 

@@ -49,15 +49,6 @@ spec fn are_later_of(stretches: [Stretch], a: [Stretch], b: [Stretch]) -> Bool {
   }
 }
 
-proof fn counts_join(reads: [Events], first: Int, start: Int, middle: Int, end: Int) {
-  require start <= middle <= end
-  claim count_shown(reads, first, start, end)
-    == count_shown(reads, first, start, middle) + count_shown(reads, first, middle, end)
-  decreases end - middle
-
-  if middle < end { counts_join(reads, first, start, middle, end - 1) }
-}
-
 proof fn counts_stretch(reads: [Events], first: Int, start: Int, stretch: Stretch, end: Int) {
   require 0 <= first,
     start <= stretch.start <= end <= stretch.end,
