@@ -1,7 +1,8 @@
 # Memory Upset Sorter
 
 `upsets` compares repeated memory dumps with the patterns that were written, and sorts every
-differing bit into one of four categories, with counts for each test.
+differing bit into one of four categories, with counts for each test. If the plan gives a test's
+fluence, it also gives that test's cross-sections.
 
 | Category | What it is |
 |-|-|
@@ -40,6 +41,15 @@ test heavy ions: 1 write, 2 reads
   stuck          1     1          2
   readout        1   256        256
   total                         264
+  fluence 3.00e+06, exposure 5.89e+09
+  under beam  count   cm2/bit       low      high
+  single          0  0.00e+00  0.00e+00  6.27e-10
+  cluster         1  1.70e-10  4.30e-12  9.46e-10
+  events          1  1.70e-10  4.30e-12  9.46e-10
+  bits            3  5.10e-10         -         -
+  stuck           0  0.00e+00  0.00e+00  6.27e-10
+  cluster sizes: 1 of 3 bits
+  chance pairs: 1.17e-02
 
 differing bits in all tests: 269
 ```
@@ -51,6 +61,7 @@ once for each read, so its total is what a plain comparison gives.
 | Option | Default | Meaning |
 |-|-|-|
 | `--counts` | | Print only the counts, and not each event. |
+| `--csv` | | Print only the cross-sections, for a spreadsheet. |
 | `--reach N` | 1 | Flips at most N rows and N columns apart in one bank are neighbors. |
 | `--run N` | 16 | A readout fault has at least N differing bytes, |
 | `--gap N` | 7 | with at most N matching bytes between one and the next. |
@@ -73,6 +84,7 @@ and at nothing else. One file may mix them.
 | `test NAME` | Starts a test, which has to write first, and to read at least once. |
 | `write 55aa` | The memory was filled with these bytes, repeated from address 0. |
 | `write-file FILE` | The memory was filled with this file, such as a pseudorandom pattern. |
+| `fluence F` | F particles per cm² arrived here, after the test's first write. Several add up. |
 | `read FILE` | The memory was read into this file. |
 
 Each file is inside the plan's folder, and has the raw bytes of the whole memory. End a plan with a
@@ -81,6 +93,45 @@ rewrite and a read, since a bit that sticks after the last rewrite can only be c
 A plan is refused if two `read` lines give the same name, even in different tests. Only the names are
 compared, exactly, so a copy of a dump, or a link to it, is taken for another read of the memory.
 `write-file` may name one file many times, and may name a dump.
+
+A fluence is digits with an optional fraction and exponent, such as `2500`, `0.5`, `1.2e7` or
+`5.0E+05`, from 0.001 to 1e20.
+
+## Cross-sections
+A test with a `fluence` line gets more lines after its total, as `heavy ions` does above.
+
+| Term | Meaning |
+|-|-|
+| fluence | The sum of the test's `fluence` lines. |
+| exposure | The sum of each line's fluence times the bits that some later read under the same write shows outside a run. Fluence that no such read follows adds nothing. |
+| under beam | An event with a `fluence` line between the read that first shows it and that read's write. Only these are counted. |
+| `events`, `bits` | Singles plus clusters, and their bits. `bits` has no limits. |
+| `stuck` | Stuck bits that no earlier test saw. One that recovers and sticks again is a new event. |
+| `cm2/bit` | The cross-section, which is the count over the exposure. With no exposure it's `-`. |
+| `low`, `high` | The count's exact two-sided 95% Poisson limits, over the exposure. |
+| chance pairs | About how many pairs of flips would be neighbors if all fell independently. If that's near the number of clusters, they may be chance. |
+
+Chance pairs adds up n(n−1)/2 over the reads, where n is the bits of a read's new singles and clusters
+under beam. It multiplies that by ((2·reach+1)²−1)/(the memory's bits−1), or by 1 if that's less.
+
+In the example, a readout fault hid 256 of the 2,048 bits from the second fluence's only read, so the
+exposure is 2e6 × 2,048 + 1e6 × 1,792. The stuck bit isn't counted, since `protons` saw it first.
+
+**Two flips of one cell can pass for a stuck bit.** If a cell flips to the same value before a rewrite
+and again after it, and no read between shows it with the other value, it looks just like one that
+survived the rewrite. That adds a stuck bit and takes away two flips, and is likelier when many cells
+flip. To tell them apart, read the memory after each write, before any fluence.
+
+`--csv` prints five rows for each test that has fluence, with an empty field for each `-`:
+
+```
+test,fluence,exposure,kind,count,cross_section,low,high
+heavy ions,3.00e+06,5.89e+09,single,0,0.00e+00,0.00e+00,6.27e-10
+heavy ions,3.00e+06,5.89e+09,cluster,1,1.70e-10,4.30e-12,9.46e-10
+heavy ions,3.00e+06,5.89e+09,events,1,1.70e-10,4.30e-12,9.46e-10
+heavy ions,3.00e+06,5.89e+09,bits,3,5.10e-10,,
+heavy ions,3.00e+06,5.89e+09,stuck,0,0.00e+00,0.00e+00,6.27e-10
+```
 
 ## The map
 A map gives the memory's `size`, such as `256` or `64MiB`, and the bits of each cell's `bank`
@@ -106,7 +157,8 @@ On four cores with AVX-512, and with the files in the page cache:
 | One dump of 1 GiB that's all garbage | 0.08 s | 4 MB |
 
 [bench/campaign.py](bench/campaign.py) writes that campaign, or with `FOLDER 256 50000 6` the one
-that's six times over. Just reading the 32 dumps takes 0.3 s.
+that's six times over. Just reading the 32 dumps takes 0.3 s. It has a fluence before each read,
+and takes as long without. A plan of 200,000 tiny reads takes under a tenth longer with one before each.
 
 Each core follows 252 KiB of addresses at a time through all the dumps, so dumps and `write-file`
 patterns are streamed. Each flip takes 60 to 80 bytes while its piece is being followed. After that it
@@ -149,13 +201,27 @@ they suppose that no file changes while it's being read.
   the bits that the comparisons found, and each test's total is that of the reads which it's said to
   have (`Sorter.finish`). Telling the sorter each read's test, which flips form a cluster, the counts
   of events, and all that's listed and printed are only tested.
+- **No event is counted under beam twice.** A stuck bit is marked as an earlier test's just when it
+  goes on from one (`Tracker.observe`), and is then left out of the new stuck bits (`Survey.end_piece`,
+  `events.sort`). A test's five counts are those of just its reads that have a fluence line since their
+  write, each taken once (`beam.measure`). Reading the fluence lines and their places from the plan,
+  passing each read's counts from the sorter to `beam.measure`, the cluster sizes and the chance pairs
+  are only tested.
+- **The bytes that count toward the exposure are just those that some later read shows outside a run**
+  (`shown.bytes_from_each`), and so include the cells of those reads' events. This supposes that each
+  read's runs are in order and don't overlap once its pieces are joined. That, giving each fluence line
+  its own later reads, and the sum of the products are only tested.
 
-**Checked on every run:** that the four categories add up in each test by itself, that every file has
-the map's size, and that its size and modification time haven't changed by the end.
+**Checked on every run:** that the four categories add up in each test by itself, that each
+cross-section lies between its limits, that every file has the map's size, and that its size and
+modification time haven't changed by the end.
 
 **Only tested,** besides what's named above: that the map gives each bit its cell, that bad maps,
 plans and dumps are refused, and that the kind of line end makes no difference. The whole report is
-compared with a plain model on simulated chips. The built program is run on dumps of 48 MiB, and on
+compared with a plain model on simulated chips, with their fluence lines and without them, which shows
+that those change no listed event and no other count. The Poisson limits are compared to nine digits
+with reference values, for counts up to 100 million. The built program is run on dumps of 48 MiB, and on
 crowded ones with thousands of events of each category, and every line that it prints is compared with
-what was planted. It's also run with few file descriptors, and under a time limit on a plan of 200,000
-reads, and on 262,144 flips at each of several reaches.
+what was planted. It's also run on a million events under beam, with few file descriptors, and under a
+time limit on a plan of 200,000 reads, with fluence and without, and on 262,144 flips at each of
+several reaches.

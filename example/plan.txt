@@ -5,5 +5,7 @@ read p2.bin
 
 test heavy ions
 write 00
+fluence 2e6
 read h1.bin
+fluence 1e6
 read h2.bin

@@ -80,6 +80,7 @@ test "the example prints what README.md shows" with scenarios {
   scenarios.run(main, autostart: false, () => {
     for (name, bytes) in example { write_file("example/{name}", bytes) }
     expect readme.contains("```\n{run_command("example/chip.map example").stdout}```")
+    expect readme.contains("```\n{run_command("example/chip.map example --csv").stdout}```")
   })
 }
 
