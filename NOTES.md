@@ -1,12 +1,10 @@
 # Notes
 
 ## Open questions about the spec
-1. Should a flip be under beam if a run hid its cell in every read from before the beam? It may be
-   older than the beam. The program counts it, since it goes by the read that first shows it.
-2. Should a cluster that a run hides in part be one event? The rest first shows in a later read, so
-   it's listed as another event, as it always was, and the cross-sections count the events as listed.
-3. Should `--csv` guard a test's name that begins with `=`, `+`, `-` or `@`, which a spreadsheet may
-   take for a formula? The program writes it as it is.
+1. Should a cluster that lies across the edge of a target be counted under beam? The ticket doesn't say
+   what becomes of events outside a target, and rule 9 forbids counting them. So the program counts an
+   event only if all of its cells are inside. That makes the cross-sections low if many clusters cross
+   the edge, as with a target of a few rows. The other way is to count just its bits that are inside.
 
 ## Rules that must always hold
 1. Every differing bit belongs to exactly one category, and the total matches a plain comparison.
@@ -21,6 +19,9 @@
 9. No event is counted under beam twice in a plan, or in cells that its test's exposure leaves out.
 10. Fluence lines change no listed event, and nothing in the table of categories.
 11. A cross-section lies between its limits.
+12. A test's exposure is never more than its fluence times its target's bits.
+13. A target changes no listed event and nothing in the table of categories. One that covers the whole
+    memory changes no figure.
 
 ## Other rules
 - A map says how the address lines are wired: each bit of a bank, a row and a column is an XOR of
@@ -38,7 +39,8 @@
 - A write of a bit's own wrong value neither clears it nor shows that it's stuck. A bit that reads 1
   under patterns 00, ff and 00 is stuck, and one that's wrong under both 00 and ff is two flips.
 - In the table of categories, a stuck bit is counted once in each test in which it differs. Under beam
-  it counts only in the test that first saw it, so if that was with no beam, it counts in none.
+  it counts only in the test that first saw it, so if that was with no beam, or outside that test's
+  target, it counts in none.
 - A stuck bit is never part of a cluster, and doesn't join the flips on either side of it.
 - A run takes every differing bit from its first byte to its last, even a real flip, and says nothing
   about the cells there. A flip that it hides from the start is dated by the first read that shows it.
@@ -51,6 +53,8 @@
   another read after the fluence line, and under the same write, shows them.
 - Once a write has had fluence, the new events of all its later reads are under beam, even if no more
   fluence came between those reads.
+- A target's addresses may have any number of leading zeros, and `0X` is refused. A faulty target is
+  refused even in a test with no fluence.
 - With no fluence in any test, `--csv` prints just its first line.
 - The line numbers in messages count an LF, a CR LF and a bare CR as one line end each.
 - Of a plan's faulty lines, the first is reported, and a repeated `read` is at fault where it repeats.
