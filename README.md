@@ -122,6 +122,10 @@ and again after it, and no read between shows it with the other value, it looks 
 survived the rewrite. That adds a stuck bit and takes away two flips, and is likelier when many cells
 flip. To tell them apart, read the memory after each write, before any fluence.
 
+A flip whose cell a run hid in every read before the beam counts as under beam, though it may be older.
+A cluster that a run hides in part is listed and counted as more than one event, if a later read shows
+the rest.
+
 `--csv` prints five rows for each test that has fluence, with an empty field for each `-`:
 
 ```
@@ -132,6 +136,9 @@ heavy ions,3.00e+06,5.89e+09,events,1,1.70e-10,4.30e-12,9.46e-10
 heavy ions,3.00e+06,5.89e+09,bits,3,5.10e-10,,
 heavy ions,3.00e+06,5.89e+09,stuck,0,0.00e+00,0.00e+00,6.27e-10
 ```
+
+It doesn't guard a test's name that begins with `=`, `+`, `-` or `@`, so a spreadsheet may take that for
+a formula.
 
 ## The map
 A map gives the memory's `size`, such as `256` or `64MiB`, and the bits of each cell's `bank`
