@@ -3,7 +3,7 @@ import ./runs { Chain }
 
 // Measures a test of a memory of 10 bytes, whose plan has these lines after its first write.
 fn measured(lines: Str, reads: List<Events>) -> Beam {
-  measure(plan.parse("test t\nwrite 00\n{lines}")[0], Findings { reads }, 10)
+  measure(plan.parse("test t\nwrite 00\n{lines}", 10)[0], Findings { reads }, 10)
     else panic("it has fluence")
 }
 
@@ -16,8 +16,11 @@ fn hiding(first: Int, last: Int) -> Events {
 }
 
 test "a test with no fluence line has no beam" {
-  expect measure(plan.parse("test t\nwrite 00\nread a")[0], Findings { reads: [singles(1)] }, 10)
-    is none
+  expect measure(
+    plan.parse("test t\nwrite 00\nread a", 10)[0],
+    Findings { reads: [singles(1)] },
+    10,
+  ) is none
 }
 
 test "a read is under beam from its write's first fluence until the next write" {

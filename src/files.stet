@@ -16,8 +16,8 @@ pub fn load_layout(path: Path, name: Str) -> Layout {
   layout.parse(io.read_text(path)) catch Mistake(mistake) { fail locate(mistake, name) }
 }
 
-pub fn load_plan(folder: Path) -> List<Test> {
-  plan.parse(io.read_text(path_in(folder, plan_name))) catch Mistake(mistake) {
+pub fn load_plan(folder: Path, memory_size: Size) -> List<Test> {
+  plan.parse(io.read_text(path_in(folder, plan_name)), memory_size) catch Mistake(mistake) {
     fail locate(mistake, plan_name)
   }
 }

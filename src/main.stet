@@ -30,7 +30,7 @@ Options is cli.Cli { map as "MAP", folder as "FOLDER" }
 fn run(options: Options, piece_size: Size?, max_open: Int) -> u8 {
   folder = options.folder.path()
   layout = files.load_layout(options.map.path(), "{options.map}")
-  tests = files.load_plan(folder)
+  tests = files.load_plan(folder, layout.size)
   rule = RunRule { min_bytes: options.run, max_gap: options.gap }
   lists_events = not options.counts and not options.csv
   findings = Campaign.open(folder, tests, layout.size, max_open)

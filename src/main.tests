@@ -265,7 +265,7 @@ test "a map and a plan may end every line in a bare CR" with scenarios {
 test "a message counts LF, CR LF and a bare CR as one line end each" with scenarios {
   with_tool(() => {
     expect run_plan("test t\r\nwrite 41\r\r\n# note\n\rred a.bin\n")
-      == refused("plan.txt:6: expected test, write, write-file, fluence or read")
+      == refused("plan.txt:6: expected test, target, write, write-file, fluence or read")
   })
 }
 
@@ -280,10 +280,26 @@ test "a fluence that's out of range, or before its test's first write, gives no 
   })
 }
 
+test "a faulty target gives no counts" with scenarios {
+  with_tool(() => {
+    eight = "size 8\nrow a2..a0\ncolumn b2..b0\n"
+    expect run_plan("test ions\nwrite 41\ntarget 0x4 0x8\nfluence 1e6\nread a.bin\n", eight)
+      == refused("plan.txt:3: the target goes beyond the memory, which ends at 0x7")
+    expect run_plan(
+      "test ions\ntarget 0x0 0x3\nwrite 41\nfluence 1e6\nread a.bin\ntarget 0x0 0x3\n",
+      eight,
+    ) == refused("plan.txt:6: test ions already has a target")
+    expect run_plan("test ions\ntarget 0x3 0x2\nwrite 41\nfluence 1e6\nread a.bin\n", eight)
+      == refused("plan.txt:2: the target's first address is above its last")
+    expect run_command("--csv map d") == run_command("map d")
+  })
+}
+
 // Puts one more line anywhere in a good map or plan, which may spoil it.
 test "a map or a plan gives the same report or message with any line end" with scenarios {
   (path, good) = each(("map", map), ("d/plan.txt", plan_text))
-  extra = each("", "# note", "oops", "row a0", "write 00", "read a", "fluence 1e6")
+  extra =
+    each("", "# note", "oops", "row a0", "write 00", "read a", "fluence 1e6", "target 0x0 0x3")
   var rows = good.lines()
   rows.insert(each(0..=rows.size), extra)
   with_tool(() => {

@@ -1,8 +1,9 @@
 // The list of tests, with what each wrote and read. README.md describes its format.
 import codec
 import ./lines { Line, Mistake }
+import ./target { Target }
 
-pub data Test { name: Text, writes: List<Write> }
+pub data Test { name: Text, writes: List<Write>, target: Target? = none }
 
 // A write of the whole memory, the files that it was then read into, and the particles that arrived
 // before the next write. Both lists are in order.
@@ -48,7 +49,7 @@ spec fn lines_that_read(given: [Line], name: Text) -> Int {
   given.count(line => line.keyword == "read" and line.rest == name)
 }
 
-pub fn parse(text: Str) -> List<Test> {
+pub fn parse(text: Str, memory_size: Size) -> List<Test> {
   // No two lines read the same name, and a dump is read just as often as the lines say.
   claim every name: Text {
     if succeeds {
@@ -94,7 +95,12 @@ pub fn parse(text: Str) -> List<Test> {
           else fail line.mistake("expected a fluence from 0.001 to 1e20, such as 2500 or 1.2e7")
         write.shots.push(Shot { fluence, reads_before: write.dumps.size })
       }
-      else => fail line.mistake("expected test, write, write-file, fluence or read")
+      "target" => {
+        edit test = tests.last() else fail line.mistake("a target has to be in a test")
+        if test.target is not none { fail line.mistake("test {test.name} already has a target") }
+        test.target = parse_target(line, memory_size)
+      }
+      else => fail line.mistake("expected test, target, write, write-file, fluence or read")
     }
   }
 
@@ -130,6 +136,24 @@ fn parse_fluence(text: Str) -> F64? {
 fn is_digits(text: Str) -> Bool {
   not text.is_empty() and text.bytes.all(byte => byte.is_digit())
 }
+
+fn parse_target(line: Line, memory_size: Size) -> Target {
+  [some(first), some(last)] = line.rest.words().map(word => parse_address(word))
+    else fail line.mistake("expected a first and a last address in the memory, such as 0x0 0x7fff")
+  if first > last {
+    fail line.mistake("the target's first address is above its last")
+  }
+
+  if last >= memory_size {
+    fail line.mistake(
+      "the target goes beyond the memory, which ends at 0x{(memory_size - 1).hex(1)}"
+    )
+  }
+
+  Target { first, last }
+}
+
+fn parse_address(word: Str) -> Int? { word.strip_prefix("0x")?.parse_digits(16) }
 
 fn parse_name(line: Line) -> Text {
   if line.rest.is_empty() { fail line.mistake("{line.keyword} needs a name") }

@@ -12,7 +12,7 @@ test "a plan lists its tests, their writes, and the reads after each" {
     read c.bin
     """
 
-  expect parse(text) == [
+  expect parse(text, 256) == [
     Test {
       name: "low flux",
       writes: [
@@ -26,7 +26,7 @@ test "a plan lists its tests, their writes, and the reads after each" {
 
 test "a fluence belongs to the latest write, and keeps its place among the reads" {
   text = "test t\nwrite 00\nfluence 1\nread a\nfluence 2\nfluence 3\nwrite 00\nread b\nfluence 4"
-  expect parse(text)[0].writes
+  expect parse(text, 256)[0].writes
       .map(write => write.shots.map(shot => (shot.fluence, shot.reads_before)))
     == [[(1.0, 0), (2.0, 1), (3.0, 1)], [(4.0, 1)]]
 }
@@ -62,7 +62,7 @@ test "a fluence that's out of range is refused, however slightly" {
 }
 
 fn refusal(text: Str) -> Text {
-  _ = parse(text) catch mistake { return "{mistake.line else 0}: {mistake.message}" }
+  _ = parse(text, 256) catch mistake { return "{mistake.line else 0}: {mistake.message}" }
   "accepted"
 }
 
@@ -80,7 +80,57 @@ test refusal {
   "fluence 1"                                => "1: a fluence has to be in a test"
   "test a\nwrite 00\ntest b\nfluence 1"      => "4: a test has to write before it has fluence"
   "test a\nwrite 00\nfluence"                => "3: expected a fluence from 0.001 to 1e20, such as 2500 or 1.2e7"
-  "test a\nerase"                            => "2: expected test, write, write-file, fluence or read"
+  "target 0x0 0x1"                           => "1: a target has to be in a test"
+  "test a\ntarget 0x0 0x1\ntarget 0x0 0x1"   => "3: test a already has a target"
+  "test a\ntarget 0x0 0x100\nerase"          => "2: the target goes beyond the memory, which ends at 0xff"
+  "test a\nerase"                            => "2: expected test, target, write, write-file, fluence or read"
+}
+
+test "a target may be anywhere among its test's lines, and doesn't carry over" {
+  var rows = "test t\nwrite 00\nfluence 1\nread a\ntest u\nwrite 00\nread b".lines()
+  rows.insert(each(1..=4), "target 0x1 0x2")
+  expect parse(rows.join("\n"), 256).map(test => test.target)
+    == [Target { first: 1, last: 2 }, none]
+}
+
+// The target that these words give in a memory of 256 bytes, or else the message.
+fn target_from(words: Str) -> Text {
+  tests = parse("test t\ntarget {words}\nwrite 00\nread a", 256) catch mistake {
+    return "{mistake.line else 0}: {mistake.message}"
+  }
+
+  target = tests[0].target else panic("it has one")
+  "{target.first} to {target.last}"
+}
+
+test target_from {
+  "0x0 0xff"                       => "0 to 255"
+  "0xA \t 0xfF"                    => "10 to 255"
+  "0x7 0x000000000000000000000007" => "7 to 7"
+  "0x3 0x2"                        => "2: the target's first address is above its last"
+  "0x0 0x100"                      => "2: the target goes beyond the memory, which ends at 0xff"
+  "0x0 0x7fffffffffffffff"         => "2: the target goes beyond the memory, which ends at 0xff"
+}
+
+test "a target of any other form is refused, and so is an address that would wrap" {
+  odd = each(
+    "",
+    "1",
+    "0x",
+    "0X1",
+    "x1",
+    "0x0x1",
+    "0xg",
+    "0x+1",
+    "-0x0",
+    "0x1_0",
+    "0x1,",
+    "0x1 0x1",
+    "0x1 # top",
+    "0x10000000000000001",
+  )
+  expect target_from(each("{odd} 0x20", "0x0 {odd}"))
+    == "2: expected a first and a last address in the memory, such as 0x0 0x7fff"
 }
 
 // These are all different names, however alike they look.
@@ -108,7 +158,7 @@ test "a plan is refused at its first misspelled line or repeated read, and only 
       :next_test => written.append(["test t{i}", "write ff", "read t{i}"])
       :comment(name) => written.push("# read {alike[name]}")
       :misspelled => {
-        faults.push("{number}: expected test, write, write-file, fluence or read")
+        faults.push("{number}: expected test, target, write, write-file, fluence or read")
         written.push("red a")
       }
     }
