@@ -8,7 +8,7 @@ import ./sorter { Findings }
 // What a cross-section counts. A cluster's bits don't flip independently, so `bits` has no limits.
 pub type Kind = single | cluster | events | bits | stuck
 
-// A test's fluence and exposure, and the events that were under beam.
+// A test's fluence and exposure, and the events that were under beam in its target.
 pub data Beam {
   fluence: F64 = 0.0,
   exposure: F64 = 0.0,
@@ -18,7 +18,7 @@ pub data Beam {
   stuck: Int = 0,
   // How many clusters have each number of bits.
   cluster_sizes: Map<u32, Int> = Map(),
-  // The pairs of flips that first showed in the same read, wherever they fell.
+  // The pairs of flips that first showed in the same read, however far apart.
   pairs: F64 = 0.0,
 }
 
@@ -30,11 +30,11 @@ pub data Limits { low: F64, high: F64 }
 
 spec fn count_in(read: Events, kind: Kind) -> Int {
   match kind {
-    :single => read.singles.count.events
-    :cluster => read.clusters.count.events
-    :events => read.singles.count.events + read.clusters.count.events
-    :bits => read.singles.count.bits + read.clusters.count.bits
-    :stuck => read.newly_stuck
+    :single => read.hits.singles
+    :cluster => read.hits.clusters
+    :events => read.hits.singles + read.hits.clusters
+    :bits => read.hits.bits
+    :stuck => read.hits.newly_stuck
   }
 }
 
@@ -135,13 +135,13 @@ fn Beam.add_read(edit self, read: Events) {
     count_of(self, kind) == count_of(old self, kind) + count_in(read, kind)
   }
 
-  bits = read.singles.count.bits + read.clusters.count.bits
-  @singles += read.singles.count.events
-  @clusters += read.clusters.count.events
-  @bits += bits
-  @stuck += read.newly_stuck
-  @pairs += F64(bits) * F64(bits - 1) / 2.0
-  for size, count in read.cluster_sizes { @cluster_sizes.get_or_insert(size, 0) += count }
+  hits = read.hits
+  @singles += hits.singles
+  @clusters += hits.clusters
+  @bits += hits.bits
+  @stuck += hits.newly_stuck
+  @pairs += F64(hits.bits) * F64(hits.bits - 1) / 2.0
+  for size, count in hits.cluster_sizes { @cluster_sizes.get_or_insert(size, 0) += count }
 }
 
 pub fn Beam.count(self, kind: Kind) -> Int {

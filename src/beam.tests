@@ -1,4 +1,4 @@
-import ./events { Count, Tally }
+import ./events { Hits }
 import ./runs { Chain }
 
 // Measures a test of a memory of 10 bytes, whose plan has these lines after its first write.
@@ -7,9 +7,7 @@ fn measured(lines: Str, reads: List<Events>) -> Beam {
     else panic("it has fluence")
 }
 
-fn singles(count: Int) -> Events {
-  Events { singles: Tally { count: Count { events: count, bits: count, differing: count } } }
-}
+fn singles(count: Int) -> Events { Events { hits: Hits { singles: count, bits: count } } }
 
 fn hiding(first: Int, last: Int) -> Events {
   Events { runs: [Chain { first, last, bytes: 2, bits: 2 }] }

@@ -3,12 +3,18 @@ import server/scenarios { CommandResult, run_command, write_file }
 import ./main
 
 // Each byte of the memory is a row.
-fn expect_printed(options: Str, plan: Str, dumps: [(Str, Str)], printed: Str) {
+fn with_files(plan: Str, dumps: [(Str, Str)], scene: fn()) {
   size = dumps[0].1.size
   scenarios.run(main.main, autostart: false, () => {
     write_file("map", "size {size}\nrow a{(size - 1).bit_width() - 1}..a0\ncolumn b2..b0\n")
     write_file("d/plan.txt", plan)
     for (name, bytes) in dumps { write_file("d/{name}", bytes) }
+    scene()
+  })
+}
+
+fn expect_printed(options: Str, plan: Str, dumps: [(Str, Str)], printed: Str) {
+  with_files(plan, dumps, () => {
     expect run_command("map d {options}") == CommandResult { stdout: printed }
   })
 }
@@ -249,4 +255,24 @@ test "a name is quoted just if it has a comma or a double quote" {
   expect csv_field("a,b") == `"a,b"` and csv_field(`5" wafer`) == `"5"" wafer"`
   name = each("-", "a b", "a;b", "it's", "#1", "=1", "\u{e9}")
   expect csv_rows(name, Beam { fluence: 1.0 }).starts_with("{name},1.00e+00,0.00e+00,single,0,,,\n")
+}
+
+// Each test's singles, clusters, events, bits and stuck bits under beam.
+fn counts_under_beam() -> Text {
+  run_command("map d --csv").stdout.lines()[1..].map(row => row.split(',').list()[4]).join(" ")
+}
+
+test "events outside the target aren't under beam, and nor is a cluster across its edge"
+    with scenarios {
+  plan = "test t\ntarget 0x2 0x5\nwrite 41\nfluence 1\nread a\nwrite 41\nread b"
+  with_files(plan, [("a", "GIQCAEEa"), ("b", "AIQAAAAA")], () => {
+    expect counts_under_beam() == "1 0 1 1 1"
+  })
+}
+
+test "a stuck bit that was first seen outside a target isn't new to a later test" with scenarios {
+  plan = "test t\ntarget 0x0 0x1\nwrite 41\nfluence 1\nread a\ntest u\nwrite 41\nfluence 1\nread b"
+  with_files(plan, [("a", "AAAC"), ("b", "AAAC")], () => {
+    expect counts_under_beam() == "0 0 0 0 0 0 0 0 0 0"
+  })
 }

@@ -9,6 +9,7 @@ import ./plan { PlannedRead, Source, Test, reads_after, reads_into, reads_of, wr
 import ./runs { RunRule }
 import ./scan { max_window, ones_in }
 import ./sorter { Sorter, Survey }
+import ./target { Target }
 import ./tracker { Read }
 
 // What a write put in the memory. A Pattern takes at least a window's memory, and a plan may have
@@ -141,13 +142,14 @@ fn Pieces.next(edit self) -> Piece? {
 
 locked port Dealer = Pieces { next }
 
-// Compares every dump with what was written. The result is the same for any `piece_size`.
-pub fn Campaign.compare(self, rule: RunRule, piece_size: Size) -> Sorter {
+// Compares every dump with what was written. `targets` has each test's. The result is the same for
+// any `piece_size`.
+pub fn Campaign.compare(self, rule: RunRule, targets: [Target], piece_size: Size) -> Sorter {
   require piece_size > 0
 
   workers = List.filled(min(cores.count(), @memory_size.ceil_div(piece_size)), rule)
   surveys = with Dealer = Pieces { memory_size: @memory_size, rule, piece_size } {
-    cores.map(workers, each => @follow_pieces(each))
+    cores.map(workers, each => @follow_pieces(each, targets))
   }
 
   for fill in @fills {
@@ -181,7 +183,7 @@ spec fn Campaign.has_kept(self, fill: Size?, pattern: Pattern) -> Bool {
 }
 
 // One core's work, which goes on until no piece is left.
-fn Campaign.follow_pieces(self, rule: RunRule) -> List<Haul> {
+fn Campaign.follow_pieces(self, rule: RunRule, targets: [Target]) -> List<Haul> {
   claim never uses files except [files.read]
   claim if succeeds { sorter.missing_from(result) == 0 }
 
@@ -251,7 +253,7 @@ fn Campaign.follow_pieces(self, rule: RunRule) -> List<Haul> {
       spec latest = pattern
     }
 
-    survey.end_piece()
+    survey.end_piece(targets)
   }
 
   survey.finish()

@@ -5,6 +5,7 @@ import ./layout { Layout, max_width }
 import ./packed { Block, Entry, Packed, sightings_in }
 import ./pieces
 import ./runs { Chain }
+import ./target { Target }
 
 // What one read found in some pieces of the memory: its runs, and the upsets that its test saw
 // first in it. Their places are Bits.
@@ -14,7 +15,7 @@ pub data Haul {
   runs: List<Chain> = [],
   flips: Packed = Packed(),
   stuck: Packed = Packed(),
-  // How many of the stuck bits no earlier test saw.
+  // How many of the stuck bits are in the test's target, and weren't seen by an earlier test.
   newly_stuck: Int = 0,
 }
 
@@ -36,10 +37,20 @@ pub data Events {
   runs: List<Chain> = [],
   singles: Tally = Tally {},
   clusters: Tally = Tally {},
+  stuck: Tally = Tally {},
+  hits: Hits = Hits {},
+}
+
+// The events that have all of their cells in the test's target. The exposure leaves out the other
+// cells, so a cross-section may count only these.
+pub data Hits {
+  singles: Int = 0,
+  clusters: Int = 0,
+  // Of the singles and the clusters.
+  bits: Int = 0,
   // How many clusters have each number of bits.
   cluster_sizes: Map<u32, Int> = Map(),
-  stuck: Tally = Tally {},
-  // How many of the stuck bits no earlier test saw.
+  // The stuck bits that no earlier test saw.
   newly_stuck: Int = 0,
 }
 
@@ -71,7 +82,13 @@ pub fn Events.count(self, category: Category) -> Count {
 }
 
 // Flips are neighbors if they're at most `reach` cells apart.
-pub fn sort(take hauls: List<Haul>, layout: Layout, reach: Size, lists_events: Bool) -> Events {
+pub fn sort(
+  take hauls: List<Haul>,
+  layout: Layout,
+  target: Target,
+  reach: Size,
+  lists_events: Bool,
+) -> Events {
   // Each sighting is counted once, in a category of its own kind.
   claim result.differing(:single) + result.differing(:cluster)
     == (old hauls).sum(haul => haul.flips.sightings())
@@ -84,15 +101,15 @@ pub fn sort(take hauls: List<Haul>, layout: Layout, reach: Size, lists_events: B
   claim result.singles.count.bits + result.clusters.count.bits
     == (old hauls).sum(haul => haul.flips.size)
   claim result.stuck.count.bits == (old hauls).sum(haul => haul.stuck.size)
-  claim result.newly_stuck == (old hauls).sum(haul => haul.newly_stuck)
+  claim result.hits.newly_stuck == (old hauls).sum(haul => haul.newly_stuck)
 
   proof runs_add_up(hauls)
   var events = Events {
     differing_bits: hauls.sum(haul => haul.differing_bits),
     runs: pieces.join_runs(hauls.flat_map(haul => haul.runs)),
-    newly_stuck: hauls.sum(haul => haul.newly_stuck),
   }
 
+  newly_stuck = hauls.sum(haul => haul.newly_stuck)
   var stuck = List<Packed>(), flips = List<Packed>()
   for at, haul in take hauls {
     invariant stuck == (old hauls)[..at].map(each => each.stuck)
@@ -108,8 +125,8 @@ pub fn sort(take hauls: List<Haul>, layout: Layout, reach: Size, lists_events: B
   cells = Cells(flips, layout)
   next = rings(clusters.label(cells.tagged, layout.grid, reach))
   (events.singles.count, events.clusters.count) = cells.count(i => next[i] == i)
-  events.cluster_sizes = count_sizes(next)
-  events.clusters.count.events = events.cluster_sizes.values().sum()
+  events.clusters.count.events = count_clusters(next)
+  events.hits = Hits { ..count_hits(next, cells.find_hits(next, target, layout)), newly_stuck }
 
   if lists_events {
     for i in 0..stuck_cells.tagged.size { events.stuck.listed.push(stuck_cells.entry(i)) }
@@ -145,19 +162,47 @@ fn ring_size(next: [u32], start: Size) -> u32 {
   size
 }
 
-// Counts the clusters of each size. Only a cluster's last member links to an earlier cell.
-fn count_sizes(next: [u32]) -> Map<u32, Int> {
-  var counts = Map<u32, Int>()
+// Only a cluster's last member links to an earlier cell.
+fn count_clusters(next: [u32]) -> Int {
+  var count = 0
+  for i, after in next { count += Int(after < i) }
+  count
+}
+
+// Says of each cell whether its whole group is in the target.
+fn Cells.find_hits(self, next: [u32], target: Target, layout: Layout) -> List<Bool> {
+  if target.bytes() == layout.size { return List.filled(@tagged.size, true) }
+
+  var is_hit = @tagged.map(cell => target.has(layout.bit(key_of(cell))))
   for i, after in next {
-    if after < i { counts.increment(ring_size(next, i)) }
+    // A cell that's left out takes with it those that follow, up to the next that's left out.
+    var at = Int(after)
+    while not is_hit[i] and is_hit[at] {
+      is_hit[at] = false
+      at = next[at]
+    }
   }
 
-  counts
+  is_hit
+}
+
+fn count_hits(next: [u32], is_hit: [Bool]) -> Hits {
+  var hits = Hits {}
+  for i, after in next {
+    hits.bits += Int(is_hit[i])
+    hits.singles += Int(is_hit[i] & (after == i))
+    if is_hit[i] & (after < i) {
+      hits.clusters += 1
+      hits.cluster_sizes.increment(ring_size(next, i))
+    }
+  }
+
+  hits
 }
 
 fn Events.list_flips(edit self, cells: Cells, take next: List<u32>) {
   claim @singles.count == old @singles.count and @clusters.count == old @clusters.count
-  claim @newly_stuck == old @newly_stuck
+  claim identical(@hits, old @hits)
 
   for first in 0..next.size {
     if next[first] == first { @singles.listed.push(cells.entry(first)) }

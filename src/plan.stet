@@ -18,6 +18,8 @@ pub type Source = repeat(List<u8>) | image(Text)
 
 pub fn Test.dumps(self) -> List<Text> { @writes.flat_map(write => write.dumps) }
 
+pub fn Test.aimed_at(self, memory_size: Size) -> Target { @target else Target.whole(memory_size) }
+
 // A read, its test, and the latest write before it. Both count from 0 through the whole plan.
 pub spec data PlannedRead { test: Int, write: Int, source: Source, dump: Text }
 

@@ -6,6 +6,7 @@ import ./packed { Entry }
 import ./pattern { Pattern }
 import ./pieces { Differences }
 import ./runs
+import ./target { Target }
 import ./tracker { Read, Tracker, Upset }
 
 // What one test found, in each of its reads.
@@ -89,19 +90,28 @@ spec fn are_handed_on(upsets: [Upset], hauls: [Haul], earlier: [Haul]) -> Bool {
   }
 }
 
-spec fn newly_stuck_in(upsets: [Upset], read: Int) -> Int {
-  upsets.count(upset => upset.first_read == read and upset.is_stuck and not upset.is_inherited)
+spec fn newly_stuck_in(upsets: [Upset], read: Int, targets: [Target]) -> Int {
+  upsets.count(
+    upset => upset.first_read == read
+      and upset.is_stuck
+      and not upset.is_inherited
+      and targets.get(upset.test) is some(target)
+      and target.first <= upset.bit / 8 <= target.last
+  )
 }
 
-// Only after the last read is it known which of a piece's upsets are stuck.
-pub fn Survey.end_piece(edit self) {
+// Only after the last read is it known which of a piece's upsets are stuck. `targets` has each
+// test's.
+pub fn Survey.end_piece(edit self, targets: [Target]) {
   // Each upset is handed on once, with all of its sightings.
   claim are_handed_on(old @tracker.upsets, @hauls, old @hauls)
   claim @is_between_pieces()
 
-  // A stuck bit that an earlier test saw is never counted as a new one.
+  // A stuck bit that an earlier test saw, or that's outside its test's target, is never counted as
+  // a new one.
   claim every read, haul in @hauls {
-    haul.newly_stuck == (old @hauls)[read].newly_stuck + newly_stuck_in(old @tracker.upsets, read)
+    haul.newly_stuck
+      == (old @hauls)[read].newly_stuck + newly_stuck_in(old @tracker.upsets, read, targets)
   }
 
   for at, upset in @tracker.upsets {
@@ -109,11 +119,13 @@ pub fn Survey.end_piece(edit self) {
     invariant are_handed_on(@tracker.upsets[..at], @hauls, old @hauls)
     invariant every read, haul in @hauls {
       haul.newly_stuck
-        == (old @hauls)[read].newly_stuck + newly_stuck_in(@tracker.upsets[..at], read)
+        == (old @hauls)[read].newly_stuck + newly_stuck_in(@tracker.upsets[..at], read, targets)
     }
 
     edit haul = @hauls[upset.first_read]
-    haul.newly_stuck += Int(upset.is_stuck and not upset.is_inherited)
+    haul.newly_stuck += Int(
+      upset.is_stuck and not upset.is_inherited and targets[upset.test].has(upset.bit)
+    )
     edit list = if upset.is_stuck { haul.stuck } else { haul.flips }
     list.push(Entry { place: upset.bit, value: upset.value, sightings: upset.sightings })
   }
@@ -173,8 +185,15 @@ pub fn Sorter.new(take tests: List<u32>, take surveys: List<List<Haul>>) -> Sort
   Sorter { tests, hauls }
 }
 
-// Returns each test's findings. Flips are neighbors if they're at most `reach` cells apart.
-pub fn Sorter.finish(take self, layout: Layout, reach: Size, lists_events: Bool) -> List<Findings> {
+// Returns each test's findings, given each test's target. Flips are neighbors if they're at most
+// `reach` cells apart.
+pub fn Sorter.finish(
+  take self,
+  layout: Layout,
+  targets: [Target],
+  reach: Size,
+  lists_events: Bool,
+) -> List<Findings> {
   // The tests' totals add up to the bits that the comparisons found, and so do their categories.
   claim result.sum(findings => findings.compared()) == compared_in(old @hauls)
   claim result.sum(findings => findings.total()) == compared_in(old @hauls)
@@ -185,7 +204,7 @@ pub fn Sorter.finish(take self, layout: Layout, reach: Size, lists_events: Bool)
   }
 
   spec before = self
-  reads = sort_reads(take @hauls, layout, reach, lists_events)
+  reads = sort_reads(take @hauls, @tests, layout, targets, reach, lists_events)
   proof totals_agree(reads, before.hauls, before.tests)
   tests = group_by_test(reads, @tests)
 
@@ -263,7 +282,9 @@ spec fn are_sorted_from(found: Events, hauls: [Haul]) -> Bool {
 
 fn sort_reads(
   take hauls: List<List<Haul>>,
+  tests: [u32],
   layout: Layout,
+  targets: [Target],
   reach: Size,
   lists_events: Bool,
 ) -> List<Events> {
@@ -280,7 +301,7 @@ fn sort_reads(
       == all[..read].sum(each => missing_from(each))
     invariant every i in 0..read { are_sorted_from(reads[i], all[i]) }
 
-    reads[read] = events.sort(hauls[read].take(), layout, reach, lists_events)
+    reads[read] = events.sort(hauls[read].take(), layout, targets[tests[read]], reach, lists_events)
   })
 
   reads

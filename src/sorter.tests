@@ -18,9 +18,10 @@ fn sort_zeros(writes: List<List<List<(Int, u8)>>>) -> Findings {
     }
   }
 
-  survey.end_piece()
+  targets = [Target.whole(64)]
+  survey.end_piece(targets)
   Sorter(List.filled(number, u32(0)), [survey.finish()])
-    .finish(layout.parse(interleaved), 1, lists_events: false)[0]
+    .finish(layout.parse(interleaved), targets, 1, lists_events: false)[0]
 }
 
 // The events of each category, in the order single, cluster, stuck, readout.
