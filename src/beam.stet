@@ -4,6 +4,7 @@ import ./plan { Test, Write }
 import ./poisson
 import ./shown
 import ./sorter { Findings }
+import ./target { Target }
 
 // What a cross-section counts. A cluster's bits don't flip independently, so `bits` has no limits.
 pub type Kind = single | cluster | events | bits | stuck
@@ -98,7 +99,7 @@ pub fn measure(test: Test, findings: Findings, memory_size: Size) -> Beam? {
       }
     }
 
-    beam.add_write(write, findings.reads[at..at + write.dumps.size], memory_size)
+    beam.add_write(write, findings.reads[at..at + write.dumps.size], test.aimed_at(memory_size))
     at += write.dumps.size
   }
 
@@ -106,7 +107,7 @@ pub fn measure(test: Test, findings: Findings, memory_size: Size) -> Beam? {
 }
 
 // `reads` has what was found in each of the write's dumps.
-fn Beam.add_write(edit self, write: Write, reads: [Events], memory_size: Size) {
+fn Beam.add_write(edit self, write: Write, reads: [Events], target: Target) {
   claim every kind: Kind {
     count_of(self, kind) == count_of(old self, kind) + count_in_write(write, reads, kind)
   }
@@ -119,7 +120,7 @@ fn Beam.add_write(edit self, write: Write, reads: [Events], memory_size: Size) {
 
   first = write.shots.map(shot => shot.reads_before).min() else return
   under_beam = reads[first..]
-  shown_bytes = shown.bytes_from_each(under_beam, memory_size)
+  shown_bytes = shown.bytes_from_each(under_beam, target)
   for shot in write.shots {
     @fluence += shot.fluence
     if shot.reads_before < reads.size {
@@ -167,8 +168,8 @@ pub fn Beam.cross_section(self, kind: Kind) -> CrossSection? {
   CrossSection { value, limits }
 }
 
-// How many pairs of flips would be neighbors, if they all fell independently.
-pub fn Beam.chance_pairs(self, reach: Size, memory_size: Size) -> F64 {
+// How many pairs of flips would be neighbors, if they all fell independently in the target.
+pub fn Beam.chance_pairs(self, reach: Size, target: Target) -> F64 {
   side = F64(2 * reach + 1)
-  @pairs * min((side * side - 1.0) / F64(8 * memory_size - 1), 1.0)
+  @pairs * min((side * side - 1.0) / F64(8 * target.bytes() - 1), 1.0)
 }

@@ -32,6 +32,12 @@ test "each fluence counts the bits that some later read shows" {
   expect beam.exposure == 100.0 * 64.0 + 40.0
 }
 
+test "runs come off the exposure only so far as they lie in the target" {
+  lines = "fluence 100\nread a\nfluence 1\nread b\ntarget 0x2 0x6"
+  expect measured(lines, [hiding(0, 5), hiding(4, 8)]).exposure == 100.0 * 24.0 + 16.0
+  expect measured(lines, [hiding(0, 1), hiding(7, 9)]).exposure == 101.0 * 40.0
+}
+
 test "there's no cross-section if no read shows what the beam did" {
   beam = measured("fluence 1\nread a\nfluence 1\nwrite 00\nread b", [hiding(0, 9), singles(1)])
   expect beam.count(each(Kind.all)) == 0 and beam.cross_section(each(Kind.all)) is none
@@ -46,11 +52,11 @@ test "a cross-section lies between its limits, at the least exposure and the mos
 
 test "no more than every pair is neighbors by chance, at any reach" {
   beam = measured("fluence 1\nread a", [singles(4_000_000_000)])
-  expect beam.chance_pairs(0, 10) == 0.0
-  expect beam.chance_pairs(1, 10).is_near(8e18 * 8.0 / 79.0, 1e10)
-  expect beam.chance_pairs(each(4, 1 << 56), 10).is_near(8e18, 1e10)
+  expect beam.chance_pairs(0, Target.whole(10)) == 0.0
+  expect beam.chance_pairs(1, Target.whole(10)).is_near(8e18 * 8.0 / 79.0, 1e10)
+  expect beam.chance_pairs(each(4, 1 << 56), Target.whole(10)).is_near(8e18, 1e10)
 }
 
 test "a read with no flips gives no pairs, and not a negative zero" {
-  expect measured("fluence 1\nread a", [singles(0)]).chance_pairs(1, 10).bits() == 0
+  expect measured("fluence 1\nread a", [singles(0)]).chance_pairs(1, Target.whole(10)).bits() == 0
 }

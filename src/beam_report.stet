@@ -2,16 +2,18 @@
 import printf
 import unicode
 import ./beam { Beam, Kind }
+import ./plan { Test }
 
 // The lines that follow a test's total.
-pub fn section(beam: Beam, reach: Size, memory_size: Size) -> Text {
+pub fn section(test: Test, beam: Beam, reach: Size, memory_size: Size) -> Text {
   var rows: List<List<Text>> = [["", "under beam", "count", "cm2/bit", "low", "high"]]
   for kind in Kind.all { rows.push([""] + cells(beam, kind, missing: "-")) }
 
-  "  fluence {figure(beam.fluence)}, exposure {figure(beam.exposure)}\n"
+  aim = test.target.map(target => ", target 0x{target.first.hex(1)} to 0x{target.last.hex(1)}")
+  "  fluence {figure(beam.fluence)}, exposure {figure(beam.exposure)}{aim else ""}\n"
     + unicode.format_table(rows, [:left, :left, :right, :right, :right, :right])
     + "  cluster sizes: {cluster_sizes(beam)}\n"
-    + "  chance pairs: {figure(beam.chance_pairs(reach, memory_size))}\n"
+    + "  chance pairs: {figure(beam.chance_pairs(reach, test.aimed_at(memory_size)))}\n"
 }
 
 pub const csv_header = "test,fluence,exposure,kind,count,cross_section,low,high\n"

@@ -30,7 +30,7 @@ pub fn print(tests: [Test], findings: [Findings], layout: Layout, reach: Size, l
     tests,
     findings,
     layout,
-    (_, measured) => beam_report.section(measured, reach, layout.size),
+    (test, measured) => beam_report.section(test, measured, reach, layout.size),
   )
   var parts = List<Part>()
   for i, test in tests {

@@ -1,9 +1,10 @@
-// Works out how much of the memory some reads show between them, outside their runs.
+// Works out how much of a target some reads show between them, outside their runs.
 part proofs/shown
 
 import parallel
 import ./events { Events }
 import ./runs { Chain, are_apart, is_in_run }
+import ./target { Target }
 
 // The addresses from `start` up to `end`, and the position of the last read that shows them, or -1
 // if none does. A list of these covers a piece of the memory, in order.
@@ -28,31 +29,34 @@ spec fn count_shown(reads: [Events], first: Int, start: Int, end: Int) -> Int {
   count_shown(reads, first, start, end - 1) + Int(is_shown)
 }
 
-// For each of the reads, counts the bytes that it or a later one shows outside a run. The result is
-// the same for any `piece_size`.
+// For each of the reads, counts the target's bytes that it or a later one shows outside a run. The
+// result is the same for any `piece_size`.
 pub fn bytes_from_each(
   reads: [Events],
-  memory_size: Size,
+  target: Target,
   piece_size: Size = usual_size,
 ) -> List<Int> {
   require piece_size > 0
   claim result.size == reads.size
   claim if are_in_order(reads) {
-    every i, count in result { count == count_shown(reads, i, 0, memory_size) }
+    every i, count in result {
+      count == count_shown(reads, i, target.first, target.last + 1)
+    }
   }
 
   if reads.is_empty() { return [] }
-  by_piece = parallel.filled_by(memory_size.ceil_div(piece_size), n => {
-    start = n * piece_size
-    bytes_in_piece(reads, Piece { start, end: min(start + piece_size, memory_size) })
+  end = target.last + 1
+  by_piece = parallel.filled_by(target.bytes().ceil_div(piece_size), n => {
+    start = target.first + n * piece_size
+    bytes_in_piece(reads, Piece { start, end: min(start + piece_size, end) })
   })
 
   var totals = List.filled(reads.size, 0)
   for n, counts in by_piece {
-    spec start = min(n * piece_size, memory_size)
+    spec start = min(target.first + n * piece_size, end)
 
     invariant if are_in_order(reads) {
-      every i, total in totals { total == count_shown(reads, i, 0, start) }
+      every i, total in totals { total == count_shown(reads, i, target.first, start) }
     }
 
     for i, count in counts { totals[i] += count }

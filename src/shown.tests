@@ -12,8 +12,8 @@ fn read_of(picture: Str) -> Events {
   Events { runs: found }
 }
 
-fn shown_in(pictures: [Text], memory_size: Size, piece_size: Size = usual_size) -> List<Int> {
-  bytes_from_each(pictures.map(picture => read_of(picture)), memory_size, piece_size)
+fn shown_in(pictures: [Text], memory_size: Size) -> List<Int> {
+  bytes_from_each(pictures.map(picture => read_of(picture)), Target.whole(memory_size))
 }
 
 test "a byte is left out only if every read from there on hides it" {
@@ -27,9 +27,19 @@ test "a byte is left out only if every read from there on hides it" {
 
 type Byte = shown | hidden | hidden_by_another_run
 
-test "the counts agree with looking at each byte, in pieces of any size" (reads: List<[Byte; 12]>) {
-  pictures = reads.map(bytes => bytes.map(byte => ".#%"[Int(byte)..][..1]).join(""))
-  expect shown_in(pictures, 12, each(1, 5, 12, usual_size)) == List.filled_by(reads.size, from => {
-    List.filled_by(12, at => reads[from..].any(bytes => bytes[at] is :shown)).count(seen => seen)
-  })
+type Address = Int where 0 <= it < 12
+
+test "the counts agree with looking at each byte, in pieces of any size" (
+  reads: List<[Byte; 12]>,
+  a: Address,
+  b: Address,
+) {
+  (first, last) = each((0, 11), (min(a, b), max(a, b)))
+  found = reads.map(bytes => read_of(bytes.map(byte => ".#%"[Int(byte)..][..1]).join("")))
+  expect bytes_from_each(found, Target { first, last }, each(1, 5, 12, usual_size))
+    == List.filled_by(reads.size, from => {
+      List
+        .filled_by(12, at => reads[from..].any(bytes => bytes[at] is :shown))[first..last + 1]
+        .count(seen => seen)
+    })
 }
