@@ -463,14 +463,39 @@ fn irradiate(
   writes
 }
 
+// Gives most of a plan's tests a target, anywhere among their lines.
+fn aim(edit rows: List<Text>, tests: Int, edit rng: random.Rng) -> List<model.Target> {
+  var targets = List<model.Target>()
+  for test in 0..tests {
+    if rng.chance(0.2) { continue }
+    first = if rng.chance(0.3) { 0 } else { rng.below(model.memory_size) }
+    last = if rng.chance(0.3) {
+      model.memory_size - 1
+    } else {
+      rng.between(first, model.memory_size - 1)
+    }
+
+    start = rows.find("test t{test}") else panic("each test has its line")
+    end = rows.find("test t{test + 1}") else rows.size
+    rows.insert(
+      rng.between(start + 1, end),
+      "target 0x{first.hex(1)} 0x{last.hex(4).upper_ascii()}",
+    )
+    targets.push(model.Target { test, first, last })
+  }
+
+  targets
+}
+
 fn expect_lines(command_line: Str, lines: [Text]) {
   result = run_command(command_line)
   expect result.exit_code == 0
   expect result.stdout.lines().map(line => line.words().list().join(" ")) == lines
 }
 
-test "the whole report agrees with a plain model, with the fluence lines and without" (seed: u32)
-    with scenarios {
+test "the whole report agrees with a plain model, with targets and fluence lines and without" (
+  seed: u32,
+) with scenarios {
   var rng = random.new(seed)
   piece_size: Size? = if rng.chance(0.2) { none } else { rng.between(1, model.memory_size) }
   max_open = rng.below(12)
@@ -484,14 +509,36 @@ test "the whole report agrees with a plain model, with the fluence lines and wit
       (reach, run, gap) = (chip.rng.below(5), chip.rng.between(2, 8), chip.rng.below(4))
       rules = model.Rules { reach, run, gap }
       command_line = "map d --reach {reach} --run {run} --gap {gap}"
-      expect_lines(command_line, model.report(dumps, writes, shots, rules))
+      expect_lines(command_line, model.report(dumps, writes, shots, [], rules))
 
       text = read_file("d/plan.txt") else panic("it was saved")
-      write_file(
-        "d/plan.txt",
-        text.lines().filter(line => not line.starts_with("fluence")).join("\n"),
-      )
-      expect_lines(command_line, model.report(dumps, writes, [], rules))
+      var rows = text.lines().map(line => "{line}")
+      targets = aim(edit rows, writes.size, edit chip.rng)
+      write_file("d/plan.txt", rows.join("\n"))
+      expect_lines(command_line, model.report(dumps, writes, shots, targets, rules))
+
+      for plan in [text, rows.join("\n")] {
+        write_file(
+          "d/plan.txt",
+          plan.lines().filter(line => not line.starts_with("fluence")).join("\n"),
+        )
+        expect_lines(command_line, model.report(dumps, writes, [], [], rules))
+      }
     },
   )
+}
+
+test "a target that covers the whole memory changes no figure" (seed: u32) with scenarios {
+  scenarios.run(main, autostart: false, files: [("map", model.map)], () => {
+    var chip = Chip { rng: random.new(seed) }
+    var dumps = List<model.Dump>()
+    var shots = List<model.Shot>()
+    _ = irradiate(edit chip, edit dumps, edit shots)
+    (report, csv) = (run_command("map d --run 4").stdout, run_command("map d --run 4 --csv"))
+
+    text = read_file("d/plan.txt") else panic("it was saved")
+    write_file("d/plan.txt", text.replace("\ntest", "\ntarget 0x0 0x2f\ntest") + "target 0x0 0x2f")
+    expect run_command("map d --run 4").stdout.replace(", target 0x0 to 0x2f", "") == report
+    expect run_command("map d --run 4 --csv") == csv
+  })
 }

@@ -17,6 +17,7 @@ pub data Dump { name: Text, test: Int, write: Int, written: List<u8>, read: List
 
 // A fluence line, and how many of the whole plan's dumps came before it.
 pub data Shot { test: Int, write: Int, fluence: F64, dumps_before: Int }
+pub data Target { test: Int, first: Int, last: Int }
 pub data Rules { reach: Int, run: Int, gap: Int }
 
 // A cell's unbroken stretch of one value, and the positions of the dumps in which that was wrong.
@@ -127,8 +128,12 @@ fn cross_section_line(kind: Str, count: Int, exposure: F64) -> Text {
   "{line} {figure(low / exposure)} {figure(poisson_mean(count, 0.025) / exposure)}"
 }
 
+fn is_aimed_at(bit: Int, target: Target?) -> Bool {
+  if target is some(given) { given.first <= bit / 8 <= given.last } else { true }
+}
+
 // Whether some later read under the same write shows this bit outside a run.
-fn is_exposed(bit: Int, shot: Shot, dumps: [Dump], runs: [List<List<Int>>]) -> Bool {
+fn is_shown(bit: Int, shot: Shot, dumps: [Dump], runs: [List<List<Int>>]) -> Bool {
   for i in shot.dumps_before..dumps.size {
     is_hidden = runs[i].any(run => run[0] <= bit / 8 <= run[run.size - 1])
     if dumps[i].write == shot.write and not is_hidden { return true }
@@ -139,13 +144,21 @@ fn is_exposed(bit: Int, shot: Shot, dumps: [Dump], runs: [List<List<Int>>]) -> B
 
 // `shots` are one test's, and `stretches` are the whole plan's, so each is counted by its very
 // first sighting, and in only one test.
-fn beam_lines(shots: [Shot], stretches: [Stretch], dumps: [Dump], rules: Rules) -> List<Text> {
+fn beam_lines(
+  shots: [Shot],
+  target: Target?,
+  stretches: [Stretch],
+  dumps: [Dump],
+  rules: Rules,
+) -> List<Text> {
   runs = dumps.map(dump => runs_of(dump, rules))
+  aimed_at =
+    List.filled_by(8 * memory_size, bit => Int(bit)).filter(bit => is_aimed_at(bit, target))
   var fluence = 0.0, exposure = 0.0
   for shot in shots {
     fluence += shot.fluence
-    for bit in 0..8 * memory_size {
-      if is_exposed(bit, shot, dumps, runs) { exposure += shot.fluence }
+    for bit in aimed_at {
+      if is_shown(bit, shot, dumps, runs) { exposure += shot.fluence }
     }
   }
 
@@ -154,32 +167,43 @@ fn beam_lines(shots: [Shot], stretches: [Stretch], dumps: [Dump], rules: Rules) 
       and shots.any(shot => shot.write == dumps[i].write and shot.dumps_before <= i)
   )
   for each in under_beam {
-    expect shots.any(shot => is_exposed(each.bit, shot, dumps, runs))
+    expect shots.any(shot => is_shown(each.bit, shot, dumps, runs))
   }
 
-  flips = under_beam.filter(each => not each.is_stuck)
-  sizes = groups_of(flips, rules.reach).map(group => group.size).sorted()
+  // No event is counted in cells that the exposure leaves out.
+  groups = groups_of(under_beam.filter(each => not each.is_stuck), rules.reach)
+    .filter(group => group.all(flip => aimed_at.has(flip.bit)))
+  stuck = under_beam.count(each => each.is_stuck and aimed_at.has(each.bit))
+  flips = groups.flatten()
+  sizes = groups.map(group => group.size).sorted()
   listed = sizes
     .filter(size => size > 1)
     .chunks_by(size => size)
     .map(same => "{same.size} of {same[0]} bits")
   pairs = flips.sum(a => flips.count(b => a.wrong_in[0] == b.wrong_in[0] and a.bit < b.bit))
-  chance = F64((2 * rules.reach + 1).pow(2) - 1) / F64(8 * memory_size - 1)
+  chance = F64((2 * rules.reach + 1).pow(2) - 1) / F64(aimed_at.size - 1)
+  ending = target.map(given => ", target 0x{given.first.hex(1)} to 0x{given.last.hex(1)}") else ""
   [
-    "fluence {figure(fluence)}, exposure {figure(exposure)}",
+    "fluence {figure(fluence)}, exposure {figure(exposure)}{ending}",
     "under beam count cm2/bit low high",
     cross_section_line("single", sizes.count(size => size == 1), exposure),
     cross_section_line("cluster", sizes.count(size => size > 1), exposure),
     cross_section_line("events", sizes.size, exposure),
     cross_section_line("bits", flips.size, exposure),
-    cross_section_line("stuck", under_beam.count(each => each.is_stuck), exposure),
+    cross_section_line("stuck", stuck, exposure),
     "cluster sizes: {if listed.is_empty() { "none" } else { listed.join(", ") }}",
     "chance pairs: {figure(F64(pairs) * min(chance, 1.0))}",
   ]
 }
 
 // The report's lines, with single spaces between words. `writes` has each test's count of writes.
-pub fn report(dumps: [Dump], writes: [Int], shots: [Shot], rules: Rules) -> List<Text> {
+pub fn report(
+  dumps: [Dump],
+  writes: [Int],
+  shots: [Shot],
+  targets: [Target],
+  rules: Rules,
+) -> List<Text> {
   stretches = stretches_of(dumps, rules)
   var out = List<Text>()
   for test, write_count in writes {
@@ -230,7 +254,11 @@ pub fn report(dumps: [Dump], writes: [Int], shots: [Shot], rules: Rules) -> List
     ])
 
     own_shots = shots.filter(shot => shot.test == test)
-    if not own_shots.is_empty() { out.append(beam_lines(own_shots, stretches, dumps, rules)) }
+    target = targets.first_where(each => each.test == test)
+    if not own_shots.is_empty() {
+      out.append(beam_lines(own_shots, target, stretches, dumps, rules))
+    }
+
     out.push("")
   }
 
