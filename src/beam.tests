@@ -38,6 +38,25 @@ test "runs come off the exposure only so far as they lie in the target" {
   expect measured(lines, [hiding(0, 1), hiding(7, 9)]).exposure == 101.0 * 40.0
 }
 
+type Address = Int where 0 <= it < 10
+
+// Sums of these fluences are exact.
+test "the exposure is never more than the fluence times the target's bits" (
+  steps: List<(u16, Address, Address)>,
+  a: Address,
+  b: Address,
+) {
+  var lines = "target 0x{min(a, b)} 0x{max(a, b)}\nread first\nfluence 1"
+  var reads: List<Events> = [singles(0)]
+  for i, (fluence, one, other) in steps {
+    lines.add("\nfluence {fluence}.5\nread {i}")
+    reads.push(if one < other { hiding(one, other) } else { singles(0) })
+  }
+
+  beam = measured(lines, reads)
+  expect beam.exposure <= beam.fluence * F64(8 * ((a - b).abs() + 1))
+}
+
 test "there's no cross-section if no read shows what the beam did" {
   beam = measured("fluence 1\nread a\nfluence 1\nwrite 00\nread b", [hiding(0, 9), singles(1)])
   expect beam.count(each(Kind.all)) == 0 and beam.cross_section(each(Kind.all)) is none

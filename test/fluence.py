@@ -1,6 +1,6 @@
 #!/usr/bin/env python3
 # Checks the cross-sections of large campaigns: a million events, runs that cross the edges of
-# pieces, and one read of many runs after a long stretch of garbage.
+# pieces and of a target, and one read of many runs after a long stretch of garbage.
 import os
 import subprocess
 
@@ -50,6 +50,15 @@ expected = f"""
 """
 printed = report(plan, "--counts")
 assert printed[printed.index("fluence"):].split() == expected.split(), printed
+
+# This target has 400,000 of the flips, and ends inside both runs.
+first, last = 6_000_000, 13 * MIB - 1
+bits = 8 * (last + 1 - first)
+exposure = 1e6 * bits + 8e6 * (bits - 8 * (MIB - 1))
+printed = report(plan + f"target {first:#x} {last:#x}\n", "--counts")
+assert f"exposure {exposure:.2e}, target 0x5b8d80 to 0xcfffff\n" in printed, printed
+assert f" events 400000 {4e5 / exposure:.2e} " in " ".join(printed.split()), printed
+assert f"chance pairs: {4e5 * 399_999 / 2 * 8 / (bits - 1):.2e}\n" in printed, printed
 
 # The last read has half a million runs, and shows the other half of the memory for every fluence.
 save("garbage", range(SIZE))

@@ -26,9 +26,10 @@ def limit_time():
     resource.setrlimit(resource.RLIMIT_CPU, (CPU_SECONDS, CPU_SECONDS))
 
 
-def run(numbers, before_each=""):
+def run(numbers, before_each="", ending=""):
     with open("dumps/plan.txt", "w") as file:
         file.write("test long\nwrite 41\n" + "".join(f"{before_each}read {n}.bin\n" for n in numbers))
+        file.write(ending)
     return subprocess.run([os.environ["PROGRAM"], "map", "dumps"], text=True, capture_output=True,
                           preexec_fn=limit_time)
 
@@ -42,6 +43,10 @@ result = run(range(READS), "fluence 0.1\n")
 assert result.returncode == 0, result
 assert "  fluence 2.00e+04, exposure 6.40e+05" in result.stdout.splitlines(), result
 assert "  single          1  1.56e-06  3.96e-08  8.71e-06" in result.stdout.splitlines(), result
+
+result = run(range(READS), "fluence 0.1\n", "target 0x1 0x2\n")
+assert result.returncode == 0, result
+assert "  fluence 2.00e+04, exposure 3.20e+05, target 0x1 to 0x2" in result.stdout.splitlines(), result
 
 result = run([*range(READS), 0])
 assert (result.returncode, result.stdout) == (2, ""), result
