@@ -103,6 +103,11 @@ pub fn sort(
   claim result.stuck.count.bits == (old hauls).sum(haul => haul.stuck.size)
   claim result.hits.newly_stuck == (old hauls).sum(haul => haul.newly_stuck)
 
+  // A target that covers the whole memory leaves out no flip.
+  claim if target.first == 0 and target.last == layout.size - 1 {
+    result.hits.bits == (old hauls).sum(haul => haul.flips.size)
+  }
+
   proof runs_add_up(hauls)
   var events = Events {
     differing_bits: hauls.sum(haul => haul.differing_bits),
@@ -171,6 +176,15 @@ fn count_clusters(next: [u32]) -> Int {
 
 // Says of each cell whether its whole group is in the target.
 fn Cells.find_hits(self, next: [u32], target: Target, layout: Layout) -> List<Bool> {
+  claim result.size == @tagged.size
+  claim every i, is_hit in result {
+    if target.last - target.first + 1 == layout.size {
+      is_hit
+    } else {
+      not is_hit or target.first <= layout.bit(key_of(@tagged[i])) / 8 <= target.last
+    }
+  }
+
   if target.bytes() == layout.size { return List.filled(@tagged.size, true) }
 
   var is_hit = @tagged.map(cell => target.has(layout.bit(key_of(cell))))
@@ -187,6 +201,9 @@ fn Cells.find_hits(self, next: [u32], target: Target, layout: Layout) -> List<Bo
 }
 
 fn count_hits(next: [u32], is_hit: [Bool]) -> Hits {
+  require is_hit.size == next.size
+  claim result.bits == is_hit.count(each => each)
+
   var hits = Hits {}
   for i, after in next {
     hits.bits += Int(is_hit[i])

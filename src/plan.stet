@@ -51,6 +51,12 @@ spec fn lines_that_read(given: [Line], name: Text) -> Int {
   given.count(line => line.keyword == "read" and line.rest == name)
 }
 
+spec fn are_aimed_inside(tests: [Test], memory_size: Int) -> Bool {
+  every test in tests {
+    if test.target is some(target) { target.first <= target.last < memory_size }
+  }
+}
+
 pub fn parse(text: Str, memory_size: Size) -> List<Test> {
   // No two lines read the same name, and a dump is read just as often as the lines say.
   claim every name: Text {
@@ -59,12 +65,16 @@ pub fn parse(text: Str, memory_size: Size) -> List<Test> {
     }
   }
 
+  claim if succeeds { are_aimed_inside(result, memory_size) }
+
   var tests = List<Test>(), names = Set<Text>(), line_of_dump = Map<Text, Int>()
   given = lines.split(text)
   for i, line in given {
     invariant every name: Text {
       times_read(tests, name) == lines_that_read(given[..i], name) == Int(line_of_dump.has(name))
     }
+
+    invariant are_aimed_inside(tests, memory_size)
 
     match line.keyword {
       "test" => {
