@@ -109,6 +109,9 @@ pub fn sort(
   }
 
   proof runs_add_up(hauls)
+
+  // Without this, the proof of the total takes a long search.
+  proof totals_add_up(hauls)
   var events = Events {
     differing_bits: hauls.sum(haul => haul.differing_bits),
     runs: pieces.join_runs(hauls.flat_map(haul => haul.runs)),
@@ -143,6 +146,13 @@ pub fn sort(
 
 proof fn runs_add_up(hauls: [Haul]) {
   claim hauls.flat_map(haul => haul.runs).sum(run => run.bits) == hauls.sum(haul => haul.run_bits())
+}
+
+proof fn totals_add_up(hauls: [Haul]) {
+  claim hauls.sum(haul => haul.total())
+    == hauls.sum(haul => haul.run_bits())
+      + hauls.sum(haul => haul.flips.sightings())
+      + hauls.sum(haul => haul.stuck.sightings())
 }
 
 // Links each cell to the next in its group, and the last back to the first, in place of its label.
@@ -203,6 +213,7 @@ fn Cells.find_hits(self, next: [u32], target: Target, layout: Layout) -> List<Bo
 fn count_hits(next: [u32], is_hit: [Bool]) -> Hits {
   require is_hit.size == next.size
   claim result.bits == is_hit.count(each => each)
+  claim if every i in 0..is_hit.size { is_hit[i] } { result.bits == is_hit.size }
 
   var hits = Hits {}
   for i, after in next {

@@ -49,12 +49,6 @@ pub fn bytes_from_each(
     every count in result { count <= target.last - target.first + 1 }
   }
 
-  prove every i in 0..reads.size {
-    count_shown(reads, i, target.first, target.last + 1) <= target.last - target.first + 1
-  } by {
-    shows_at_most_all(reads, i, target.first, target.last + 1)
-  }
-
   if reads.is_empty() { return [] }
   end = target.last + 1
   by_piece = parallel.filled_by(target.bytes().ceil_div(piece_size), n => {

@@ -60,11 +60,3 @@ proof fn counts_stretch(reads: [Events], first: Int, start: Int, stretch: Stretc
 
   if stretch.start < end { counts_stretch(reads, first, start, stretch, end - 1) }
 }
-
-proof fn shows_at_most_all(reads: [Events], first: Int, start: Int, end: Int) {
-  require start <= end
-  claim count_shown(reads, first, start, end) <= end - start
-  decreases end - start
-
-  if start < end { shows_at_most_all(reads, first, start, end - 1) }
-}
