@@ -82,6 +82,7 @@ and at nothing else. One file may mix them.
 | Line | Meaning |
 |-|-|
 | `test NAME` | Starts a test, which has to write first, and to read at least once. |
+| `target FIRST LAST` | The test's beam was aimed at just these bytes, from the first to the last. |
 | `write 55aa` | The memory was filled with these bytes, repeated from address 0. |
 | `write-file FILE` | The memory was filled with this file, such as a pseudorandom pattern. |
 | `fluence F` | F particles per cm² arrived here, after the test's first write. Several add up. |
@@ -97,14 +98,19 @@ compared, exactly, so a copy of a dump, or a link to it, is taken for another re
 A fluence is digits with an optional fraction and exponent, such as `2500`, `0.5`, `1.2e7` or
 `5.0E+05`, from 0.001 to 1e20.
 
+A target's addresses are each `0x` and hex digits of either case, as in `target 0x0 0x7fFF`. FIRST can't
+be above LAST, nor LAST beyond the memory. A test may have one target, anywhere among its lines. It
+covers all of that test's fluence, and doesn't carry over to the next test. With none, the target is
+the whole memory. In a test with no fluence, it changes nothing.
+
 ## Cross-sections
 A test with a `fluence` line gets more lines after its total, as `heavy ions` does above.
 
 | Term | Meaning |
 |-|-|
 | fluence | The sum of the test's `fluence` lines. |
-| exposure | The sum of each line's fluence times the bits that some later read under the same write shows outside a run. Fluence that no such read follows adds nothing. |
-| under beam | An event with a `fluence` line between the read that first shows it and that read's write. Only these are counted. |
+| exposure | The sum of each line's fluence times the target's bits that some later read under the same write shows outside a run. Fluence that no such read follows adds nothing. |
+| under beam | An event with a `fluence` line between the read that first shows it and that read's write, and with all of its cells in the target. Only these are counted. |
 | `events`, `bits` | Singles plus clusters, and their bits. `bits` has no limits. |
 | `stuck` | Stuck bits that no earlier test saw. One that recovers and sticks again is a new event. |
 | `cm2/bit` | The cross-section, which is the count over the exposure. With no exposure it's `-`. |
@@ -112,10 +118,15 @@ A test with a `fluence` line gets more lines after its total, as `heavy ions` do
 | chance pairs | About how many pairs of flips would be neighbors if all fell independently. If that's near the number of clusters, they may be chance. |
 
 Chance pairs adds up n(n−1)/2 over the reads, where n is the bits of a read's new singles and clusters
-under beam. It multiplies that by ((2·reach+1)²−1)/(the memory's bits−1), or by 1 if that's less.
+under beam. It multiplies that by ((2·reach+1)²−1)/(the target's bits−1), or by 1 if that's less.
 
 In the example, a readout fault hid 256 of the 2,048 bits from the second fluence's only read, so the
 exposure is 2e6 × 2,048 + 1e6 × 1,792. The stuck bit isn't counted, since `protons` saw it first.
+
+If a test has a `target` line, its fluence line ends with it, as in `fluence 2.50e+06, exposure 8.00e+07,
+target 0x0 to 0x3`. `--csv` has no column for it. Events outside the target are still listed, and are in
+the table of categories, but aren't under beam, since the exposure leaves their cells out. Nor is a
+cluster that lies across the target's edge, so a target of only a few rows can give low cross-sections.
 
 **Two flips of one cell can pass for a stuck bit.** If a cell flips to the same value before a rewrite
 and again after it, and no read between shows it with the other value, it looks just like one that
@@ -166,6 +177,8 @@ On four cores with AVX-512, and with the files in the page cache:
 [bench/campaign.py](bench/campaign.py) writes that campaign, or with `FOLDER 256 50000 6` the one
 that's six times over. Just reading the 32 dumps takes 0.3 s. It has a fluence before each read,
 and takes as long without. A plan of 200,000 tiny reads takes under a tenth longer with one before each.
+With half of the memory as each test's target, both take as long as without. Dumps that are crowded with
+flips, 1.5 million in each 16 MiB, take about a tenth longer.
 
 Each core follows 252 KiB of addresses at a time through all the dumps, so dumps and `write-file`
 patterns are streamed. Each flip takes 60 to 80 bytes while its piece is being followed. After that it
@@ -208,27 +221,34 @@ they suppose that no file changes while it's being read.
   the bits that the comparisons found, and each test's total is that of the reads which it's said to
   have (`Sorter.finish`). Telling the sorter each read's test, which flips form a cluster, the counts
   of events, and all that's listed and printed are only tested.
-- **No event is counted under beam twice.** A stuck bit is marked as an earlier test's just when it
-  goes on from one (`Tracker.observe`), and is then left out of the new stuck bits (`Survey.end_piece`,
-  `events.sort`). A test's five counts are those of just its reads that have a fluence line since their
-  write, each taken once (`beam.measure`). Reading the fluence lines and their places from the plan,
-  passing each read's counts from the sorter to `beam.measure`, the cluster sizes and the chance pairs
-  are only tested.
-- **The bytes that count toward the exposure are just those that some later read shows outside a run**
-  (`shown.bytes_from_each`), and so include the cells of those reads' events. This supposes that each
-  read's runs are in order and don't overlap once its pieces are joined. That, giving each fluence line
-  its own later reads, and the sum of the products are only tested.
+- **No event is counted under beam twice.** A stuck bit is marked as an earlier test's just when it goes
+  on from one (`Tracker.observe`), and is then left out of the new stuck bits (`Survey.end_piece`,
+  `events.sort`). A test's five counts add up the events in the target of just its reads that have a
+  fluence line since their write, each taken once (`beam.measure`). Reading the fluence lines and their
+  places from the plan, passing each read's counts from the sorter to `beam.measure`, the cluster sizes
+  and the chance pairs are only tested.
+- **No bit outside the target is counted under beam.** An accepted target lies in the memory
+  (`plan.parse`). A new stuck bit is counted just if it's in the target (`Survey.end_piece`). A flip is
+  picked only if the address that the map gives for its cell is in the target (`Cells.find_hits`), and
+  `bits` counts just those that were picked (`count_hits`). A target of the whole memory leaves out no
+  flip (`events.sort`). Reading a target's addresses, giving each test its own, that a smaller one
+  picks just the events that are wholly inside it, and the counts of singles and clusters are only tested.
+- **The bytes that count toward the exposure are just those of the target that some later read shows
+  outside a run,** so they're never more than the target has (`shown.bytes_from_each`). This supposes
+  that each read's runs are in order and don't overlap once its pieces are joined. That, giving each
+  fluence line its own later reads and its test's target, and the sum of the products are only tested.
+  That sum is in floating point, and it and the fluence are each rounded to three digits when printed.
 
 **Checked on every run:** that the four categories add up in each test by itself, that each
 cross-section lies between its limits, that every file has the map's size, and that its size and
 modification time haven't changed by the end.
 
-**Only tested,** besides what's named above: that the map gives each bit its cell, that bad maps,
-plans and dumps are refused, and that the kind of line end makes no difference. The whole report is
-compared with a plain model on simulated chips, with their fluence lines and without them, which shows
-that those change no listed event and no other count. The Poisson limits are compared to nine digits
-with reference values, for counts up to 100 million. The built program is run on dumps of 48 MiB, and on
-crowded ones with thousands of events of each category, and every line that it prints is compared with
-what was planted. It's also run on a million events under beam, with few file descriptors, and under a
-time limit on a plan of 200,000 reads, with fluence and without, and on 262,144 flips at each of
-several reaches.
+**Only tested,** besides what's named above: that the map gives each bit its cell, that bad maps, plans
+and dumps are refused, and that the kind of line end makes no difference. The whole report is compared
+with a plain model on simulated chips, with their fluence and target lines and without them, which shows
+that those change no listed event and nothing in the table of categories. On such chips, a target of the
+whole memory changes no figure. The Poisson limits are compared to nine digits with reference values,
+for counts up to 100 million. The built program is run on dumps of 48 MiB, and on crowded ones with
+thousands of events of each category, and every line that it prints is compared with what was planted.
+It's also run on a million events under beam, with few file descriptors, and under a time limit on a
+plan of 200,000 reads, with fluence and without, and on 262,144 flips at each of several reaches.
