@@ -190,65 +190,66 @@ takes more time and memory, and may hold a pattern whole. If those options keep 
 run, each of its wrong bits is a flip, and 16 MiB of it can take 5 GB.
 
 ## What's proved, and what isn't
-The memory is cut into pieces, and each is followed through all the dumps. The proofs cover every
-input, but only calls that finish. They don't rule out a crash, or a good campaign being refused, and
-they suppose that no file changes while it's being read.
+The memory is cut into pieces, and each is followed through all the dumps. The proofs are about the
+steps of that work, and no proof covers a whole report. They hold for every input, but only for calls
+that finish, so they don't rule out a crash, or a good campaign being refused. They suppose that no file
+changes while it's being read.
 
-**Proved,** and where each proof stops:
-- **No plan that's accepted has two `read` lines with the same name,** and each such line gives one
-  read (`plan.parse`). Splitting the text into lines and words, which line is reported, and that a
-  plan with no repeat is accepted are only tested.
-- **Each read is matched with its write.** It gets its own dump, its test, the number of the write
-  before it, and that write's whole pattern, whatever its length (`Campaign.open`,
-  `Campaign.follow_pieces`). Finding the tests and writes in the plan's text is only tested.
-- **The SIMD comparison gives just what a plain loop does** (`Reading.compare`). Both use the same
-  code for where a run begins and ends, and that those are the right places is only tested.
-- **A piece's total matches a plain comparison** of the file at the piece's own addresses, with the
-  overlap left out. Outside the runs, just the bits that differ are marked, and none is both marked
-  and in a run (`compare_piece`). Each piece begins where the one before ended (`Pieces.next`), and
-  the tracker is only given whole comparisons, each with its own pattern and read (`Survey.add`,
-  `Campaign.follow_pieces`). That the cores between them compare every piece of every dump and pass on
-  the result, and that the cuts don't change what's a run, are only tested.
-- **A flip that persists counts once.** Each marked bit is one sighting. If the cell has kept its
-  wrong value, that goes to the event that it already has in this test, even if a run hid it for a
-  while. Once the cell is seen to change, the event is over (`Tracker.observe`).
-- **A bit is called stuck just when it has survived a rewrite:** it has the same wrong value under
-  another write, outside any run, and wasn't seen to change in between (`Tracker.observe`). All of
-  that event's sightings are then stuck, and none is a flip (`Survey.end_piece`).
-- **No differing bit is lost or counted twice on its way to a category.** Each wrong bit is handed on
-  once, and is unpacked as it was packed. A read's flips add up to its singles and clusters, and its
-  stuck bits and runs to theirs (`events.sort`). Over the whole plan, the four categories add up to
-  the bits that the comparisons found, and each test's total is that of the reads which it's said to
-  have (`Sorter.finish`). Telling the sorter each read's test, which flips form a cluster, the counts
-  of events, and all that's listed and printed are only tested.
-- **No event is counted under beam twice.** A stuck bit is marked as an earlier test's just when it goes
-  on from one (`Tracker.observe`), and is then left out of the new stuck bits (`Survey.end_piece`,
-  `events.sort`). A test's five counts add up the events in the target of just its reads that have a
-  fluence line since their write, each taken once (`beam.measure`). Reading the fluence lines and their
-  places from the plan, passing each read's counts from the sorter to `beam.measure`, the cluster sizes
-  and the chance pairs are only tested.
-- **No bit outside the target is counted under beam.** An accepted target lies in the memory
-  (`plan.parse`). A new stuck bit is counted just if it's in the target (`Survey.end_piece`). A flip is
-  picked only if the address that the map gives for its cell is in the target (`Cells.find_hits`), and
-  `bits` counts just those that were picked (`count_hits`). A target of the whole memory leaves out no
-  flip (`events.sort`). Reading a target's addresses, giving each test its own, that a smaller one
-  picks just the events that are wholly inside it, and the counts of singles and clusters are only tested.
-- **The bytes that count toward the exposure are just those of the target that some later read shows
-  outside a run,** so they're never more than the target has (`shown.bytes_from_each`). This supposes
-  that each read's runs are in order and don't overlap once its pieces are joined. That, giving each
-  fluence line its own later reads and its test's target, and the sum of the products are only tested.
-  That sum is in floating point, and it and the fluence are each rounded to three digits when printed.
+**Proved:**
+- **An accepted plan never reads one name twice,** each `read` line gives one read, and each target
+  lies in the memory (`plan.parse`).
+- **Each read is matched with its write.** It gets its own dump, its test, the write before it, and
+  that write's whole pattern (`Campaign.open`, `Campaign.follow_pieces`).
+- **The SIMD comparison gives just what a plain loop does** (`Reading.compare`).
+- **A piece's total matches a plain comparison.** Outside the runs, just the bits that differ are
+  marked, and no bit is both marked and in a run (`compare_piece`). Each piece begins where the one
+  before ended (`Pieces.next`).
+- **A flip that persists counts once.** While a cell keeps its wrong value, each of a test's reads that
+  shows it adds to the same event, even if a run hid it for a while. Once the cell is seen to change,
+  the event is over (`Tracker.observe`).
+- **A bit is called stuck just when it's seen to survive a rewrite:** it has the same wrong value under
+  another write, outside any run, and wasn't seen to change in between (`Tracker.observe`). None of
+  that event's reads then counts as a flip (`Survey.end_piece`). Two flips of one cell can look the same.
+- **No differing bit is lost or counted twice on its way to a category.** A read's flips add up to the
+  bits of its singles and clusters (`events.sort`). Over the whole plan, the four categories add up to
+  the bits that the comparisons found (`Sorter.finish`).
+
+The three rules for cross-sections are each proved only in part:
+- **No event is counted under beam twice.** It's proved that a stuck bit is new only to the test that
+  first saw it (`Tracker.observe`, `Survey.end_piece`), and that a test's counts add up just its reads
+  that have had fluence since their write, each once (`beam.measure`). That a read counts each of its
+  singles and clusters once is only tested.
+- **Nothing outside the target is counted under beam.** That's proved for stuck bits
+  (`Survey.end_piece`). For the rows `single`, `cluster`, `events` and `bits` it's only tested, though
+  the step that picks a target's flips is proved to pick none outside it (`Cells.find_hits`). It's also
+  proved that a target of the whole memory leaves no flip out of `bits` (`events.sort`).
+- **The exposure counts just the target's bytes that some later read shows outside a run.** It's proved
+  that those bytes are counted rightly, and are never more than the target has, if each read's runs are
+  in order and don't overlap (`shown.bytes_from_each`). That they are, and working out the exposure
+  from those counts, are only tested. The fluence and the exposure are each printed to three digits,
+  so rounding can make the exposure look a little more than the fluence times the target's bits.
 
 **Checked on every run:** that the four categories add up in each test by itself, that each
-cross-section lies between its limits, that every file has the map's size, and that its size and
-modification time haven't changed by the end.
+cross-section lies between its limits, that every dump and pattern file has the map's size, and that its
+size and modification time haven't changed by the end.
 
-**Only tested,** besides what's named above: that the map gives each bit its cell, that bad maps, plans
-and dumps are refused, and that the kind of line end makes no difference. The whole report is compared
-with a plain model on simulated chips, with their fluence and target lines and without them, which shows
-that those change no listed event and nothing in the table of categories. On such chips, a target of the
-whole memory changes no figure. The Poisson limits are compared to nine digits with reference values,
-for counts up to 100 million. The built program is run on dumps of 48 MiB, and on crowded ones with
-thousands of events of each category, and every line that it prints is compared with what was planted.
-It's also run on a million events under beam, with few file descriptors, and under a time limit on a
-plan of 200,000 reads, with fluence and without, and on 262,144 flips at each of several reaches.
+**Only tested,** besides what's named above:
+- Reading the plan's text: its lines and line ends, and its tests, patterns, fluences and targets.
+- That the map gives each bit its cell, and that bad maps, plans and dumps are refused with the right
+  message.
+- Where a run begins and ends, and that cutting the memory into pieces doesn't change that.
+- That the cores between them compare every piece of every dump, and pass on what they find.
+- That each read's results and each target reach the right test, and each fluence line the right reads.
+- Which flips form a cluster, and so how many singles and clusters there are.
+- The arithmetic of the cross-sections, their limits, the cluster sizes and the chance pairs.
+- All that's listed and printed.
+
+The whole report is compared with a plain model on simulated chips, with their fluence and target lines
+and without them. On those chips, such lines change no listed event and nothing in the table of
+categories, and a target of the whole memory changes no figure. The Poisson limits are compared to nine
+digits with reference values, for counts up to 100 million.
+
+The built program is run on dumps of 48 MiB, and on crowded ones with thousands of events of each
+category, and every line that it prints is compared with what was planted. It's also run on a million
+events under beam, with few file descriptors, and under a time limit on a plan of 200,000 reads, with
+fluence and without, and on 262,144 flips at each of several reaches.
