@@ -22,6 +22,7 @@
 12. A test's exposure is never more than its fluence times its target's bits.
 13. A target changes no listed event and nothing in the table of categories. One that covers the whole
     memory changes no figure.
+14. Between two rewrites, a bit belongs to at most one single, cluster or stuck event.
 
 ## Other rules
 - A map says how the address lines are wired: each bit of a bank, a row and a column is an XOR of

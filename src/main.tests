@@ -394,7 +394,7 @@ fn Chip.weak_bit(edit self) -> (Int, u8) {
   (@rng.below(model.memory_size / 3) * 3, u8(1) << @rng.below(3))
 }
 
-fn Chip.read(edit self) -> List<u8> {
+fn Chip.read(edit self, written: [u8]) -> List<u8> {
   for _ in 0..@rng.below(6) {
     (address, bit) = @weak_bit()
     @cells[address] ^= bit
@@ -406,7 +406,12 @@ fn Chip.read(edit self) -> List<u8> {
     @cells[address] = if is_set { @cells[address] | bit } else { @cells[address] & ~bit }
   }
 
+  // A bad readout may give the pattern, which hides wrong cells without making a run.
   var bytes = copy @cells
+  if @rng.chance(0.2) {
+    for address in 0..@rng.below(model.memory_size) { bytes[address] = written[address] }
+  }
+
   while @rng.chance(0.3) {
     first = @rng.below(model.memory_size)
     for address in first..min(first + @rng.below(20), model.memory_size) {
@@ -440,7 +445,7 @@ fn irradiate(
 
       chip.cells = written
       writes[test] += 1
-      reads = chip.rng.between(Int(step == 0), 3)
+      reads = chip.rng.between(Int(step == 0), 4)
       for done in 0..=reads {
         while chip.rng.chance(0.3) {
           // Sums of these are exact, so a tie is rounded as the model rounds it.
@@ -451,7 +456,7 @@ fn irradiate(
 
         if done == reads { break }
         name = "r{dumps.size}"
-        read = chip.read()
+        read = chip.read(written)
         text.add("read {name}\n")
         write_file("d/{name}", read)
         dumps.push(model.Dump { name, test, write: writes.sum(), written, read })

@@ -55,7 +55,14 @@ fn stretches_of(dumps: [Dump], rules: Rules) -> List<Stretch> {
       .filled_by(dumps.size, i => Int(i))
       .filter(i => not runs[i].any(run => run[0] <= bit / 8 <= run[run.size - 1]))
 
-    for same in trusted.chunks_by(i => value_of(dumps[i].read, bit)) {
+    // A right read is passed over if it lies between two wrong ones under one write.
+    wrong = trusted.filter(i => value_of(dumps[i].read, bit) != value_of(dumps[i].written, bit))
+    heeded = trusted.filter(i => {
+      own = wrong.filter(other => dumps[other].write == dumps[i].write)
+      own.has(i) or not (own.any(other => other < i) and own.any(other => other > i))
+    })
+
+    for same in heeded.chunks_by(i => value_of(dumps[i].read, bit)) {
       value = value_of(dumps[same[0]].read, bit)
       wrong_in = same.filter(i => value_of(dumps[i].written, bit) != value)
       is_stuck = Set.of(wrong_in.map(i => dumps[i].write)).size > 1

@@ -50,6 +50,16 @@ pub type Tracker {
   write: u32? = none,
 }
   claim @index.is_of(@upsets)
+  // Between two rewrites, a bit belongs to at most one upset.
+  claim are_under_separate_writes(@upsets)
+
+spec fn are_under_separate_writes(upsets: [Upset]) -> Bool {
+  every j in 0..upsets.size {
+    every i in 0..j {
+      upsets[i].bit != upsets[j].bit or upsets[i].write < upsets[j].write
+    }
+  }
+}
 
 pub fn Tracker.new() -> Tracker { Tracker {} }
 

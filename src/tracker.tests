@@ -81,3 +81,13 @@ test "a stuck bit is new only to the first test that saw it, unless it recovers"
   expect follow("w0 1 test w0 1 0 1 w0 1") == "stuck at 1 x1, still stuck at 1 x1, stuck at 1 x2"
   expect follow("w0 fault test w0 1 w0 1") == "stuck at 1 x2"
 }
+
+type Sight = right | wrong | fault | gap
+
+test "under one write, a bit is at most one event, with all of its wrong reads" (
+  sights: List<Sight>,
+) {
+  words = sights.map(sight => ["0", "1", "fault", "gap"][Int(sight)])
+  wrong = sights.count(sight => sight is :wrong)
+  expect follow("w0 {words.join(" ")}") == if wrong == 0 { "" } else { "flip to 1 x{wrong}" }
+}
