@@ -35,8 +35,7 @@
   one and the next. A wider gap isn't the default, since it would take crowded real flips for a run.
 - Flips are neighbors if they first show in the same read, and their cells touch at a side or a corner
   in one bank. `--reach` changes how near they have to be.
-- A bit that reads right and then wrong again is a new event, even with no rewrite between. So a stuck
-  bit that recovers and sticks again is listed and counted twice.
+- A stuck bit that recovers, and sticks again under a later write, is listed and counted twice.
 - A write of a bit's own wrong value neither clears it nor shows that it's stuck. A bit that reads 1
   under patterns 00, ff and 00 is stuck, and one that's wrong under both 00 and ff is two flips.
 - In the table of categories, a stuck bit is counted once in each test in which it differs. Under beam

@@ -128,6 +128,11 @@ target 0x0 to 0x3`. `--csv` has no column for it. Events outside the target are 
 the table of categories, but aren't under beam, since the exposure leaves their cells out. Nor is a
 cluster that lies across the target's edge, so a target of only a few rows can give low cross-sections.
 
+**A right read between two wrong ones is passed over.** If a bit is wrong in two reads under one write,
+it's one event, whatever the reads between them show and whatever fluence came. That goes for stuck bits
+too. Any other read that shows its other value ends the event. So a cell that's hit three times under
+one write counts once, and a bad read just before or after a rewrite can still split a stuck bit.
+
 **Two flips of one cell can pass for a stuck bit.** If a cell flips to the same value before a rewrite
 and again after it, and no read between shows it with the other value, it looks just like one that
 survived the rewrite. That adds a stuck bit and takes away two flips, and is likelier when many cells
@@ -206,9 +211,10 @@ changes while it's being read.
   before ended (`Pieces.next`).
 - **A flip that persists counts once.** While a cell keeps its wrong value, each of a test's reads that
   shows it adds to the same event, even if a run hid it for a while. Once the cell is seen to change,
-  the event is over (`Tracker.observe`).
+  the event is over, unless it's wrong again under the same write (`Tracker.observe`). So between two
+  rewrites, a bit is at most one flip or stuck bit (`Tracker`).
 - **A bit is called stuck just when it's seen to survive a rewrite:** it has the same wrong value under
-  another write, outside any run, and wasn't seen to change in between (`Tracker.observe`). None of
+  another write, outside any run, and its event wasn't over in between (`Tracker.observe`). None of
   that event's reads then counts as a flip (`Survey.end_piece`). Two flips of one cell can look the same.
 - **No differing bit is lost or counted twice on its way to a category.** A read's flips add up to the
   bits of its singles and clusters (`events.sort`). Over the whole plan, the four categories add up to

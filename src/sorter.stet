@@ -43,7 +43,7 @@ pub type Survey { pub readonly tracker: Tracker, hauls: List<Haul> }
   // Each differing bit is in a haul, or else is still being followed.
   claim missing_from(@hauls) == @tracker.sightings()
 
-pub spec fn Survey.is_between_pieces(self) -> Bool { @tracker.upsets.is_empty() }
+pub spec fn Survey.is_between_pieces(self) -> Bool { @tracker.is_clear() }
 
 pub fn Survey.new(reads: Size) -> Survey {
   claim result.is_between_pieces()

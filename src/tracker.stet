@@ -24,16 +24,17 @@ pub spec fn Read.follows(self, earlier: Read) -> Bool {
 pub data Upset {
   bit: Bit,
   value: Bool,
-  // It was wrong under two writes, and was never seen with the other value in between.
+  // It was wrong under two writes, and didn't end in between.
   is_stuck: Bool,
   // It goes on from an upset that an earlier test saw.
   is_inherited: Bool,
-  // The write before its first read.
+  // The write before its latest sighting.
   write: u32,
   test: u32,
   first_read: u32,
   sightings: u32,
-  // The next read that has to see it, unless a run hides it. If one doesn't, the cell has changed.
+  // The next read that has to see it, unless a run hides it. If one doesn't, it has ended, unless
+  // it's seen again before the next write.
   due: u32,
 }
 
@@ -44,12 +45,16 @@ const not_due = u32.max_value()
 pub type Tracker {
   // In order of their first reads, and then of their bits.
   pub readonly upsets: List<Upset> = [],
-  // The positions of those that may not have ended.
+  // The positions of those that are due in the read `open_from` or later.
   open: List<Size> = [],
+  open_from: u32 = 0,
   index: Index = Index(),
   write: u32? = none,
 }
   claim @index.is_of(@upsets)
+  claim every i, upset in @upsets {
+    if upset.due >= @open_from { @open.has(i) }
+  }
   // Between two rewrites, a bit belongs to at most one upset.
   claim are_under_separate_writes(@upsets)
 
@@ -62,6 +67,8 @@ spec fn are_under_separate_writes(upsets: [Upset]) -> Bool {
 }
 
 pub fn Tracker.new() -> Tracker { Tracker {} }
+
+pub spec fn Tracker.is_clear(self) -> Bool { @upsets.is_empty() and @open_from == 0 }
 
 pub spec fn sightings_in(upsets: [Upset]) -> Int { upsets.sum(upset => Int(upset.sightings)) }
 
@@ -87,9 +94,11 @@ spec fn lasts_until(upsets: [Upset], i: Int, read_number: Int) -> Bool {
     and every later in i + 1..upsets.size { upsets[later].bit != upsets[i].bit }
 }
 
-// The upset at `i` has lasted, and this read finds its cell with the same wrong value.
+// The upset at `i` has lasted, or was seen under this very write, so that any right reads since are
+// passed over. This read finds its cell with the same wrong value.
 spec fn shows_again(upsets: [Upset], i: Int, marks: [Mark], pattern: Pattern, read: Read) -> Bool {
-  lasts_until(upsets, i, read.number)
+  0 <= i < upsets.size
+    and (lasts_until(upsets, i, read.number) or upsets[i].write == read.write)
     and is_marked(marks, upsets[i].bit)
     and was_written(pattern, upsets[i].bit) != upsets[i].value
 }
@@ -101,6 +110,11 @@ spec fn Upset.begins_in(self, pattern: Pattern, read: Read) -> Bool {
     and @first_read == read.number
     and @sightings == 1
     and @is_inherited == @is_stuck
+}
+
+// Only what a sighting can change is different.
+spec fn Upset.is_same_event(self, was: Upset) -> Bool {
+  self == Upset { ..was, is_stuck: @is_stuck, write: @write, sightings: @sightings, due: @due }
 }
 
 // An upset may be stuck after `read` only if it already was, or if the same cell had the same wrong
@@ -122,8 +136,10 @@ spec fn may_be_stuck(
 
 // The tracker can take a read with this number, under this write and its pattern.
 pub spec fn Tracker.is_ready_for(self, pattern: Pattern, read: Read, number: Int) -> Bool {
-  @has_open(number) and every upset in @upsets {
+  @open_from <= number and every upset in @upsets {
     (upset.write < read.write or (upset.write == read.write and upset.test == read.test))
+      and (upset.write != read.write
+        or (@write == read.write and was_written(pattern, upset.bit) != upset.value))
       and (@write != read.write
         or upset.due < number
         or upset.due == upset.due_under(pattern, number))
@@ -154,11 +170,13 @@ pub fn Tracker.observe(edit self, found: Differences, pattern: Pattern, read: Re
     now = @upsets[i]
     now.is_stuck == (was.is_stuck or (shows and was.write != read.write))
       and now.sightings == was.sightings + Int(shows and was.test == read.test)
-      and now == Upset { ..was, is_stuck: now.is_stuck, sightings: now.sightings, due: now.due }
+      and now.write == (if shows and was.test == read.test { read.write } else { was.write })
+      and now.is_same_event(was)
   }
 
   // A flip that persists counts once: it stays its bit's latest upset, even through a run that
-  // hides it or a pattern that has its value. It ends if the cell changes, or another test sees it.
+  // hides it or a pattern that has its value. It ends if the cell changes, or another test sees it,
+  // but goes on if it's seen again under the same write.
   claim every i, was in old @upsets {
     lasts_until(@upsets, i, read.number + 1)
       == if is_marked(found.marks, was.bit) {
@@ -188,12 +206,7 @@ pub fn Tracker.observe(edit self, found: Differences, pattern: Pattern, read: Re
   spec expected = @upsets
   wrong = wrong_bits(found.marks)
   spec all = wrong
-  spec open = @open
   @see_all(wrong, pattern, read, is_after_write)
-  prove every i in expected.size..@upsets.size {
-    @open[open.size + i - expected.size] == i and @open.has(i)
-  }
-
   proof sums_up(old @upsets, expected, @upsets, found, all, pattern, read)
 }
 
@@ -205,10 +218,9 @@ fn Tracker.see_all(
   read: Read,
   is_after_write: Bool,
 ) {
-  proved require is_rising(wrong), can_see(@upsets, pattern, read)
+  proved require is_rising(wrong), can_see(@upsets, pattern, read), @open_from <= read.number
   claim @sightings() == old @sightings() + old wrong.size
   claim have_seen(@upsets, old @upsets, old wrong, pattern, read)
-  claim @open == old @open + range_list(old @upsets.size, @upsets.size)
 
   spec var seen = wrong[..0]
   if not is_after_write and not @upsets.is_empty() {
@@ -239,7 +251,7 @@ fn Tracker.see_persisting(
   pattern: ProofOnly<Pattern>,
   read: Read,
 ) -> ProofOnly<List<Bit>> {
-  proved require is_rising(wrong), can_see(@upsets, pattern, read)
+  proved require is_rising(wrong), can_see(@upsets, pattern, read), @open_from <= read.number
   claim @sightings() + wrong.size == old @sightings() + old wrong.size
   claim @upsets.size == old @upsets.size and have_seen(@upsets, old @upsets, result, pattern, read)
   claim is_split(old wrong, result, wrong)
@@ -272,8 +284,8 @@ fn Tracker.see_persisting(
 
 // Works out which upsets the new pattern would show.
 fn Tracker.rewrite(edit self, pattern: Pattern, read: Read) {
-  proved require @has_open(read.number)
-  claim @has_open(read.number) and @write == read.write and @sightings() == old @sightings()
+  proved require @open_from <= read.number
+  claim @open_from == read.number and @write == read.write and @sightings() == old @sightings()
   claim @upsets == (old @upsets).map(upset => upset.rewritten(pattern, read))
 
   @write = read.write
@@ -290,8 +302,8 @@ fn Tracker.rewrite(edit self, pattern: Pattern, read: Read) {
 
 // A read says nothing about a bit that's inside a run.
 fn Tracker.excuse_hidden(edit self, runs: [Chain], read: Read) {
-  proved require @has_open(read.number), are_apart(runs, [])
-  claim @has_open(read.number) and @sightings() == old @sightings()
+  proved require @open_from <= read.number, are_apart(runs, [])
+  claim @open_from == read.number and @sightings() == old @sightings()
   claim @upsets == (old @upsets).map(upset => upset.excused(runs, read))
 
   @forget_ended(read)
@@ -315,6 +327,8 @@ inline fn hides(runs: [Chain], bit: Bit) -> Bool {
 }
 
 fn Tracker.forget_ended(edit self, read: Read) {
+  proved require @open_from <= read.number
+  claim @open_from == read.number
   claim @open == (old @open).filter(at => at < @upsets.size and @upsets[at].due >= read.number)
 
   var kept: Size = 0
@@ -329,23 +343,31 @@ fn Tracker.forget_ended(edit self, read: Read) {
   }
 
   @open.truncate(kept)
+  @open_from = read.number
 }
 
 // Counts a sighting of a bit that has the wrong `value`. It returns the bit's entry in the index as
 // it was before, for the proof.
 inline fn Tracker.see(edit self, bit: Bit, value: Bool, read: Read) -> ProofOnly<u32> {
+  proved require every upset in @upsets {
+    upset.bit != bit
+      or upset.write < read.write
+      or (upset.write == read.write and upset.test == read.test and upset.value == value)
+  }
+
   claim @sightings() == old @sightings() + 1
   claim is_sighting(@upsets, old @upsets, bit, value, result, read)
-  claim @open == old @open + range_list(old @upsets.size, @upsets.size)
 
   slot = @index.slot_of(bit, @upsets)
   entry = @index.slots[slot]
   var is_stuck = false
   if entry != 0 {
     edit upset = @upsets[entry - 1]
-    if upset.due == read.number and upset.value == value {
+    if (upset.due == read.number or upset.write == read.write) and upset.value == value {
       upset.is_stuck |= upset.write != read.write
       if upset.test == read.test {
+        if upset.due < @open_from { @open.push(entry - 1) }
+        upset.write = read.write
         upset.sightings += 1
         upset.due = read.number + 1
         return proof_only(entry)
@@ -377,6 +399,7 @@ pub fn Tracker.clear(edit self) {
   @index.clear(@upsets.size)
   @upsets.clear()
   @open.clear()
+  @open_from = 0
   @write = none
 }
 

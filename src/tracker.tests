@@ -41,9 +41,16 @@ test "a flip that persists counts once" {
   expect follow("w1 0 0 w1 1") == "flip to 0 x2"
 }
 
-test "a flip that comes back after the bit was right is another flip" {
-  expect follow("w0 1 0 1") == "flip to 1 x1, flip to 1 x1"
+test "a right read between two wrong ones under one write is passed over" {
+  expect follow("w0 1 0 1") == "flip to 1 x2"
+  expect follow("w0 1 w0 1 0 1") == "stuck at 1 x3"
+  expect follow("w0 1 0 fault 1 fault w0 1") == "stuck at 1 x3"
+  expect follow("w0 1 test w0 1 0 1 w0 1") == "stuck at 1 x1, still stuck at 1 x3"
+}
+
+test "a flip that comes back after any other right read is another flip" {
   expect follow("w0 1 w0 0 1") == "flip to 1 x1, flip to 1 x1"
+  expect follow("w0 1 0 w0 1") == "flip to 1 x1, flip to 1 x1"
 }
 
 test "a bit that survives a rewrite was stuck from its first sighting" {
@@ -78,7 +85,7 @@ test "a stuck bit shows in each test that saw it" {
 test "a stuck bit is new only to the first test that saw it, unless it recovers" {
   expect follow("w0 1 test w0 fault test w0 1 test w0 1")
     == "stuck at 1 x1, still stuck at 1 x1, still stuck at 1 x1"
-  expect follow("w0 1 test w0 1 0 1 w0 1") == "stuck at 1 x1, still stuck at 1 x1, stuck at 1 x2"
+  expect follow("w0 1 test w0 1 0 w0 1 w0 1") == "stuck at 1 x1, still stuck at 1 x1, stuck at 1 x2"
   expect follow("w0 fault test w0 1 w0 1") == "stuck at 1 x2"
 }
 

@@ -1,12 +1,6 @@
 // How each stage of `Tracker.observe` changes the upsets, and why together they meet its claims.
 part of tracker
 
-spec fn Tracker.has_open(self, read_number: Int) -> Bool {
-  every i, upset in @upsets {
-    if upset.due >= read_number { @open.has(i) }
-  }
-}
-
 spec fn Upset.due_under(self, pattern: Pattern, read_number: Int) -> Int {
   if was_written(pattern, @bit) == @value { not_due } else { read_number }
 }
@@ -40,22 +34,25 @@ spec fn are_expected(
   }
 }
 
+spec fn Upset.is_awaited(self, read: Read) -> Bool { @due == read.number or @write == read.write }
+
 spec fn can_see(upsets: [Upset], pattern: Pattern, read: Read) -> Bool {
   read.number < not_due and every upset in upsets {
-    (upset.write != read.write or upset.test == read.test)
-      and (upset.due != read.number or upset.value != was_written(pattern, upset.bit))
+    (upset.write < read.write or (upset.write == read.write and upset.test == read.test))
+      and (not upset.is_awaited(read) or upset.value != was_written(pattern, upset.bit))
   }
 }
 
 spec fn Upset.is_seen_again(self, was: Upset, read: Read) -> Bool {
   @is_stuck == (was.is_stuck or was.write != read.write)
     and @sightings == was.sightings + Int(was.test == read.test)
-    and @due == was.due + Int(was.test == read.test)
-    and self == Upset { ..was, is_stuck: @is_stuck, sightings: @sightings, due: @due }
+    and @due == (if was.test == read.test { read.number + 1 } else { was.due })
+    and @write == (if was.test == read.test { read.write } else { was.write })
+    and @is_same_event(was)
 }
 
 spec fn is_due(upsets: [Upset], i: Int, read: Read) -> Bool {
-  lasts_until(upsets, i, read.number) and upsets[i].due == read.number
+  lasts_until(upsets, i, 0) and upsets[i].is_awaited(read)
 }
 
 // One sighting, of a bit whose latest upset was just before position `entry`, if that isn't 0.
@@ -69,7 +66,7 @@ spec fn is_sighting(
 ) -> Bool {
   if not (0 <= entry <= earlier.size) { return false }
   continues =
-    entry > 0 and earlier[entry - 1].due == read.number and earlier[entry - 1].value == value
+    entry > 0 and earlier[entry - 1].is_awaited(read) and earlier[entry - 1].value == value
   upsets.size == earlier.size + Int(not (continues and earlier[entry - 1].test == read.test))
     and (entry == 0 or earlier[entry - 1].bit == bit)
     and (every i in entry..earlier.size { earlier[i].bit != bit })
@@ -172,7 +169,8 @@ proof fn sums_up(
   pattern: Pattern,
   read: Read,
 ) {
-  require read.number < not_due, are_apart(found.runs, found.marks)
+  require can_see(expected, pattern, read), are_under_separate_writes(earlier)
+  require are_apart(found.runs, found.marks)
   require are_expected(expected, earlier, found.runs, pattern, read),
     have_seen(upsets, expected, wrong, pattern, read)
   require every bit: Bit { wrong.has(bit) == is_marked(found.marks, bit) }
