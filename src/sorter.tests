@@ -55,3 +55,10 @@ test "a run that's repeated after a rewrite is another fault, and not stuck bits
   expect event_counts(findings) == [0, 0, 0, 2]
   expect findings.count(:readout) == Count { events: 2, bits: 50, differing: 50 }
 }
+
+test "runs that won't be listed are counted, and not kept" {
+  runs: List<(Int, u8)> = List.filled_by(32, i => (i / 4 * 8 + i % 4, u8(1)))
+  findings = sort_zeros([[runs, runs]])
+  expect findings.count(:readout) == Count { events: 16, bits: 64, differing: 64 }
+  expect findings.reads.all(read => read.runs.is_empty())
+}
