@@ -144,12 +144,18 @@ locked port Dealer = Pieces { next }
 
 // Compares every dump with what was written. `targets` has each test's. The result is the same for
 // any `piece_size`.
-pub fn Campaign.compare(self, rule: RunRule, targets: [Target], piece_size: Size) -> Sorter {
+pub fn Campaign.compare(
+  self,
+  rule: RunRule,
+  targets: [Target],
+  piece_size: Size,
+  lists_events: Bool,
+) -> Sorter {
   require piece_size > 0
 
   workers = List.filled(min(cores.count(), @memory_size.ceil_div(piece_size)), rule)
   surveys = with Dealer = Pieces { memory_size: @memory_size, rule, piece_size } {
-    cores.map(workers, each => @follow_pieces(each, targets))
+    cores.map(workers, each => @follow_pieces(each, targets, lists_events))
   }
 
   for fill in @fills {
@@ -183,7 +189,12 @@ spec fn Campaign.has_kept(self, fill: Size?, pattern: Pattern) -> Bool {
 }
 
 // One core's work, which goes on until no piece is left.
-fn Campaign.follow_pieces(self, rule: RunRule, targets: [Target]) -> List<Haul> {
+fn Campaign.follow_pieces(
+  self,
+  rule: RunRule,
+  targets: [Target],
+  lists_events: Bool,
+) -> List<Haul> {
   claim never uses files except [files.read]
   claim if succeeds { sorter.missing_from(result) == 0 }
 
@@ -199,7 +210,8 @@ fn Campaign.follow_pieces(self, rule: RunRule, targets: [Target]) -> List<Haul> 
       and step.read == read
   }
 
-  var survey = Survey(@steps.size), buffer = List.filled(min(@memory_size, max_read), u8(0))
+  var survey = Survey(@steps.size, lists_events)
+  var buffer = List.filled(min(@memory_size, max_read), u8(0))
 
   // The latest short pattern, and the piece's part of the latest file, which is often used again.
   var short = Pattern.repeating([0]), short_fill: Size? = none, excerpt = Pattern.repeating([0])

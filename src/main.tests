@@ -496,6 +496,11 @@ fn expect_lines(command_line: Str, lines: [Text]) {
   result = run_command(command_line)
   expect result.exit_code == 0
   expect result.stdout.lines().map(line => line.words().list().join(" ")) == lines
+
+  // Events that aren't listed have to be counted just the same.
+  counted =
+    result.stdout.lines().filter(line => not line.contains(" in r") and not line.contains(" at "))
+  expect run_command("{command_line} --counts").stdout.lines() == counted
 }
 
 test "the whole report agrees with a plain model, with targets and fluence lines and without" (

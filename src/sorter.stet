@@ -39,16 +39,18 @@ pub spec fn missing_from(hauls: [Haul]) -> Int {
 }
 
 // Follows pieces of the memory, one after another, each through all of a plan's reads in order.
-pub type Survey { pub readonly tracker: Tracker, hauls: List<Haul> }
+pub type Survey { pub readonly tracker: Tracker, hauls: List<Haul>, lists_events: Bool }
   // Each differing bit is in a haul, or else is still being followed.
   claim missing_from(@hauls) == @tracker.sightings()
+  // A run outlasts its piece only to be listed, since a bad readout can make millions in each dump.
+  claim @lists_events or every haul in @hauls { haul.runs.is_empty() }
 
 pub spec fn Survey.is_between_pieces(self) -> Bool { @tracker.is_clear() }
 
-pub fn Survey.new(reads: Size) -> Survey {
+pub fn Survey.new(reads: Size, lists_events: Bool) -> Survey {
   claim result.is_between_pieces()
 
-  Survey { tracker: Tracker(), hauls: List.filled(reads, Haul {}) }
+  Survey { tracker: Tracker(), hauls: List.filled(reads, Haul {}), lists_events }
 }
 
 pub fn Survey.add(edit self, found: Differences, pattern: Pattern, read: Read) {

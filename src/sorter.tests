@@ -7,7 +7,7 @@ const interleaved = "size 64\nrow a5..a2\ncolumn b2..b0 a1 a0"
 // Sorts one test that writes zeros. Each of its writes has a list of reads, and each read lists the
 // bytes that aren't zero.
 fn sort_zeros(writes: List<List<List<(Int, u8)>>>) -> Findings {
-  var survey = Survey(writes.sum(reads => reads.size)), number: u32 = 0
+  var survey = Survey(writes.sum(reads => reads.size), lists_events: false), number: u32 = 0
   for write, reads in writes {
     for bytes in reads {
       var reading = Reading(RunRule { min_bytes: 4, max_gap: 0 })
