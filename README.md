@@ -178,6 +178,7 @@ On four cores with AVX-512, and with the files in the page cache:
 | The same with every event listed to a file, which takes 217 MB | 0.5 s | 16 MB |
 | The same six times over, through hard links with new names, all listed | 3.3 s | 65 MB |
 | One dump of 1 GiB that's all garbage | 0.08 s | 4 MB |
+| 32 dumps of 256 MiB with a stuck address line, so 134 million runs, and `--counts` or `--csv` | 2 s | 30 MB |
 
 [bench/campaign.py](bench/campaign.py) writes that campaign, or with `FOLDER 256 50000 6` the one
 that's six times over. Just reading the 32 dumps takes 0.3 s. It has a fluence before each read,
@@ -189,6 +190,10 @@ Each core follows 252 KiB of addresses at a time through all the dumps, so dumps
 patterns are streamed. Each flip takes 60 to 80 bytes while its piece is being followed. After that it
 takes about 3, and 12 more while its read is being sorted. So a memory that's only a piece or two gains
 nothing from streaming: 5 million flips in one of 128 KiB take 314 MB.
+
+Each run takes 32 bytes while its piece is being followed, so a core holds one piece's runs from all the
+reads. With `--counts` or `--csv` they're then counted and dropped. A run that's to be listed takes about
+40 bytes until the end, so listing those 134 million takes 5.5 GB.
 
 The pieces overlap by `--run` times one more than `--gap`, so if that comes to megabytes, the program
 takes more time and memory, and may hold a pattern whole. If those options keep garbage from being a
@@ -219,6 +224,7 @@ changes while it's being read.
 - **No differing bit is lost or counted twice on its way to a category.** A read's flips add up to the
   bits of its singles and clusters (`events.sort`). Over the whole plan, the four categories add up to
   the bits that the comparisons found (`Sorter.finish`).
+- **A run is added to what's kept from piece to piece only if events are listed** (`Survey`).
 
 The three rules for cross-sections are each proved only in part:
 - **No event is counted under beam twice.** It's proved that a stuck bit is new only to the test that
@@ -230,10 +236,10 @@ The three rules for cross-sections are each proved only in part:
   the step that picks a target's flips is proved to pick none outside it (`Cells.find_hits`). It's also
   proved that a target of the whole memory leaves no flip out of `bits` (`events.sort`).
 - **The exposure counts just the target's bytes that some later read shows outside a run.** It's proved
-  that those bytes are counted rightly, and are never more than the target has, if each read's runs are
-  in order and don't overlap (`shown.bytes_from_each`). That they are, and working out the exposure
-  from those counts, are only tested. The fluence and the exposure are each printed to three digits,
-  so rounding can make the exposure look a little more than the fluence times the target's bits.
+  that in each piece those bytes are counted rightly, and are never more than the target has there
+  (`shown.bytes_in_target`). Picking a write's reads for that, adding up the pieces, and working out the
+  exposure from the sums, are only tested. The fluence and the exposure are each printed to three
+  digits, so rounding can make the exposure look a little more than the fluence times the target's bits.
 
 **Checked on every run:** that the four categories add up in each test by itself, that each
 cross-section lies between its limits, that every dump and pattern file has the map's size, and that its
@@ -243,7 +249,8 @@ size and modification time haven't changed by the end.
 - Reading the plan's text: its lines and line ends, and its tests, patterns, fluences and targets.
 - That the map gives each bit its cell, and that bad maps, plans and dumps are refused with the right
   message.
-- Where a run begins and ends, and that cutting the memory into pieces doesn't change that.
+- Where a run begins and ends, and that cutting the memory into pieces changes neither that nor their
+  count.
 - That the cores between them compare every piece of every dump, and pass on what they find.
 - That each read's results and each target reach the right test, and each fluence line the right reads.
 - Which flips form a cluster, and so how many singles and clusters there are.

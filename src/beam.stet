@@ -2,7 +2,6 @@
 import ./events { Events }
 import ./plan { Test, Write }
 import ./poisson
-import ./shown
 import ./sorter { Findings }
 import ./target { Target }
 
@@ -67,7 +66,7 @@ spec fn count_in_writes(writes: [Write], reads: [Events], kind: Kind) -> Int {
 }
 
 // Returns none if the test has no fluence line.
-pub fn measure(test: Test, findings: Findings, memory_size: Size) -> Beam? {
+pub fn measure(test: Test, findings: Findings) -> Beam? {
   claim (result is none) == every write in test.writes { write.shots.is_empty() }
 
   // The counts are those of just the reads that were under beam, each taken once.
@@ -99,7 +98,7 @@ pub fn measure(test: Test, findings: Findings, memory_size: Size) -> Beam? {
       }
     }
 
-    beam.add_write(write, findings.reads[at..at + write.dumps.size], test.aimed_at(memory_size))
+    beam.add_write(write, findings.reads[at..at + write.dumps.size])
     at += write.dumps.size
   }
 
@@ -107,7 +106,7 @@ pub fn measure(test: Test, findings: Findings, memory_size: Size) -> Beam? {
 }
 
 // `reads` has what was found in each of the write's dumps.
-fn Beam.add_write(edit self, write: Write, reads: [Events], target: Target) {
+fn Beam.add_write(edit self, write: Write, reads: [Events]) {
   claim every kind: Kind {
     count_of(self, kind) == count_of(old self, kind) + count_in_write(write, reads, kind)
   }
@@ -119,16 +118,14 @@ fn Beam.add_write(edit self, write: Write, reads: [Events], target: Target) {
   }
 
   first = write.shots.map(shot => shot.reads_before).min() else return
-  under_beam = reads[first..]
-  shown_bytes = shown.bytes_from_each(under_beam, target)
   for shot in write.shots {
     @fluence += shot.fluence
     if shot.reads_before < reads.size {
-      @exposure += shot.fluence * F64(8 * shown_bytes[shot.reads_before - first])
+      @exposure += shot.fluence * F64(8 * reads[shot.reads_before].shown_bytes)
     }
   }
 
-  for read in under_beam { @add_read(read) }
+  for read in reads[first..] { @add_read(read) }
 }
 
 fn Beam.add_read(edit self, read: Events) {

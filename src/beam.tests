@@ -1,10 +1,20 @@
 import ./events { Hits }
 import ./runs { Chain }
+import ./shown { View }
 
 // Measures a test of a memory of 10 bytes, whose plan has these lines after its first write.
-fn measured(lines: Str, reads: List<Events>) -> Beam {
-  measure(plan.parse("test t\nwrite 00\n{lines}", 10)[0], Findings { reads }, 10)
-    else panic("it has fluence")
+fn measured(lines: Str, take reads: List<Events>) -> Beam {
+  planned = plan.parse("test t\nwrite 00\n{lines}", 10)[0]
+  aims = planned.aims(10)
+  var views = List<View>()
+  for w, write in planned.writes {
+    for _ in write.dumps {
+      views.push(View { write: u32(w), aim: aims[views.size], runs: reads[views.size].runs })
+    }
+  }
+
+  for i, bytes in shown.bytes_from_each(views, 0, 10) { reads[i].shown_bytes = bytes }
+  measure(planned, Findings { reads }) else panic("it has fluence")
 }
 
 fn singles(count: Int) -> Events { Events { hits: Hits { singles: count, bits: count } } }
@@ -14,11 +24,8 @@ fn hiding(first: Int, last: Int) -> Events {
 }
 
 test "a test with no fluence line has no beam" {
-  expect measure(
-    plan.parse("test t\nwrite 00\nread a", 10)[0],
-    Findings { reads: [singles(1)] },
-    10,
-  ) is none
+  expect measure(plan.parse("test t\nwrite 00\nread a", 10)[0], Findings { reads: [singles(1)] })
+    is none
 }
 
 test "a read is under beam from its write's first fluence until the next write" {

@@ -8,6 +8,7 @@ import ./pieces { Comparison, Differences, Piece, flipped_in, max_read }
 import ./plan { PlannedRead, Source, Test, reads_after, reads_into, reads_of, writes_in }
 import ./runs { RunRule }
 import ./scan { max_window, ones_in }
+import ./shown { View }
 import ./sorter { Sorter, Survey }
 import ./target { Target }
 import ./tracker { Read }
@@ -142,12 +143,12 @@ fn Pieces.next(edit self) -> Piece? {
 
 locked port Dealer = Pieces { next }
 
-// Compares every dump with what was written. `targets` has each test's. The result is the same for
-// any `piece_size`.
+// Compares every dump with what was written. `aims` has each read's target, if it's under beam. The
+// result is the same for any `piece_size`.
 pub fn Campaign.compare(
   self,
   rule: RunRule,
-  targets: [Target],
+  aims: [Target?],
   piece_size: Size,
   lists_events: Bool,
 ) -> Sorter {
@@ -155,7 +156,7 @@ pub fn Campaign.compare(
 
   workers = List.filled(min(cores.count(), @memory_size.ceil_div(piece_size)), rule)
   surveys = with Dealer = Pieces { memory_size: @memory_size, rule, piece_size } {
-    cores.map(workers, each => @follow_pieces(each, targets, lists_events))
+    cores.map(workers, each => @follow_pieces(each, aims, lists_events))
   }
 
   for fill in @fills {
@@ -189,12 +190,7 @@ spec fn Campaign.has_kept(self, fill: Size?, pattern: Pattern) -> Bool {
 }
 
 // One core's work, which goes on until no piece is left.
-fn Campaign.follow_pieces(
-  self,
-  rule: RunRule,
-  targets: [Target],
-  lists_events: Bool,
-) -> List<Haul> {
+fn Campaign.follow_pieces(self, rule: RunRule, aims: [Target?], lists_events: Bool) -> List<Haul> {
   claim never uses files except [files.read]
   claim if succeeds { sorter.missing_from(result) == 0 }
 
@@ -210,7 +206,8 @@ fn Campaign.follow_pieces(
       and step.read == read
   }
 
-  var survey = Survey(@steps.size, lists_events)
+  views = @steps.map(step => View { write: step.read.write, aim: aims[step.read.number] })
+  var survey = Survey(views, lists_events)
   var buffer = List.filled(min(@memory_size, max_read), u8(0))
 
   // The latest short pattern, and the piece's part of the latest file, which is often used again.
@@ -265,7 +262,7 @@ fn Campaign.follow_pieces(
       spec latest = pattern
     }
 
-    survey.end_piece(targets)
+    survey.end_piece(piece)
   }
 
   survey.finish()

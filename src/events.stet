@@ -12,16 +12,20 @@ import ./target { Target }
 pub data Haul {
   // Counted from the comparisons, before anything was sorted.
   differing_bits: Int = 0,
+  // A run counts in the piece where it begins, and each of its bits in its own.
+  run_count: Int = 0,
+  run_bits: Int = 0,
+  // The parts of those runs, if they're to be listed.
   runs: List<Chain> = [],
+  // As in Events.
+  shown_bytes: Int = 0,
   flips: Packed = Packed(),
   stuck: Packed = Packed(),
   // How many of the stuck bits are in the test's target, and weren't seen by an earlier test.
   newly_stuck: Int = 0,
 }
 
-pub spec fn Haul.run_bits(self) -> Int { @runs.sum(run => run.bits) }
-
-pub spec fn Haul.total(self) -> Int { @run_bits() + @flips.sightings() + @stuck.sightings() }
+pub spec fn Haul.total(self) -> Int { @run_bits + @flips.sightings() + @stuck.sightings() }
 
 pub type Category = single | cluster | stuck | readout
 
@@ -34,7 +38,12 @@ pub data Tally { count: Count = Count {}, listed: Packed = Packed() }
 
 pub data Events {
   differing_bits: Int = 0,
+  readout: Count = Count {},
+  // It's empty if the events were only counted.
   runs: List<Chain> = [],
+  // If the read is under beam, the target's bytes that it, or a later read under the same write,
+  // shows outside a run.
+  shown_bytes: Int = 0,
   singles: Tally = Tally {},
   clusters: Tally = Tally {},
   stuck: Tally = Tally {},
@@ -59,7 +68,7 @@ pub spec fn Events.differing(self, category: Category) -> Int {
     :single => @singles.count.differing
     :cluster => @clusters.count.differing
     :stuck => @stuck.count.differing
-    :readout => @runs.sum(run => run.bits)
+    :readout => @readout.differing
   }
 }
 
@@ -74,10 +83,7 @@ pub fn Events.count(self, category: Category) -> Count {
     :single => @singles.count
     :cluster => @clusters.count
     :stuck => @stuck.count
-    :readout => {
-      bits = @runs.sum(run => run.bits)
-      Count { events: @runs.size, bits, differing: bits }
-    }
+    :readout => @readout
   }
 }
 
@@ -93,9 +99,10 @@ pub fn sort(
   claim result.differing(:single) + result.differing(:cluster)
     == (old hauls).sum(haul => haul.flips.sightings())
   claim result.differing(:stuck) == (old hauls).sum(haul => haul.stuck.sightings())
-  claim result.differing(:readout) == (old hauls).sum(haul => haul.run_bits())
+  claim result.differing(:readout) == (old hauls).sum(haul => haul.run_bits)
   claim result.total() == (old hauls).sum(haul => haul.total())
   claim result.differing_bits == (old hauls).sum(haul => haul.differing_bits)
+  claim result.shown_bytes == (old hauls).sum(haul => haul.shown_bytes)
 
   // Each upset is one bit, however many reads it lasted.
   claim result.singles.count.bits + result.clusters.count.bits
@@ -108,13 +115,18 @@ pub fn sort(
     result.hits.bits == (old hauls).sum(haul => haul.flips.size)
   }
 
-  proof runs_add_up(hauls)
-
   // Without this, the proof of the total takes a long search.
   proof totals_add_up(hauls)
+  run_bits = hauls.sum(haul => haul.run_bits)
   var events = Events {
     differing_bits: hauls.sum(haul => haul.differing_bits),
+    readout: Count {
+      events: hauls.sum(haul => haul.run_count),
+      bits: run_bits,
+      differing: run_bits,
+    },
     runs: pieces.join_runs(hauls.flat_map(haul => haul.runs)),
+    shown_bytes: hauls.sum(haul => haul.shown_bytes),
   }
 
   newly_stuck = hauls.sum(haul => haul.newly_stuck)
@@ -144,13 +156,9 @@ pub fn sort(
   events
 }
 
-proof fn runs_add_up(hauls: [Haul]) {
-  claim hauls.flat_map(haul => haul.runs).sum(run => run.bits) == hauls.sum(haul => haul.run_bits())
-}
-
 proof fn totals_add_up(hauls: [Haul]) {
   claim hauls.sum(haul => haul.total())
-    == hauls.sum(haul => haul.run_bits())
+    == hauls.sum(haul => haul.run_bits)
       + hauls.sum(haul => haul.flips.sightings())
       + hauls.sum(haul => haul.stuck.sightings())
 }

@@ -37,13 +37,13 @@ fn run(options: Options, piece_size: Size?, max_open: Int) -> u8 {
   findings = Campaign.open(folder, tests, layout.size, max_open)
     .compare(
       rule,
-      targets,
+      tests.flat_map(test => test.aims(layout.size)),
       piece_size else pieces.best_size(rule, layout.size, cores.count()),
       lists_events,
     )
     .finish(layout, targets, options.reach, lists_events)
   (if options.csv {
-    report.print_csv(tests, findings, layout)
+    report.print_csv(tests, findings)
   } else {
     report.print(tests, findings, layout, options.reach, lists_events)
   }) catch e {

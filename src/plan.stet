@@ -20,6 +20,18 @@ pub fn Test.dumps(self) -> List<Text> { @writes.flat_map(write => write.dumps) }
 
 pub fn Test.aimed_at(self, memory_size: Size) -> Target { @target else Target.whole(memory_size) }
 
+// For each of the test's reads, its target if the read has had fluence since its write.
+pub fn Test.aims(self, memory_size: Size) -> List<Target?> {
+  var aims = List<Target?>()
+  for write in @writes {
+    before_beam = write.shots.first()?.reads_before else write.dumps.size
+    aims.grow_by(before_beam, none)
+    aims.grow_by(write.dumps.size - before_beam, @aimed_at(memory_size))
+  }
+
+  aims
+}
+
 // A read, its test, and the latest write before it. Both count from 0 through the whole plan.
 pub spec data PlannedRead { test: Int, write: Int, source: Source, dump: Text }
 

@@ -29,7 +29,6 @@ pub fn print(tests: [Test], findings: [Findings], layout: Layout, reach: Size, l
   sections = word_beams(
     tests,
     findings,
-    layout,
     (test, measured) => beam_report.section(test, measured, reach, layout.size),
   )
   var parts = List<Part>()
@@ -46,15 +45,10 @@ pub fn print(tests: [Test], findings: [Findings], layout: Layout, reach: Size, l
 }
 
 // Prints just the cross-sections, for a spreadsheet.
-pub fn print_csv(tests: [Test], findings: [Findings], layout: Layout) {
+pub fn print_csv(tests: [Test], findings: [Findings]) {
   require tests.size == findings.size
 
-  rows = word_beams(
-    tests,
-    findings,
-    layout,
-    (test, measured) => beam_report.csv_rows(test.name, measured),
-  )
+  rows = word_beams(tests, findings, (test, measured) => beam_report.csv_rows(test.name, measured))
   io.with_stdout(add => {
     add(beam_report.csv_header)
     for text in rows { add(text) }
@@ -65,14 +59,11 @@ pub fn print_csv(tests: [Test], findings: [Findings], layout: Layout) {
 inline fn word_beams(
   tests: [Test],
   findings: [Findings],
-  layout: Layout,
   words: concurrent fn(Test, Beam) -> Text,
 ) -> List<Text> {
   var texts = List.filled(tests.size, Text())
   texts.parallel_each((i, edit text) => {
-    if beam.measure(tests[i], findings[i], layout.size) is some(measured) {
-      text = words(tests[i], measured)
-    }
+    if beam.measure(tests[i], findings[i]) is some(measured) { text = words(tests[i], measured) }
   })
 
   texts

@@ -1,10 +1,18 @@
 // Works out how much of a target some reads show between them, outside their runs.
 part proofs/shown
 
-import parallel
-import ./events { Events }
 import ./runs { Chain, are_apart, is_in_run }
 import ./target { Target }
+
+// One read of a piece of the memory.
+pub data View {
+  // The latest write before it.
+  write: u32,
+  // Its test's target, if it has had fluence since that write.
+  aim: Target?,
+  // These hide their cells.
+  runs: List<Chain> = [],
+}
 
 // The addresses from `start` up to `end`, and the position of the last read that shows them, or -1
 // if none does. A list of these covers a piece of the memory, in order.
@@ -12,16 +20,13 @@ data Stretch { start: Size, end: Size, last: Int }
 
 data Piece { start: Size, end: Size } where start < end
 
-// However many runs a piece of this size has, its stretches fit in a core's cache.
-const usual_size = 256 * 1024
-
-spec fn are_in_order(reads: [Events]) -> Bool {
+pub spec fn are_in_order(reads: [View]) -> Bool {
   every read in reads { are_apart(read.runs, []) }
 }
 
 // Counts the addresses from `start` up to `end` that some read from `first` on has outside its
 // runs.
-spec fn count_shown(reads: [Events], first: Int, start: Int, end: Int) -> Int {
+spec fn count_shown(reads: [View], first: Int, start: Int, end: Int) -> Int {
   decreases end - start
 
   if end <= start { return 0 }
@@ -29,48 +34,39 @@ spec fn count_shown(reads: [Events], first: Int, start: Int, end: Int) -> Int {
   count_shown(reads, first, start, end - 1) + Int(is_shown)
 }
 
-// For each of the reads, counts the target's bytes that it or a later one shows outside a run. The
-// result is the same for any `piece_size`.
-pub fn bytes_from_each(
-  reads: [Events],
-  target: Target,
-  piece_size: Size = usual_size,
-) -> List<Int> {
-  require piece_size > 0
-  claim result.size == reads.size
-  claim if are_in_order(reads) {
-    every i, count in result {
-      count == count_shown(reads, i, target.first, target.last + 1)
+// For each read that's under beam, counts the target's bytes from `start` up to `end` that it, or a
+// later read under the same write, shows outside a run. The other reads get 0.
+pub fn bytes_from_each(reads: [View], start: Size, end: Size) -> List<Int> {
+  proved require are_in_order(reads)
+
+  var counts = List<Int>()
+  for alike in reads.chunks_by(read => (read.write, read.aim)) {
+    if alike[0].aim is some(target) {
+      counts.append(bytes_in_target(alike, target, Piece { start, end }))
+    } else {
+      counts.grow_by(alike.size, 0)
     }
   }
 
-  // So no fluence is multiplied by more than the target's bits.
-  claim if are_in_order(reads) {
-    every count in result { count <= target.last - target.first + 1 }
-  }
-
-  if reads.is_empty() { return [] }
-  end = target.last + 1
-  by_piece = parallel.filled_by(target.bytes().ceil_div(piece_size), n => {
-    start = target.first + n * piece_size
-    bytes_in_piece(reads, Piece { start, end: min(start + piece_size, end) })
-  })
-
-  var totals = List.filled(reads.size, 0)
-  for n, counts in by_piece {
-    spec start = min(target.first + n * piece_size, end)
-
-    invariant if are_in_order(reads) {
-      every i, total in totals { total == count_shown(reads, i, target.first, start) }
-    }
-
-    for i, count in counts { totals[i] += count }
-  }
-
-  totals
+  counts
 }
 
-fn bytes_in_piece(reads: [Events], piece: Piece) -> List<Int> {
+fn bytes_in_target(reads: [View], target: Target, piece: Piece) -> List<Int> {
+  proved require are_in_order(reads)
+  claim result.size == reads.size and every i, count in result {
+    count == count_shown(reads, i, max(piece.start, target.first), min(piece.end, target.last + 1))
+  }
+
+  // So no fluence is multiplied by more than the target's bits in this piece.
+  claim every count in result {
+    count <= max(min(piece.end, target.last + 1) - max(piece.start, target.first), 0)
+  }
+
+  (start, end) = (max(piece.start, target.first), min(piece.end, target.last + 1))
+  if start < end { bytes_in_piece(reads, Piece { start, end }) } else { List.filled(reads.size, 0) }
+}
+
+fn bytes_in_piece(reads: [View], piece: Piece) -> List<Int> {
   claim result.size == reads.size
   claim if are_in_order(reads) {
     every i, count in result { count == count_shown(reads, i, piece.start, piece.end) }
@@ -112,7 +108,7 @@ fn bytes_in_piece(reads: [Events], piece: Piece) -> List<Int> {
 
 // Covers the reads from `first` up to `end`. Taking them one at a time would go through one read's
 // many runs again for each of a long plan's other reads, so this takes them by halves.
-fn stretches(reads: [Events], first: Size, end: Size, piece: Piece) -> List<Stretch> {
+fn stretches(reads: [View], first: Size, end: Size, piece: Piece) -> List<Stretch> {
   require first < end <= reads.size
   claim if are_in_order(reads) {
     covers(result, piece.start, piece.end)

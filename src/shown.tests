@@ -1,5 +1,5 @@
 // In a picture of a read, # is a byte in a run. Two runs may touch, as in ##%%.
-fn read_of(picture: Str) -> Events {
+fn read_of(picture: Str, target: Target) -> View {
   var found = List<Chain>(), at = 0
   for same in picture.bytes.chunks_by(byte => byte) {
     if same[0] != '.' {
@@ -9,11 +9,15 @@ fn read_of(picture: Str) -> Events {
     at += same.size
   }
 
-  Events { runs: found }
+  View { write: 0, aim: target, runs: found }
 }
 
 fn shown_in(pictures: [Text], memory_size: Size) -> List<Int> {
-  bytes_from_each(pictures.map(picture => read_of(picture)), Target.whole(memory_size))
+  bytes_from_each(
+    pictures.map(picture => read_of(picture, Target.whole(memory_size))),
+    0,
+    memory_size,
+  )
 }
 
 test "a byte is left out only if every read from there on hides it" {
@@ -23,6 +27,12 @@ test "a byte is left out only if every read from there on hides it" {
   expect shown_in(["########", "........"], 8) == [8, 8]
   expect shown_in(["####....", "....####"], 8) == [8, 4]
   expect shown_in(["######..", "##..####", ".###.##."], 8) == [6, 5, 3]
+}
+
+test "only reads that are under beam, and under the same write, count for each other" {
+  (clear, half) = (read_of("........", Target.whole(8)), read_of("####....", Target.whole(8)))
+  reads = [View { ..clear, aim: none }, half, View { ..half, write: 1 }, View { ..clear, write: 1 }]
+  expect bytes_from_each(reads, 0, 8) == [0, 4, 8, 8]
 }
 
 type Byte = shown | hidden | hidden_by_another_run
@@ -35,8 +45,15 @@ test "the counts agree with looking at each byte, in pieces of any size" (
   b: Address,
 ) {
   (first, last) = each((0, 11), (min(a, b), max(a, b)))
-  found = reads.map(bytes => read_of(bytes.map(byte => ".#%"[Int(byte)..][..1]).join("")))
-  expect bytes_from_each(found, Target { first, last }, each(1, 5, 12, usual_size))
+  found = reads.map(bytes => read_of(bytes.map(byte => ".#%"[Int(byte)..][..1]).join(""), Target {
+    first,
+    last,
+  }))
+
+  size = each(1, 5, 12, 1000)
+  by_piece =
+    List.filled_by(12.ceil_div(size), n => bytes_from_each(found, n * size, (n + 1) * size))
+  expect List.filled_by(reads.size, i => by_piece.sum(counts => counts[i]))
     == List.filled_by(reads.size, from => {
       List
         .filled_by(12, at => reads[from..].any(bytes => bytes[at] is :shown))[first..last + 1]

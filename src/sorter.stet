@@ -4,8 +4,9 @@ import ./events { Category, Count, Events, Haul }
 import ./layout { Layout }
 import ./packed { Entry }
 import ./pattern { Pattern }
-import ./pieces { Differences }
+import ./pieces { Differences, Piece }
 import ./runs
+import ./shown { View }
 import ./target { Target }
 import ./tracker { Read, Tracker, Upset }
 
@@ -39,18 +40,27 @@ pub spec fn missing_from(hauls: [Haul]) -> Int {
 }
 
 // Follows pieces of the memory, one after another, each through all of a plan's reads in order.
-pub type Survey { pub readonly tracker: Tracker, hauls: List<Haul>, lists_events: Bool }
+pub type Survey {
+  pub readonly tracker: Tracker,
+  // What each read showed of the latest piece.
+  views: List<View>,
+  hauls: List<Haul>,
+  lists_events: Bool,
+}
   // Each differing bit is in a haul, or else is still being followed.
   claim missing_from(@hauls) == @tracker.sightings()
   // A run outlasts its piece only to be listed, since a bad readout can make millions in each dump.
   claim @lists_events or every haul in @hauls { haul.runs.is_empty() }
+  claim shown.are_in_order(@views)
 
 pub spec fn Survey.is_between_pieces(self) -> Bool { @tracker.is_clear() }
 
-pub fn Survey.new(reads: Size, lists_events: Bool) -> Survey {
+// `views` has each of the plan's reads.
+pub fn Survey.new(take views: List<View>, lists_events: Bool) -> Survey {
+  proved require every view in views { view.runs.is_empty() }
   claim result.is_between_pieces()
 
-  Survey { tracker: Tracker(), hauls: List.filled(reads, Haul {}), lists_events }
+  Survey { tracker: Tracker(), hauls: List.filled(views.size, Haul {}), views, lists_events }
 }
 
 pub fn Survey.add(edit self, found: Differences, pattern: Pattern, read: Read) {
@@ -63,7 +73,18 @@ pub fn Survey.add(edit self, found: Differences, pattern: Pattern, read: Read) {
   }
 
   claim every i, haul in @hauls {
-    haul.runs == (old @hauls)[i].runs + if i == read.number { found.runs } else { [] }
+    haul.runs
+      == (old @hauls)[i].runs + if i == read.number and @lists_events { found.runs } else { [] }
+  }
+
+  claim every i, haul in @hauls {
+    haul.run_bits
+      == (old @hauls)[i].run_bits
+        + if i == read.number { found.runs.sum(run => run.bits) } else { 0 }
+  }
+
+  claim @views.size == old @views.size and every i, was in old @views {
+    @views[i] == if i == read.number { View { ..was, runs: found.runs } } else { was }
   }
 
   // The tracker is told all that was found, so it knows which bits a run hid.
@@ -72,7 +93,9 @@ pub fn Survey.add(edit self, found: Differences, pattern: Pattern, read: Read) {
 
   edit haul = @hauls[read.number]
   haul.differing_bits += found.bits()
-  haul.runs.extend(found.runs)
+  haul.run_bits += found.runs.sum(run => run.bits)
+  if @lists_events { haul.runs.extend(found.runs) }
+  @views[read.number].runs = found.runs
   @tracker.observe(found, pattern, read)
 }
 
@@ -92,19 +115,19 @@ spec fn are_handed_on(upsets: [Upset], hauls: [Haul], earlier: [Haul]) -> Bool {
   }
 }
 
-spec fn newly_stuck_in(upsets: [Upset], read: Int, targets: [Target]) -> Int {
+spec fn newly_stuck_in(upsets: [Upset], read: Int, views: [View]) -> Int {
   upsets.count(
     upset => upset.first_read == read
       and upset.is_stuck
       and not upset.is_inherited
-      and targets.get(upset.test) is some(target)
+      and views.get(read)?.aim is some(target)
       and target.first <= upset.bit / 8 <= target.last
   )
 }
 
-// Only after the last read is it known which of a piece's upsets are stuck. `targets` has each
-// test's.
-pub fn Survey.end_piece(edit self, targets: [Target]) {
+// Only after the last read is it known which of a piece's upsets are stuck, and which of its bytes
+// were shown.
+pub fn Survey.end_piece(edit self, piece: Piece) {
   // Each upset is handed on once, with all of its sightings.
   claim are_handed_on(old @tracker.upsets, @hauls, old @hauls)
   claim @is_between_pieces()
@@ -113,7 +136,7 @@ pub fn Survey.end_piece(edit self, targets: [Target]) {
   // a new one.
   claim every read, haul in @hauls {
     haul.newly_stuck
-      == (old @hauls)[read].newly_stuck + newly_stuck_in(old @tracker.upsets, read, targets)
+      == (old @hauls)[read].newly_stuck + newly_stuck_in(old @tracker.upsets, read, @views)
   }
 
   for at, upset in @tracker.upsets {
@@ -121,18 +144,36 @@ pub fn Survey.end_piece(edit self, targets: [Target]) {
     invariant are_handed_on(@tracker.upsets[..at], @hauls, old @hauls)
     invariant every read, haul in @hauls {
       haul.newly_stuck
-        == (old @hauls)[read].newly_stuck + newly_stuck_in(@tracker.upsets[..at], read, targets)
+        == (old @hauls)[read].newly_stuck + newly_stuck_in(@tracker.upsets[..at], read, @views)
     }
 
     edit haul = @hauls[upset.first_read]
     haul.newly_stuck += Int(
-      upset.is_stuck and not upset.is_inherited and targets[upset.test].has(upset.bit)
+      upset.is_stuck
+        and not upset.is_inherited
+        and @views[upset.first_read].aim is some(target)
+        and target.has(upset.bit)
     )
     edit list = if upset.is_stuck { haul.stuck } else { haul.flips }
     list.push(Entry { place: upset.bit, value: upset.value, sightings: upset.sightings })
   }
 
   @tracker.clear()
+  @count_runs(piece)
+}
+
+// Takes from the piece's runs all that the counts and the exposure need.
+fn Survey.count_runs(edit self, piece: Piece) {
+  claim @hauls.size == old @hauls.size and every i, haul in @hauls {
+    haul == Haul { ..(old @hauls)[i], run_count: haul.run_count, shown_bytes: haul.shown_bytes }
+  }
+
+  shown_bytes = shown.bytes_from_each(@views, piece.start, piece.end)
+  for i, view in @views {
+    edit haul = @hauls[i]
+    haul.run_count += view.runs.count(run => run.first >= piece.start)
+    haul.shown_bytes += shown_bytes[i]
+  }
 }
 
 // Returns a haul for each read.
@@ -279,7 +320,7 @@ spec fn are_sorted_from(found: Events, hauls: [Haul]) -> Bool {
   found.differing_bits == hauls.sum(haul => haul.differing_bits)
     and found.total() == hauls.sum(haul => haul.total())
     and found.differing(:stuck) == hauls.sum(haul => haul.stuck.sightings())
-    and found.differing(:readout) == hauls.sum(haul => haul.run_bits())
+    and found.differing(:readout) == hauls.sum(haul => haul.run_bits)
 }
 
 fn sort_reads(

@@ -7,7 +7,12 @@ const interleaved = "size 64\nrow a5..a2\ncolumn b2..b0 a1 a0"
 // Sorts one test that writes zeros. Each of its writes has a list of reads, and each read lists the
 // bytes that aren't zero.
 fn sort_zeros(writes: List<List<List<(Int, u8)>>>) -> Findings {
-  var survey = Survey(writes.sum(reads => reads.size), lists_events: false), number: u32 = 0
+  var views = List<View>()
+  for write, reads in writes {
+    views.grow_by(reads.size, View { write: u32(write), aim: none })
+  }
+
+  var survey = Survey(views, lists_events: false), number: u32 = 0
   for write, reads in writes {
     for bytes in reads {
       var reading = Reading(RunRule { min_bytes: 4, max_gap: 0 })
@@ -19,7 +24,7 @@ fn sort_zeros(writes: List<List<List<(Int, u8)>>>) -> Findings {
   }
 
   targets = [Target.whole(64)]
-  survey.end_piece(targets)
+  survey.end_piece(Piece { view_start: 0, start: 0, end: 64, view_end: 64 })
   Sorter(List.filled(number, u32(0)), [survey.finish()])
     .finish(layout.parse(interleaved), targets, 1, lists_events: false)[0]
 }

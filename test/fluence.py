@@ -69,3 +69,13 @@ for n in range(199):
     plan += f"fluence 0.5\nread {n}\n"
 printed = report(plan + "fluence 0.5\nread striped\n", "--csv")
 assert printed.splitlines()[1].startswith(f"t,1.00e+02,{100 * BITS / 2:.2e},single,0,"), printed
+
+# A stuck address line makes every other 32 bytes a run. Some cross the edges of pieces.
+save("aliased", *(range(offset, SIZE, 64) for offset in range(48, 80)))
+plan = "test t\nwrite 00\n"
+for n in range(16):
+    os.link("dumps/aliased", f"dumps/aliased{n}")
+    plan += f"fluence 1\nread aliased{n}\n"
+printed = " ".join(report(plan, "--counts").split())
+assert f"readout {16 * SIZE // 64} {16 * (SIZE // 2 - 16)} " in printed, printed
+assert f"exposure {16 * BITS / 2:.2e} " in printed, printed
