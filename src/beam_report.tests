@@ -537,3 +537,148 @@ test "a right read is passed over only between two wrong ones under one write" w
 
   expect_printed("", plan, dumps, printed)
 }
+
+test "a stuck bit that the pattern hid counts in the test whose beam stuck it" with scenarios {
+  plan = "test t\nwrite 41\nfluence 7e6\nread a\ntest u\nwrite 43\nread b\nwrite 43\nread c\n"
+  dumps = [("a", "AAAA"), ("b", "ACCC"), ("c", "ACCC")]
+  printed = """
+    test t: 1 write, 1 read
+      category  events  bits  differing
+      single         0     0          0
+      cluster        0     0          0
+      stuck          0     0          0
+      readout        0     0          0
+      total                           0
+      fluence 7.00e+06, exposure 2.24e+08
+      under beam  count   cm2/bit       low      high
+      single          0  0.00e+00  0.00e+00  1.65e-08
+      cluster         0  0.00e+00  0.00e+00  1.65e-08
+      events          0  0.00e+00  0.00e+00  1.65e-08
+      bits            0  0.00e+00         -         -
+      stuck           1  4.46e-09  1.13e-10  2.49e-08
+      cluster sizes: none
+      chance pairs: 0.00e+00
+
+    test u: 2 writes, 2 reads
+      stuck in b: 0x0.1 is 0 at bank 0 row 0 column 1, wrong in 2 reads
+      category  events  bits  differing
+      single         0     0          0
+      cluster        0     0          0
+      stuck          1     1          2
+      readout        0     0          0
+      total                           2
+
+    differing bits in all tests: 2
+
+    """
+
+  expect_printed("", plan, dumps, printed)
+}
+
+test "but not if it was there before the beam, or worked after it" with scenarios {
+  plan = "test bench\nwrite 43\nread z\ntest t\nwrite 41\nfluence 7e6\nread a\nwrite 43\nread b\nwrite 43\nread c\n"
+  dumps = [("z", "ACCCCCCC"), ("a", "AAAAAAAA"), ("b", "ACACGCCC"), ("c", "ACACGCCC")]
+  printed = """
+    test bench: 1 write, 1 read
+      stuck in z: 0x0.1 is 0 at bank 0 row 0 column 1, wrong in 1 read
+      category  events  bits  differing
+      single         0     0          0
+      cluster        0     0          0
+      stuck          1     1          1
+      readout        0     0          0
+      total                           1
+
+    test t: 3 writes, 3 reads
+      stuck in b: 0x0.1 is 0 at bank 0 row 0 column 1, wrong in 2 reads
+      stuck in b: 0x2.1 is 0 at bank 0 row 2 column 1, wrong in 2 reads
+      stuck in b: 0x4.2 is 1 at bank 0 row 4 column 2, wrong in 2 reads
+      category  events  bits  differing
+      single         0     0          0
+      cluster        0     0          0
+      stuck          3     3          6
+      readout        0     0          0
+      total                           6
+      fluence 7.00e+06, exposure 4.48e+08
+      under beam  count   cm2/bit       low      high
+      single          0  0.00e+00  0.00e+00  8.23e-09
+      cluster         0  0.00e+00  0.00e+00  8.23e-09
+      events          0  0.00e+00  0.00e+00  8.23e-09
+      bits            0  0.00e+00         -         -
+      stuck           1  2.23e-09  5.65e-11  1.24e-08
+      cluster sizes: none
+      chance pairs: 0.00e+00
+
+    differing bits in all tests: 7
+
+    """
+
+  expect_printed("", plan, dumps, printed)
+}
+
+test "it counts in the latest test whose target has it" with scenarios {
+  plan = "test wide\ntarget 0x0 0x6\nwrite 41\nfluence 3e9\nread a\ntest narrow\ntarget 0x0 0x1\nwrite 41\nfluence 9e3\nread b\ntest aside\ntarget 0x2 0x3\nwrite 43\nfluence 7e6\nread c\nwrite 43\nread d\n"
+  dumps = [("a", "AAAAAAAA"), ("b", "AAAAAAAA"), ("c", "ACACACAA"), ("d", "ACACACAA")]
+  printed = """
+    test,fluence,exposure,kind,count,cross_section,low,high
+    wide,3.00e+09,1.68e+11,single,0,0.00e+00,0.00e+00,2.20e-11
+    wide,3.00e+09,1.68e+11,cluster,0,0.00e+00,0.00e+00,2.20e-11
+    wide,3.00e+09,1.68e+11,events,0,0.00e+00,0.00e+00,2.20e-11
+    wide,3.00e+09,1.68e+11,bits,0,0.00e+00,,
+    wide,3.00e+09,1.68e+11,stuck,2,1.19e-11,1.44e-12,4.30e-11
+    narrow,9.00e+03,1.44e+05,single,0,0.00e+00,0.00e+00,2.56e-05
+    narrow,9.00e+03,1.44e+05,cluster,0,0.00e+00,0.00e+00,2.56e-05
+    narrow,9.00e+03,1.44e+05,events,0,0.00e+00,0.00e+00,2.56e-05
+    narrow,9.00e+03,1.44e+05,bits,0,0.00e+00,,
+    narrow,9.00e+03,1.44e+05,stuck,1,6.94e-06,1.76e-07,3.87e-05
+    aside,7.00e+06,1.12e+08,single,0,0.00e+00,0.00e+00,3.29e-08
+    aside,7.00e+06,1.12e+08,cluster,0,0.00e+00,0.00e+00,3.29e-08
+    aside,7.00e+06,1.12e+08,events,0,0.00e+00,0.00e+00,3.29e-08
+    aside,7.00e+06,1.12e+08,bits,0,0.00e+00,,
+    aside,7.00e+06,1.12e+08,stuck,1,8.93e-09,2.26e-10,4.97e-08
+
+    """
+
+  expect_printed("--csv", plan, dumps, printed)
+}
+
+test "it doesn't count in a test whose runs hid it" with scenarios {
+  plan = "test one\nwrite 41\nfluence 7e6\nread a\ntest two\nwrite 41\nfluence 3e6\nread b\ntest after\nwrite 43\nread c\nwrite 43\nread d\n"
+  dumps = [("a", "AAAAAzzz"), ("b", "zzzAAzzz"), ("c", "ACACACAC"), ("d", "ACACACAC")]
+  printed = """
+    test,fluence,exposure,kind,count,cross_section,low,high
+    one,7.00e+06,2.80e+08,single,0,0.00e+00,0.00e+00,1.32e-08
+    one,7.00e+06,2.80e+08,cluster,0,0.00e+00,0.00e+00,1.32e-08
+    one,7.00e+06,2.80e+08,events,0,0.00e+00,0.00e+00,1.32e-08
+    one,7.00e+06,2.80e+08,bits,0,0.00e+00,,
+    one,7.00e+06,2.80e+08,stuck,2,7.14e-09,8.65e-10,2.58e-08
+    two,3.00e+06,4.80e+07,single,0,0.00e+00,0.00e+00,7.69e-08
+    two,3.00e+06,4.80e+07,cluster,0,0.00e+00,0.00e+00,7.69e-08
+    two,3.00e+06,4.80e+07,events,0,0.00e+00,0.00e+00,7.69e-08
+    two,3.00e+06,4.80e+07,bits,0,0.00e+00,,
+    two,3.00e+06,4.80e+07,stuck,1,2.08e-08,5.27e-10,1.16e-07
+
+    """
+
+  expect_printed("--csv --run 3 --gap 0", plan, dumps, printed)
+}
+
+test "nor under fluence that no read followed" with scenarios {
+  plan = "test one\nwrite 41\nfluence 7e6\nread a\ntest unread\nwrite 41\nread b\nfluence 3e9\ntest after\nwrite-file p\nread c\nwrite 43\nread d\n"
+  dumps = [("a", "AAAA"), ("b", "AAAA"), ("p", "CCAA"), ("c", "ACAA"), ("d", "ACAC")]
+  printed = """
+    test,fluence,exposure,kind,count,cross_section,low,high
+    one,7.00e+06,2.24e+08,single,0,0.00e+00,0.00e+00,1.65e-08
+    one,7.00e+06,2.24e+08,cluster,0,0.00e+00,0.00e+00,1.65e-08
+    one,7.00e+06,2.24e+08,events,0,0.00e+00,0.00e+00,1.65e-08
+    one,7.00e+06,2.24e+08,bits,0,0.00e+00,,
+    one,7.00e+06,2.24e+08,stuck,1,4.46e-09,1.13e-10,2.49e-08
+    unread,3.00e+09,0.00e+00,single,0,,,
+    unread,3.00e+09,0.00e+00,cluster,0,,,
+    unread,3.00e+09,0.00e+00,events,0,,,
+    unread,3.00e+09,0.00e+00,bits,0,,,
+    unread,3.00e+09,0.00e+00,stuck,0,,,
+
+    """
+
+  expect_printed("--csv", plan, dumps, printed)
+}
