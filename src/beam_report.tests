@@ -682,3 +682,47 @@ test "nor under fluence that no read followed" with scenarios {
 
   expect_printed("--csv", plan, dumps, printed)
 }
+
+// Some cells of a byte, and the values that they stick at.
+data Damage { cells: u8, values: u8 }
+
+fn Damage.read(self, written: u8) -> u8 { (written & ~@cells) | (@values & @cells) }
+
+data Session { pattern: u8, flips: u8, damage: Damage }
+
+fn add_read(edit plan: Text, byte: u8) {
+  write_file("d/{plan.size}", [byte])
+  plan.add("read {plan.size}\n")
+}
+
+fn add_check(edit plan: Text, pattern: u8, damage: Damage) {
+  for written in [~pattern, pattern, ~pattern] {
+    plan.add("write {written.hex(2)}\n")
+    add_read(edit plan, damage.read(written))
+  }
+}
+
+test "if the inverse, the pattern and the inverse follow each test, it counts just what it stuck" (
+  defects: Damage,
+  sessions: [Session; 3],
+) with scenarios {
+  scenarios.run(main.main, autostart: false, () => {
+    var plan = "test bench\n", damage = defects, counts = List<Text>()
+    add_check(edit plan, sessions[0].pattern, damage)
+    for i, session in sessions {
+      plan.add("test {i}\nwrite {session.pattern.hex(2)}\n")
+      add_read(edit plan, damage.read(session.pattern))
+      stuck = session.damage.cells & ~damage.cells
+      damage = Damage { cells: damage.cells | stuck, values: damage.read(session.damage.values) }
+      plan.add("fluence 1\n")
+      add_read(edit plan, damage.read(session.pattern ^ session.flips))
+      add_check(edit plan, session.pattern, damage)
+      flips = (session.flips & ~damage.cells).count_ones()
+      counts.push("{flips} 0 {flips} {flips} {stuck.count_ones()}")
+    }
+
+    write_file("map", "size 1\nbank b2..b0\nrow\ncolumn\n")
+    write_file("d/plan.txt", plan)
+    expect counts_under_beam() == counts.join(" ")
+  })
+}

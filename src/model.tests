@@ -149,12 +149,34 @@ fn is_shown(bit: Int, shot: Shot, dumps: [Dump], runs: [List<List<Int>>]) -> Boo
   false
 }
 
-// `shots` are one test's, and `stretches` are the whole plan's, so each is counted by its very
-// first sighting, and in only one test.
+// The read in whose test a stuck bit counts under beam.
+fn charged_read(
+  stuck: Stretch,
+  shots: [Shot],
+  targets: [Target],
+  dumps: [Dump],
+  rules: Rules,
+) -> Int? {
+  for i in reverse 0..stuck.wrong_in[0] + 1 {
+    dump = dumps[i]
+    if runs_of(dump, rules).any(run => run[0] <= stuck.bit / 8 <= run[run.size - 1]) { continue }
+    if value_of(dump.read, stuck.bit) != stuck.value { break }
+    has_fluence = shots.any(shot => shot.write == dump.write and shot.dumps_before <= i)
+    if has_fluence and is_aimed_at(stuck.bit, targets.first_where(each => each.test == dump.test)) {
+      return i
+    }
+  }
+
+  none
+}
+
+// `shots` are one test's, and `charged` has the stuck bits that count in it. `stretches` are the
+// whole plan's, so a flip is counted by its very first sighting, and in only one test.
 fn beam_lines(
   shots: [Shot],
   target: Target?,
   stretches: [Stretch],
+  charged: [Stretch],
   dumps: [Dump],
   rules: Rules,
 ) -> List<Text> {
@@ -173,14 +195,14 @@ fn beam_lines(
     each => each.wrong_in.first() is some(i)
       and shots.any(shot => shot.write == dumps[i].write and shot.dumps_before <= i)
   )
-  for each in under_beam {
+  for each in under_beam + charged {
     expect shots.any(shot => is_shown(each.bit, shot, dumps, runs))
   }
 
   // No event is counted in cells that the exposure leaves out.
   groups = groups_of(under_beam.filter(each => not each.is_stuck), rules.reach)
     .filter(group => group.all(flip => aimed_at.has(flip.bit)))
-  stuck = under_beam.count(each => each.is_stuck and aimed_at.has(each.bit))
+  expect charged.all(each => aimed_at.has(each.bit))
   flips = groups.flatten()
   sizes = groups.map(group => group.size).sorted()
   listed = sizes
@@ -197,7 +219,7 @@ fn beam_lines(
     cross_section_line("cluster", sizes.count(size => size > 1), exposure),
     cross_section_line("events", sizes.size, exposure),
     cross_section_line("bits", flips.size, exposure),
-    cross_section_line("stuck", stuck, exposure),
+    cross_section_line("stuck", charged.size, exposure),
     "cluster sizes: {if listed.is_empty() { "none" } else { listed.join(", ") }}",
     "chance pairs: {figure(F64(pairs) * min(chance, 1.0))}",
   ]
@@ -263,7 +285,12 @@ pub fn report(
     own_shots = shots.filter(shot => shot.test == test)
     target = targets.first_where(each => each.test == test)
     if not own_shots.is_empty() {
-      out.append(beam_lines(own_shots, target, stretches, dumps, rules))
+      charged = stretches.filter(
+        each => each.is_stuck
+          and charged_read(each, shots, targets, dumps, rules) is some(i)
+          and dumps[i].test == test
+      )
+      out.append(beam_lines(own_shots, target, stretches, charged, dumps, rules))
     }
 
     out.push("")
