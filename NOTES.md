@@ -38,9 +38,7 @@
 - A stuck bit that recovers, and sticks again under a later write, is listed and counted twice.
 - A write of a bit's own wrong value neither clears it nor shows that it's stuck. A bit that reads 1
   under patterns 00, ff and 00 is stuck, and one that's wrong under both 00 and ff is two flips.
-- In the table of categories, a stuck bit is counted once in each test in which it differs. Under beam
-  it counts only in the test that first saw it, so if that was with no beam, or outside that test's
-  target, it counts in none.
+- In the table of categories, a stuck bit is counted once in each test in which it differs.
 - A stuck bit is never part of a cluster, and doesn't join the flips on either side of it.
 - A run takes every differing bit from its first byte to its last, even a real flip, and says nothing
   about the cells there. A flip that it hides from the start is dated by the first read that shows it.

@@ -110,9 +110,9 @@ A test with a `fluence` line gets more lines after its total, as `heavy ions` do
 |-|-|
 | fluence | The sum of the test's `fluence` lines. |
 | exposure | The sum of each line's fluence times the target's bits that some later read under the same write shows outside a run. Fluence that no such read follows adds nothing. |
-| under beam | An event with a `fluence` line between the read that first shows it and that read's write, and with all of its cells in the target. Only these are counted. |
+| under beam | A single or a cluster with a `fluence` line between the read that first shows it and that read's write, and with all of its cells in the target. Only these are counted, and the stuck bits that are charged to the test. |
 | `events`, `bits` | Singles plus clusters, and their bits. `bits` has no limits. |
-| `stuck` | Stuck bits that no earlier test saw. One that recovers and sticks again is a new event. |
+| `stuck` | The stuck bits that are charged to this test, as described below. One that recovers and sticks again is a new event. |
 | `cm2/bit` | The cross-section, which is the count over the exposure. With no exposure it's `-`. |
 | `low`, `high` | The count's exact two-sided 95% Poisson limits, over the exposure. |
 | chance pairs | About how many pairs of flips would be neighbors if all fell independently. If that's near the number of clusters, they may be chance. |
@@ -121,7 +121,16 @@ Chance pairs adds up n(n−1)/2 over the reads, where n is the bits of a read's 
 under beam. It multiplies that by ((2·reach+1)²−1)/(the target's bits−1), or by 1 if that's less.
 
 In the example, a readout fault hid 256 of the 2,048 bits from the second fluence's only read, so the
-exposure is 2e6 × 2,048 + 1e6 × 1,792. The stuck bit isn't counted, since `protons` saw it first.
+exposure is 2e6 × 2,048 + 1e6 × 1,792. The stuck bit isn't counted, since it showed before any fluence.
+
+A cell that sticks at the value it holds only shows after a later write. So the program goes back from
+the read that first shows a stuck bit wrong, including that read. It skips reads in which a run hides
+the cell, and stops at one that shows the other value. Of those that it has passed, it takes the latest
+that has had fluence since its write, and whose test's target has the cell. The bit is charged to that
+test, even if that test doesn't list it. With no such read, it counts in none.
+
+**A defect or a stuck bit that the pattern hid is charged to the last beam that could have caused it,**
+even if it came with the chip, or from an earlier and much larger fluence.
 
 If a test has a `target` line, its fluence line ends with it, as in `fluence 2.50e+06, exposure 8.00e+07,
 target 0x0 to 0x3`. `--csv` has no column for it. Events outside the target are still listed, and are in
@@ -184,7 +193,9 @@ On four cores with AVX-512, and with the files in the page cache:
 that's six times over. Just reading the 32 dumps takes 0.3 s. It has a fluence before each read,
 and takes as long without. A plan of 200,000 tiny reads takes under a tenth longer with one before each.
 With half of the memory as each test's target, both take as long as without. Dumps that are crowded with
-flips, 1.5 million in each 16 MiB, take about a tenth longer.
+flips, 1.5 million in each 16 MiB, take about a tenth longer. So does going back through 50,000 reads
+of 64 KiB for 7,000 stuck bits. If every bit of the memory is stuck, going back can take longer than all
+the rest.
 
 Each core follows 252 KiB of addresses at a time through all the dumps, so dumps and `write-file`
 patterns are streamed. Each flip takes 60 to 80 bytes while its piece is being followed. After that it
@@ -227,14 +238,17 @@ changes while it's being read.
 - **A run is added to what's kept from piece to piece only if events are listed** (`Survey`).
 
 The three rules for cross-sections are each proved only in part:
-- **No event is counted under beam twice.** It's proved that a stuck bit is new only to the test that
-  first saw it (`Tracker.observe`, `Survey.end_piece`), and that a test's counts add up just its reads
-  that have had fluence since their write, each once (`beam.measure`). That a read counts each of its
-  singles and clusters once is only tested.
-- **Nothing outside the target is counted under beam.** That's proved for stuck bits
-  (`Survey.end_piece`). For the rows `single`, `cluster`, `events` and `bits` it's only tested, though
-  the step that picks a target's flips is proved to pick none outside it (`Cells.find_hits`). It's also
-  proved that a target of the whole memory leaves no flip out of `bits` (`events.sort`).
+- **No event is counted under beam twice.** It's proved that a stuck bit is charged to at most one read,
+  however many tests see it (`Tracker.observe`, `Survey.end_piece`), and that a test's counts add up
+  just its reads that have had fluence since their write, each once (`beam.measure`). That a read
+  counts each of its singles and clusters once is only tested.
+- **Nothing that the exposure leaves out is counted under beam.** It's proved that a stuck bit can only
+  be charged to the latest read, up to its first wrong one, that's under beam and shows its cell in the
+  target and outside a run (`Survey.end_piece`). Which reads are under beam, and whether the bit is
+  charged to that read or to none, are only tested. For the rows `single`, `cluster`, `events` and
+  `bits` the rule is only tested, though the step that picks a target's flips is proved to pick none
+  outside it (`Cells.find_hits`). It's also proved that a target of the whole memory leaves no flip out
+  of `bits` (`events.sort`).
 - **The exposure counts just the target's bytes that some later read shows outside a run.** It's proved
   that in each piece those bytes are counted rightly, and are never more than the target has there
   (`shown.bytes_in_target`). Picking a write's reads for that, adding up the pieces, and working out the
@@ -265,4 +279,5 @@ digits with reference values, for counts up to 100 million.
 The built program is run on dumps of 48 MiB, and on crowded ones with thousands of events of each
 category, and every line that it prints is compared with what was planted. It's also run on a million
 events under beam, with few file descriptors, and under a time limit on a plan of 200,000 reads, with
-fluence and without, and on 262,144 flips at each of several reaches.
+fluence and without, on 262,144 flips at each of several reaches, and on as many stuck bits that 50,000
+tests hid.

@@ -9,7 +9,12 @@ fn measured(lines: Str, take reads: List<Events>) -> Beam {
   var views = List<View>()
   for w, write in planned.writes {
     for _ in write.dumps {
-      views.push(View { write: u32(w), aim: aims[views.size], runs: reads[views.size].runs })
+      views.push(View {
+        write: u32(w),
+        fill: 0,
+        aim: aims[views.size],
+        runs: reads[views.size].runs,
+      })
     }
   }
 

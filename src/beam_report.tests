@@ -129,7 +129,7 @@ test "the exposure leaves out what runs hid from every later read" with scenario
   expect_printed("--run 3 --gap 1", plan, dumps, printed)
 }
 
-test "a stuck bit counts only in the test that first saw it" with scenarios {
+test "a stuck bit isn't counted again by a later test that sees it" with scenarios {
   plan = "test one\nwrite 41\nread a.bin\nfluence 3e4\nread b.bin\ntest two\nwrite 41\nfluence 7e4\nread c.bin\nwrite 41\nread d.bin\n"
   dumps = [
     ("a.bin", "CAAAAAAA"),
@@ -725,4 +725,17 @@ test "if the inverse, the pattern and the inverse follow each test, it counts ju
     write_file("d/plan.txt", plan)
     expect counts_under_beam() == counts.join(" ")
   })
+}
+
+test "going back stops at a read in which the cell was wrong with the other value" with scenarios {
+  (middle, stuck) = each(("CCCC", 1), ("ACCC", 0))
+  plan = "test t\nwrite 43\nfluence 1\nread a\ntest u\nwrite 43\nread b\nread c\nwrite 41\nread d\nwrite 41\nread e"
+  dumps = [("a", "CCCC"), ("b", middle), ("c", "CCCC"), ("d", "CAAA"), ("e", "CAAA")]
+  with_files(plan, dumps, () => { expect counts_under_beam() == "0 0 0 0 {stuck}" })
+}
+
+test "a cell that's seen to flip back may have stuck then" with scenarios {
+  plan = "test t\nwrite 43\nread a\nfluence 1\nread b\nwrite 41\nread c\nwrite 41\nread d"
+  dumps = [("a", "ACCC"), ("b", "CCCC"), ("c", "CAAA"), ("d", "CAAA")]
+  with_files(plan, dumps, () => { expect counts_under_beam() == "0 0 0 0 1" })
 }

@@ -11,11 +11,38 @@ import ./scan { max_window, ones_in }
 import ./shown { View }
 import ./sorter { Sorter, Survey }
 import ./target { Target }
-import ./tracker { Read }
+import ./tracker { Bit, Read }
 
 // What a write put in the memory. A Pattern takes at least a window's memory, and a plan may have
 // thousands of short ones, so each is made only while it's needed.
 type Fill = short(List<u8>) | long(Pattern) | image(Image)
+
+// What was written to some bits, which are in order, 64 to a mask.
+fn Fill.values_of(self, bits: [Bit], edit buffer: [u8]) -> List<u64> {
+  var values = List.filled(bits.size.ceil_div(64), u64(0))
+
+  // The buffer has an image's bytes from `start` up to `end`.
+  var start: Size = 0, end: Size = 0
+  for k, bit in bits {
+    address = bit / 8
+    byte = match self {
+      :short(bytes) => bytes[address % bytes.size]
+      :long(pattern) => pattern.byte_at(address)
+      :image(image) => {
+        if address >= end {
+          (start, end) = (address, min(address + buffer.size, bits[bits.size - 1] / 8 + 1))
+          image.read(start, edit buffer[..end - start])
+        }
+
+        buffer[address - start]
+      }
+    }
+
+    values[k / 64] |= u64((byte >> (bit % 8)) & 1) << (k % 64)
+  }
+
+  values
+}
 
 // A read of the plan, and the position in `fills` of what was written before it.
 data Step { read: Read, dump: Image, fill: Size }
@@ -206,7 +233,12 @@ fn Campaign.follow_pieces(self, rule: RunRule, aims: [Target?], lists_events: Bo
       and step.read == read
   }
 
-  views = @steps.map(step => View { write: step.read.write, aim: aims[step.read.number] })
+  views = @steps.map(step => View {
+    write: step.read.write,
+    fill: step.fill,
+    aim: aims[step.read.number],
+  })
+
   var survey = Survey(views, lists_events)
   var buffer = List.filled(min(@memory_size, max_read), u8(0))
 
@@ -262,7 +294,7 @@ fn Campaign.follow_pieces(self, rule: RunRule, aims: [Target?], lists_events: Bo
       spec latest = pattern
     }
 
-    survey.end_piece(piece)
+    survey.end_piece(piece, (fill, bits) => @fills[fill].values_of(bits, edit buffer))
   }
 
   survey.finish()

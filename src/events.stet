@@ -21,7 +21,7 @@ pub data Haul {
   shown_bytes: Int = 0,
   flips: Packed = Packed(),
   stuck: Packed = Packed(),
-  // How many of the stuck bits are in the test's target, and weren't seen by an earlier test.
+  // How many stuck bits are charged to this read, whichever read first shows them.
   newly_stuck: Int = 0,
 }
 
@@ -59,7 +59,7 @@ pub data Hits {
   bits: Int = 0,
   // How many clusters have each number of bits.
   cluster_sizes: Map<u32, Int> = Map(),
-  // The stuck bits that no earlier test saw.
+  // The stuck bits that are charged to this read.
   newly_stuck: Int = 0,
 }
 

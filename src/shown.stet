@@ -6,8 +6,9 @@ import ./target { Target }
 
 // One read of a piece of the memory.
 pub data View {
-  // The latest write before it.
+  // The latest write before it, and a number for what that put in the memory.
   write: u32,
+  fill: Size,
   // Its test's target, if it has had fluence since that write.
   aim: Target?,
   // These hide their cells.

@@ -9,7 +9,7 @@ fn read_of(picture: Str, target: Target) -> View {
     at += same.size
   }
 
-  View { write: 0, aim: target, runs: found }
+  View { write: 0, fill: 0, aim: target, runs: found }
 }
 
 fn shown_in(pictures: [Text], memory_size: Size) -> List<Int> {

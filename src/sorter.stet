@@ -1,5 +1,6 @@
 // Gathers what was found in each piece of the memory, and sorts it into each test's findings.
 import parallel
+import ./blame
 import ./events { Category, Count, Events, Haul }
 import ./layout { Layout }
 import ./packed { Entry }
@@ -8,7 +9,7 @@ import ./pieces { Differences, Piece }
 import ./runs
 import ./shown { View }
 import ./target { Target }
-import ./tracker { Read, Tracker, Upset }
+import ./tracker { Bit, Read, Tracker, Upset }
 
 // What one test found, in each of its reads.
 pub data Findings { reads: List<Events> = [] }
@@ -115,57 +116,45 @@ spec fn are_handed_on(upsets: [Upset], hauls: [Haul], earlier: [Haul]) -> Bool {
   }
 }
 
-spec fn newly_stuck_in(upsets: [Upset], read: Int, views: [View]) -> Int {
-  upsets.count(
-    upset => upset.first_read == read
-      and upset.is_stuck
-      and not upset.is_inherited
-      and views.get(read)?.aim is some(target)
-      and target.first <= upset.bit / 8 <= target.last
-  )
-}
-
 // Only after the last read is it known which of a piece's upsets are stuck, and which of its bytes
-// were shown.
-pub fn Survey.end_piece(edit self, piece: Piece) {
+// were shown. `written` is for `blame.count_charges`.
+pub fn Survey.end_piece<E>(edit self, piece: Piece, written: fn(Size, [Bit]) -> List<u64> fails E) {
   // Each upset is handed on once, with all of its sightings.
-  claim are_handed_on(old @tracker.upsets, @hauls, old @hauls)
-  claim @is_between_pieces()
+  claim if succeeds { are_handed_on(old @tracker.upsets, @hauls, old @hauls) }
+  claim if succeeds { @is_between_pieces() }
 
-  // A stuck bit that an earlier test saw, or that's outside its test's target, is never counted as
-  // a new one.
+  // A stuck bit is counted at most once, and only in a read whose test's exposure has its cell.
   claim every read, haul in @hauls {
-    haul.newly_stuck
-      == (old @hauls)[read].newly_stuck + newly_stuck_in(old @tracker.upsets, read, @views)
+    if succeeds {
+      added = haul.newly_stuck - (old @hauls)[read].newly_stuck
+      blame.is_count_for(read, added, blame.newly_stuck(old @tracker.upsets), @views)
+    }
   }
 
+  charges = blame.count_charges(@tracker.upsets, @views, written)
   for at, upset in @tracker.upsets {
     invariant missing_from(@hauls) == tracker.sightings_in(@tracker.upsets[at..])
     invariant are_handed_on(@tracker.upsets[..at], @hauls, old @hauls)
-    invariant every read, haul in @hauls {
-      haul.newly_stuck
-        == (old @hauls)[read].newly_stuck + newly_stuck_in(@tracker.upsets[..at], read, @views)
-    }
 
     edit haul = @hauls[upset.first_read]
-    haul.newly_stuck += Int(
-      upset.is_stuck
-        and not upset.is_inherited
-        and @views[upset.first_read].aim is some(target)
-        and target.has(upset.bit)
-    )
     edit list = if upset.is_stuck { haul.stuck } else { haul.flips }
     list.push(Entry { place: upset.bit, value: upset.value, sightings: upset.sightings })
   }
 
   @tracker.clear()
-  @count_runs(piece)
+  @add_counts(piece, charges)
 }
 
-// Takes from the piece's runs all that the counts and the exposure need.
-fn Survey.count_runs(edit self, piece: Piece) {
+// Adds to each read its stuck bits, and all that the counts and the exposure need of its runs.
+fn Survey.add_counts(edit self, piece: Piece, charges: [Int]) {
+  require charges.size == @hauls.size, @views.size == @hauls.size
   claim @hauls.size == old @hauls.size and every i, haul in @hauls {
-    haul == Haul { ..(old @hauls)[i], run_count: haul.run_count, shown_bytes: haul.shown_bytes }
+    haul == Haul {
+      ..(old @hauls)[i],
+      run_count: haul.run_count,
+      shown_bytes: haul.shown_bytes,
+      newly_stuck: haul.newly_stuck,
+    } and haul.newly_stuck == (old @hauls)[i].newly_stuck + charges[i]
   }
 
   shown_bytes = shown.bytes_from_each(@views, piece.start, piece.end)
@@ -173,6 +162,7 @@ fn Survey.count_runs(edit self, piece: Piece) {
     edit haul = @hauls[i]
     haul.run_count += view.runs.count(run => run.first >= piece.start)
     haul.shown_bytes += shown_bytes[i]
+    haul.newly_stuck += charges[i]
   }
 }
 

@@ -9,7 +9,7 @@ const interleaved = "size 64\nrow a5..a2\ncolumn b2..b0 a1 a0"
 fn sort_zeros(writes: List<List<List<(Int, u8)>>>) -> Findings {
   var views = List<View>()
   for write, reads in writes {
-    views.grow_by(reads.size, View { write: u32(write), aim: none })
+    views.grow_by(reads.size, View { write: u32(write), fill: 0, aim: none })
   }
 
   var survey = Survey(views, lists_events: false), number: u32 = 0
@@ -24,7 +24,7 @@ fn sort_zeros(writes: List<List<List<(Int, u8)>>>) -> Findings {
   }
 
   targets = [Target.whole(64)]
-  survey.end_piece(Piece { view_start: 0, start: 0, end: 64, view_end: 64 })
+  survey.end_piece(Piece { view_start: 0, start: 0, end: 64, view_end: 64 }, (_, _) => [0])
   Sorter(List.filled(number, u32(0)), [survey.finish()])
     .finish(layout.parse(interleaved), targets, 1, lists_events: false)[0]
 }

@@ -32,6 +32,8 @@ pub data Upset {
   write: u32,
   test: u32,
   first_read: u32,
+  // The read in which the bit's previous upset ended, or 0. The cell can't have stuck before that.
+  since: u32,
   sightings: u32,
   // The next read that has to see it, unless a run hides it. If one doesn't, it has ended, unless
   // it's seen again before the next write.
@@ -360,9 +362,10 @@ inline fn Tracker.see(edit self, bit: Bit, value: Bool, read: Read) -> ProofOnly
 
   slot = @index.slot_of(bit, @upsets)
   entry = @index.slots[slot]
-  var is_stuck = false
+  var is_stuck = false, since: u32 = 0
   if entry != 0 {
     edit upset = @upsets[entry - 1]
+    since = min(upset.due, read.number)
     if (upset.due == read.number or upset.write == read.write) and upset.value == value {
       upset.is_stuck |= upset.write != read.write
       if upset.test == read.test {
@@ -386,6 +389,7 @@ inline fn Tracker.see(edit self, bit: Bit, value: Bool, read: Read) -> ProofOnly
     write: read.write,
     test: read.test,
     first_read: read.number,
+    since,
     sightings: 1,
     due: read.number + 1,
   })

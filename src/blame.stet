@@ -1,0 +1,243 @@
+// Charges each stuck bit to the last beam that could have caused it. That may be long before the
+// bit first shows, since a pattern that has its value hides it.
+import masks
+import ./runs { Chain, are_apart, is_in_run }
+import ./shown { View, are_in_order }
+import ./tracker { Bit, Upset }
+
+// Going back through a long plan once for each bit would be slow, so this many go together, each as
+// one bit of a mask.
+const lanes = 64
+
+// A pattern may be a file, so it's looked up for this many bits at once.
+const batch_size = 32 * lanes
+
+// The read isn't after the bit's first wrong one, is under beam, has the cell in its target, and
+// shows it outside a run. So its test's exposure has that cell.
+spec fn is_exposed_in(stuck: Upset, views: [View], read: Int) -> Bool {
+  read <= stuck.first_read
+    and views.get(read) is some(view)
+    and view.aim is some(target)
+    and target.first <= stuck.bit / 8 <= target.last
+    and not is_in_run(view.runs, stuck.bit / 8)
+}
+
+spec fn is_last_exposed_in(stuck: Upset, views: [View], read: Int) -> Bool {
+  is_exposed_in(stuck, views, read)
+    and every later in read + 1..views.size { not is_exposed_in(stuck, views, later) }
+}
+
+// A bit that's exposed in the read that first shows it is always charged to that read.
+spec fn is_caught_in(stuck: Upset, views: [View], read: Int) -> Bool {
+  stuck.since <= stuck.first_read and stuck.first_read == read and is_exposed_in(stuck, views, read)
+}
+
+// Any other may be charged to the last read that exposed it, or else to none.
+spec fn is_charged(charged: Size?, stuck: Upset, views: [View]) -> Bool {
+  match charged {
+    some(read) => is_last_exposed_in(stuck, views, read)
+    none => not is_caught_in(stuck, views, stuck.first_read)
+  }
+}
+
+spec fn are_charged(charged: [Size?], stuck: [Upset], views: [View]) -> Bool {
+  charged.size == stuck.size and every k, each in stuck { is_charged(charged[k], each, views) }
+}
+
+// The stuck bits that no earlier test saw.
+pub spec fn newly_stuck(upsets: [Upset]) -> [Upset] {
+  upsets.filter(upset => upset.is_stuck and not upset.is_inherited)
+}
+
+pub spec fn is_count_for(read: Int, count: Int, stuck: [Upset], views: [View]) -> Bool {
+  stuck.count(each => is_caught_in(each, views, read))
+    <= count
+    <= stuck.count(each => is_last_exposed_in(each, views, read))
+}
+
+spec fn are_counted(counts: [Int], stuck: [Upset], views: [View]) -> Bool {
+  counts.size == views.size
+    and every read, count in counts { is_count_for(read, count, stuck, views) }
+}
+
+// Counts the stuck bits of a piece that are charged to each read. `written` takes a view's `fill`
+// and some bits in order, and gives their values in that fill, 64 to a mask.
+pub fn count_charges<E>(
+  upsets: [Upset],
+  views: [View],
+  written: fn(Size, [Bit]) -> List<u64> fails E,
+) -> List<Int> {
+  proved require are_in_order(views)
+  claim if succeeds { are_counted(result, newly_stuck(upsets), views) }
+
+  var counts = List.filled(views.size, 0)
+  first_beam = views.find_where(view => view.aim is not none) else return counts
+  var stuck = upsets.filter(upset => upset.is_stuck and not upset.is_inherited)
+  stuck.sort_by_int(upset => upset.bit)
+  for start in 0..stuck.size by batch_size {
+    invariant are_counted(counts, stuck[..start], views)
+
+    batch = stuck[start..].first_items(batch_size)
+    for k, charged in charge_batch(batch, views, first_beam, written) {
+      invariant are_counted(counts, stuck[..start + k], views)
+
+      if charged is some(read) { counts[read] += 1 }
+    }
+  }
+
+  counts
+}
+
+fn charge_batch<E>(
+  batch: [Upset],
+  views: [View],
+  first_beam: Size,
+  written: fn(Size, [Bit]) -> List<u64> fails E,
+) -> List<Size?> {
+  proved require are_in_order(views),
+    every i in 0..min(first_beam, views.size) { views[i].aim is none }
+  claim if succeeds { are_charged(result, batch, views) }
+
+  bits = batch.map(stuck => stuck.bit)
+  var charged = List<Size?>(), known = Map<Size, List<u64>>()
+  for start in 0..batch.size by lanes {
+    invariant are_charged(charged, batch[..start], views)
+
+    charged.append(charge_group(batch[start..].first_items(lanes), views, first_beam, fill => {
+      known.get_or_insert_by(fill, () => written(fill, bits))[start / lanes]
+    }))
+  }
+
+  charged
+}
+
+// Goes back from each bit's first wrong read, and gives the read that it's charged to, if any.
+// `written` gives the group's values in a fill.
+simd fn charge_group<E>(
+  group: [Upset],
+  views: [View],
+  first_beam: Size,
+  written: fn(Size) -> u64 fails E,
+) -> List<Size?> {
+  require group.size <= lanes
+  proved require are_in_order(views),
+    every i in 0..min(first_beam, views.size) { views[i].aim is none }
+  claim if succeeds { are_charged(result, group, views) }
+
+  cells = Cells(group)
+  values = masks.bitmask_x64(k => k < group.size and group[k].value)
+  var charged: List<Size?> = List.filled(group.size, none)
+
+  // The latest fill that was looked up, and the bits to which it gives their other value.
+  var fill: Size? = none, contrary: u64 = 0
+
+  // The bits that first show in `read` or later, and whose search hasn't ended.
+  var waiting: u64 = 0, read: Int = views.size, next = first_read_before(group, views.size)
+  loop {
+    invariant -1 <= next < read <= views.size and charged.size == group.size
+    invariant every k in group.size..lanes { not has_bit(waiting, k) }
+    invariant every k, stuck in group {
+      if stuck.first_read < read {
+        stuck.first_read <= next and charged[k] is none and not has_bit(waiting, k)
+      } else {
+        is_charged(charged[k], stuck, views)
+          and (not has_bit(waiting, k)
+            or every later in read..views.size { not is_exposed_in(stuck, views, later) })
+      }
+    }
+
+    read = if waiting == 0 { next } else { read - 1 }
+    if read < first_beam { return charged }
+
+    // A bit wasn't yet stuck in a read that shows it right, under a pattern with the other value.
+    view = views[read]
+    visible = ~cells.hidden_by(view.runs)
+    if (waiting & visible) != 0 {
+      if fill != view.fill { (fill, contrary) = (view.fill, written(view.fill) ^ values) }
+      waiting &= ~(visible & contrary)
+    }
+
+    if read == next {
+      waiting |= masks.bitmask_x64(k => k < group.size and group[k].first_read == read)
+      next = first_read_before(group, read)
+    }
+
+    some(target) = view.aim else continue
+    exposed = waiting & visible & cells.between(target.first, target.last)
+    if exposed == 0 { continue }
+    waiting &= ~exposed
+    spec before = charged
+    for k, stuck in group {
+      invariant charged.size == group.size and every i, each in group {
+        charged[i]
+          == if i < k and has_bit(exposed, i) and read >= each.since { read } else { before[i] }
+      }
+
+      if ((exposed >> k) & 1) == 1 and read >= stuck.since { charged[k] = read }
+    }
+  }
+}
+
+// The latest read before `end` that first shows one of the group, or -1.
+fn first_read_before(group: [Upset], end: Int) -> Int {
+  claim -1 <= result < max(end, 0)
+  claim every stuck in group { stuck.first_read >= end or stuck.first_read <= result }
+
+  var latest = -1
+  for stuck in group {
+    if stuck.first_read < end { latest = max(latest, stuck.first_read) }
+  }
+
+  latest
+}
+
+// The address in each lane, or -1 in one that's spare, and the range of those in use.
+data Cells { addresses: [Int; lanes], first: Int, last: Int }
+
+fn Cells.new(group: [Upset]) -> Cells {
+  require group.size <= lanes
+  claim every k, stuck in group {
+    result.addresses[k] == stuck.bit / 8 and result.first <= stuck.bit / 8 <= result.last
+  }
+
+  var cells = Cells { addresses: [-1; lanes], first: Int.max_value(), last: -1 }
+  for k, stuck in group {
+    cells.addresses[k] = stuck.bit / 8
+    cells.first = min(cells.first, stuck.bit / 8)
+    cells.last = max(cells.last, stuck.bit / 8)
+  }
+
+  cells
+}
+
+inline fn Cells.between(self, first: Int, last: Int) -> u64 {
+  claim every k, address in @addresses {
+    if @first <= address <= @last { has_bit(result, k) == (first <= address <= last) }
+  }
+
+  if last < @first or first > @last { return 0 }
+  if first <= @first and last >= @last { return u64.max_value() }
+  masks.bitmask_x64(k => (first <= @addresses[k]) & (@addresses[k] <= last))
+}
+
+inline fn Cells.hidden_by(self, runs: [Chain]) -> u64 {
+  proved require are_apart(runs, [])
+  claim every k, address in @addresses {
+    if @first <= address <= @last { has_bit(result, k) == is_in_run(runs, address) }
+  }
+
+  var hidden: u64 = 0
+  skipped = runs.partition_point(run => run.last < @first)
+  for n, run in runs[skipped..] {
+    invariant every k, address in @addresses {
+      if @first <= address <= @last {
+        has_bit(hidden, k) == is_in_run(runs[..skipped + n], address)
+      }
+    }
+
+    if run.first > @last { break }
+    hidden |= @between(run.first, run.last)
+  }
+
+  hidden
+}
