@@ -71,6 +71,11 @@ word. Under a pseudorandom pattern, a stuck data line is right in half of them, 
 of singles and clusters: about half a million in 16 MiB. `--gap 255` makes it one readout fault, at the
 risk of swallowing crowded real flips.
 
+**Rewrite the memory before 1% of its bits have flipped.** Even with the default options, crowded real
+flips are taken for readout faults, and the cross-sections come out low, with no warning. At 0.01 random
+hits per bit, 1 MiB has hardly any false readout faults. At 0.05 it has about 7,600, and `bits` is 44%
+low.
+
 It exits with 0 after a report, 2 for a bad option or input, and 3 if the report couldn't be written.
 A closed pipe, as with `| head`, ends it with 141.
 
