@@ -93,8 +93,12 @@ and at nothing else. One file may mix them.
 | `fluence F` | F particles per cm² arrived here, after the test's first write. Several add up. |
 | `read FILE` | The memory was read into this file. |
 
-Each file is inside the plan's folder, and has the raw bytes of the whole memory. End a plan with a
-rewrite and a read, since a bit that sticks after the last rewrite can only be counted as a flip.
+Each file is inside the plan's folder, and has the raw bytes of the whole memory.
+
+**Write and read the inverse, the pattern, and the inverse again, before the first beam and after each
+test.** For the pattern 00, that's ff, 00 and ff, each with a read. A stuck bit has to be wrong under two
+writes, and a pattern shows only the cells that are stuck at its opposite. Without those reads, a stuck
+bit can be missed or counted as a flip, and a defect can be charged to a beam.
 
 A plan is refused if two `read` lines give the same name, even in different tests. Only the names are
 compared, exactly, so a copy of a dump, or a link to it, is taken for another read of the memory.
