@@ -1,10 +1,7 @@
 # Notes
 
 ## Open questions about the spec
-1. Should a cluster that lies across the edge of a target be counted under beam? The ticket doesn't say
-   what becomes of events outside a target, and rule 9 forbids counting them. So the program counts an
-   event only if all of its cells are inside. That makes the cross-sections low if many clusters cross
-   the edge, as with a target of a few rows. The other way is to count just its bits that are inside.
+None.
 
 ## Rules that must always hold
 1. Every differing bit belongs to exactly one category, and the total matches a plain comparison.
@@ -12,7 +9,7 @@
 3. A bit is called stuck only after it has survived a rewrite, and then none of its sightings is a flip.
 4. Flips are one event only if they appeared together in neighboring physical cells, whatever their
    addresses are.
-5. A long run is never counted as flips, and never makes a bit stuck.
+5. A long run is never counted as flips, and is no evidence either way of whether a bit is stuck.
 6. A missing or cut-off dump, or a map that puts two bits in one cell, gives an error and no counts.
 7. No plan that's accepted has two `read` lines with the same name.
 8. A plan or a map gives the same report, or the same message, whether its lines end in LF, CR LF or CR.

@@ -207,9 +207,9 @@ of 64 KiB for 7,000 stuck bits. If every bit of the memory is stuck, going back 
 the rest.
 
 Each core follows 252 KiB of addresses at a time through all the dumps, so dumps and `write-file`
-patterns are streamed. Each flip takes 60 to 80 bytes while its piece is being followed. After that it
+patterns are streamed. Each flip takes 70 to 90 bytes while its piece is being followed. After that it
 takes about 3, and 12 more while its read is being sorted. So a memory that's only a piece or two gains
-nothing from streaming: 5 million flips in one of 128 KiB take 314 MB.
+nothing from streaming: 5 million flips in one of 128 KiB take 377 MB.
 
 Each run takes 32 bytes while its piece is being followed, so a core holds one piece's runs from all the
 reads. With `--counts` or `--csv` they're then counted and dropped. A run that's to be listed takes about
