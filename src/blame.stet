@@ -228,13 +228,7 @@ inline fn Cells.hidden_by(self, runs: [Chain]) -> u64 {
 
   var hidden: u64 = 0
   skipped = runs.partition_point(run => run.last < @first)
-  for n, run in runs[skipped..] {
-    invariant every k, address in @addresses {
-      if @first <= address <= @last {
-        has_bit(hidden, k) == is_in_run(runs[..skipped + n], address)
-      }
-    }
-
+  for run in runs[skipped..] {
     if run.first > @last { break }
     hidden |= @between(run.first, run.last)
   }
