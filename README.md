@@ -244,7 +244,8 @@ changes while it's being read.
 - **No differing bit is lost or counted twice on its way to a category.** A read's flips add up to the
   bits of its singles and clusters (`events.sort`). Over the whole plan, the four categories add up to
   the bits that the comparisons found (`Sorter.finish`).
-- **A run is added to what's kept from piece to piece only if events are listed** (`Survey`).
+- **Runs aren't gathered from piece to piece unless they're to be listed** (`Survey`). The memory that
+  this saves was measured by hand.
 
 The three rules for cross-sections are each proved only in part:
 - **No event is counted under beam twice.** It's proved that a stuck bit is charged to at most one read,
@@ -260,9 +261,10 @@ The three rules for cross-sections are each proved only in part:
   of `bits` (`events.sort`).
 - **The exposure counts just the target's bytes that some later read shows outside a run.** It's proved
   that in each piece those bytes are counted rightly, and are never more than the target has there
-  (`shown.bytes_in_target`). Picking a write's reads for that, adding up the pieces, and working out the
-  exposure from the sums, are only tested. The fluence and the exposure are each printed to three
-  digits, so rounding can make the exposure look a little more than the fluence times the target's bits.
+  (`shown.bytes_in_target`), and that they're added to the right read's sum (`Survey.end_piece`). That
+  each piece is taken once, and working out the exposure from the sums, are only tested. The fluence and
+  the exposure are each printed to three digits, so rounding can make the exposure look a little more
+  than the fluence times the target's bits.
 
 **Checked on every run:** that the four categories add up in each test by itself, that each
 cross-section lies between its limits, that every dump and pattern file has the map's size, and that its

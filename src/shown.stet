@@ -35,13 +35,60 @@ spec fn count_shown(reads: [View], first: Int, start: Int, end: Int) -> Int {
   count_shown(reads, first, start, end - 1) + Int(is_shown)
 }
 
+// The reads from `first` up to `end` are all those in a row that have one write and one aim.
+spec fn are_alike(reads: [View], first: Int, end: Int) -> Bool {
+  0 <= first < end <= reads.size
+    and (first == 0 or not reads[first].is_like(reads[first - 1]))
+    and (end == reads.size or not reads[end].is_like(reads[end - 1]))
+    and every i in first + 1..end { reads[i].is_like(reads[i - 1]) }
+}
+
+fn View.is_like(self, other: View) -> Bool { @write == other.write and @aim == other.aim }
+
+// `count` is the target's bytes from `start` up to `end` that read `i` shows outside a run, or a
+// later one that's alike. It's 0 if they aren't under beam.
+pub spec fn is_shown_from(count: Int, reads: [View], i: Int, start: Int, end: Int) -> Bool {
+  every first in 0..i + 1 {
+    every stop in i + 1..reads.size + 1 {
+      if are_alike(reads, first, stop) {
+        count == match reads[first].aim {
+          some(target) => count_shown(
+            reads[first..stop],
+            i - first,
+            max(start, target.first),
+            min(end, target.last + 1),
+          )
+          none => 0
+        }
+      }
+    }
+  }
+}
+
 // For each read that's under beam, counts the target's bytes from `start` up to `end` that it, or a
 // later read under the same write, shows outside a run. The other reads get 0.
 pub fn bytes_from_each(reads: [View], start: Size, end: Size) -> List<Int> {
   proved require are_in_order(reads)
+  claim result.size == reads.size
+    and every i, count in result { is_shown_from(count, reads, i, start, end) }
 
   var counts = List<Int>()
-  for alike in reads.chunks_by(read => (read.write, read.aim)) {
+  for i, read in reads {
+    invariant counts.size <= i and (i < reads.size or counts.size == i)
+    invariant counts.size == 0
+      or counts.size == reads.size
+      or not reads[counts.size].is_like(reads[counts.size - 1])
+    invariant every k in counts.size + 1..min(i + 1, reads.size) { reads[k].is_like(reads[k - 1]) }
+    invariant every k, count in counts { is_shown_from(count, reads, k, start, end) }
+
+    if reads.get(i + 1) is some(next) and next.is_like(read) { continue }
+    alike = reads[counts.size..i + 1]
+    prove every first in 0..i + 1 {
+      every stop in max(first, counts.size) + 1..reads.size + 1 {
+        if are_alike(reads, first, stop) { first == counts.size and stop == i + 1 }
+      }
+    }
+
     if alike[0].aim is some(target) {
       counts.append(bytes_in_target(alike, target, Piece { start, end }))
     } else {

@@ -131,6 +131,14 @@ pub fn Survey.end_piece<E>(edit self, piece: Piece, written: fn(Size, [Bit]) -> 
     }
   }
 
+  // Each read gains the target's bytes in this piece that it, or a later one, shows.
+  claim every read, haul in @hauls {
+    if succeeds {
+      added = haul.shown_bytes - (old @hauls)[read].shown_bytes
+      shown.is_shown_from(added, @views, read, piece.start, piece.end)
+    }
+  }
+
   charges = blame.count_charges(@tracker.upsets, @views, written)
   for at, upset in @tracker.upsets {
     invariant missing_from(@hauls) == tracker.sightings_in(@tracker.upsets[at..])
@@ -155,6 +163,16 @@ fn Survey.add_counts(edit self, piece: Piece, charges: [Int]) {
       shown_bytes: haul.shown_bytes,
       newly_stuck: haul.newly_stuck,
     } and haul.newly_stuck == (old @hauls)[i].newly_stuck + charges[i]
+  }
+
+  claim every i, haul in @hauls {
+    shown.is_shown_from(
+      haul.shown_bytes - (old @hauls)[i].shown_bytes,
+      @views,
+      i,
+      piece.start,
+      piece.end,
+    )
   }
 
   shown_bytes = shown.bytes_from_each(@views, piece.start, piece.end)
