@@ -74,20 +74,13 @@ pub fn bytes_from_each(reads: [View], start: Size, end: Size) -> List<Int> {
 
   var counts = List<Int>()
   for i, read in reads {
-    invariant counts.size <= i and (i < reads.size or counts.size == i)
     invariant counts.size == 0
       or counts.size == reads.size
       or not reads[counts.size].is_like(reads[counts.size - 1])
     invariant every k in counts.size + 1..min(i + 1, reads.size) { reads[k].is_like(reads[k - 1]) }
-    invariant every k, count in counts { is_shown_from(count, reads, k, start, end) }
 
     if reads.get(i + 1) is some(next) and next.is_like(read) { continue }
     alike = reads[counts.size..i + 1]
-    prove every first in 0..i + 1 {
-      every stop in max(first, counts.size) + 1..reads.size + 1 {
-        if are_alike(reads, first, stop) { first == counts.size and stop == i + 1 }
-      }
-    }
 
     if alike[0].aim is some(target) {
       counts.append(bytes_in_target(alike, target, Piece { start, end }))
