@@ -1,42 +1,56 @@
+import io
+import system { FakeDisk }
+import ./campaign { Campaign }
 import ./events { Hits }
-import ./runs { Chain }
-import ./shown { View }
+import ./layout
+import ./runs { RunRule }
 
-// Measures a test of a memory of 10 bytes, whose plan has these lines after its first write.
-fn measured(lines: Str, take reads: List<Events>) -> Beam {
-  planned = plan.parse("test t\nwrite 00\n{lines}", 10)[0]
-  aims = planned.aims(10)
-  var views = List<View>()
-  for w, write in planned.writes {
-    for _ in write.dumps {
-      views.push(View {
-        write: u32(w),
-        fill: 0,
-        aim: aims[views.size],
-        runs: reads[views.size].runs,
-      })
-    }
-  }
+with Fs, Disk, FileInfo, FileControl = FakeDisk.new()
 
-  for i, bytes in shown.bytes_from_each(views, 0, 10) { reads[i].shown_bytes = bytes }
-  measure(planned, Findings { reads }) else panic("it has fluence")
+// Measures a test of a memory of 10 bytes, whose plan has these lines after its first write, of 00.
+// No cell has a neighbor, and two differing bytes in a row are a run.
+fn measured(lines: Str, dumps: [[u8; 10]]) -> Beam {
+  chip = layout.parse("size 10\nbank a3..a0 b2..b0\nrow\ncolumn")
+  tests = plan.parse("test t\nwrite 00\n{lines}", chip.size)
+  io.make_folders("d")
+  for i, name in tests[0].dumps() { io.save("d/{name}", dumps[i]) }
+  findings = Campaign.open("d", tests, chip.size, max_open: 0)
+    .compare(
+      RunRule { min_bytes: 2, max_gap: 0 },
+      tests[0].aims(10),
+      piece_size: 4,
+      lists_events: false,
+    )
+    .finish(chip, [tests[0].aimed_at(10)], reach: 1, lists_events: false)
+  measure(tests[0], findings[0]) else panic("it has fluence")
 }
 
-fn singles(count: Int) -> Events { Events { hits: Hits { singles: count, bits: count } } }
+fn hiding(first: Int, last: Int) -> [u8; 10] {
+  var dump = [u8(0); 10]
+  for address in first..=last { dump[address] = 1 }
+  dump
+}
 
-fn hiding(first: Int, last: Int) -> Events {
-  Events { runs: [Chain { first, last, bytes: 2, bits: 2 }] }
+fn flipping(address: Int, bits: u8) -> [u8; 10] {
+  var dump = [u8(0); 10]
+  dump[address] = bits
+  dump
+}
+
+const clean = [u8(0); 10]
+
+fn singles(count: Int) -> Findings {
+  Findings { reads: [Events { hits: Hits { singles: count, bits: count } }] }
 }
 
 test "a test with no fluence line has no beam" {
-  expect measure(plan.parse("test t\nwrite 00\nread a", 10)[0], Findings { reads: [singles(1)] })
-    is none
+  expect measure(plan.parse("test t\nwrite 00\nread a", 10)[0], singles(1)) is none
 }
 
 test "a read is under beam from its write's first fluence until the next write" {
-  reads: List<Events> = [singles(1), singles(10), singles(100), singles(1000)]
-  beam = measured("read a\nfluence 2\nread b\nread c\nfluence 3\nwrite 00\nread d", reads)
-  expect (beam.fluence, beam.exposure, beam.singles, beam.pairs) == (5.0, 160.0, 110, 4995.0)
+  dumps = [flipping(0, 0b1), flipping(1, 0b11), flipping(2, 0b1111), flipping(3, 0b1111_1111)]
+  beam = measured("read a\nfluence 2\nread b\nread c\nfluence 3\nwrite 00\nread d", dumps)
+  expect (beam.fluence, beam.exposure, beam.singles, beam.pairs) == (5.0, 160.0, 2 + 4, 1.0 + 6.0)
 }
 
 test "each fluence counts the bits that some later read shows" {
@@ -59,18 +73,18 @@ test "the exposure is never more than the fluence times the target's bits" (
   b: Address,
 ) {
   var lines = "target 0x{min(a, b)} 0x{max(a, b)}\nread first\nfluence 1"
-  var reads: List<Events> = [singles(0)]
+  var dumps: List<[u8; 10]> = [clean]
   for i, (fluence, one, other) in steps {
     lines.add("\nfluence {fluence}.5\nread {i}")
-    reads.push(if one < other { hiding(one, other) } else { singles(0) })
+    dumps.push(if one < other { hiding(one, other) } else { clean })
   }
 
-  beam = measured(lines, reads)
+  beam = measured(lines, dumps)
   expect beam.exposure <= beam.fluence * F64(8 * ((a - b).abs() + 1))
 }
 
 test "there's no cross-section if no read shows what the beam did" {
-  beam = measured("fluence 1\nread a\nfluence 1\nwrite 00\nread b", [hiding(0, 9), singles(1)])
+  beam = measured("fluence 1\nread a\nfluence 1\nwrite 00\nread b", [hiding(0, 9), flipping(0, 1)])
   expect beam.count(each(Kind.all)) == 0 and beam.cross_section(each(Kind.all)) is none
 }
 
@@ -82,12 +96,13 @@ test "a cross-section lies between its limits, at the least exposure and the mos
 }
 
 test "no more than every pair is neighbors by chance, at any reach" {
-  beam = measured("fluence 1\nread a", [singles(4_000_000_000)])
+  planned = plan.parse("test t\nwrite 00\nfluence 1\nread a", 10)[0]
+  beam = measure(planned, singles(4_000_000_000)) else panic("it has fluence")
   expect beam.chance_pairs(0, Target.whole(10)) == 0.0
   expect beam.chance_pairs(1, Target.whole(10)).is_near(8e18 * 8.0 / 79.0, 1e10)
   expect beam.chance_pairs(each(4, 1 << 56), Target.whole(10)).is_near(8e18, 1e10)
 }
 
 test "a read with no flips gives no pairs, and not a negative zero" {
-  expect measured("fluence 1\nread a", [singles(0)]).chance_pairs(1, Target.whole(10)).bits() == 0
+  expect measured("fluence 1\nread a", [clean]).chance_pairs(1, Target.whole(10)).bits() == 0
 }
