@@ -1,8 +1,8 @@
 // Charges each stuck bit to the last beam that could have caused it. That may be long before the
 // bit first shows, since a pattern that has its value hides it.
 import masks
+import ./reads { PieceRead, have_ordered_runs }
 import ./runs { Chain, are_apart, is_in_run }
-import ./shown { View, are_in_order }
 import ./tracker { Bit, Upset }
 
 // Going back through a long plan once for each bit would be slow, so this many go together, each as
@@ -14,34 +14,34 @@ const batch_size = 32 * lanes
 
 // The read isn't after the bit's first wrong one, is under beam, has the cell in its target, and
 // shows it outside a run. So its test's exposure has that cell.
-spec fn is_exposed_in(stuck: Upset, views: [View], read: Int) -> Bool {
+spec fn is_exposed_in(stuck: Upset, reads: [PieceRead], read: Int) -> Bool {
   read <= stuck.first_read
-    and views.get(read) is some(view)
-    and view.aim is some(target)
+    and reads.get(read) is some(seen)
+    and seen.read.aim is some(target)
     and target.first <= stuck.bit / 8 <= target.last
-    and not is_in_run(view.runs, stuck.bit / 8)
+    and not is_in_run(seen.runs, stuck.bit / 8)
 }
 
-spec fn is_last_exposed_in(stuck: Upset, views: [View], read: Int) -> Bool {
-  is_exposed_in(stuck, views, read)
-    and every later in read + 1..views.size { not is_exposed_in(stuck, views, later) }
+spec fn is_last_exposed_in(stuck: Upset, reads: [PieceRead], read: Int) -> Bool {
+  is_exposed_in(stuck, reads, read)
+    and every later in read + 1..reads.size { not is_exposed_in(stuck, reads, later) }
 }
 
 // A bit that's exposed in the read that first shows it is always charged to that read.
-spec fn is_caught_in(stuck: Upset, views: [View], read: Int) -> Bool {
-  stuck.since <= stuck.first_read and stuck.first_read == read and is_exposed_in(stuck, views, read)
+spec fn is_caught_in(stuck: Upset, reads: [PieceRead], read: Int) -> Bool {
+  stuck.since <= stuck.first_read and stuck.first_read == read and is_exposed_in(stuck, reads, read)
 }
 
 // Any other may be charged to the last read that exposed it, or else to none.
-spec fn is_charged(charged: Size?, stuck: Upset, views: [View]) -> Bool {
+spec fn is_charged(charged: Size?, stuck: Upset, reads: [PieceRead]) -> Bool {
   match charged {
-    some(read) => is_last_exposed_in(stuck, views, read)
-    none => not is_caught_in(stuck, views, stuck.first_read)
+    some(read) => is_last_exposed_in(stuck, reads, read)
+    none => not is_caught_in(stuck, reads, stuck.first_read)
   }
 }
 
-spec fn are_charged(charged: [Size?], stuck: [Upset], views: [View]) -> Bool {
-  charged.size == stuck.size and every k, each in stuck { is_charged(charged[k], each, views) }
+spec fn are_charged(charged: [Size?], stuck: [Upset], reads: [PieceRead]) -> Bool {
+  charged.size == stuck.size and every k, each in stuck { is_charged(charged[k], each, reads) }
 }
 
 // The stuck bits that no earlier test saw.
@@ -49,37 +49,37 @@ pub spec fn newly_stuck(upsets: [Upset]) -> [Upset] {
   upsets.filter(upset => upset.is_stuck and not upset.is_inherited)
 }
 
-pub spec fn is_count_for(read: Int, count: Int, stuck: [Upset], views: [View]) -> Bool {
-  stuck.count(each => is_caught_in(each, views, read))
+pub spec fn is_count_for(read: Int, count: Int, stuck: [Upset], reads: [PieceRead]) -> Bool {
+  stuck.count(each => is_caught_in(each, reads, read))
     <= count
-    <= stuck.count(each => is_last_exposed_in(each, views, read))
+    <= stuck.count(each => is_last_exposed_in(each, reads, read))
 }
 
-spec fn are_counted(counts: [Int], stuck: [Upset], views: [View]) -> Bool {
-  counts.size == views.size
-    and every read, count in counts { is_count_for(read, count, stuck, views) }
+spec fn are_counted(counts: [Int], stuck: [Upset], reads: [PieceRead]) -> Bool {
+  counts.size == reads.size
+    and every read, count in counts { is_count_for(read, count, stuck, reads) }
 }
 
-// Counts the stuck bits of a piece that are charged to each read. `written` takes a view's `fill`
+// Counts the stuck bits of a piece that are charged to each read. `written` takes a read's `fill`
 // and some bits in order, and gives their values in that fill, 64 to a mask.
 pub fn count_charges<E>(
   upsets: [Upset],
-  views: [View],
+  reads: [PieceRead],
   written: fn(Size, [Bit]) -> List<u64> fails E,
 ) -> List<Int> {
-  proved require are_in_order(views)
-  claim if succeeds { are_counted(result, newly_stuck(upsets), views) }
+  proved require have_ordered_runs(reads)
+  claim if succeeds { are_counted(result, newly_stuck(upsets), reads) }
 
-  var counts = List.filled(views.size, 0)
-  first_beam = views.find_where(view => view.aim is not none) else return counts
+  var counts = List.filled(reads.size, 0)
+  first_beam = reads.find_where(each => each.read.aim is not none) else return counts
   var stuck = upsets.filter(upset => upset.is_stuck and not upset.is_inherited)
   stuck.sort_by_int(upset => upset.bit)
   for start in 0..stuck.size by batch_size {
-    invariant are_counted(counts, stuck[..start], views)
+    invariant are_counted(counts, stuck[..start], reads)
 
     batch = stuck[start..].first_items(batch_size)
-    for k, charged in charge_batch(batch, views, first_beam, written) {
-      invariant are_counted(counts, stuck[..start + k], views)
+    for k, charged in charge_batch(batch, reads, first_beam, written) {
+      invariant are_counted(counts, stuck[..start + k], reads)
 
       if charged is some(read) { counts[read] += 1 }
     }
@@ -90,20 +90,20 @@ pub fn count_charges<E>(
 
 fn charge_batch<E>(
   batch: [Upset],
-  views: [View],
+  reads: [PieceRead],
   first_beam: Size,
   written: fn(Size, [Bit]) -> List<u64> fails E,
 ) -> List<Size?> {
-  proved require are_in_order(views),
-    every i in 0..min(first_beam, views.size) { views[i].aim is none }
-  claim if succeeds { are_charged(result, batch, views) }
+  proved require have_ordered_runs(reads),
+    every i in 0..min(first_beam, reads.size) { reads[i].read.aim is none }
+  claim if succeeds { are_charged(result, batch, reads) }
 
   bits = batch.map(stuck => stuck.bit)
   var charged = List<Size?>(), known = Map<Size, List<u64>>()
   for start in 0..batch.size by lanes {
-    invariant are_charged(charged, batch[..start], views)
+    invariant are_charged(charged, batch[..start], reads)
 
-    charged.append(charge_group(batch[start..].first_items(lanes), views, first_beam, fill => {
+    charged.append(charge_group(batch[start..].first_items(lanes), reads, first_beam, fill => {
       known.get_or_insert_by(fill, () => written(fill, bits))[start / lanes]
     }))
   }
@@ -115,14 +115,14 @@ fn charge_batch<E>(
 // `written` gives the group's values in a fill.
 simd fn charge_group<E>(
   group: [Upset],
-  views: [View],
+  reads: [PieceRead],
   first_beam: Size,
   written: fn(Size) -> u64 fails E,
 ) -> List<Size?> {
   require group.size <= lanes
-  proved require are_in_order(views),
-    every i in 0..min(first_beam, views.size) { views[i].aim is none }
-  claim if succeeds { are_charged(result, group, views) }
+  proved require have_ordered_runs(reads),
+    every i in 0..min(first_beam, reads.size) { reads[i].read.aim is none }
+  claim if succeeds { are_charged(result, group, reads) }
 
   cells = Cells(group)
   values = masks.bitmask_x64(k => k < group.size and group[k].value)
@@ -132,17 +132,17 @@ simd fn charge_group<E>(
   var fill: Size? = none, contrary: u64 = 0
 
   // The bits that first show in `read` or later, and whose search hasn't ended.
-  var waiting: u64 = 0, read: Int = views.size, next = first_read_before(group, views.size)
+  var waiting: u64 = 0, read: Int = reads.size, next = first_read_before(group, reads.size)
   loop {
-    invariant -1 <= next < read <= views.size and charged.size == group.size
+    invariant -1 <= next < read <= reads.size and charged.size == group.size
     invariant every k in group.size..lanes { not has_bit(waiting, k) }
     invariant every k, stuck in group {
       if stuck.first_read < read {
         stuck.first_read <= next and charged[k] is none and not has_bit(waiting, k)
       } else {
-        is_charged(charged[k], stuck, views)
+        is_charged(charged[k], stuck, reads)
           and (not has_bit(waiting, k)
-            or every later in read..views.size { not is_exposed_in(stuck, views, later) })
+            or every later in read..reads.size { not is_exposed_in(stuck, reads, later) })
       }
     }
 
@@ -150,10 +150,13 @@ simd fn charge_group<E>(
     if read < first_beam { return charged }
 
     // A bit wasn't yet stuck in a read that shows it right, under a pattern with the other value.
-    view = views[read]
-    visible = ~cells.hidden_by(view.runs)
+    seen = reads[read]
+    visible = ~cells.hidden_by(seen.runs)
     if (waiting & visible) != 0 {
-      if fill != view.fill { (fill, contrary) = (view.fill, written(view.fill) ^ values) }
+      if fill != seen.read.fill {
+        (fill, contrary) = (seen.read.fill, written(seen.read.fill) ^ values)
+      }
+
       waiting &= ~(visible & contrary)
     }
 
@@ -162,7 +165,7 @@ simd fn charge_group<E>(
       next = first_read_before(group, read)
     }
 
-    some(target) = view.aim else continue
+    some(target) = seen.read.aim else continue
     exposed = waiting & visible & cells.between(target.first, target.last)
     if exposed == 0 { continue }
     waiting &= ~exposed

@@ -6,12 +6,11 @@ import ./files { Image }
 import ./pattern { Pattern }
 import ./pieces { Comparison, Differences, Piece, flipped_in, max_read }
 import ./plan { PlannedRead, Source, Test, reads_after, reads_into, reads_of, writes_in }
+import ./reads { Read }
 import ./runs { RunRule }
 import ./scan { max_window, ones_in }
-import ./shown { View }
 import ./sorter { Sorter, Survey }
-import ./target { Target }
-import ./tracker { Bit, Read }
+import ./tracker { Bit }
 
 // What a write put in the memory. A Pattern takes at least a window's memory, and a plan may have
 // thousands of short ones, so each is made only while it's needed.
@@ -44,8 +43,8 @@ fn Fill.values_of(self, bits: [Bit], edit buffer: [u8]) -> List<u64> {
   values
 }
 
-// A read of the plan, and the position in `fills` of what was written before it.
-data Step { read: Read, dump: Image, fill: Size }
+// A read of the plan, and the file that it filled.
+data Step { read: Read, dump: Image }
 
 // Writes that are alike share a fill.
 pub type Campaign { memory_size: Size, fills: List<Fill> = [], steps: List<Step> = [] }
@@ -57,10 +56,7 @@ pub type Campaign { memory_size: Size, fills: List<Fill> = [], steps: List<Step>
   }
 
 spec fn are_in_order(steps: [Step]) -> Bool {
-  every i in 1..steps.size {
-    steps[i].read.follows(steps[i - 1].read)
-      and (steps[i].read.write != steps[i - 1].read.write or steps[i].fill == steps[i - 1].fill)
-  }
+  every i in 1..steps.size { steps[i].read.follows(steps[i - 1].read) }
 }
 
 spec fn Fill.is_from(self, source: Source, folder: Path) -> Bool {
@@ -72,15 +68,17 @@ spec fn Fill.is_from(self, source: Source, folder: Path) -> Bool {
 }
 
 // There's a step for each read, in order, with its dump and the whole pattern that was written
-// before it. The write numbers are all that tell the tracker of a rewrite.
+// before it. The write numbers are all that tell the tracker of a rewrite, and the aims are all
+// that tell the later stages which reads are under beam.
 spec fn carries_out(steps: [Step], fills: [Fill], reads: [PlannedRead], folder: Path) -> Bool {
   steps.size == reads.size and every i, step in steps {
     step.read.number == i
       and step.read.test == reads[i].test
       and step.read.write == reads[i].write
+      and (step.read.aim is not none) == reads[i].is_under_beam
       and step.dump.is_named(folder, reads[i].dump)
-      and step.fill < fills.size
-      and fills[step.fill].is_from(reads[i].source, folder)
+      and step.read.fill < fills.size
+      and fills[step.read.fill].is_from(reads[i].source, folder)
   }
 }
 
@@ -104,8 +102,8 @@ pub fn Campaign.open(folder: Path, tests: [Test], memory_size: Size, max_open: I
       invariant campaign.has_opened(earlier, next, fills, folder)
       invariant if campaign.steps.last() is some(last) { last.read.write < next.write }
 
-      fill = fills.get_or_insert(write.source, campaign.fills.size)
-      if fill == campaign.fills.size {
+      next.fill = fills.get_or_insert(write.source, campaign.fills.size)
+      if next.fill == campaign.fills.size {
         campaign.fills.push(match write.source {
           :repeat(bytes) if bytes.size < max_window => :short(bytes)
           :repeat(bytes) => :long(Pattern.repeating(bytes))
@@ -113,16 +111,16 @@ pub fn Campaign.open(folder: Path, tests: [Test], memory_size: Size, max_open: I
         })
       }
 
+      before_beam = write.reads_before_beam()
       for d, name in write.dumps {
-        spec done = earlier + reads_into(write.dumps[..d], t, next.write, write.source)
+        spec done = earlier + reads_into(write, t, next.write)[..d]
 
         invariant campaign.has_opened(done, next, fills, folder)
-        invariant if campaign.steps.last() is some(last) {
-          next.follows(last.read) and (last.read.write != next.write or last.fill == fill)
-        }
+        invariant if campaign.steps.last() is some(last) { next.follows(last.read) }
 
+        next.aim = if d < before_beam { none } else { test.aimed_at(memory_size) }
         dump = campaign.open_image(folder, name, max_open)
-        campaign.steps.push(Step { read: next, dump, fill })
+        campaign.steps.push(Step { read: next, dump })
         next.number += 1
       }
 
@@ -170,20 +168,13 @@ fn Pieces.next(edit self) -> Piece? {
 
 locked port Dealer = Pieces { next }
 
-// Compares every dump with what was written. `aims` has each read's target, if it's under beam. The
-// result is the same for any `piece_size`.
-pub fn Campaign.compare(
-  self,
-  rule: RunRule,
-  aims: [Target?],
-  piece_size: Size,
-  lists_events: Bool,
-) -> Sorter {
+// Compares every dump with what was written. The result is the same for any `piece_size`.
+pub fn Campaign.compare(self, rule: RunRule, piece_size: Size, lists_events: Bool) -> Sorter {
   require piece_size > 0
 
   workers = List.filled(min(cores.count(), @memory_size.ceil_div(piece_size)), rule)
   surveys = with Dealer = Pieces { memory_size: @memory_size, rule, piece_size } {
-    cores.map(workers, each => @follow_pieces(each, aims, lists_events))
+    cores.map(workers, each => @follow_pieces(each, lists_events))
   }
 
   for fill in @fills {
@@ -217,13 +208,13 @@ spec fn Campaign.has_kept(self, fill: Size?, pattern: Pattern) -> Bool {
 }
 
 // One core's work, which goes on until no piece is left.
-fn Campaign.follow_pieces(self, rule: RunRule, aims: [Target?], lists_events: Bool) -> List<Haul> {
+fn Campaign.follow_pieces(self, rule: RunRule, lists_events: Bool) -> List<Haul> {
   claim never uses files except [files.read]
   claim if succeeds { sorter.missing_from(result) == 0 }
 
   // The patterns that are kept for the next step are never stale.
   claim before compare_piece(step, piece, pattern, _, _) {
-    @fills.get(step.fill) is some(fill) and fill.is_given_by(pattern, piece)
+    @fills.get(step.read.fill) is some(fill) and fill.is_given_by(pattern, piece)
   }
 
   // A comparison is passed on as it is, with its own pattern and read.
@@ -233,13 +224,7 @@ fn Campaign.follow_pieces(self, rule: RunRule, aims: [Target?], lists_events: Bo
       and step.read == read
   }
 
-  views = @steps.map(step => View {
-    write: step.read.write,
-    fill: step.fill,
-    aim: aims[step.read.number],
-  })
-
-  var survey = Survey(views, lists_events)
+  var survey = Survey(@steps.map(step => step.read), lists_events)
   var buffer = List.filled(min(@memory_size, max_read), u8(0))
 
   // The latest short pattern, and the piece's part of the latest file, which is often used again.
@@ -257,10 +242,10 @@ fn Campaign.follow_pieces(self, rule: RunRule, aims: [Target?], lists_events: Bo
       }
 
       invariant if n > 0 {
-        match @fills.get(@steps[n - 1].fill) {
-          some(:short(_)) => short_fill == @steps[n - 1].fill and latest == short
+        match @fills.get(@steps[n - 1].read.fill) {
+          some(:short(_)) => short_fill == @steps[n - 1].read.fill and latest == short
           some(:long(long)) => latest == long
-          else => excerpt_fill == @steps[n - 1].fill and latest == excerpt
+          else => excerpt_fill == @steps[n - 1].read.fill and latest == excerpt
         }
       }
 
@@ -269,22 +254,22 @@ fn Campaign.follow_pieces(self, rule: RunRule, aims: [Target?], lists_events: Bo
         @fills.get(at) is some(fill) and fill is :image(_) and fill.is_given_by(excerpt, piece)
       }
 
-      match @fills[step.fill] {
-        :short(bytes) if short_fill != step.fill => {
+      match @fills[step.read.fill] {
+        :short(bytes) if short_fill != step.read.fill => {
           short = Pattern.repeating(bytes)
-          short_fill = step.fill
+          short_fill = step.read.fill
         }
-        :image(image) if excerpt_fill != step.fill => {
+        :image(image) if excerpt_fill != step.read.fill => {
           excerpt = excerpt.into_excerpt(piece.view_start, piece.view_end, (edit bytes) => {
             image.read(piece.view_start, edit bytes)
           })
 
-          excerpt_fill = step.fill
+          excerpt_fill = step.read.fill
         }
         else => {}
       }
 
-      pattern = match @fills[step.fill] {
+      pattern = match @fills[step.read.fill] {
         :short(_) => short
         :long(long) => long
         :image(_) => excerpt

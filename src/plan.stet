@@ -20,20 +20,20 @@ pub fn Test.dumps(self) -> List<Text> { @writes.flat_map(write => write.dumps) }
 
 pub fn Test.aimed_at(self, memory_size: Size) -> Target { @target else Target.whole(memory_size) }
 
-// For each of the test's reads, its target if the read has had fluence since its write.
-pub fn Test.aims(self, memory_size: Size) -> List<Target?> {
-  var aims = List<Target?>()
-  for write in @writes {
-    before_beam = write.shots.first()?.reads_before else write.dumps.size
-    aims.grow_by(before_beam, none)
-    aims.grow_by(write.dumps.size - before_beam, @aimed_at(memory_size))
-  }
+// The reads after these are under beam, since they've had fluence since the write.
+pub fn Write.reads_before_beam(self) -> Size {
+  claim every d in 0..@dumps.size { (d >= result) == @is_under_beam(d) }
 
-  aims
+  @shots.min_by(shot => shot.reads_before)?.reads_before else @dumps.size
+}
+
+// A fluence line lies between the write and the read that fills its dump number `d`.
+spec fn Write.is_under_beam(self, d: Int) -> Bool {
+  any shot in @shots { shot.reads_before <= d }
 }
 
 // A read, its test, and the latest write before it. Both count from 0 through the whole plan.
-pub spec data PlannedRead { test: Int, write: Int, source: Source, dump: Text }
+pub spec data PlannedRead { test: Int, write: Int, source: Source, dump: Text, is_under_beam: Bool }
 
 // All of a plan's reads, in order.
 pub spec fn reads_of(tests: [Test]) -> [PlannedRead] {
@@ -47,12 +47,17 @@ pub spec fn writes_in(tests: [Test]) -> Int { tests.sum(test => test.writes.size
 pub spec fn reads_after(writes: [Write], test: Int, first_write: Int) -> [PlannedRead] {
   last = writes.last() else return []
   earlier = writes[..writes.size - 1]
-  reads_after(earlier, test, first_write)
-    + reads_into(last.dumps, test, first_write + earlier.size, last.source)
+  reads_after(earlier, test, first_write) + reads_into(last, test, first_write + earlier.size)
 }
 
-pub spec fn reads_into(dumps: [Text], test: Int, write: Int, source: Source) -> [PlannedRead] {
-  dumps.map(dump => PlannedRead { test, write, source, dump })
+pub spec fn reads_into(write: Write, test: Int, number: Int) -> [PlannedRead] {
+  range_list(0, write.dumps.size).map(d => PlannedRead {
+    test,
+    write: number,
+    source: write.source,
+    dump: write.dumps[d],
+    is_under_beam: write.is_under_beam(d),
+  })
 }
 
 spec fn times_read(tests: [Test], name: Text) -> Int {

@@ -1,19 +1,9 @@
 // Works out how much of a target some reads show between them, outside their runs.
 part proofs/shown
 
+import ./reads { PieceRead, have_ordered_runs }
 import ./runs { Chain, are_apart, is_in_run }
 import ./target { Target }
-
-// One read of a piece of the memory.
-pub data View {
-  // The latest write before it, and a number for what that put in the memory.
-  write: u32,
-  fill: Size,
-  // Its test's target, if it has had fluence since that write.
-  aim: Target?,
-  // These hide their cells.
-  runs: List<Chain> = [],
-}
 
 // The addresses from `start` up to `end`, and the position of the last read that shows them, or -1
 // if none does. A list of these covers a piece of the memory, in order.
@@ -21,13 +11,9 @@ data Stretch { start: Size, end: Size, last: Int }
 
 data Piece { start: Size, end: Size } where start < end
 
-pub spec fn are_in_order(reads: [View]) -> Bool {
-  every read in reads { are_apart(read.runs, []) }
-}
-
 // Counts the addresses from `start` up to `end` that some read from `first` on has outside its
 // runs.
-spec fn count_shown(reads: [View], first: Int, start: Int, end: Int) -> Int {
+spec fn count_shown(reads: [PieceRead], first: Int, start: Int, end: Int) -> Int {
   decreases end - start
 
   if end <= start { return 0 }
@@ -36,22 +22,20 @@ spec fn count_shown(reads: [View], first: Int, start: Int, end: Int) -> Int {
 }
 
 // The reads from `first` up to `end` are all those in a row that have one write and one aim.
-spec fn are_alike(reads: [View], first: Int, end: Int) -> Bool {
+spec fn are_alike(reads: [PieceRead], first: Int, end: Int) -> Bool {
   0 <= first < end <= reads.size
     and (first == 0 or not reads[first].is_like(reads[first - 1]))
     and (end == reads.size or not reads[end].is_like(reads[end - 1]))
     and every i in first + 1..end { reads[i].is_like(reads[i - 1]) }
 }
 
-fn View.is_like(self, other: View) -> Bool { @write == other.write and @aim == other.aim }
-
 // `count` is the target's bytes from `start` up to `end` that read `i` shows outside a run, or a
 // later one that's alike. It's 0 if they aren't under beam.
-pub spec fn is_shown_from(count: Int, reads: [View], i: Int, start: Int, end: Int) -> Bool {
+pub spec fn is_shown_from(count: Int, reads: [PieceRead], i: Int, start: Int, end: Int) -> Bool {
   every first in 0..i + 1 {
     every stop in i + 1..reads.size + 1 {
       if are_alike(reads, first, stop) {
-        count == match reads[first].aim {
+        count == match reads[first].read.aim {
           some(target) => count_shown(
             reads[first..stop],
             i - first,
@@ -67,8 +51,8 @@ pub spec fn is_shown_from(count: Int, reads: [View], i: Int, start: Int, end: In
 
 // For each read that's under beam, counts the target's bytes from `start` up to `end` that it, or a
 // later read under the same write, shows outside a run. The other reads get 0.
-pub fn bytes_from_each(reads: [View], start: Size, end: Size) -> List<Int> {
-  proved require are_in_order(reads)
+pub fn bytes_from_each(reads: [PieceRead], start: Size, end: Size) -> List<Int> {
+  proved require have_ordered_runs(reads)
   claim result.size == reads.size
     and every i, count in result { is_shown_from(count, reads, i, start, end) }
 
@@ -82,7 +66,7 @@ pub fn bytes_from_each(reads: [View], start: Size, end: Size) -> List<Int> {
     if reads.get(i + 1) is some(next) and next.is_like(read) { continue }
     alike = reads[counts.size..i + 1]
 
-    if alike[0].aim is some(target) {
+    if alike[0].read.aim is some(target) {
       counts.append(bytes_in_target(alike, target, Piece { start, end }))
     } else {
       counts.grow_by(alike.size, 0)
@@ -92,8 +76,8 @@ pub fn bytes_from_each(reads: [View], start: Size, end: Size) -> List<Int> {
   counts
 }
 
-fn bytes_in_target(reads: [View], target: Target, piece: Piece) -> List<Int> {
-  proved require are_in_order(reads)
+fn bytes_in_target(reads: [PieceRead], target: Target, piece: Piece) -> List<Int> {
+  proved require have_ordered_runs(reads)
   claim result.size == reads.size and every i, count in result {
     count == count_shown(reads, i, max(piece.start, target.first), min(piece.end, target.last + 1))
   }
@@ -107,29 +91,29 @@ fn bytes_in_target(reads: [View], target: Target, piece: Piece) -> List<Int> {
   if start < end { bytes_in_piece(reads, Piece { start, end }) } else { List.filled(reads.size, 0) }
 }
 
-fn bytes_in_piece(reads: [View], piece: Piece) -> List<Int> {
+fn bytes_in_piece(reads: [PieceRead], piece: Piece) -> List<Int> {
   claim result.size == reads.size
-  claim if are_in_order(reads) {
+  claim if have_ordered_runs(reads) {
     every i, count in result { count == count_shown(reads, i, piece.start, piece.end) }
   }
 
   var counts = List.filled(reads.size, 0)
   all = stretches(reads, 0, reads.size, piece)
   for n, stretch in all {
-    invariant if are_in_order(reads) {
+    invariant if have_ordered_runs(reads) {
       every i in 0..reads.size {
         counts[i..].sum() == count_shown(reads, i, piece.start, end_of(all[..n], piece.start))
       }
     }
 
     prove every i in 0..reads.size {
-      if are_in_order(reads) {
+      if have_ordered_runs(reads) {
         count_shown(reads, i, piece.start, stretch.end)
           == count_shown(reads, i, piece.start, stretch.start)
             + if stretch.last >= i { stretch.end - stretch.start } else { 0 }
       }
     } by {
-      if are_in_order(reads) { counts_stretch(reads, i, piece.start, stretch, stretch.end) }
+      if have_ordered_runs(reads) { counts_stretch(reads, i, piece.start, stretch, stretch.end) }
     }
 
     if stretch.last >= 0 { counts[stretch.last] += stretch.end - stretch.start }
@@ -149,9 +133,9 @@ fn bytes_in_piece(reads: [View], piece: Piece) -> List<Int> {
 
 // Covers the reads from `first` up to `end`. Taking them one at a time would go through one read's
 // many runs again for each of a long plan's other reads, so this takes them by halves.
-fn stretches(reads: [View], first: Size, end: Size, piece: Piece) -> List<Stretch> {
+fn stretches(reads: [PieceRead], first: Size, end: Size, piece: Piece) -> List<Stretch> {
   require first < end <= reads.size
-  claim if are_in_order(reads) {
+  claim if have_ordered_runs(reads) {
     covers(result, piece.start, piece.end)
       and every stretch in result { stretch.is_right(reads, first, end) }
   }

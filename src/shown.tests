@@ -1,5 +1,7 @@
+import ./reads { Read }
+
 // In a picture of a read, # is a byte in a run. Two runs may touch, as in ##%%.
-fn read_of(picture: Str, target: Target) -> View {
+fn read_of(picture: Str, aim: Target?, write: u32 = 0) -> PieceRead {
   var found = List<Chain>(), at = 0
   for same in picture.bytes.chunks_by(byte => byte) {
     if same[0] != '.' {
@@ -9,7 +11,7 @@ fn read_of(picture: Str, target: Target) -> View {
     at += same.size
   }
 
-  View { write: 0, fill: 0, aim: target, runs: found }
+  PieceRead { read: Read { test: 0, write, number: 0, aim }, runs: found }
 }
 
 fn shown_in(pictures: [Text], memory_size: Size) -> List<Int> {
@@ -30,8 +32,13 @@ test "a byte is left out only if every read from there on hides it" {
 }
 
 test "only reads that are under beam, and under the same write, count for each other" {
-  (clear, half) = (read_of("........", Target.whole(8)), read_of("####....", Target.whole(8)))
-  reads = [View { ..clear, aim: none }, half, View { ..half, write: 1 }, View { ..clear, write: 1 }]
+  (clear, half, whole) = ("........", "####....", Target.whole(8))
+  reads = [
+    read_of(clear, aim: none),
+    read_of(half, whole),
+    read_of(half, whole, write: 1),
+    read_of(clear, whole, write: 1),
+  ]
   expect bytes_from_each(reads, 0, 8) == [0, 4, 8, 8]
 }
 

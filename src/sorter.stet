@@ -6,10 +6,11 @@ import ./layout { Layout }
 import ./packed { Entry }
 import ./pattern { Pattern }
 import ./pieces { Differences, Piece }
+import ./reads { PieceRead, Read, have_ordered_runs }
 import ./runs
-import ./shown { View }
+import ./shown
 import ./target { Target }
-import ./tracker { Bit, Read, Tracker, Upset }
+import ./tracker { Bit, Tracker, Upset }
 
 // What one test found, in each of its reads.
 pub data Findings { reads: List<Events> = [] }
@@ -44,7 +45,7 @@ pub spec fn missing_from(hauls: [Haul]) -> Int {
 pub type Survey {
   pub readonly tracker: Tracker,
   // What each read showed of the latest piece.
-  views: List<View>,
+  reads: List<PieceRead>,
   hauls: List<Haul>,
   lists_events: Bool,
 }
@@ -52,16 +53,20 @@ pub type Survey {
   claim missing_from(@hauls) == @tracker.sightings()
   // A run outlasts its piece only to be listed, since a bad readout can make millions in each dump.
   claim @lists_events or every haul in @hauls { haul.runs.is_empty() }
-  claim shown.are_in_order(@views)
+  claim have_ordered_runs(@reads)
 
 pub spec fn Survey.is_between_pieces(self) -> Bool { @tracker.is_clear() }
 
-// `views` has each of the plan's reads.
-pub fn Survey.new(take views: List<View>, lists_events: Bool) -> Survey {
-  proved require every view in views { view.runs.is_empty() }
+// Takes all of the plan's reads.
+pub fn Survey.new(reads: [Read], lists_events: Bool) -> Survey {
   claim result.is_between_pieces()
 
-  Survey { tracker: Tracker(), hauls: List.filled(views.size, Haul {}), views, lists_events }
+  Survey {
+    tracker: Tracker(),
+    reads: reads.map(read => PieceRead { read }),
+    hauls: List.filled(reads.size, Haul {}),
+    lists_events,
+  }
 }
 
 pub fn Survey.add(edit self, found: Differences, pattern: Pattern, read: Read) {
@@ -84,8 +89,8 @@ pub fn Survey.add(edit self, found: Differences, pattern: Pattern, read: Read) {
         + if i == read.number { found.runs.sum(run => run.bits) } else { 0 }
   }
 
-  claim @views.size == old @views.size and every i, was in old @views {
-    @views[i] == if i == read.number { View { ..was, runs: found.runs } } else { was }
+  claim @reads.size == old @reads.size and every i, was in old @reads {
+    @reads[i] == if i == read.number { PieceRead { ..was, runs: found.runs } } else { was }
   }
 
   // The tracker is told all that was found, so it knows which bits a run hid.
@@ -96,7 +101,7 @@ pub fn Survey.add(edit self, found: Differences, pattern: Pattern, read: Read) {
   haul.differing_bits += found.bits()
   haul.run_bits += found.runs.sum(run => run.bits)
   if @lists_events { haul.runs.extend(found.runs) }
-  @views[read.number].runs = found.runs
+  @reads[read.number].runs = found.runs
   @tracker.observe(found, pattern, read)
 }
 
@@ -127,7 +132,7 @@ pub fn Survey.end_piece<E>(edit self, piece: Piece, written: fn(Size, [Bit]) -> 
   claim every read, haul in @hauls {
     if succeeds {
       added = haul.newly_stuck - (old @hauls)[read].newly_stuck
-      blame.is_count_for(read, added, blame.newly_stuck(old @tracker.upsets), @views)
+      blame.is_count_for(read, added, blame.newly_stuck(old @tracker.upsets), @reads)
     }
   }
 
@@ -135,11 +140,11 @@ pub fn Survey.end_piece<E>(edit self, piece: Piece, written: fn(Size, [Bit]) -> 
   claim every read, haul in @hauls {
     if succeeds {
       added = haul.shown_bytes - (old @hauls)[read].shown_bytes
-      shown.is_shown_from(added, @views, read, piece.start, piece.end)
+      shown.is_shown_from(added, @reads, read, piece.start, piece.end)
     }
   }
 
-  charges = blame.count_charges(@tracker.upsets, @views, written)
+  charges = blame.count_charges(@tracker.upsets, @reads, written)
   for at, upset in @tracker.upsets {
     invariant missing_from(@hauls) == tracker.sightings_in(@tracker.upsets[at..])
     invariant are_handed_on(@tracker.upsets[..at], @hauls, old @hauls)
@@ -155,7 +160,7 @@ pub fn Survey.end_piece<E>(edit self, piece: Piece, written: fn(Size, [Bit]) -> 
 
 // Adds to each read its stuck bits, and all that the counts and the exposure need of its runs.
 fn Survey.add_counts(edit self, piece: Piece, charges: [Int]) {
-  require charges.size == @hauls.size, @views.size == @hauls.size
+  require charges.size == @hauls.size, @reads.size == @hauls.size
   claim @hauls.size == old @hauls.size and every i, haul in @hauls {
     haul == Haul {
       ..(old @hauls)[i],
@@ -168,17 +173,17 @@ fn Survey.add_counts(edit self, piece: Piece, charges: [Int]) {
   claim every i, haul in @hauls {
     shown.is_shown_from(
       haul.shown_bytes - (old @hauls)[i].shown_bytes,
-      @views,
+      @reads,
       i,
       piece.start,
       piece.end,
     )
   }
 
-  shown_bytes = shown.bytes_from_each(@views, piece.start, piece.end)
-  for i, view in @views {
+  shown_bytes = shown.bytes_from_each(@reads, piece.start, piece.end)
+  for i, read in @reads {
     edit haul = @hauls[i]
-    haul.run_count += view.runs.count(run => run.first >= piece.start)
+    haul.run_count += read.runs.count(run => run.first >= piece.start)
     haul.shown_bytes += shown_bytes[i]
     haul.newly_stuck += charges[i]
   }

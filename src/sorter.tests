@@ -7,25 +7,24 @@ const interleaved = "size 64\nrow a5..a2\ncolumn b2..b0 a1 a0"
 // Sorts one test that writes zeros. Each of its writes has a list of reads, and each read lists the
 // bytes that aren't zero.
 fn sort_zeros(writes: List<List<List<(Int, u8)>>>) -> Findings {
-  var views = List<View>()
-  for write, reads in writes {
-    views.grow_by(reads.size, View { write: u32(write), fill: 0, aim: none })
+  var reads = List<Read>()
+  for write, dumps in writes {
+    for _ in dumps {
+      reads.push(Read { test: 0, write: u32(write), number: u32(reads.size) })
+    }
   }
 
-  var survey = Survey(views, lists_events: false), number: u32 = 0
-  for write, reads in writes {
-    for bytes in reads {
-      var reading = Reading(RunRule { min_bytes: 4, max_gap: 0 })
-      for (address, bits) in bytes { reading.add(Mark { address, bits }) }
-      found = Differences { runs: reading.runs, marks: reading.marks }
-      survey.add(found, Pattern.repeating([0]), Read { test: 0, write: u32(write), number })
-      number += 1
-    }
+  var survey = Survey(reads, lists_events: false)
+  for number, bytes in writes.flatten() {
+    var reading = Reading(RunRule { min_bytes: 4, max_gap: 0 })
+    for (address, bits) in bytes { reading.add(Mark { address, bits }) }
+    found = Differences { runs: reading.runs, marks: reading.marks }
+    survey.add(found, Pattern.repeating([0]), reads[number])
   }
 
   targets = [Target.whole(64)]
   survey.end_piece(Piece { view_start: 0, start: 0, end: 64, view_end: 64 }, (_, _) => [0])
-  Sorter(List.filled(number, u32(0)), [survey.finish()])
+  Sorter(List.filled(reads.size, u32(0)), [survey.finish()])
     .finish(layout.parse(interleaved), targets, 1, lists_events: false)[0]
 }
 

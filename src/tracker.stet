@@ -4,20 +4,12 @@ part proofs/tracker
 import ./index { Index }
 import ./pattern { Pattern }
 import ./pieces { Differences }
+import ./reads { Read }
 import ./runs { Chain, are_apart }
 import ./scan { Mark, bits_in, max_memory_size }
 
 // Eight times a byte's address, plus the bit's place in it, where 0 is the least significant.
 pub type Bit = Int where 0 <= it < 8 * max_memory_size
-
-// Where a read stands in the plan. All three count from 0 through the whole plan, and `write` is
-// the latest write before the read.
-pub data Read { test: u32, write: u32, number: u32 }
-
-pub spec fn Read.follows(self, earlier: Read) -> Bool {
-  @number == earlier.number + 1
-    and (@write > earlier.write or (@write == earlier.write and @test == earlier.test))
-}
 
 // A cell that took a wrong value and held it, as one test saw it. `sightings` counts that test's
 // reads in which it differed. A stuck bit has an Upset for each test that saw it.

@@ -13,7 +13,7 @@ spec fn covers(stretches: [Stretch], start: Int, end: Int) -> Bool {
 }
 
 // Of the reads from `first` up to `end`, `last` is the last that shows the address.
-spec fn is_last(last: Int, address: Int, reads: [View], first: Int, end: Int) -> Bool {
+spec fn is_last(last: Int, address: Int, reads: [PieceRead], first: Int, end: Int) -> Bool {
   (last == -1
       or (first <= last < end
         and reads.get(last) is some(read)
@@ -23,7 +23,7 @@ spec fn is_last(last: Int, address: Int, reads: [View], first: Int, end: Int) ->
     }
 }
 
-spec fn Stretch.is_right(self, reads: [View], first: Int, end: Int) -> Bool {
+spec fn Stretch.is_right(self, reads: [PieceRead], first: Int, end: Int) -> Bool {
   every address in @start..@end { is_last(@last, address, reads, first, end) }
 }
 
@@ -49,7 +49,7 @@ spec fn are_later_of(stretches: [Stretch], a: [Stretch], b: [Stretch]) -> Bool {
   }
 }
 
-proof fn counts_stretch(reads: [View], first: Int, start: Int, stretch: Stretch, end: Int) {
+proof fn counts_stretch(reads: [PieceRead], first: Int, start: Int, stretch: Stretch, end: Int) {
   require 0 <= first,
     start <= stretch.start <= end <= stretch.end,
     stretch.is_right(reads, 0, reads.size)
