@@ -1,6 +1,6 @@
 // Works out a test's cross-sections, from its fluence lines and what its reads found.
 import ./events { Events }
-import ./plan { Test, Write }
+import ./plan { Shot, Test }
 import ./poisson
 import ./sorter { Findings }
 import ./target { Target }
@@ -29,12 +29,13 @@ pub data CrossSection { value: F64, limits: Limits? }
 pub data Limits { low: F64, high: F64 }
 
 spec fn count_in(read: Events, kind: Kind) -> Int {
+  hits = read.hits else return 0
   match kind {
-    :single => read.hits.singles
-    :cluster => read.hits.clusters
-    :events => read.hits.singles + read.hits.clusters
-    :bits => read.hits.bits
-    :stuck => read.hits.newly_stuck
+    :single => hits.singles
+    :cluster => hits.clusters
+    :events => hits.singles + hits.clusters
+    :bits => hits.bits
+    :stuck => hits.newly_stuck
   }
 }
 
@@ -48,84 +49,44 @@ spec fn count_of(beam: Beam, kind: Kind) -> Int {
   }
 }
 
-// Counts in each of a write's reads that has a fluence line between the write and itself.
-spec fn count_in_write(write: Write, reads: [Events], kind: Kind) -> Int {
-  last = reads.last() else return 0
-  earlier = reads[..reads.size - 1]
-  is_under_beam = any shot in write.shots { shot.reads_before <= earlier.size }
-  count_in_write(write, earlier, kind) + if is_under_beam { count_in(last, kind) } else { 0 }
-}
-
-// Each write has the next of the reads, one for each of its dumps.
-spec fn count_in_writes(writes: [Write], reads: [Events], kind: Kind) -> Int {
-  last = writes.last() else return 0
-  earlier = writes[..writes.size - 1]
-  start = earlier.sum(write => write.dumps.size)
-  count_in_writes(earlier, reads, kind)
-    + count_in_write(last, reads.slice(start, start + last.dumps.size) else [], kind)
-}
-
 // Returns none if the test has no fluence line.
 pub fn measure(test: Test, findings: Findings) -> Beam? {
   claim (result is none) == every write in test.writes { write.shots.is_empty() }
 
-  // The counts are those of just the reads that were under beam, each taken once.
+  // Each read's hits are counted once, so no more is counted than the test found.
   claim every kind: Kind {
     if result is some(beam) {
-      count_of(beam, kind) == count_in_writes(test.writes, findings.reads, kind)
-    }
-  }
-
-  // So however the fluence lines fall, no more is counted than the test found.
-  claim every kind: Kind {
-    if result is some(beam) and every read in findings.reads { count_in(read, kind) >= 0 } {
-      count_of(beam, kind) <= findings.reads.sum(read => count_in(read, kind))
+      count_of(beam, kind) == findings.reads.sum(read => count_in(read, kind))
     }
   }
 
   if test.writes.all(write => write.shots.is_empty()) { return none }
 
   var beam = Beam {}, at: Size = 0
-  for w, write in test.writes {
-    invariant at == test.writes[..w].sum(each => each.dumps.size) and at <= findings.reads.size
-    invariant every kind: Kind {
-      count_of(beam, kind) == count_in_writes(test.writes[..w], findings.reads, kind)
-    }
-
-    invariant every kind: Kind {
-      if every read in findings.reads { count_in(read, kind) >= 0 } {
-        count_of(beam, kind) <= findings.reads[..at].sum(read => count_in(read, kind))
-      }
-    }
-
-    beam.add_write(write, findings.reads[at..at + write.dumps.size])
+  for write in test.writes {
+    beam.add_shots(write.shots, findings.reads[at..at + write.dumps.size])
     at += write.dumps.size
+  }
+
+  for i, read in findings.reads {
+    invariant every kind: Kind {
+      count_of(beam, kind) == findings.reads[..i].sum(each => count_in(each, kind))
+    }
+
+    beam.add_read(read)
   }
 
   beam
 }
 
-// `reads` has what was found in each of the write's dumps.
-fn Beam.add_write(edit self, write: Write, reads: [Events]) {
-  claim every kind: Kind {
-    count_of(self, kind) == count_of(old self, kind) + count_in_write(write, reads, kind)
-  }
-
-  claim every kind: Kind {
-    if every read in reads { count_in(read, kind) >= 0 } {
-      count_of(self, kind) <= count_of(old self, kind) + reads.sum(read => count_in(read, kind))
-    }
-  }
-
-  first = write.shots.map(shot => shot.reads_before).min() else return
-  for shot in write.shots {
+// Takes one write's fluence lines, and what was found in each of its dumps.
+fn Beam.add_shots(edit self, shots: [Shot], reads: [Events]) {
+  for shot in shots {
     @fluence += shot.fluence
     if shot.reads_before < reads.size {
       @exposure += shot.fluence * F64(8 * reads[shot.reads_before].shown_bytes)
     }
   }
-
-  for read in reads[first..] { @add_read(read) }
 }
 
 fn Beam.add_read(edit self, read: Events) {
@@ -133,7 +94,7 @@ fn Beam.add_read(edit self, read: Events) {
     count_of(self, kind) == count_of(old self, kind) + count_in(read, kind)
   }
 
-  hits = read.hits
+  some(hits) = read.hits else return
   @singles += hits.singles
   @clusters += hits.clusters
   @bits += hits.bits

@@ -16,7 +16,7 @@ fn measured(lines: Str, dumps: [[u8; 10]]) -> Beam {
   for i, name in tests[0].dumps() { io.save("d/{name}", dumps[i]) }
   findings = Campaign.open("d", tests, chip.size, max_open: 0)
     .compare(RunRule { min_bytes: 2, max_gap: 0 }, piece_size: 4, lists_events: false)
-    .finish(chip, [tests[0].aimed_at(10)], reach: 1, lists_events: false)
+    .finish(chip, reach: 1, lists_events: false)
   measure(tests[0], findings[0]) else panic("it has fluence")
 }
 

@@ -149,6 +149,8 @@ fn Campaign.open_image(self, folder: Path, name: Str, max_open: Int) -> Image {
   Image.open(folder, name, @memory_size, stays_open: @fills.size + @steps.size < max_open)
 }
 
+fn Campaign.reads(self) -> List<Read> { @steps.map(step => step.read) }
+
 // Hands out the pieces of the memory, in order.
 type Pieces { memory_size: Size, rule: RunRule, piece_size: Size, start: Size = 0 }
 
@@ -171,6 +173,7 @@ locked port Dealer = Pieces { next }
 // Compares every dump with what was written. The result is the same for any `piece_size`.
 pub fn Campaign.compare(self, rule: RunRule, piece_size: Size, lists_events: Bool) -> Sorter {
   require piece_size > 0
+  claim if succeeds { result.reads == @steps.map(step => step.read) }
 
   workers = List.filled(min(cores.count(), @memory_size.ceil_div(piece_size)), rule)
   surveys = with Dealer = Pieces { memory_size: @memory_size, rule, piece_size } {
@@ -182,7 +185,7 @@ pub fn Campaign.compare(self, rule: RunRule, piece_size: Size, lists_events: Boo
   }
 
   for step in @steps { step.dump.fail_if_changed() }
-  Sorter(@steps.map(step => step.read.test), surveys)
+  Sorter(@reads(), surveys)
 }
 
 spec fn Fill.is_given_by(self, pattern: Pattern, piece: Piece) -> Bool {
@@ -224,7 +227,7 @@ fn Campaign.follow_pieces(self, rule: RunRule, lists_events: Bool) -> List<Haul>
       and step.read == read
   }
 
-  var survey = Survey(@steps.map(step => step.read), lists_events)
+  var survey = Survey(@reads(), lists_events)
   var buffer = List.filled(min(@memory_size, max_read), u8(0))
 
   // The latest short pattern, and the piece's part of the latest file, which is often used again.

@@ -47,7 +47,8 @@ pub data Events {
   singles: Tally = Tally {},
   clusters: Tally = Tally {},
   stuck: Tally = Tally {},
-  hits: Hits = Hits {},
+  // It's none unless the read is under beam.
+  hits: Hits? = none,
 }
 
 // The events that have all of their cells in the test's target. The exposure leaves out the other
@@ -87,11 +88,11 @@ pub fn Events.count(self, category: Category) -> Count {
   }
 }
 
-// Flips are neighbors if they're at most `reach` cells apart.
+// `aim` is the read's. Flips are neighbors if they're at most `reach` cells apart.
 pub fn sort(
   take hauls: List<Haul>,
   layout: Layout,
-  target: Target,
+  aim: Target?,
   reach: Size,
   lists_events: Bool,
 ) -> Events {
@@ -108,11 +109,15 @@ pub fn sort(
   claim result.singles.count.bits + result.clusters.count.bits
     == (old hauls).sum(haul => haul.flips.size)
   claim result.stuck.count.bits == (old hauls).sum(haul => haul.stuck.size)
-  claim result.hits.newly_stuck == (old hauls).sum(haul => haul.newly_stuck)
+
+  claim (result.hits is none) == (aim is none)
+  claim if result.hits is some(hits) {
+    hits.newly_stuck == (old hauls).sum(haul => haul.newly_stuck)
+  }
 
   // A target that covers the whole memory leaves out no flip.
-  claim if target.first == 0 and target.last == layout.size - 1 {
-    result.hits.bits == (old hauls).sum(haul => haul.flips.size)
+  claim if aim is some(target) and target.first == 0 and target.last == layout.size - 1 {
+    result.hits?.bits == (old hauls).sum(haul => haul.flips.size)
   }
 
   // Without this, the proof of the total takes a long search.
@@ -146,7 +151,9 @@ pub fn sort(
   next = rings(clusters.label(cells.tagged, layout.grid, reach))
   (events.singles.count, events.clusters.count) = cells.count(i => next[i] == i)
   events.clusters.count.events = count_clusters(next)
-  events.hits = Hits { ..count_hits(next, cells.find_hits(next, target, layout)), newly_stuck }
+  if aim is some(target) {
+    events.hits = Hits { ..count_hits(next, cells.find_hits(next, target, layout)), newly_stuck }
+  }
 
   if lists_events {
     for i in 0..stuck_cells.tagged.size { events.stuck.listed.push(stuck_cells.entry(i)) }

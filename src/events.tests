@@ -21,6 +21,7 @@ fn hits_in(first: Size, last: Size) -> (Int, Int, Int) {
   }
 
   hits = sort([haul], chip, Target { first, last }, 1, lists_events: false).hits
+    else panic("it has an aim")
   (hits.singles, hits.clusters, hits.bits)
 }
 

@@ -33,10 +33,9 @@ fn run(options: Options, piece_size: Size?, max_open: Int) -> u8 {
   tests = files.load_plan(folder, layout.size)
   rule = RunRule { min_bytes: options.run, max_gap: options.gap }
   lists_events = not options.counts and not options.csv
-  targets = tests.map(test => test.aimed_at(layout.size))
   findings = Campaign.open(folder, tests, layout.size, max_open)
     .compare(rule, piece_size else pieces.best_size(rule, layout.size, cores.count()), lists_events)
-    .finish(layout, targets, options.reach, lists_events)
+    .finish(layout, options.reach, lists_events)
   (if options.csv {
     report.print_csv(tests, findings)
   } else {

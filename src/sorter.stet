@@ -9,7 +9,6 @@ import ./pieces { Differences, Piece }
 import ./reads { PieceRead, Read, have_ordered_runs }
 import ./runs
 import ./shown
-import ./target { Target }
 import ./tracker { Bit, Tracker, Upset }
 
 // What one test found, in each of its reads.
@@ -197,8 +196,8 @@ pub fn Survey.finish(take self) -> List<Haul> {
   @hauls
 }
 
-// Has a test's number for each read, and the hauls that different surveys made in it.
-pub type Sorter { tests: List<u32>, hauls: List<List<Haul>> }
+// Has the plan's reads, and the hauls that different surveys made in each.
+pub type Sorter { pub readonly reads: List<Read>, hauls: List<List<Haul>> }
   claim @hauls.sum(each => missing_from(each)) == 0
 
 spec fn compared_in(lists: [List<Haul>]) -> Int {
@@ -211,15 +210,15 @@ spec fn hauls_of(surveys: [List<Haul>], read: Int) -> [Haul] {
 }
 
 // The surveys have to cover each piece once.
-pub fn Sorter.new(take tests: List<u32>, take surveys: List<List<Haul>>) -> Sorter {
+pub fn Sorter.new(take reads: List<Read>, take surveys: List<List<Haul>>) -> Sorter {
   proved require every survey in surveys { missing_from(survey) == 0 }
   claim compared_in(result.hauls) == compared_in(old surveys)
 
   // Each haul stays with its own read.
-  claim result.tests == old tests and result.hauls.size == old tests.size
+  claim result.reads == old reads and result.hauls.size == old reads.size
   claim every read, each in result.hauls { each == hauls_of(old surveys, read) }
 
-  var hauls = List.filled(tests.size, List<Haul>())
+  var hauls = List.filled(reads.size, List<Haul>())
   for at, survey in take surveys {
     invariant hauls.sum(each => missing_from(each)) == 0
     invariant compared_in(hauls) == compared_in((old surveys)[..at])
@@ -238,31 +237,24 @@ pub fn Sorter.new(take tests: List<u32>, take surveys: List<List<Haul>>) -> Sort
     }
   }
 
-  Sorter { tests, hauls }
+  Sorter { reads, hauls }
 }
 
-// Returns each test's findings, given each test's target. Flips are neighbors if they're at most
-// `reach` cells apart.
-pub fn Sorter.finish(
-  take self,
-  layout: Layout,
-  targets: [Target],
-  reach: Size,
-  lists_events: Bool,
-) -> List<Findings> {
+// Returns each test's findings. Flips are neighbors if they're at most `reach` cells apart.
+pub fn Sorter.finish(take self, layout: Layout, reach: Size, lists_events: Bool) -> List<Findings> {
   // The tests' totals add up to the bits that the comparisons found, and so do their categories.
   claim result.sum(findings => findings.compared()) == compared_in(old @hauls)
   claim result.sum(findings => findings.total()) == compared_in(old @hauls)
 
   // Each test's total is that of its own reads.
   claim every test, findings in result {
-    findings.compared() == compared_in_test(test, old @hauls, old @tests)
+    findings.compared() == compared_in_test(test, old @hauls, old @reads)
   }
 
   spec before = self
-  reads = sort_reads(take @hauls, @tests, layout, targets, reach, lists_events)
-  proof totals_agree(reads, before.hauls, before.tests)
-  tests = group_by_test(reads, @tests)
+  sorted = sort_reads(take @hauls, @reads, layout, reach, lists_events)
+  proof totals_agree(sorted, before.hauls, before.reads)
+  tests = group_by_test(sorted, @reads)
 
   // The categories are proved to add up over the whole plan, and this checks each test by itself.
   for findings in tests {
@@ -275,54 +267,53 @@ pub fn Sorter.finish(
   tests
 }
 
-spec fn reads_in(test: Int, reads: [Events], tests: [u32]) -> [Events] {
-  last = reads.last() else return []
-  earlier = reads[..reads.size - 1]
-  reads_in(test, earlier, tests)
-    + if tests.get(earlier.size) is some(t) and t == test { [last] } else { [] }
+spec fn reads_in(test: Int, sorted: [Events], reads: [Read]) -> [Events] {
+  last = sorted.last() else return []
+  earlier = sorted[..sorted.size - 1]
+  reads_in(test, earlier, reads)
+    + if reads.get(earlier.size) is some(read) and read.test == test { [last] } else { [] }
 }
 
-spec fn compared_in_test(test: Int, hauls: [List<Haul>], tests: [u32]) -> Int {
+spec fn compared_in_test(test: Int, hauls: [List<Haul>], reads: [Read]) -> Int {
   last = hauls.last() else return 0
   earlier = hauls[..hauls.size - 1]
-  is_own = tests.get(earlier.size) is some(t) and t == test
-  compared_in_test(test, earlier, tests)
+  is_own = reads.get(earlier.size) is some(read) and read.test == test
+  compared_in_test(test, earlier, reads)
     + if is_own { last.sum(haul => haul.differing_bits) } else { 0 }
 }
 
-proof fn totals_agree(reads: [Events], hauls: [List<Haul>], tests: [u32]) {
-  require reads.size == hauls.size, every i, found in reads { are_sorted_from(found, hauls[i]) }
+proof fn totals_agree(sorted: [Events], hauls: [List<Haul>], reads: [Read]) {
+  require sorted.size == hauls.size, every i, found in sorted { are_sorted_from(found, hauls[i]) }
   claim every test: Size {
-    reads_in(test, reads, tests).sum(read => read.differing_bits)
-      == compared_in_test(test, hauls, tests)
+    reads_in(test, sorted, reads).sum(read => read.differing_bits)
+      == compared_in_test(test, hauls, reads)
   }
 
-  if not reads.is_empty() {
-    totals_agree(reads[..reads.size - 1], hauls[..hauls.size - 1], tests)
+  if not sorted.is_empty() {
+    totals_agree(sorted[..sorted.size - 1], hauls[..hauls.size - 1], reads)
   }
 }
 
-// `tests` has the number of each read's test.
-fn group_by_test(take reads: List<Events>, tests: [u32]) -> List<Findings> {
-  claim result.sum(each => each.compared()) == (old reads).sum(each => each.differing_bits)
-  claim result.sum(each => each.total()) == (old reads).sum(each => each.total())
+fn group_by_test(take sorted: List<Events>, reads: [Read]) -> List<Findings> {
+  claim result.sum(each => each.compared()) == (old sorted).sum(each => each.differing_bits)
+  claim result.sum(each => each.total()) == (old sorted).sum(each => each.total())
 
   // Each test gets just its own reads, in order.
   claim every test: Size {
-    identical(result.get(test)?.reads else [], reads_in(test, old reads, tests))
+    identical(result.get(test)?.reads else [], reads_in(test, old sorted, reads))
   }
 
-  spec all = reads
+  spec all = sorted
   var groups = List<Findings>()
-  for read, found in take reads {
+  for read, found in take sorted {
     invariant groups.sum(each => each.compared()) == all[..read].sum(each => each.differing_bits)
     invariant groups.sum(each => each.total()) == all[..read].sum(each => each.total())
     invariant every test: Size {
-      identical(groups.get(test)?.reads else [], reads_in(test, all[..read], tests))
+      identical(groups.get(test)?.reads else [], reads_in(test, all[..read], reads))
     }
 
-    groups.grow_to(tests[read] + 1, Findings {})
-    groups[tests[read]].reads.push(found)
+    groups.grow_to(reads[read].test + 1, Findings {})
+    groups[reads[read].test].reads.push(found)
   }
 
   groups
@@ -338,9 +329,8 @@ spec fn are_sorted_from(found: Events, hauls: [Haul]) -> Bool {
 
 fn sort_reads(
   take hauls: List<List<Haul>>,
-  tests: [u32],
+  reads: [Read],
   layout: Layout,
-  targets: [Target],
   reach: Size,
   lists_events: Bool,
 ) -> List<Events> {
@@ -350,15 +340,19 @@ fn sort_reads(
   claim result.size == old hauls.size
     and every i, found in result { are_sorted_from(found, (old hauls)[i]) }
 
-  spec all = hauls
-  var reads = List.filled(hauls.size, Events {})
-  parallel.each_index(hauls.size, read => {
-    invariant reads[..read].sum(each => each.differing_bits - each.total())
-      == all[..read].sum(each => missing_from(each))
-    invariant every i in 0..read { are_sorted_from(reads[i], all[i]) }
+  // Just the reads that are under beam have hits.
+  claim every i, found in result { (found.hits is none) == (reads.get(i)?.aim is none) }
 
-    reads[read] = events.sort(hauls[read].take(), layout, targets[tests[read]], reach, lists_events)
+  spec all = hauls
+  var sorted = List.filled(hauls.size, Events {})
+  parallel.each_index(hauls.size, read => {
+    invariant sorted[..read].sum(each => each.differing_bits - each.total())
+      == all[..read].sum(each => missing_from(each))
+    invariant every i in 0..read { are_sorted_from(sorted[i], all[i]) }
+    invariant every i in 0..read { (sorted[i].hits is none) == (reads.get(i)?.aim is none) }
+
+    sorted[read] = events.sort(hauls[read].take(), layout, reads[read].aim, reach, lists_events)
   })
 
-  reads
+  sorted
 }

@@ -22,10 +22,8 @@ fn sort_zeros(writes: List<List<List<(Int, u8)>>>) -> Findings {
     survey.add(found, Pattern.repeating([0]), reads[number])
   }
 
-  targets = [Target.whole(64)]
   survey.end_piece(Piece { view_start: 0, start: 0, end: 64, view_end: 64 }, (_, _) => [0])
-  Sorter(List.filled(reads.size, u32(0)), [survey.finish()])
-    .finish(layout.parse(interleaved), targets, 1, lists_events: false)[0]
+  Sorter(reads, [survey.finish()]).finish(layout.parse(interleaved), 1, lists_events: false)[0]
 }
 
 // The events of each category, in the order single, cluster, stuck, readout.
