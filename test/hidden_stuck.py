@@ -29,26 +29,32 @@ def stuck_counts(size, plan, *options):
     return [int(row.split(",")[4]) for row in rows.splitlines() if ",stuck," in row]
 
 
-# These cells stick at 1, so the beam can only have done it where the pattern had a 1.
-SIZE = 4 << 20
-rng = random.Random(1)
-cells = [(address, 1 << rng.randrange(8)) for address in range(0, SIZE, 1001)]
-damaged = bytearray(SIZE)
-for address, mask in cells:
-    damaged[address] = mask
-save("b", damaged)
-save("c", damaged)
-for period in (3, 20_000, SIZE):
-    unit = rng.randbytes(period)
-    pattern = (unit * (SIZE // period + 1))[:SIZE]
-    save("a", pattern)
-    write = "write-file a" if period == SIZE else f"write {unit.hex()}"
-    plan = f"test t\n{write}\nfluence 1\nread a\nwrite 00\nread b\nwrite 00\nread c\n"
-    expected = sum(pattern[address] & mask != 0 for address, mask in cells)
+def expect_hidden_ones(size, spacing):
+    """Cells this far apart stick at 1, which the beam can only have done where the pattern had a 1."""
+    rng = random.Random(1)
+    cells = [(address, 1 << rng.randrange(8)) for address in range(0, size, spacing)]
+    damaged = bytearray(size)
+    for address, mask in cells:
+        damaged[address] = mask
+    save("b", damaged)
+    save("c", damaged)
+    for period in (3, 20_000, size):
+        unit = rng.randbytes(period)
+        pattern = (unit * (size // period + 1))[:size]
+        save("a", pattern)
+        write = "write-file a" if period == size else f"write {unit.hex()}"
+        plan = f"test t\n{write}\nfluence 1\nread a\nwrite 00\nread b\nwrite 00\nread c\n"
+        expected = sum(pattern[address] & mask != 0 for address, mask in cells)
 
-    # The second makes pieces that are too large to read at once.
-    for options in ([], ["--run", "200", "--gap", "500"]):
-        assert stuck_counts(SIZE, plan, *options) == [expected], (period, options)
+        # The second makes pieces that are too large to read at once.
+        for options in ([], ["--run", "200", "--gap", "500"]):
+            assert stuck_counts(size, plan, *options) == [expected], (spacing, period, options)
+
+
+expect_hidden_ones(4 << 20, spacing=1001)
+
+# Some of these lie exactly one read's length from the first in their piece.
+expect_hidden_ones(8 << 20, spacing=64 << 10)
 
 # Every cell sticks at 0, and 50,000 tests that are each aimed at the first byte can't show it.
 SIZE, TESTS = 32 << 10, 50_000
