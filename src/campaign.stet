@@ -3,6 +3,7 @@
 import cores
 import ./events { Haul }
 import ./files { Image }
+import ./fills { Fill, PatternCache }
 import ./pattern { Pattern }
 import ./pieces { Comparison, Differences, Piece, flipped_in, max_read }
 import ./plan { PlannedRead, Source, Test, reads_after, reads_into, reads_of, writes_in }
@@ -10,38 +11,6 @@ import ./reads { Read }
 import ./runs { RunRule }
 import ./scan { max_window, ones_in }
 import ./sorter { Sorter, Survey }
-import ./tracker { Bit }
-
-// What a write put in the memory. A Pattern takes at least a window's memory, and a plan may have
-// thousands of short ones, so each is made only while it's needed.
-type Fill = short(List<u8>) | long(Pattern) | image(Image)
-
-// What was written to some bits, which are in order, 64 to a mask.
-fn Fill.values_of(self, bits: [Bit], edit buffer: [u8]) -> List<u64> {
-  var values = List.filled(bits.size.ceil_div(64), u64(0))
-
-  // The buffer has an image's bytes from `start` up to `end`.
-  var start: Size = 0, end: Size = 0
-  for k, bit in bits {
-    address = bit / 8
-    byte = match self {
-      :short(bytes) => bytes[address % bytes.size]
-      :long(pattern) => pattern.byte_at(address)
-      :image(image) => {
-        if address >= end {
-          (start, end) = (address, min(address + buffer.size, bits[bits.size - 1] / 8 + 1))
-          image.read(start, edit buffer[..end - start])
-        }
-
-        buffer[address - start]
-      }
-    }
-
-    values[k / 64] |= u64((byte >> (bit % 8)) & 1) << (k % 64)
-  }
-
-  values
-}
 
 // A read of the plan, and the file that it filled.
 data Step { read: Read, dump: Image }
@@ -49,22 +18,10 @@ data Step { read: Read, dump: Image }
 // Writes that are alike share a fill.
 pub type Campaign { memory_size: Size, fills: List<Fill> = [], steps: List<Step> = [] }
   claim are_in_order(@steps)
-  claim every fill in @fills {
-    if fill is :long(pattern) {
-      every end: Size { pattern.covers(0, end) }
-    }
-  }
+  claim every fill in @fills { fill.is_whole() }
 
 spec fn are_in_order(steps: [Step]) -> Bool {
   every i in 1..steps.size { steps[i].read.follows(steps[i - 1].read) }
-}
-
-spec fn Fill.is_from(self, source: Source, folder: Path) -> Bool {
-  match self {
-    :short(bytes) => source is :repeat(unit) and bytes == unit
-    :long(pattern) => source is :repeat(unit) and pattern.is_repeating(unit)
-    :image(image) => source is :image(name) and image.is_named(folder, name)
-  }
 }
 
 // There's a step for each read, in order, with its dump and the whole pattern that was written
@@ -188,36 +145,15 @@ pub fn Campaign.compare(self, rule: RunRule, piece_size: Size, lists_events: Boo
   Sorter(@reads(), surveys)
 }
 
-spec fn Fill.is_given_by(self, pattern: Pattern, piece: Piece) -> Bool {
-  match self {
-    :short(bytes) => pattern.is_repeating(bytes)
-    :long(long) => pattern == long
-    :image(image) => pattern.covers(piece.view_start, piece.view_end) and every contents: List<u8> {
-      if image.holds(contents) {
-        every address in piece.view_start..piece.view_end {
-          contents.get(address) == pattern.written(address)
-        }
-      }
-    }
-  }
-}
-
-spec fn Campaign.has_kept(self, fill: Size?, pattern: Pattern) -> Bool {
-  if fill is some(at) {
-    @fills.get(at) is some(:short(bytes)) and pattern.is_repeating(bytes)
-  } else {
-    true
-  }
-}
-
 // One core's work, which goes on until no piece is left.
 fn Campaign.follow_pieces(self, rule: RunRule, lists_events: Bool) -> List<Haul> {
   claim never uses files except [files.read]
   claim if succeeds { sorter.missing_from(result) == 0 }
 
-  // The patterns that are kept for the next step are never stale.
+  // Each dump is compared with what was written before it.
   claim before compare_piece(step, piece, pattern, _, _) {
-    @fills.get(step.read.fill) is some(fill) and fill.is_given_by(pattern, piece)
+    @fills.get(step.read.fill) is some(fill)
+      and fill.is_given_by(pattern, piece.view_start, piece.view_end)
   }
 
   // A comparison is passed on as it is, with its own pattern and read.
@@ -227,59 +163,25 @@ fn Campaign.follow_pieces(self, rule: RunRule, lists_events: Bool) -> List<Haul>
       and step.read == read
   }
 
-  var survey = Survey(@reads(), lists_events)
+  var survey = Survey(@reads(), lists_events), patterns = PatternCache(@fills)
   var buffer = List.filled(min(@memory_size, max_read), u8(0))
-
-  // The latest short pattern, and the piece's part of the latest file, which is often used again.
-  var short = Pattern.repeating([0]), short_fill: Size? = none, excerpt = Pattern.repeating([0])
   while Dealer.next() is some(piece) {
-    invariant @has_kept(short_fill, short) and survey.is_between_pieces()
+    invariant identical(patterns.fills, @fills[..]) and patterns.is_fresh()
+    invariant survey.is_between_pieces()
 
-    var excerpt_fill: Size? = none
-    spec var latest = short
     for n, step in @steps {
+      invariant identical(patterns.fills, @fills[..]) and patterns.is_fresh()
       invariant if n == 0 {
         survey.is_between_pieces()
       } else {
-        survey.tracker.has_observed(latest, @steps[n - 1].read)
+        latest = @steps[n - 1].read
+        patterns.has(latest.fill, piece.view_start, piece.view_end)
+          and survey.tracker.has_observed(patterns.get(latest.fill), latest)
       }
 
-      invariant if n > 0 {
-        match @fills.get(@steps[n - 1].read.fill) {
-          some(:short(_)) => short_fill == @steps[n - 1].read.fill and latest == short
-          some(:long(long)) => latest == long
-          else => excerpt_fill == @steps[n - 1].read.fill and latest == excerpt
-        }
-      }
-
-      invariant @has_kept(short_fill, short)
-      invariant if excerpt_fill is some(at) {
-        @fills.get(at) is some(fill) and fill is :image(_) and fill.is_given_by(excerpt, piece)
-      }
-
-      match @fills[step.read.fill] {
-        :short(bytes) if short_fill != step.read.fill => {
-          short = Pattern.repeating(bytes)
-          short_fill = step.read.fill
-        }
-        :image(image) if excerpt_fill != step.read.fill => {
-          excerpt = excerpt.into_excerpt(piece.view_start, piece.view_end, (edit bytes) => {
-            image.read(piece.view_start, edit bytes)
-          })
-
-          excerpt_fill = step.read.fill
-        }
-        else => {}
-      }
-
-      pattern = match @fills[step.read.fill] {
-        :short(_) => short
-        :long(long) => long
-        :image(_) => excerpt
-      }
-
+      patterns.load(step.read.fill, piece.view_start, piece.view_end)
+      pattern = patterns.get(step.read.fill)
       survey.add(compare_piece(step, piece, pattern, rule, edit buffer), pattern, step.read)
-      spec latest = pattern
     }
 
     survey.end_piece(piece, (fill, bits) => @fills[fill].values_of(bits, edit buffer))

@@ -47,20 +47,14 @@ pub fn Pattern.repeating(take unit: List<u8>) -> Pattern {
 
 // Reuses this pattern's memory for a part of another, which only answers for the addresses from
 // `start` up to `end`. `load` supplies their bytes.
-pub fn Pattern.into_excerpt<E>(
-  take self,
-  start: Size,
-  end: Size,
-  load: fn(edit [u8]) fails E,
-) -> Pattern {
+pub fn Pattern.load_excerpt<E>(edit self, start: Size, end: Size, load: fn(edit [u8]) fails E) {
   require start < end
-  claim if succeeds { result.covers(start, end) }
+  claim if succeeds { @covers(start, end) }
 
-  var bytes = take @bytes
-  bytes.grow_to(end - start + max_window, 0)
-  bytes.truncate(end - start + max_window)
-  load(edit bytes[..end - start])
-  Pattern { start, bytes, period: end - start }
+  (@start, @period) = (start, end - start)
+  @bytes.grow_to(@period + max_window, 0)
+  @bytes.truncate(@period + max_window)
+  load(edit @bytes[..@period])
 }
 
 // The bytes that were written from `address` on.
