@@ -1,9 +1,10 @@
 // Charges each stuck bit to the last beam that could have caused it. That may be long before the
 // bit first shows, since a pattern that has its value hides it.
 import masks
+import ./memory { Bit }
 import ./reads { PieceRead, have_ordered_runs }
 import ./runs { Chain, are_apart, is_in_run }
-import ./tracker { Bit, Upset }
+import ./tracker { Upset }
 
 // Going back through a long plan once for each bit would be slow, so this many go together, each as
 // one bit of a mask.

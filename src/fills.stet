@@ -1,8 +1,8 @@
 // What each write put in the memory, and the patterns that one core makes from that.
 import ./files { Image }
+import ./memory { Bit }
 import ./pattern { Pattern }
 import ./plan { Source }
-import ./tracker { Bit }
 
 // A Pattern takes at least a window's memory, and a plan may have thousands of short ones, so each
 // is made only while it's needed.

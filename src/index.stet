@@ -1,5 +1,6 @@
 // Finds each bit's latest upset in a list of them.
-import ./tracker { Bit, Upset }
+import ./memory { Bit }
+import ./tracker { Upset }
 
 const min_slots = 16
 

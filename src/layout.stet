@@ -1,8 +1,7 @@
 // The map from addresses to physical cells. README.md describes its format.
 import settings
 import ./lines { Line, Mistake }
-import ./scan { max_memory_size }
-import ./tracker { Bit }
+import ./memory { Bit, max_memory_size }
 
 pub data Cell { bank: Int, row: Int, column: Int }
 

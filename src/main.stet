@@ -4,12 +4,12 @@ import io
 import system
 import ./campaign { Campaign }
 import ./files { BadInput }
+import ./memory { max_memory_size }
 import ./pieces
 import ./report
 import ./runs { RunRule }
-import ./scan
 
-type RunSize = Int where 2 <= it <= scan.max_memory_size
+type RunSize = Int where 2 <= it <= max_memory_size
 
 // Compares memory dumps with the patterns that were written, and sorts the differing bits into
 // single flips, clusters, stuck bits and readout faults.

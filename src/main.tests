@@ -7,6 +7,7 @@ import server/scenarios {
   CommandResult, read_file, read_file_bytes, run_command, start_command, write_file,
 }
 import ./model
+import ./scan
 
 const map = "size 32\nrow a4..a2\ncolumn b2..b0 a1 a0\n"
 const plan_text = "test beam\nwrite 55aa\nread a\nread b\nwrite-file ones\nread c\n"

@@ -1,7 +1,8 @@
 // Compares one piece of a dump with its pattern, independently of the other pieces.
+import ./memory { Address, max_memory_size }
 import ./pattern { Pattern }
 import ./runs { Chain, Cut, Reading, RunRule, is_in_run, marked_at }
-import ./scan { Address, Mark, bits_in, max_window, ones_in }
+import ./scan { Mark, bits_in, max_window, ones_in }
 
 // The most bytes that the runtime reads in one system call. That much of a dump and of a pattern
 // file fit together in a core's cache.
@@ -122,7 +123,7 @@ pub fn Comparison.add(edit self, bytes: [u8], at: Size, pattern: Pattern) {
 }
 
 fn compare(edit reading: Reading, bytes: [u8], start: Size, pattern: Pattern) {
-  require start + bytes.size <= scan.max_memory_size
+  require start + bytes.size <= max_memory_size
   proved require reading.ends_before(start), pattern.covers(start, start + bytes.size)
   claim reading.has_added(old reading, flipped_in(bytes, start, pattern), start)
 

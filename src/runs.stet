@@ -2,7 +2,8 @@
 part proofs/runs
 
 import masks
-import ./scan { Address, Mark, bits_in, block_size, max_memory_size, max_window, ones_in, xor }
+import ./memory { Address, max_memory_size }
+import ./scan { Mark, bits_in, block_size, max_window, ones_in, xor }
 
 // A run has at least `min_bytes` differing bytes, with at most `max_gap` matching bytes between one
 // and the next. Gaps are allowed since garbage sometimes matches, and a bad data line spoils only

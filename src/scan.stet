@@ -2,11 +2,7 @@
 part proofs/scan
 
 import masks
-
-// 256 TiB, which leaves room in an Int to number every bit.
-pub const max_memory_size = 1 << 48
-
-pub type Address = Int where 0 <= it < max_memory_size
+import ./memory { Address }
 
 // A byte that differs. `bits` has a 1 for each of its bits that does.
 pub data Mark { address: Address, bits: u8 }

@@ -1,3 +1,4 @@
+import ./memory { max_memory_size }
 import ./runs { Reading, RunRule }
 
 // Compares under a rule that finds no runs, so that every differing byte is marked.

@@ -3,13 +3,14 @@ import parallel
 import ./blame
 import ./events { Category, Count, Events, Haul }
 import ./layout { Layout }
+import ./memory { Bit }
 import ./packed { Entry }
 import ./pattern { Pattern }
 import ./pieces { Differences, Piece }
 import ./reads { PieceRead, Read, have_ordered_runs }
 import ./runs
 import ./shown
-import ./tracker { Bit, Tracker, Upset }
+import ./tracker { Tracker, Upset }
 
 // What one test found, in each of its reads.
 pub data Findings { reads: List<Events> = [] }

@@ -1,5 +1,5 @@
 // The part of the memory that a test's beam was aimed at.
-import ./tracker { Bit }
+import ./memory { Bit }
 
 // The addresses of its first and last bytes.
 pub data Target { first: Size, last: Size } where first <= last

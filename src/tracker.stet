@@ -2,14 +2,12 @@
 part proofs/tracker
 
 import ./index { Index }
+import ./memory { Bit }
 import ./pattern { Pattern }
 import ./pieces { Differences }
 import ./reads { Read }
 import ./runs { Chain, are_apart }
-import ./scan { Mark, bits_in, max_memory_size }
-
-// Eight times a byte's address, plus the bit's place in it, where 0 is the least significant.
-pub type Bit = Int where 0 <= it < 8 * max_memory_size
+import ./scan { Mark, bits_in }
 
 // A cell that took a wrong value and held it, as one test saw it. `sightings` counts that test's
 // reads in which it differed. A stuck bit has an Upset for each test that saw it.
