@@ -150,10 +150,35 @@ fn Campaign.follow_pieces(self, rule: RunRule, lists_events: Bool) -> List<Haul>
   claim never uses files except [files.read]
   claim if succeeds { sorter.missing_from(result) == 0 }
 
+  var survey = Survey(@reads(), lists_events), patterns = PatternCache(@fills)
+  var buffer = List.filled(min(@memory_size, max_read), u8(0))
+  while Dealer.next() is some(piece) {
+    invariant identical(patterns.fills, @fills[..]) and survey.is_between_pieces()
+
+    @follow_piece(piece, rule, edit survey, edit patterns, edit buffer)
+    survey.end_piece(piece, (fill, bits) => patterns.values_of(fill, bits))
+  }
+
+  survey.finish()
+}
+
+// Follows one piece through every dump.
+fn Campaign.follow_piece(
+  self,
+  piece: Piece,
+  rule: RunRule,
+  edit survey: Survey,
+  edit patterns: PatternCache,
+  edit buffer: [u8],
+) {
+  proved require identical(patterns.fills, @fills[..]), survey.is_between_pieces()
+  claim never uses files except [files.read]
+  claim identical(patterns.fills, @fills[..])
+
   // Each dump is compared with what was written before it.
-  claim before compare_piece(step, piece, pattern, _, _) {
+  claim before compare_piece(step, compared, pattern, _, _) {
     @fills.get(step.read.fill) is some(fill)
-      and fill.is_given_by(pattern, piece.view_start, piece.view_end)
+      and fill.is_given_by(pattern, compared.view_start, compared.view_end)
   }
 
   // A comparison is passed on as it is, with its own pattern and read.
@@ -163,31 +188,21 @@ fn Campaign.follow_pieces(self, rule: RunRule, lists_events: Bool) -> List<Haul>
       and step.read == read
   }
 
-  var survey = Survey(@reads(), lists_events), patterns = PatternCache(@fills)
-  var buffer = List.filled(min(@memory_size, max_read), u8(0))
-  while Dealer.next() is some(piece) {
+  patterns.drop_excerpt()
+  for n, step in @steps {
     invariant identical(patterns.fills, @fills[..]) and patterns.is_fresh()
-    invariant survey.is_between_pieces()
-
-    for n, step in @steps {
-      invariant identical(patterns.fills, @fills[..]) and patterns.is_fresh()
-      invariant if n == 0 {
-        survey.is_between_pieces()
-      } else {
-        latest = @steps[n - 1].read
-        patterns.has(latest.fill, piece.view_start, piece.view_end)
-          and survey.tracker.has_observed(patterns.get(latest.fill), latest)
-      }
-
-      patterns.load(step.read.fill, piece.view_start, piece.view_end)
-      pattern = patterns.get(step.read.fill)
-      survey.add(compare_piece(step, piece, pattern, rule, edit buffer), pattern, step.read)
+    invariant if n == 0 {
+      survey.is_between_pieces()
+    } else {
+      latest = @steps[n - 1].read
+      patterns.has(latest.fill, piece.view_start, piece.view_end)
+        and survey.tracker.has_observed(patterns.get(latest.fill), latest)
     }
 
-    survey.end_piece(piece, (fill, bits) => @fills[fill].values_of(bits, edit buffer))
+    patterns.load(step.read.fill, piece.view_start, piece.view_end)
+    pattern = patterns.get(step.read.fill)
+    survey.add(compare_piece(step, piece, pattern, rule, edit buffer), pattern, step.read)
   }
-
-  survey.finish()
 }
 
 fn compare_piece(

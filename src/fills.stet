@@ -2,6 +2,7 @@
 import ./files { Image }
 import ./memory { Bit }
 import ./pattern { Pattern }
+import ./pieces { max_read }
 import ./plan { Source }
 
 // A Pattern takes at least a window's memory, and a plan may have thousands of short ones, so each
@@ -37,6 +38,18 @@ pub spec fn Fill.is_given_by(self, pattern: Pattern, start: Int, end: Int) -> Bo
   }
 }
 
+spec fn Fill.has_value(self, bit: Bit, value: Bool) -> Bool {
+  match self {
+    :short(bytes) => bytes.size > 0 and value == has_bit(bytes[bit / 8 % bytes.size], bit % 8)
+    :long(pattern) => value == has_bit(pattern.written(bit / 8), bit % 8)
+    :image(image) => every contents: List<u8> {
+      if image.holds(contents) {
+        contents.get(bit / 8) is some(byte) and value == has_bit(byte, bit % 8)
+      }
+    }
+  }
+}
+
 // The addresses from `start` up to `end` of one fill.
 data Part { fill: Size, start: Size, end: Size }
 
@@ -49,26 +62,30 @@ pub type PatternCache {
   excerpt_of: Part? = none,
 }
   claim every fill in @fills { fill.is_whole() }
+  claim if @short_of is some(at) {
+    @fills.get(at) is some(fill) and fill is :short(bytes) and @short.is_repeating(bytes)
+  }
+  claim every end: Size { @short.covers(0, end) }
+  claim if @excerpt_of is some(part) { @excerpt.covers(part.start, part.end) }
 
-// Neither of those is stale. A type's claim can't speak of files, so `load` has to say this.
+// The excerpt isn't stale. A type's claim can't speak of files, so each method has to say this.
 pub spec fn PatternCache.is_fresh(self) -> Bool {
-  (if @short_of is some(at) {
-    @fills.get(at) is some(:short(bytes))
-      and @short.is_repeating(bytes)
-      and every end: Size { @short.covers(0, end) }
-  })
-    and if @excerpt_of is some(part) {
-      @fills.get(part.fill) is some(fill)
-        and fill is :image(_)
-        and fill.is_given_by(@excerpt, part.start, part.end)
-    }
+  if @excerpt_of is some(part) {
+    @fills.get(part.fill) is some(fill) and fill.is_given_by(@excerpt, part.start, part.end)
+  }
 }
 
 pub fn PatternCache.new(fills: [Fill]) -> PatternCache {
   proved require every fill in fills { fill.is_whole() }
-  claim identical(result.fills, fills) and result.is_fresh()
+  claim identical(result.fills, fills)
 
   PatternCache { fills }
+}
+
+pub fn PatternCache.drop_excerpt(edit self) {
+  claim identical(@fills, old @fills) and @is_fresh()
+
+  @excerpt_of = none
 }
 
 // Whether `get` has a fill's bytes at the addresses from `start` up to `end`.
@@ -98,7 +115,7 @@ pub fn PatternCache.load(edit self, fill: Size, start: Size, end: Size) {
   require fill < @fills.size, start < end
   claim never uses files except [files.read]
   claim identical(@fills, old @fills)
-  claim if succeeds { @has(fill, start, end) }
+  claim if succeeds { @has(fill, start, end) and @get(fill).covers(start, end) }
   claim if succeeds and (old self).is_fresh() {
     @is_fresh() and @fills[fill].is_given_by(@get(fill), start, end)
   }
@@ -111,36 +128,75 @@ pub fn PatternCache.load(edit self, fill: Size, start: Size, end: Size) {
     :short(bytes) => (@short, @short_of) = (Pattern.repeating(bytes), fill)
     :long(_) => {}
     :image(image) => {
-      @excerpt_of = none
+      @drop_excerpt()
       @excerpt.load_excerpt(start, end, (edit bytes) => image.read(start, edit bytes))
       @excerpt_of = Part { fill, start, end }
     }
   }
 }
 
-// What was written to some bits, which are in order, 64 to a mask.
-pub fn Fill.values_of(self, bits: [Bit], edit buffer: [u8]) -> List<u64> {
-  var values = List.filled(bits.size.ceil_div(64), u64(0))
+// What a fill wrote to some bits, which are in order, 64 to a mask.
+pub fn PatternCache.values_of(edit self, fill: Size, bits: [Bit]) -> List<u64> {
+  require fill < @fills.size
+  claim never uses files except [files.read]
+  claim identical(@fills, old @fills)
+  claim if succeeds and bits.is_sorted() {
+    result.size == bits.size.ceil_div(64)
+      and every k, bit in bits { @fills[fill].has_value(bit, value_at(result, k)) }
+  }
 
-  // The buffer has an image's bytes from `start` up to `end`.
-  var start: Size = 0, end: Size = 0
-  for k, bit in bits {
-    address = bit / 8
-    byte = match self {
-      :short(bytes) => bytes[address % bytes.size]
-      :long(pattern) => pattern.byte_at(address)
-      :image(image) => {
-        if address >= end {
-          (start, end) = (address, min(address + buffer.size, bits[bits.size - 1] / 8 + 1))
-          image.read(start, edit buffer[..end - start])
-        }
-
-        buffer[address - start]
-      }
+  @drop_excerpt()
+  var values = List.filled(bits.size.ceil_div(64), u64(0)), done: Size = 0
+  while done < bits.size {
+    invariant identical(@fills, old @fills) and @is_fresh()
+    invariant values.size == bits.size.ceil_div(64) and done <= bits.size
+    invariant every k in done..bits.size { not value_at(values, k) }
+    invariant if bits.is_sorted() {
+      every k in 0..done { @fills[fill].has_value(bits[k], value_at(values, k)) }
     }
 
-    values[k / 64] |= u64((byte >> (bit % 8)) & 1) << (k % 64)
+    // In a large piece the bits may be far apart, so this loads just those that one read reaches.
+    start = bits[done] / 8
+    end = done + bits[done..].partition_point(bit => bit / 8 < start + max_read)
+    @load(fill, start, bits[end - 1] / 8 + 1)
+    prove every k in done..end {
+      if bits.is_sorted() {
+        @fills[fill].has_value(bits[k], has_bit(@get(fill).written(bits[k] / 8), bits[k] % 8))
+      }
+    } by {
+      prove if bits.is_sorted() { start <= bits[k] / 8 <= bits[end - 1] / 8 }
+    }
+
+    put_values(edit values, bits, done, end, @get(fill))
+    done = end
   }
 
   values
+}
+
+spec fn value_at(values: [u64], k: Int) -> Bool { has_bit(values.get(k / 64) else 0, k % 64) }
+
+// Adds to `values` those of the bits from position `first` up to `end`.
+inline fn put_values(edit values: [u64], bits: [Bit], first: Size, end: Size, pattern: Pattern) {
+  require first <= end <= bits.size
+  claim every k, bit in bits {
+    value_at(values, k)
+      == (value_at(old values, k)
+        or (first <= k < end and has_bit(pattern.written(bit / 8), bit % 8)))
+  }
+
+  // Finding a byte may take a division, so its bits share it.
+  var address = -1, byte: u8 = 0
+  for k in first..end {
+    invariant address == -1 or byte == pattern.written(address)
+    invariant every i, bit in bits {
+      value_at(values, i)
+        == (value_at(old values, i)
+          or (first <= i < k and has_bit(pattern.written(bit / 8), bit % 8)))
+    }
+
+    bit = bits[k]
+    if bit / 8 != address { (address, byte) = (bit / 8, pattern.byte_at(bit / 8)) }
+    values[k / 64] |= u64((byte >> (bit % 8)) & 1) << (k % 64)
+  }
 }
