@@ -1,8 +1,8 @@
 // Works out a test's cross-sections, from its fluence lines and what its reads found.
 import ./events { Events }
+import ./findings { Findings }
 import ./plan { Shot, Test }
 import ./poisson
-import ./sorter { Findings }
 import ./target { Target }
 
 // What a cross-section counts. A cluster's bits don't flip independently, so `bits` has no limits.

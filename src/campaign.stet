@@ -10,7 +10,8 @@ import ./plan { PlannedRead, Source, Test, reads_after, reads_into, reads_of, wr
 import ./reads { Read }
 import ./runs { RunRule }
 import ./scan { max_window, ones_in }
-import ./sorter { Sorter, Survey }
+import ./sorter { Sorter }
+import ./survey { Survey, missing_from }
 
 // A read of the plan, and the file that it filled.
 data Step { read: Read, dump: Image }
@@ -148,7 +149,7 @@ pub fn Campaign.compare(self, rule: RunRule, piece_size: Size, lists_events: Boo
 // One core's work, which goes on until no piece is left.
 fn Campaign.follow_pieces(self, rule: RunRule, lists_events: Bool) -> List<Haul> {
   claim never uses files except [files.read]
-  claim if succeeds { sorter.missing_from(result) == 0 }
+  claim if succeeds { missing_from(result) == 0 }
 
   var survey = Survey(@reads(), lists_events), patterns = PatternCache(@fills)
   var buffer = List.filled(min(@memory_size, max_read), u8(0))

@@ -6,11 +6,11 @@ import ./beam { Beam }
 import ./beam_report
 import ./digits { put, put_decimal, put_hex, put_small_decimal }
 import ./events { Category }
+import ./findings { Findings }
 import ./layout { Layout }
 import ./packed { Block, Entry }
 import ./plan { Test }
 import ./runs { Chain }
-import ./sorter { Findings }
 
 // A stretch of the report that can be worded by itself. A lead begins each event's line.
 type Part =

@@ -1,5 +1,9 @@
+import ./events { Count }
+import ./pattern { Pattern }
+import ./pieces { Differences, Piece }
 import ./runs { Reading, RunRule }
 import ./scan { Mark }
+import ./survey { Survey }
 
 // Each row has four bytes with their bits interleaved, so bits 0 and 1 of a byte are 4 cells apart.
 const interleaved = "size 64\nrow a5..a2\ncolumn b2..b0 a1 a0"
