@@ -35,7 +35,7 @@ spec fn count_in(read: Events, kind: Kind) -> Int {
     :cluster => hits.clusters
     :events => hits.singles + hits.clusters
     :bits => hits.bits
-    :stuck => hits.newly_stuck
+    :stuck => hits.charged_stuck
   }
 }
 
@@ -98,7 +98,7 @@ fn Beam.add_read(edit self, read: Events) {
   @singles += hits.singles
   @clusters += hits.clusters
   @bits += hits.bits
-  @stuck += hits.newly_stuck
+  @stuck += hits.charged_stuck
   @pairs += F64(hits.bits) * F64(hits.bits - 1) / 2.0
   for size, count in hits.cluster_sizes { @cluster_sizes.get_or_insert(size, 0) += count }
 }

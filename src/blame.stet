@@ -8,10 +8,10 @@ import ./tracker { Upset }
 
 // Going back through a long plan once for each bit would be slow, so this many go together, each as
 // one bit of a mask.
-const lanes = 64
+const lane_count = 64
 
 // A pattern may be a file, so it's looked up for this many bits at once.
-const batch_size = 32 * lanes
+const batch_size = 32 * lane_count
 
 // The read isn't after the bit's first wrong one, is under beam, has the cell in its target, and
 // shows it outside a run. So its test's exposure has that cell.
@@ -101,11 +101,11 @@ fn charge_batch<E>(
 
   bits = batch.map(stuck => stuck.bit)
   var charged = List<Size?>(), known = Map<Size, List<u64>>()
-  for start in 0..batch.size by lanes {
+  for start in 0..batch.size by lane_count {
     invariant are_charged(charged, batch[..start], reads)
 
-    charged.append(charge_group(batch[start..].first_items(lanes), reads, first_beam, fill => {
-      known.get_or_insert_by(fill, () => written(fill, bits))[start / lanes]
+    charged.append(charge_group(batch[start..].first_items(lane_count), reads, first_beam, fill => {
+      known.get_or_insert_by(fill, () => written(fill, bits))[start / lane_count]
     }))
   }
 
@@ -120,12 +120,12 @@ simd fn charge_group<E>(
   first_beam: Size,
   written: fn(Size) -> u64 fails E,
 ) -> List<Size?> {
-  require group.size <= lanes
+  require group.size <= lane_count
   proved require have_ordered_runs(reads),
     every i in 0..min(first_beam, reads.size) { reads[i].read.aim is none }
   claim if succeeds { are_charged(result, group, reads) }
 
-  cells = Cells(group)
+  lanes = Lanes(group)
   values = masks.bitmask_x64(k => k < group.size and group[k].value)
   var charged: List<Size?> = List.filled(group.size, none)
 
@@ -136,7 +136,7 @@ simd fn charge_group<E>(
   var waiting: u64 = 0, read: Int = reads.size, next = first_read_before(group, reads.size)
   loop {
     invariant -1 <= next < read <= reads.size and charged.size == group.size
-    invariant every k in group.size..lanes { not has_bit(waiting, k) }
+    invariant every k in group.size..lane_count { not has_bit(waiting, k) }
     invariant every k, stuck in group {
       if stuck.first_read < read {
         stuck.first_read <= next and charged[k] is none and not has_bit(waiting, k)
@@ -152,7 +152,7 @@ simd fn charge_group<E>(
 
     // A bit wasn't yet stuck in a read that shows it right, under a pattern with the other value.
     seen = reads[read]
-    visible = ~cells.hidden_by(seen.runs)
+    visible = ~lanes.hidden_by(seen.runs)
     if (waiting & visible) != 0 {
       if fill != seen.read.fill {
         (fill, contrary) = (seen.read.fill, written(seen.read.fill) ^ values)
@@ -167,7 +167,7 @@ simd fn charge_group<E>(
     }
 
     some(target) = seen.read.aim else continue
-    exposed = waiting & visible & cells.between(target.first, target.last)
+    exposed = waiting & visible & lanes.between(target.first, target.last)
     if exposed == 0 { continue }
     waiting &= ~exposed
     spec before = charged
@@ -196,25 +196,25 @@ fn first_read_before(group: [Upset], end: Int) -> Int {
 }
 
 // The address in each lane, or -1 in one that's spare, and the range of those in use.
-data Cells { addresses: [Int; lanes], first: Int, last: Int }
+data Lanes { addresses: [Int; lane_count], first: Int, last: Int }
 
-fn Cells.new(group: [Upset]) -> Cells {
-  require group.size <= lanes
+fn Lanes.new(group: [Upset]) -> Lanes {
+  require group.size <= lane_count
   claim every k, stuck in group {
     result.addresses[k] == stuck.bit / 8 and result.first <= stuck.bit / 8 <= result.last
   }
 
-  var cells = Cells { addresses: [-1; lanes], first: Int.max_value(), last: -1 }
+  var lanes = Lanes { addresses: [-1; lane_count], first: Int.max_value(), last: -1 }
   for k, stuck in group {
-    cells.addresses[k] = stuck.bit / 8
-    cells.first = min(cells.first, stuck.bit / 8)
-    cells.last = max(cells.last, stuck.bit / 8)
+    lanes.addresses[k] = stuck.bit / 8
+    lanes.first = min(lanes.first, stuck.bit / 8)
+    lanes.last = max(lanes.last, stuck.bit / 8)
   }
 
-  cells
+  lanes
 }
 
-inline fn Cells.between(self, first: Int, last: Int) -> u64 {
+inline fn Lanes.between(self, first: Int, last: Int) -> u64 {
   claim every k, address in @addresses {
     if @first <= address <= @last { has_bit(result, k) == (first <= address <= last) }
   }
@@ -224,7 +224,7 @@ inline fn Cells.between(self, first: Int, last: Int) -> u64 {
   masks.bitmask_x64(k => (first <= @addresses[k]) & (@addresses[k] <= last))
 }
 
-inline fn Cells.hidden_by(self, runs: [Chain]) -> u64 {
+inline fn Lanes.hidden_by(self, runs: [Chain]) -> u64 {
   proved require are_apart(runs, [])
   claim every k, address in @addresses {
     if @first <= address <= @last { has_bit(result, k) == is_in_run(runs, address) }

@@ -37,7 +37,7 @@ test "bits that go back together are charged as each would be alone" (seed: u32)
   var rng = random.new(seed)
   reads = List.filled_by(rng.between(1, 12), number => any_read(number, edit rng))
   fills = List.filled_by(3, _ => rng.bytes(memory_size))
-  count = [1, lanes, lanes + 1, batch_size + lanes + 1][rng.below(4)]
+  count = [1, lane_count, lane_count + 1, batch_size + lane_count + 1][rng.below(4)]
   upsets = List.filled_by(count, _ => {
     first_read = u32(rng.below(reads.size))
     Upset {
@@ -55,7 +55,7 @@ test "bits that go back together are charged as each would be alone" (seed: u32)
   })
 
   counts = count_charges(upsets, reads, (fill, bits) => {
-    bits.chunks(lanes)
+    bits.chunks(lane_count)
       .map(group => masks.bitmask_x64(k => k < group.size and value_in(fills[fill], group[k])))
   })
 

@@ -22,7 +22,7 @@ pub data Haul {
   flips: Packed = Packed(),
   stuck: Packed = Packed(),
   // How many stuck bits are charged to this read, whichever read first shows them.
-  newly_stuck: Int = 0,
+  charged_stuck: Int = 0,
 }
 
 pub spec fn Haul.total(self) -> Int { @run_bits + @flips.sightings() + @stuck.sightings() }
@@ -61,7 +61,7 @@ pub data Hits {
   // How many clusters have each number of bits.
   cluster_sizes: Map<u32, Int> = Map(),
   // The stuck bits that are charged to this read.
-  newly_stuck: Int = 0,
+  charged_stuck: Int = 0,
 }
 
 pub spec fn Events.differing(self, category: Category) -> Int {
@@ -112,7 +112,7 @@ pub fn sort(
 
   claim (result.hits is none) == (aim is none)
   claim if result.hits is some(hits) {
-    hits.newly_stuck == (old hauls).sum(haul => haul.newly_stuck)
+    hits.charged_stuck == (old hauls).sum(haul => haul.charged_stuck)
   }
 
   // A target that covers the whole memory leaves out no flip.
@@ -134,7 +134,7 @@ pub fn sort(
     shown_bytes: hauls.sum(haul => haul.shown_bytes),
   }
 
-  newly_stuck = hauls.sum(haul => haul.newly_stuck)
+  charged_stuck = hauls.sum(haul => haul.charged_stuck)
   var stuck = List<Packed>(), flips = List<Packed>()
   for at, haul in take hauls {
     invariant stuck == (old hauls)[..at].map(each => each.stuck)
@@ -144,15 +144,15 @@ pub fn sort(
     flips.push(take haul.flips)
   }
 
-  stuck_cells = Cells(stuck, layout)
+  stuck_cells = UpsetsByCell(stuck, layout)
   events.stuck.count = stuck_cells.count(_ => true).0
 
-  cells = Cells(flips, layout)
+  cells = UpsetsByCell(flips, layout)
   next = rings(clusters.label(cells.tagged, layout.grid, reach))
   (events.singles.count, events.clusters.count) = cells.count(i => next[i] == i)
   events.clusters.count.events = count_clusters(next)
   if aim is some(target) {
-    events.hits = Hits { ..count_hits(next, cells.find_hits(next, target, layout)), newly_stuck }
+    events.hits = Hits { ..count_hits(next, cells.find_hits(next, target, layout)), charged_stuck }
   }
 
   if lists_events {
@@ -200,7 +200,7 @@ fn count_clusters(next: [u32]) -> Int {
 }
 
 // Says of each cell whether its whole group is in the target.
-fn Cells.find_hits(self, next: [u32], target: Target, layout: Layout) -> List<Bool> {
+fn UpsetsByCell.find_hits(self, next: [u32], target: Target, layout: Layout) -> List<Bool> {
   claim result.size == @tagged.size
   claim every i, is_hit in result {
     if target.last - target.first + 1 == layout.size {
@@ -243,7 +243,7 @@ fn count_hits(next: [u32], is_hit: [Bool]) -> Hits {
   hits
 }
 
-fn Events.list_flips(edit self, cells: Cells, take next: List<u32>) {
+fn Events.list_flips(edit self, cells: UpsetsByCell, take next: List<u32>) {
   claim @singles.count == old @singles.count and @clusters.count == old @clusters.count
   claim identical(@hits, old @hits)
 
@@ -261,9 +261,9 @@ fn Events.list_flips(edit self, cells: Cells, take next: List<u32>) {
   }
 }
 
-// Upsets in order of their cells. A tag has the value in its lowest bit, and the sightings above
-// that, or `many` if they're in `many_sightings`, by key.
-type Cells { tagged: List<Tagged>, many_sightings: Map<Int, u32> }
+// UpsetsByCell in order of their cells. A tag has the value in its lowest bit, and the sightings
+// above that, or `many` if they're in `many_sightings`, by key.
+type UpsetsByCell { tagged: List<Tagged>, many_sightings: Map<Int, u32> }
   claim every cell in @tagged {
     if ((cell >> 1) & many) == many { @many_sightings.has(key_of(cell)) }
   }
@@ -278,13 +278,15 @@ spec fn sightings_of(cell: Tagged, many_sightings: Map<Int, u32>) -> Int {
   }
 }
 
-spec fn Cells.sightings(self) -> Int { @tagged.sum(cell => sightings_of(cell, @many_sightings)) }
+spec fn UpsetsByCell.sightings(self) -> Int {
+  @tagged.sum(cell => sightings_of(cell, @many_sightings))
+}
 
-fn Cells.new(take lists: List<Packed>, layout: Layout) -> Cells {
+fn UpsetsByCell.new(take lists: List<Packed>, layout: Layout) -> UpsetsByCell {
   claim result.sightings() == (old lists).sum(list => list.sightings())
   claim result.tagged.size == (old lists).sum(list => list.size)
 
-  var cells = Cells { tagged: [], many_sightings: Map() }
+  var cells = UpsetsByCell { tagged: [], many_sightings: Map() }
   cells.tagged.reserve_exact(lists.sum(list => list.size))
   for i, list in lists {
     invariant cells.sightings() == lists[..i].sum(each => each.sightings())
@@ -304,7 +306,7 @@ fn Cells.new(take lists: List<Packed>, layout: Layout) -> Cells {
   cells
 }
 
-inline fn Cells.add_block(edit self, block: Block, layout: Layout) {
+inline fn UpsetsByCell.add_block(edit self, block: Block, layout: Layout) {
   claim @sightings() == old @sightings() + sightings_in(block.entries)
   claim @tagged.size == old @tagged.size + block.entries.size
 
@@ -316,7 +318,7 @@ inline fn Cells.add_block(edit self, block: Block, layout: Layout) {
   }
 }
 
-inline fn Cells.add(edit self, key: Int, upset: Entry) {
+inline fn UpsetsByCell.add(edit self, key: Int, upset: Entry) {
   claim @sightings() == old @sightings() + upset.sightings
   claim @tagged.size == old @tagged.size + 1
 
@@ -338,7 +340,7 @@ inline fn tag(key: Int, sightings: u32, value: Bool) -> Tagged {
   (u64(key) << tag_width) | (u64(sightings) << 1) | u64(value)
 }
 
-inline fn Cells.entry(self, i: Size) -> Entry {
+inline fn UpsetsByCell.entry(self, i: Size) -> Entry {
   claim result.sightings == sightings_of(@tagged[i], @many_sightings)
 
   cell = @tagged[i]
@@ -352,7 +354,7 @@ inline fn Cells.entry(self, i: Size) -> Entry {
 
 // Counts each cell as an event, those that are picked in the first count and the rest in the
 // second.
-inline fn Cells.count(self, is_picked: fn(Size) -> Bool) -> (Count, Count) {
+inline fn UpsetsByCell.count(self, is_picked: fn(Size) -> Bool) -> (Count, Count) {
   claim result.0.differing + result.1.differing == @sightings()
   claim result.0.bits + result.1.bits == @tagged.size
   claim if every i in 0..@tagged.size { is_picked(i) } { result.1 == Count {} }

@@ -6,10 +6,11 @@ import ./runs { Chain, are_apart, is_in_run }
 import ./target { Target }
 
 // The addresses from `start` up to `end`, and the position of the last read that shows them, or -1
-// if none does. A list of these covers a piece of the memory, in order.
+// if none does. A list of these covers an extent of the memory, in order.
 data Stretch { start: Size, end: Size, last: Int }
 
-data Piece { start: Size, end: Size } where start < end
+// The addresses from `start` up to `end`.
+data Extent { start: Size, end: Size } where start < end
 
 // Counts the addresses from `start` up to `end` that some read from `first` on has outside its
 // runs.
@@ -67,7 +68,7 @@ pub fn bytes_from_each(reads: [PieceRead], start: Size, end: Size) -> List<Int> 
     alike = reads[counts.size..i + 1]
 
     if alike[0].read.aim is some(target) {
-      counts.append(bytes_in_target(alike, target, Piece { start, end }))
+      counts.append(bytes_in_target(alike, target, Extent { start, end }))
     } else {
       counts.grow_by(alike.size, 0)
     }
@@ -76,44 +77,49 @@ pub fn bytes_from_each(reads: [PieceRead], start: Size, end: Size) -> List<Int> 
   counts
 }
 
-fn bytes_in_target(reads: [PieceRead], target: Target, piece: Piece) -> List<Int> {
+fn bytes_in_target(reads: [PieceRead], target: Target, extent: Extent) -> List<Int> {
   proved require have_ordered_runs(reads)
   claim result.size == reads.size and every i, count in result {
-    count == count_shown(reads, i, max(piece.start, target.first), min(piece.end, target.last + 1))
+    count
+      == count_shown(reads, i, max(extent.start, target.first), min(extent.end, target.last + 1))
   }
 
-  // So no fluence is multiplied by more than the target's bits in this piece.
+  // So no fluence is multiplied by more than the target's bits in this extent.
   claim every count in result {
-    count <= max(min(piece.end, target.last + 1) - max(piece.start, target.first), 0)
+    count <= max(min(extent.end, target.last + 1) - max(extent.start, target.first), 0)
   }
 
-  (start, end) = (max(piece.start, target.first), min(piece.end, target.last + 1))
-  if start < end { bytes_in_piece(reads, Piece { start, end }) } else { List.filled(reads.size, 0) }
+  (start, end) = (max(extent.start, target.first), min(extent.end, target.last + 1))
+  if start < end {
+    bytes_in_extent(reads, Extent { start, end })
+  } else {
+    List.filled(reads.size, 0)
+  }
 }
 
-fn bytes_in_piece(reads: [PieceRead], piece: Piece) -> List<Int> {
+fn bytes_in_extent(reads: [PieceRead], extent: Extent) -> List<Int> {
   claim result.size == reads.size
   claim if have_ordered_runs(reads) {
-    every i, count in result { count == count_shown(reads, i, piece.start, piece.end) }
+    every i, count in result { count == count_shown(reads, i, extent.start, extent.end) }
   }
 
   var counts = List.filled(reads.size, 0)
-  all = stretches(reads, 0, reads.size, piece)
+  all = stretches(reads, 0, reads.size, extent)
   for n, stretch in all {
     invariant if have_ordered_runs(reads) {
       every i in 0..reads.size {
-        counts[i..].sum() == count_shown(reads, i, piece.start, end_of(all[..n], piece.start))
+        counts[i..].sum() == count_shown(reads, i, extent.start, end_of(all[..n], extent.start))
       }
     }
 
     prove every i in 0..reads.size {
       if have_ordered_runs(reads) {
-        count_shown(reads, i, piece.start, stretch.end)
-          == count_shown(reads, i, piece.start, stretch.start)
+        count_shown(reads, i, extent.start, stretch.end)
+          == count_shown(reads, i, extent.start, stretch.start)
             + if stretch.last >= i { stretch.end - stretch.start } else { 0 }
       }
     } by {
-      if have_ordered_runs(reads) { counts_stretch(reads, i, piece.start, stretch, stretch.end) }
+      if have_ordered_runs(reads) { counts_stretch(reads, i, extent.start, stretch, stretch.end) }
     }
 
     if stretch.last >= 0 { counts[stretch.last] += stretch.end - stretch.start }
@@ -133,35 +139,35 @@ fn bytes_in_piece(reads: [PieceRead], piece: Piece) -> List<Int> {
 
 // Covers the reads from `first` up to `end`. Taking them one at a time would go through one read's
 // many runs again for each of a long plan's other reads, so this takes them by halves.
-fn stretches(reads: [PieceRead], first: Size, end: Size, piece: Piece) -> List<Stretch> {
+fn stretches(reads: [PieceRead], first: Size, end: Size, extent: Extent) -> List<Stretch> {
   require first < end <= reads.size
   claim if have_ordered_runs(reads) {
-    covers(result, piece.start, piece.end)
+    covers(result, extent.start, extent.end)
       and every stretch in result { stretch.is_right(reads, first, end) }
   }
 
-  if end - first == 1 { return stretches_of_read(reads[first].runs, first, piece) }
+  if end - first == 1 { return stretches_of_read(reads[first].runs, first, extent) }
 
   middle = (first + end) / 2
-  later = stretches(reads, middle, end, piece)
+  later = stretches(reads, middle, end, extent)
   if later.all(stretch => stretch.last >= 0) { return later }
-  overlay(stretches(reads, first, middle, piece), later)
+  overlay(stretches(reads, first, middle, extent), later)
 }
 
-fn stretches_of_read(runs: [Chain], read: Size, piece: Piece) -> List<Stretch> {
+fn stretches_of_read(runs: [Chain], read: Size, extent: Extent) -> List<Stretch> {
   claim if are_apart(runs, []) {
-    covers(result, piece.start, piece.end) and follow_runs(result, runs, read)
+    covers(result, extent.start, extent.end) and follow_runs(result, runs, read)
   }
 
-  var found = List<Stretch>(), at = piece.start
-  skipped = runs.partition_point(run => run.last < piece.start)
+  var found = List<Stretch>(), at = extent.start
+  skipped = runs.partition_point(run => run.last < extent.start)
   for n, run in runs[skipped..] {
     invariant if are_apart(runs, []) {
-      covers(found, piece.start, at)
+      covers(found, extent.start, at)
         and follow_runs(found, runs, read)
-        and at <= piece.end
+        and at <= extent.end
         and every k, each in runs {
-          if at < piece.end {
+          if at < extent.end {
             (each.last < at) == (k < skipped + n)
           } else {
             k < skipped + n or each.first >= at
@@ -169,18 +175,18 @@ fn stretches_of_read(runs: [Chain], read: Size, piece: Piece) -> List<Stretch> {
         }
     }
 
-    if run.first >= piece.end { break }
+    if run.first >= extent.end { break }
     if run.first > at {
       add(edit found, Stretch { start: at, end: run.first, last: read })
     }
 
-    hidden = Stretch { start: max(at, run.first), end: min(run.last + 1, piece.end), last: -1 }
+    hidden = Stretch { start: max(at, run.first), end: min(run.last + 1, extent.end), last: -1 }
     add(edit found, hidden)
     at = hidden.end
   }
 
-  if at < piece.end {
-    add(edit found, Stretch { start: at, end: piece.end, last: read })
+  if at < extent.end {
+    add(edit found, Stretch { start: at, end: extent.end, last: read })
   }
 
   found

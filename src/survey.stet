@@ -105,7 +105,7 @@ pub fn Survey.end_piece<E>(edit self, piece: Piece, written: fn(Size, [Bit]) -> 
   // A stuck bit is counted at most once, and only in a read whose test's exposure has its cell.
   claim every read, haul in @hauls {
     if succeeds {
-      added = haul.newly_stuck - (old @hauls)[read].newly_stuck
+      added = haul.charged_stuck - (old @hauls)[read].charged_stuck
       blame.is_count_for(read, added, blame.newly_stuck(old @tracker.upsets), @reads)
     }
   }
@@ -140,8 +140,8 @@ fn Survey.add_counts(edit self, piece: Piece, charges: [Int]) {
       ..(old @hauls)[i],
       run_count: haul.run_count,
       shown_bytes: haul.shown_bytes,
-      newly_stuck: haul.newly_stuck,
-    } and haul.newly_stuck == (old @hauls)[i].newly_stuck + charges[i]
+      charged_stuck: haul.charged_stuck,
+    } and haul.charged_stuck == (old @hauls)[i].charged_stuck + charges[i]
   }
 
   claim every i, haul in @hauls {
@@ -159,7 +159,7 @@ fn Survey.add_counts(edit self, piece: Piece, charges: [Int]) {
     edit haul = @hauls[i]
     haul.run_count += read.runs.count(run => run.first >= piece.start)
     haul.shown_bytes += shown_bytes[i]
-    haul.newly_stuck += charges[i]
+    haul.charged_stuck += charges[i]
   }
 }
 
