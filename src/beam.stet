@@ -1,5 +1,5 @@
 // Works out a test's cross-sections, from its fluence lines and what its reads found.
-import ./events { Events }
+import ./events { Events, Hits }
 import ./findings { Findings }
 import ./plan { Shot, Test }
 import ./poisson
@@ -12,12 +12,7 @@ pub type Kind = single | cluster | events | bits | stuck
 pub data Beam {
   fluence: F64 = 0.0,
   exposure: F64 = 0.0,
-  singles: Int = 0,
-  clusters: Int = 0,
-  bits: Int = 0,
-  stuck: Int = 0,
-  // How many clusters have each number of bits.
-  cluster_sizes: Map<u32, Int> = Map(),
+  hits: Hits = Hits {},
   // The pairs of flips that first showed in the same read, however far apart.
   pairs: F64 = 0.0,
 }
@@ -28,8 +23,7 @@ pub data CrossSection { value: F64, limits: Limits? }
 
 pub data Limits { low: F64, high: F64 }
 
-spec fn count_in(read: Events, kind: Kind) -> Int {
-  hits = read.hits else return 0
+spec fn count_of(hits: Hits, kind: Kind) -> Int {
   match kind {
     :single => hits.singles
     :cluster => hits.clusters
@@ -39,14 +33,8 @@ spec fn count_in(read: Events, kind: Kind) -> Int {
   }
 }
 
-spec fn count_of(beam: Beam, kind: Kind) -> Int {
-  match kind {
-    :single => beam.singles
-    :cluster => beam.clusters
-    :events => beam.singles + beam.clusters
-    :bits => beam.bits
-    :stuck => beam.stuck
-  }
+spec fn count_in(reads: [Events], kind: Kind) -> Int {
+  reads.sum(read => if read.hits is some(hits) { count_of(hits, kind) } else { 0 })
 }
 
 // Returns none if the test has no fluence line.
@@ -55,9 +43,7 @@ pub fn measure(test: Test, findings: Findings) -> Beam? {
 
   // Each read's hits are counted once, so no more is counted than the test found.
   claim every kind: Kind {
-    if result is some(beam) {
-      count_of(beam, kind) == findings.reads.sum(read => count_in(read, kind))
-    }
+    if result is some(beam) { count_of(beam.hits, kind) == count_in(findings.reads, kind) }
   }
 
   if test.writes.all(write => write.shots.is_empty()) { return none }
@@ -70,10 +56,12 @@ pub fn measure(test: Test, findings: Findings) -> Beam? {
 
   for i, read in findings.reads {
     invariant every kind: Kind {
-      count_of(beam, kind) == findings.reads[..i].sum(each => count_in(each, kind))
+      count_of(beam.hits, kind) == count_in(findings.reads[..i], kind)
     }
 
-    beam.add_read(read)
+    some(hits) = read.hits else continue
+    beam.hits.add(hits)
+    beam.pairs += F64(hits.bits) * F64(hits.bits - 1) / 2.0
   }
 
   beam
@@ -89,29 +77,15 @@ fn Beam.add_shots(edit self, shots: [Shot], reads: [Events]) {
   }
 }
 
-fn Beam.add_read(edit self, read: Events) {
-  claim every kind: Kind {
-    count_of(self, kind) == count_of(old self, kind) + count_in(read, kind)
-  }
-
-  some(hits) = read.hits else return
-  @singles += hits.singles
-  @clusters += hits.clusters
-  @bits += hits.bits
-  @stuck += hits.charged_stuck
-  @pairs += F64(hits.bits) * F64(hits.bits - 1) / 2.0
-  for size, count in hits.cluster_sizes { @cluster_sizes.get_or_insert(size, 0) += count }
-}
-
 pub fn Beam.count(self, kind: Kind) -> Int {
-  claim result == count_of(self, kind)
+  claim result == count_of(@hits, kind)
 
   match kind {
-    :single => @singles
-    :cluster => @clusters
-    :events => @singles + @clusters
-    :bits => @bits
-    :stuck => @stuck
+    :single => @hits.singles
+    :cluster => @hits.clusters
+    :events => @hits.singles + @hits.clusters
+    :bits => @hits.bits
+    :stuck => @hits.charged_stuck
   }
 }
 

@@ -1,7 +1,6 @@
 import io
 import system { FakeDisk }
 import ./campaign { Campaign }
-import ./events { Hits }
 import ./layout
 import ./runs { RunRule }
 
@@ -45,7 +44,8 @@ test "a test with no fluence line has no beam" {
 test "a read is under beam from its write's first fluence until the next write" {
   dumps = [flipping(0, 0b1), flipping(1, 0b11), flipping(2, 0b1111), flipping(3, 0b1111_1111)]
   beam = measured("read a\nfluence 2\nread b\nread c\nfluence 3\nwrite 00\nread d", dumps)
-  expect (beam.fluence, beam.exposure, beam.singles, beam.pairs) == (5.0, 160.0, 2 + 4, 1.0 + 6.0)
+  expect (beam.fluence, beam.exposure, beam.hits.singles, beam.pairs)
+    == (5.0, 160.0, 2 + 4, 1.0 + 6.0)
 }
 
 test "each fluence counts the bits that some later read shows" {
@@ -84,7 +84,7 @@ test "there's no cross-section if no read shows what the beam did" {
 }
 
 test "a cross-section lies between its limits, at the least exposure and the most" (count: u32) {
-  beam = Beam { exposure: each(0.008, 3.0, 1e20 * 2.0.powi(80)), singles: count }
+  beam = Beam { exposure: each(0.008, 3.0, 1e20 * 2.0.powi(80)), hits: Hits { singles: count } }
   some(CrossSection { value, limits: some(limits) }) =
     beam.cross_section(:single) else panic("it has both")
   expect 0.0 <= limits.low <= value < limits.high and limits.high.is_finite()

@@ -2,6 +2,7 @@
 import printf
 import unicode
 import ./beam { Beam, Kind }
+import ./events { Hits }
 import ./plan { Test }
 
 // The lines that follow a test's total.
@@ -12,7 +13,7 @@ pub fn section(test: Test, beam: Beam, reach: Size, memory_size: Size) -> Text {
   aim = test.target.map(target => ", target 0x{target.first.hex(1)} to 0x{target.last.hex(1)}")
   "  fluence {figure(beam.fluence)}, exposure {figure(beam.exposure)}{aim else ""}\n"
     + unicode.format_table(rows, [:left, :left, :right, :right, :right, :right])
-    + "  cluster sizes: {cluster_sizes(beam)}\n"
+    + "  cluster sizes: {cluster_sizes(beam.hits)}\n"
     + "  chance pairs: {figure(beam.chance_pairs(reach, test.aimed_at(memory_size)))}\n"
 }
 
@@ -40,9 +41,9 @@ fn cells(beam: Beam, kind: Kind, missing: Str) -> List<Text> {
   row
 }
 
-fn cluster_sizes(beam: Beam) -> Text {
-  if beam.cluster_sizes.is_empty() { return "none" }
-  beam.cluster_sizes
+fn cluster_sizes(hits: Hits) -> Text {
+  if hits.cluster_sizes.is_empty() { return "none" }
+  hits.cluster_sizes
     .map((size, count) => (size, count))
     .sorted()
     .map(((size, count)) => "{count} of {size} bits")

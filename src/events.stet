@@ -51,8 +51,8 @@ pub data Events {
   hits: Hits? = none,
 }
 
-// The events that have all of their cells in the test's target. The exposure leaves out the other
-// cells, so a cross-section may count only these.
+// The events under beam, in one read or in a whole test. They have all of their cells in the test's
+// target, since the exposure leaves out the other cells.
 pub data Hits {
   singles: Int = 0,
   clusters: Int = 0,
@@ -60,8 +60,16 @@ pub data Hits {
   bits: Int = 0,
   // How many clusters have each number of bits.
   cluster_sizes: Map<u32, Int> = Map(),
-  // The stuck bits that are charged to this read.
+  // The stuck bits that are charged to this beam, whichever read first shows them.
   charged_stuck: Int = 0,
+}
+
+pub fn Hits.add(edit self, other: Hits) {
+  @singles += other.singles
+  @clusters += other.clusters
+  @bits += other.bits
+  @charged_stuck += other.charged_stuck
+  for size, count in other.cluster_sizes { @cluster_sizes.get_or_insert(size, 0) += count }
 }
 
 pub spec fn Events.differing(self, category: Category) -> Int {
