@@ -12,11 +12,9 @@ import ./target { Target }
 pub data Haul {
   // Counted from the comparisons, before anything was sorted.
   differing_bits: Int = 0,
-  // A run counts in the piece where it begins, and each of its bits in its own.
-  run_count: Int = 0,
-  run_bits: Int = 0,
-  // The parts of those runs, if they're to be listed.
-  runs: List<Chain> = [],
+  // A run counts in the piece where it begins, and each of its bits in its own. So the list has the
+  // parts of runs.
+  readout: RunTally = RunTally {},
   // As in Events.
   shown_bytes: Int = 0,
   flips: Packed = Packed(),
@@ -25,28 +23,41 @@ pub data Haul {
   charged_stuck: Int = 0,
 }
 
-pub spec fn Haul.total(self) -> Int { @run_bits + @flips.sightings() + @stuck.sightings() }
+pub spec fn Haul.total(self) -> Int {
+  @readout.count.differing + @flips.sightings() + @stuck.sightings()
+}
 
 pub type Category = single | cluster | stuck | readout
 
 // `bits` counts a bit once for each event, and `differing` once for each read in which it differed.
 pub data Count { events: Int = 0, bits: Int = 0, differing: Int = 0 }
 
+pub fn Count.sum(counts: [Count]) -> Count {
+  claim result.differing == counts.sum(count => count.differing)
+
+  Count {
+    events: counts.sum(count => count.events),
+    bits: counts.sum(count => count.bits),
+    differing: counts.sum(count => count.differing),
+  }
+}
+
 // The events of one category. The places in `listed` are keys, and are in order, except that a
 // cluster's members all follow its first. It's empty if the events were only counted.
 pub data Tally { count: Count = Count {}, listed: Packed = Packed() }
 
+// The same, for readout faults.
+pub data RunTally { count: Count = Count {}, listed: List<Chain> = [] }
+
 pub data Events {
   differing_bits: Int = 0,
-  readout: Count = Count {},
-  // It's empty if the events were only counted.
-  runs: List<Chain> = [],
   // If the read is under beam, the target's bytes that it, or a later read under the same write,
   // shows outside a run.
   shown_bytes: Int = 0,
   singles: Tally = Tally {},
   clusters: Tally = Tally {},
   stuck: Tally = Tally {},
+  readout: RunTally = RunTally {},
   // It's none unless the read is under beam.
   hits: Hits? = none,
 }
@@ -77,7 +88,7 @@ pub spec fn Events.differing(self, category: Category) -> Int {
     :single => @singles.count.differing
     :cluster => @clusters.count.differing
     :stuck => @stuck.count.differing
-    :readout => @readout.differing
+    :readout => @readout.count.differing
   }
 }
 
@@ -92,7 +103,7 @@ pub fn Events.count(self, category: Category) -> Count {
     :single => @singles.count
     :cluster => @clusters.count
     :stuck => @stuck.count
-    :readout => @readout
+    :readout => @readout.count
   }
 }
 
@@ -108,7 +119,7 @@ pub fn sort(
   claim result.differing(:single) + result.differing(:cluster)
     == (old hauls).sum(haul => haul.flips.sightings())
   claim result.differing(:stuck) == (old hauls).sum(haul => haul.stuck.sightings())
-  claim result.differing(:readout) == (old hauls).sum(haul => haul.run_bits)
+  claim result.differing(:readout) == (old hauls).sum(haul => haul.readout.count.differing)
   claim result.total() == (old hauls).sum(haul => haul.total())
   claim result.differing_bits == (old hauls).sum(haul => haul.differing_bits)
   claim result.shown_bytes == (old hauls).sum(haul => haul.shown_bytes)
@@ -130,15 +141,12 @@ pub fn sort(
 
   // Without this, the proof of the total takes a long search.
   proof totals_add_up(hauls)
-  run_bits = hauls.sum(haul => haul.run_bits)
   var events = Events {
     differing_bits: hauls.sum(haul => haul.differing_bits),
-    readout: Count {
-      events: hauls.sum(haul => haul.run_count),
-      bits: run_bits,
-      differing: run_bits,
+    readout: RunTally {
+      count: Count.sum(hauls.map(haul => haul.readout.count)),
+      listed: pieces.join_runs(hauls.flat_map(haul => haul.readout.listed)),
     },
-    runs: pieces.join_runs(hauls.flat_map(haul => haul.runs)),
     shown_bytes: hauls.sum(haul => haul.shown_bytes),
   }
 
@@ -173,7 +181,7 @@ pub fn sort(
 
 proof fn totals_add_up(hauls: [Haul]) {
   claim hauls.sum(haul => haul.total())
-    == hauls.sum(haul => haul.run_bits)
+    == hauls.sum(haul => haul.readout.count.differing)
       + hauls.sum(haul => haul.flips.sightings())
       + hauls.sum(haul => haul.stuck.sightings())
 }

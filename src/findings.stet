@@ -7,12 +7,7 @@ pub data Findings { reads: List<Events> = [] }
 pub fn Findings.count(self, category: Category) -> Count {
   claim result.differing == @reads.sum(read => read.differing(category))
 
-  counts = @reads.map(read => read.count(category))
-  Count {
-    events: counts.sum(count => count.events),
-    bits: counts.sum(count => count.bits),
-    differing: counts.sum(count => count.differing),
-  }
+  Count.sum(@reads.map(read => read.count(category)))
 }
 
 pub fn Findings.differing_bits(self) -> Int {

@@ -108,7 +108,9 @@ fn event_parts(findings: Findings, dumps: [Text]) -> List<Part> {
         :single => for block in read.singles.listed.blocks { parts.push(:bits(lead, block)) }
         :cluster => for block in read.clusters.listed.blocks { parts.push(:clusters(lead, block)) }
         :stuck => for block in read.stuck.listed.blocks { parts.push(:bits(lead, block)) }
-        :readout => for runs in read.runs.chunks(batch_lines) { parts.push(:faults(lead, runs)) }
+        :readout => for runs in read.readout.listed.chunks(batch_lines) {
+          parts.push(:faults(lead, runs))
+        }
       }
     }
   }

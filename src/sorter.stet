@@ -134,7 +134,7 @@ spec fn are_sorted_from(found: Events, hauls: [Haul]) -> Bool {
   found.differing_bits == hauls.sum(haul => haul.differing_bits)
     and found.total() == hauls.sum(haul => haul.total())
     and found.differing(:stuck) == hauls.sum(haul => haul.stuck.sightings())
-    and found.differing(:readout) == hauls.sum(haul => haul.run_bits)
+    and found.differing(:readout) == hauls.sum(haul => haul.readout.count.differing)
 }
 
 fn sort_reads(

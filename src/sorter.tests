@@ -66,5 +66,5 @@ test "runs that won't be listed are counted, and not kept" {
   runs: List<(Int, u8)> = List.filled_by(32, i => (i / 4 * 8 + i % 4, u8(1)))
   findings = sort_zeros([[runs, runs]])
   expect findings.count(:readout) == Count { events: 16, bits: 64, differing: 64 }
-  expect findings.reads.all(read => read.runs.is_empty())
+  expect findings.reads.all(read => read.readout.listed.is_empty())
 }

@@ -1,6 +1,6 @@
 // Gathers what one core finds in its pieces of the memory, into a haul for each read.
 import ./blame
-import ./events { Haul }
+import ./events { Count, Haul }
 import ./memory { Bit }
 import ./packed { Entry }
 import ./pattern { Pattern }
@@ -26,7 +26,7 @@ pub type Survey {
   // Each differing bit is in a haul, or else is still being followed.
   claim missing_from(@hauls) == @tracker.sightings()
   // A run outlasts its piece only to be listed, since a bad readout can make millions in each dump.
-  claim @lists_events or every haul in @hauls { haul.runs.is_empty() }
+  claim @lists_events or every haul in @hauls { haul.readout.listed.is_empty() }
   claim have_ordered_runs(@reads)
 
 pub spec fn Survey.is_between_pieces(self) -> Bool { @tracker.is_clear() }
@@ -53,14 +53,21 @@ pub fn Survey.add(edit self, found: Differences, pattern: Pattern, read: Read) {
   }
 
   claim every i, haul in @hauls {
-    haul.runs
-      == (old @hauls)[i].runs + if i == read.number and @lists_events { found.runs } else { [] }
+    haul.readout.listed
+      == (old @hauls)[i].readout.listed
+        + if i == read.number and @lists_events { found.runs } else { [] }
   }
 
   claim every i, haul in @hauls {
-    haul.run_bits
-      == (old @hauls)[i].run_bits
+    haul.readout.count.differing
+      == (old @hauls)[i].readout.count.differing
         + if i == read.number { found.runs.sum(run => run.bits) } else { 0 }
+  }
+
+  // A run is a new event in each read, so each of its bits differs just once.
+  claim every i, haul in @hauls {
+    was = (old @hauls)[i].readout.count
+    haul.readout.count.bits - was.bits == haul.readout.count.differing - was.differing
   }
 
   claim @reads.size == old @reads.size and every i, was in old @reads {
@@ -73,8 +80,10 @@ pub fn Survey.add(edit self, found: Differences, pattern: Pattern, read: Read) {
 
   edit haul = @hauls[read.number]
   haul.differing_bits += found.bits()
-  haul.run_bits += found.runs.sum(run => run.bits)
-  if @lists_events { haul.runs.extend(found.runs) }
+  run_bits = found.runs.sum(run => run.bits)
+  haul.readout.count.bits += run_bits
+  haul.readout.count.differing += run_bits
+  if @lists_events { haul.readout.listed.extend(found.runs) }
   @reads[read.number].runs = found.runs
   @tracker.observe(found, pattern, read)
 }
@@ -138,10 +147,17 @@ fn Survey.add_counts(edit self, piece: Piece, charges: [Int]) {
   claim @hauls.size == old @hauls.size and every i, haul in @hauls {
     haul == Haul {
       ..(old @hauls)[i],
-      run_count: haul.run_count,
+      readout: haul.readout,
       shown_bytes: haul.shown_bytes,
       charged_stuck: haul.charged_stuck,
     } and haul.charged_stuck == (old @hauls)[i].charged_stuck + charges[i]
+  }
+
+  // Of the runs' tally, only the count of events changes.
+  claim every i, haul in @hauls {
+    was = (old @hauls)[i].readout
+    haul.readout.listed == was.listed
+      and haul.readout.count == Count { ..was.count, events: haul.readout.count.events }
   }
 
   claim every i, haul in @hauls {
@@ -157,7 +173,7 @@ fn Survey.add_counts(edit self, piece: Piece, charges: [Int]) {
   shown_bytes = shown.bytes_from_each(@reads, piece.start, piece.end)
   for i, read in @reads {
     edit haul = @hauls[i]
-    haul.run_count += read.runs.count(run => run.first >= piece.start)
+    haul.readout.count.events += read.runs.count(run => run.first >= piece.start)
     haul.shown_bytes += shown_bytes[i]
     haul.charged_stuck += charges[i]
   }
