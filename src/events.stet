@@ -141,42 +141,29 @@ pub fn sort(
 
   // Without this, the proof of the total takes a long search.
   proof totals_add_up(hauls)
-  var events = Events {
-    differing_bits: hauls.sum(haul => haul.differing_bits),
-    readout: RunTally {
-      count: Count.sum(hauls.map(haul => haul.readout.count)),
-      listed: pieces.join_runs(hauls.flat_map(haul => haul.readout.listed)),
-    },
-    shown_bytes: hauls.sum(haul => haul.shown_bytes),
-  }
-
+  differing_bits = hauls.sum(haul => haul.differing_bits)
+  shown_bytes = hauls.sum(haul => haul.shown_bytes)
   charged_stuck = hauls.sum(haul => haul.charged_stuck)
-  var stuck = List<Packed>(), flips = List<Packed>()
+  readout = RunTally {
+    count: Count.sum(hauls.map(haul => haul.readout.count)),
+    listed: pieces.join_runs(hauls.flat_map(haul => haul.readout.listed)),
+  }
+
+  var stuck_lists = List<Packed>(), flip_lists = List<Packed>()
   for at, haul in take hauls {
-    invariant stuck == (old hauls)[..at].map(each => each.stuck)
-    invariant flips == (old hauls)[..at].map(each => each.flips)
+    invariant stuck_lists == (old hauls)[..at].map(each => each.stuck)
+    invariant flip_lists == (old hauls)[..at].map(each => each.flips)
 
-    stuck.push(take haul.stuck)
-    flips.push(take haul.flips)
+    stuck_lists.push(take haul.stuck)
+    flip_lists.push(take haul.flips)
   }
 
-  stuck_cells = UpsetsByCell(stuck, layout)
-  events.stuck.count = stuck_cells.count(_ => true).0
-
-  cells = UpsetsByCell(flips, layout)
-  next = rings(clusters.label(cells.tagged, layout.grid, reach))
-  (events.singles.count, events.clusters.count) = cells.count(i => next[i] == i)
-  events.clusters.count.events = count_clusters(next)
-  if aim is some(target) {
-    events.hits = Hits { ..count_hits(next, cells.find_hits(next, target, layout)), charged_stuck }
-  }
-
-  if lists_events {
-    for i in 0..stuck_cells.tagged.size { events.stuck.listed.push(stuck_cells.entry(i)) }
-    events.list_flips(cells, next)
-  }
-
-  events
+  stuck = UpsetsByCell(stuck_lists, layout).tally_each(lists_events)
+  flips = UpsetsByCell(flip_lists, layout)
+  next = rings(clusters.label(flips.tagged, layout.grid, reach))
+  hits = aim.map(target => count_hits(next, flips.find_hits(next, target, layout), charged_stuck))
+  (singles, groups) = flips.tally_groups(next, lists_events)
+  Events { differing_bits, shown_bytes, singles, clusters: groups, stuck, readout, hits }
 }
 
 proof fn totals_add_up(hauls: [Haul]) {
@@ -187,6 +174,7 @@ proof fn totals_add_up(hauls: [Haul]) {
 }
 
 // Links each cell to the next in its group, and the last back to the first, in place of its label.
+// So a single links to itself, and only a cluster's last member links to an earlier cell.
 fn rings(take labels: List<u32>) -> List<u32> {
   for i in reverse 0..labels.size {
     first = min(Int(labels[i]), i)
@@ -206,13 +194,6 @@ fn ring_size(next: [u32], start: Size) -> u32 {
   }
 
   size
-}
-
-// Only a cluster's last member links to an earlier cell.
-fn count_clusters(next: [u32]) -> Int {
-  var count = 0
-  for i, after in next { count += Int(after < i) }
-  count
 }
 
 // Says of each cell whether its whole group is in the target.
@@ -241,12 +222,12 @@ fn UpsetsByCell.find_hits(self, next: [u32], target: Target, layout: Layout) -> 
   is_hit
 }
 
-fn count_hits(next: [u32], is_hit: [Bool]) -> Hits {
+fn count_hits(next: [u32], is_hit: [Bool], charged_stuck: Int) -> Hits {
   require is_hit.size == next.size
-  claim result.bits == is_hit.count(each => each)
+  claim result.bits == is_hit.count(each => each) and result.charged_stuck == charged_stuck
   claim if every i in 0..is_hit.size { is_hit[i] } { result.bits == is_hit.size }
 
-  var hits = Hits {}
+  var hits = Hits { charged_stuck }
   for i, after in next {
     hits.bits += Int(is_hit[i])
     hits.singles += Int(is_hit[i] & (after == i))
@@ -259,25 +240,73 @@ fn count_hits(next: [u32], is_hit: [Bool]) -> Hits {
   hits
 }
 
-fn Events.list_flips(edit self, cells: UpsetsByCell, take next: List<u32>) {
-  claim @singles.count == old @singles.count and @clusters.count == old @clusters.count
-  claim identical(@hits, old @hits)
+// Takes each upset as an event of its own.
+fn UpsetsByCell.tally_each(self, lists_events: Bool) -> Tally {
+  claim result.count.differing == @sightings() and result.count.bits == @tagged.size
 
+  var differing = 0, listed = Packed()
+  for i in 0..@tagged.size {
+    differing += @entry(i).sightings
+    if lists_events { listed.push(@entry(i)) }
+  }
+
+  Tally { count: Count { events: @tagged.size, bits: @tagged.size, differing }, listed }
+}
+
+// Returns the singles and the clusters.
+fn UpsetsByCell.tally_groups(self, take next: List<u32>, lists_events: Bool) -> (Tally, Tally) {
+  claim result.0.count.differing + result.1.count.differing == @sightings()
+  claim result.0.count.bits + result.1.count.bits == @tagged.size
+
+  counts = @count_groups(next)
+  lists = if lists_events { @list_groups(next) } else { (Packed(), Packed()) }
+  (Tally { count: counts.0, listed: take lists.0 }, Tally { count: counts.1, listed: take lists.1 })
+}
+
+// Whether a flip is alone can't be predicted, so this has no branch on that.
+fn UpsetsByCell.count_groups(self, next: [u32]) -> (Count, Count) {
+  require next.size == @tagged.size
+  claim result.0.differing + result.1.differing == @sightings()
+  claim result.0.bits + result.1.bits == @tagged.size
+
+  var single_count = 0, single_sightings = 0, cluster_count = 0, all_sightings = 0
+  for i, after in next {
+    sightings = Int(@entry(i).sightings)
+    single_count += Int(after == i)
+    single_sightings += Int(after == i) * sightings
+    cluster_count += Int(after < i)
+    all_sightings += sightings
+  }
+
+  (
+    Count { events: single_count, bits: single_count, differing: single_sightings },
+    Count {
+      events: cluster_count,
+      bits: @tagged.size - single_count,
+      differing: all_sightings - single_sightings,
+    },
+  )
+}
+
+fn UpsetsByCell.list_groups(self, take next: List<u32>) -> (Packed, Packed) {
+  var singles = Packed(), members = Packed()
   for first in 0..next.size {
-    if next[first] == first { @singles.listed.push(cells.entry(first)) }
+    if next[first] == first { singles.push(@entry(first)) }
     if next[first] <= first { continue }
 
     // Each member is linked to the first as it's listed, so that it's passed over later.
-    @clusters.listed.push(Entry { ..cells.entry(first), cluster_size: ring_size(next, first) })
+    members.push(Entry { ..@entry(first), cluster_size: ring_size(next, first) })
     var at = Int(next[first])
     while at != first {
-      @clusters.listed.push(cells.entry(at))
+      members.push(@entry(at))
       at = replace(edit next[at], u32(first))
     }
   }
+
+  (singles, members)
 }
 
-// UpsetsByCell in order of their cells. A tag has the value in its lowest bit, and the sightings
+// Upsets in order of their cells. A tag has the value in its lowest bit, and the sightings
 // above that, or `many` if they're in `many_sightings`, by key.
 type UpsetsByCell { tagged: List<Tagged>, many_sightings: Map<Int, u32> }
   claim every cell in @tagged {
@@ -366,29 +395,4 @@ inline fn UpsetsByCell.entry(self, i: Size) -> Entry {
   }
 
   Entry { place: key_of(cell), value: (cell & 1) == 1, sightings }
-}
-
-// Counts each cell as an event, those that are picked in the first count and the rest in the
-// second.
-inline fn UpsetsByCell.count(self, is_picked: fn(Size) -> Bool) -> (Count, Count) {
-  claim result.0.differing + result.1.differing == @sightings()
-  claim result.0.bits + result.1.bits == @tagged.size
-  claim if every i in 0..@tagged.size { is_picked(i) } { result.1 == Count {} }
-
-  var bits = 0, differing = 0, all = 0
-  for i in 0..@tagged.size {
-    invariant if every k in 0..i { is_picked(k) } { bits == i and differing == all }
-
-    picked = Int(is_picked(i))
-    sightings = Int(@entry(i).sightings)
-    bits += picked
-    differing += picked * sightings
-    all += sightings
-  }
-
-  others = @tagged.size - bits
-  (
-    Count { events: bits, bits, differing },
-    Count { events: others, bits: others, differing: all - differing },
-  )
 }

@@ -5,9 +5,9 @@ test rings {
 }
 
 test "clusters are counted by size, and singles aren't" {
-  expect count_hits(rings([0, 1, 2]), [true; 3]) == Hits { singles: 3, bits: 3 }
+  expect count_hits(rings([0, 1, 2]), [true; 3], 0) == Hits { singles: 3, bits: 3 }
   cluster_sizes = Map.of_pairs([(u32(2), 2), (u32(3), 1)])
-  expect count_hits(rings([0, 1, 0, 3, 1, 0, 6, 6]), [true; 8])
+  expect count_hits(rings([0, 1, 0, 3, 1, 0, 6, 6]), [true; 8], 0)
     == Hits { singles: 1, clusters: 3, bits: 8, cluster_sizes }
 }
 
