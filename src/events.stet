@@ -124,6 +124,9 @@ pub fn sort(
   claim result.differing_bits == (old hauls).sum(haul => haul.differing_bits)
   claim result.shown_bytes == (old hauls).sum(haul => haul.shown_bytes)
 
+  // No fluence is multiplied by more than the target's bits. This is checked below, on every call.
+  claim result.shown_bytes <= if aim is some(target) { target.last - target.first + 1 } else { 0 }
+
   // Each upset is one bit, however many reads it lasted.
   claim result.singles.count.bits + result.clusters.count.bits
     == (old hauls).sum(haul => haul.flips.size)
@@ -142,7 +145,7 @@ pub fn sort(
   // Without this, the proof of the total takes a long search.
   proof totals_add_up(hauls)
   differing_bits = hauls.sum(haul => haul.differing_bits)
-  shown_bytes = hauls.sum(haul => haul.shown_bytes)
+  shown_bytes = add_up_shown_bytes(hauls, aim)
   charged_stuck = hauls.sum(haul => haul.charged_stuck)
   readout = RunTally {
     count: Count.sum(hauls.map(haul => haul.readout.count)),
@@ -164,6 +167,14 @@ pub fn sort(
   hits = aim.map(target => count_hits(next, flips.find_hits(next, target, layout), charged_stuck))
   (singles, groups) = flips.tally_groups(next, lists_events)
   Events { differing_bits, shown_bytes, singles, clusters: groups, stuck, readout, hits }
+}
+
+// Each piece's count is proved to fit in its part of the target, but it isn't proved that the cores
+// take each piece just once.
+fn add_up_shown_bytes(hauls: [Haul], aim: Target?) -> Int {
+  sum = hauls.sum(haul => haul.shown_bytes)
+  if sum > (aim?.bytes() else 0) { panic("a read showed more bytes than its target has") }
+  sum
 }
 
 proof fn totals_add_up(hauls: [Haul]) {

@@ -1,3 +1,6 @@
+import sim
+import tasks
+
 test rings {
   []                 => []
   [0, 1, 2]          => [0, 1, 2]
@@ -45,4 +48,13 @@ test "sightings that don't fit in a tag are kept, in the widest memory" {
   for entry in singles.listed.blocks[0].unpack() { listed.push(entry) }
   expect listed == [flip]
   expect singles.count == Count { events: 1, bits: 1, differing: sightings }
+}
+
+test "a read's pieces can't show more bytes between them than its target has" {
+  sim.allow_panics(1)
+  (target, half) = (Target { first: 2, last: 5 }, Haul { shown_bytes: 2 })
+  expect add_up_shown_bytes([half, half], target) == 4
+  expect tasks.isolated(
+    () => add_up_shown_bytes([half, half, Haul { shown_bytes: 1 }], target)
+  ) fails tasks.StopReport { .. }
 }
