@@ -2,7 +2,7 @@
 // bit first shows, since a pattern that has its value hides it.
 import masks
 import ./memory { Bit }
-import ./reads { PieceRead, have_ordered_runs }
+import ./reads { PieceRead, Read, have_ordered_runs }
 import ./runs { Chain, are_apart, is_in_run }
 import ./tracker { Upset }
 
@@ -126,11 +126,7 @@ simd fn charge_group<E>(
   claim if succeeds { are_charged(result, group, reads) }
 
   lanes = Lanes(group)
-  values = masks.bitmask_x64(k => k < group.size and group[k].value)
-  var charged: List<Size?> = List.filled(group.size, none)
-
-  // The latest fill that was looked up, and the bits to which it gives their other value.
-  var fill: Size? = none, contrary: u64 = 0
+  var onsets = Onsets(group), charged: List<Size?> = List.filled(group.size, none)
 
   // The bits that first show in `read` or later, and whose search hasn't ended.
   var waiting: u64 = 0, read: Int = reads.size, next = first_read_before(group, reads.size)
@@ -150,17 +146,9 @@ simd fn charge_group<E>(
     read = if waiting == 0 { next } else { read - 1 }
     if read < first_beam { return charged }
 
-    // A bit wasn't yet stuck in a read that shows it right, under a pattern with the other value.
     seen = reads[read]
     visible = ~lanes.hidden_by(seen.runs)
-    if (waiting & visible) != 0 {
-      if fill != seen.read.fill {
-        (fill, contrary) = (seen.read.fill, written(seen.read.fill) ^ values)
-      }
-
-      waiting &= ~(visible & contrary)
-    }
-
+    waiting &= ~onsets.not_yet_stuck(seen.read, waiting & visible, written)
     if read == next {
       waiting |= masks.bitmask_x64(k => k < group.size and group[k].first_read == read)
       next = first_read_before(group, read)
@@ -168,18 +156,65 @@ simd fn charge_group<E>(
 
     some(target) = seen.read.aim else continue
     exposed = waiting & visible & lanes.between(target.first, target.last)
-    if exposed == 0 { continue }
+    if exposed != 0 { charge(edit charged, exposed, read) }
     waiting &= ~exposed
-    spec before = charged
-    for k, stuck in group {
-      invariant charged.size == group.size and every i, each in group {
-        charged[i]
-          == if i < k and has_bit(exposed, i) and read >= each.since { read } else { before[i] }
-      }
-
-      if ((exposed >> k) & 1) == 1 and read >= stuck.since { charged[k] = read }
-    }
   }
+}
+
+inline fn charge(edit charged: [Size?], mask: u64, read: Size) {
+  require charged.size <= lane_count
+  claim every k, each in charged {
+    each == if has_bit(mask, k) { read } else { (old charged)[k] }
+  }
+
+  for k, edit each in charged {
+    if ((mask >> k) & 1) == 1 { each = read }
+  }
+}
+
+// What's known of when a group's bits stuck, which is where going back for each one stops.
+data Onsets {
+  // Each lane's stuck value and its `since`, and the latest of those.
+  values: u64,
+  since: [u32; lane_count],
+  latest_since: u32,
+  // The latest fill that was looked up, and the bits to which it gives their other value.
+  fill: Size? = none,
+  contrary: u64 = 0,
+}
+
+inline fn Onsets.new(group: [Upset]) -> Onsets {
+  var since = [u32(0); lane_count]
+  for k, stuck in group { since[k] = stuck.since }
+  Onsets {
+    values: masks.bitmask_x64(k => k < group.size and group[k].value),
+    since,
+    latest_since: since.max() else 0,
+  }
+}
+
+// Takes a read from before some bits were first wrong, and those of them that it shows outside a
+// run. It gives the bits that can't have stuck by then, as their cells still had to change.
+inline fn Onsets.not_yet_stuck<E>(
+  edit self,
+  read: Read,
+  shown: u64,
+  written: fn(Size) -> u64 fails E,
+) -> u64 {
+  // The cell's previous upset only ended in a later read.
+  var stopped: u64 = 0
+  if read.number < @latest_since { stopped = masks.bitmask_x64(k => read.number < @since[k]) }
+
+  // Or this read shows the cell right, under a pattern with the other value.
+  if shown != 0 {
+    if @fill != read.fill {
+      (@fill, @contrary) = (read.fill, written(read.fill) ^ @values)
+    }
+
+    stopped |= shown & @contrary
+  }
+
+  stopped
 }
 
 // The latest read before `end` that first shows one of the group, or -1.

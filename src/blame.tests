@@ -1,5 +1,4 @@
 import random
-import ./reads { Read }
 import ./target { Target }
 
 const memory_size = 400
