@@ -22,6 +22,14 @@ type Part =
 // About this many lines are worded on one core, and then written together.
 const batch_lines = 1024
 
+// The batches in a round. Six divide evenly among up to three cores, while another writes the round
+// before. Two rounds of buffers are held at a time, so a larger number would take more memory.
+const round_size = 6
+
+// A block doesn't count its entries. Few are packed into less than this, so a guess from its size
+// seldom makes a batch too long.
+const bytes_per_entry = 2
+
 // Prints the report. The other cores word what comes next while one of them writes.
 pub fn print(tests: [Test], findings: [Findings], layout: Layout, reach: Size, lists_events: Bool) {
   require tests.size == findings.size
@@ -90,8 +98,6 @@ fn print_batches(all: [[Part]], layout: Layout) {
 // A batch's words are the first `size` bytes of `buffer`, which is used again for later ones.
 data Sheet { buffer: List<u8> = [], size: Size = 0 }
 
-const round_size = 6
-
 fn write(sheets: [Sheet]) {
   io.with_stdout(add => for sheet in sheets { add(sheet.buffer[..sheet.size]) })
 }
@@ -134,7 +140,7 @@ fn batches(parts: [Part]) -> List<[Part]> {
 fn Part.rough_lines(self) -> Int {
   match self {
     :text(_) => 1
-    :bits(_, block) | :clusters(_, block) => block.bytes.size / 2
+    :bits(_, block) | :clusters(_, block) => block.bytes.size / bytes_per_entry
     :faults(_, runs) => runs.size
   }
 }
@@ -175,8 +181,13 @@ simd fn word(parts: [Part], layout: Layout, edit out: List<u8>) -> Size {
   at
 }
 
-// More than enough for all that follows a lead.
-const max_line = 256
+// Each is more than enough, even with the eight bytes that writing a number may spoil. The heading
+// is a cluster's size and the indent of its first member.
+const max_heading = 32
+const max_description = 224
+
+// The most that follows a lead.
+const max_line = max_heading + max_description
 
 inline fn make_room(edit out: List<u8>, size: Size) {
   if out.size < size { out.grow_to(size + 4096, 0) }
@@ -185,13 +196,16 @@ inline fn make_room(edit out: List<u8>, size: Size) {
 inline fn describe(edit out: [u8], edit at: Size, upset: Entry, layout: Layout) {
   bit = layout.bit(upset.place)
   cell = layout.grid.cell(upset.place)
-  edit line = out[at..][..max_line - 32]
+
+  // In a slice of a fixed size, most of these writes need no test that they fit.
+  edit line = out[at..][..max_description]
   var size: Size = 0
   put(edit line, edit size, "0x")
   put_hex(edit line, edit size, bit / 8)
-  put(edit line, edit size, ".0 is 0 at bank ")
-  line[size - 15] = '0' + u8(bit % 8)
-  line[size - 10] = '0' + u8(upset.value)
+  put(edit line, edit size, ['.', '0' + u8(bit % 8)])
+  put(edit line, edit size, " is ")
+  put(edit line, edit size, ['0' + u8(upset.value)])
+  put(edit line, edit size, " at bank ")
   put_small_decimal(edit line, edit size, cell.bank)
   put(edit line, edit size, " row ")
   put_decimal(edit line, edit size, cell.row)
