@@ -1,23 +1,5 @@
-// These tests run the real main on plans with fluence.
-import server/scenarios { CommandResult, run_command, write_file }
-import ./main
-
-// Each byte of the memory is a row.
-fn with_files(plan: Str, dumps: [(Str, Str)], scene: fn()) {
-  size = dumps[0].1.size
-  scenarios.run(main.main, autostart: false, () => {
-    write_file("map", "size {size}\nrow a{(size - 1).bit_width() - 1}..a0\ncolumn b2..b0\n")
-    write_file("d/plan.txt", plan)
-    for (name, bytes) in dumps { write_file("d/{name}", bytes) }
-    scene()
-  })
-}
-
-fn expect_printed(options: Str, plan: Str, dumps: [(Str, Str)], printed: Str) {
-  with_files(plan, dumps, () => {
-    expect run_command("map d {options}") == CommandResult { stdout: printed }
-  })
-}
+import server/scenarios
+import ./helpers { Folder, byte_rows, expect_printed }
 
 test "a test with fluence gets its cross-sections after its total" with scenarios {
   plan =
@@ -425,24 +407,16 @@ test "a target changes no figure if there's no fluence, or if it's the whole mem
   expect_printed("--counts", plan, dumps, printed)
 }
 
-// Each test's singles, clusters, events, bits and stuck bits under beam.
-fn counts_under_beam() -> Text {
-  run_command("map d --csv").stdout.lines()[1..].map(row => row.split(',').list()[4]).join(" ")
-}
-
 test "events outside the target aren't under beam, and nor is a cluster across its edge"
     with scenarios {
   plan = "test t\ntarget 0x2 0x5\nwrite 41\nfluence 1\nread a\nwrite 41\nread b"
-  with_files(plan, [("a", "GIQCAEEa"), ("b", "AIQAAAAA")], () => {
-    expect counts_under_beam() == "1 0 1 1 1"
-  })
+  expect byte_rows(plan, [("a", "GIQCAEEa"), ("b", "AIQAAAAA")]).counts_under_beam() == "1 0 1 1 1"
 }
 
 test "a stuck bit that was first seen outside a target isn't new to a later test" with scenarios {
   plan = "test t\ntarget 0x0 0x1\nwrite 41\nfluence 1\nread a\ntest u\nwrite 41\nfluence 1\nread b"
-  with_files(plan, [("a", "AAAC"), ("b", "AAAC")], () => {
-    expect counts_under_beam() == "0 0 0 0 0 0 0 0 0 0"
-  })
+  expect byte_rows(plan, [("a", "AAAC"), ("b", "AAAC")]).counts_under_beam()
+    == "0 0 0 0 0 0 0 0 0 0"
 }
 
 test "a flip that one read misses counts once" with scenarios {
@@ -690,15 +664,16 @@ fn Damage.read(self, written: u8) -> u8 { (written & ~@cells) | (@values & @cell
 
 data Session { pattern: u8, flips: u8, damage: Damage }
 
-fn add_read(edit plan: Text, byte: u8) {
-  write_file("d/{plan.size}", [byte])
-  plan.add("read {plan.size}\n")
+fn add_read(edit folder: Folder, byte: u8) {
+  name = "{folder.files.size}"
+  folder.plan.add("read {name}\n")
+  folder.files.push((name, [byte]))
 }
 
-fn add_check(edit plan: Text, pattern: u8, damage: Damage) {
+fn add_check(edit folder: Folder, pattern: u8, damage: Damage) {
   for written in [~pattern, pattern, ~pattern] {
-    plan.add("write {written.hex(2)}\n")
-    add_read(edit plan, damage.read(written))
+    folder.plan.add("write {written.hex(2)}\n")
+    add_read(edit folder, damage.read(written))
   }
 }
 
@@ -706,36 +681,33 @@ test "if the inverse, the pattern and the inverse follow each test, it counts ju
   defects: Damage,
   sessions: [Session; 3],
 ) with scenarios {
-  scenarios.run(main.main, autostart: false, () => {
-    var plan = "test bench\n", damage = defects, counts = List<Text>()
-    add_check(edit plan, sessions[0].pattern, damage)
-    for i, session in sessions {
-      plan.add("test {i}\nwrite {session.pattern.hex(2)}\n")
-      add_read(edit plan, damage.read(session.pattern))
-      stuck = session.damage.cells & ~damage.cells
-      damage = Damage { cells: damage.cells | stuck, values: damage.read(session.damage.values) }
-      plan.add("fluence 1\n")
-      add_read(edit plan, damage.read(session.pattern ^ session.flips))
-      add_check(edit plan, session.pattern, damage)
-      flips = (session.flips & ~damage.cells).count_ones()
-      counts.push("{flips} 0 {flips} {flips} {stuck.count_ones()}")
-    }
+  var folder = Folder { map: "size 1\nbank b2..b0\nrow\ncolumn\n", plan: "test bench\n" }
+  var damage = defects, counts = List<Text>()
+  add_check(edit folder, sessions[0].pattern, damage)
+  for i, session in sessions {
+    folder.plan.add("test {i}\nwrite {session.pattern.hex(2)}\n")
+    add_read(edit folder, damage.read(session.pattern))
+    stuck = session.damage.cells & ~damage.cells
+    damage = Damage { cells: damage.cells | stuck, values: damage.read(session.damage.values) }
+    folder.plan.add("fluence 1\n")
+    add_read(edit folder, damage.read(session.pattern ^ session.flips))
+    add_check(edit folder, session.pattern, damage)
+    flips = (session.flips & ~damage.cells).count_ones()
+    counts.push("{flips} 0 {flips} {flips} {stuck.count_ones()}")
+  }
 
-    write_file("map", "size 1\nbank b2..b0\nrow\ncolumn\n")
-    write_file("d/plan.txt", plan)
-    expect counts_under_beam() == counts.join(" ")
-  })
+  expect folder.counts_under_beam() == counts.join(" ")
 }
 
 test "going back stops at a read in which the cell was wrong with the other value" with scenarios {
   (middle, stuck) = each(("CCCC", 1), ("ACCC", 0))
   plan = "test t\nwrite 43\nfluence 1\nread a\ntest u\nwrite 43\nread b\nread c\nwrite 41\nread d\nwrite 41\nread e"
   dumps = [("a", "CCCC"), ("b", middle), ("c", "CCCC"), ("d", "CAAA"), ("e", "CAAA")]
-  with_files(plan, dumps, () => { expect counts_under_beam() == "0 0 0 0 {stuck}" })
+  expect byte_rows(plan, dumps).counts_under_beam() == "0 0 0 0 {stuck}"
 }
 
 test "a cell that's seen to flip back may have stuck then" with scenarios {
   plan = "test t\nwrite 43\nread a\nfluence 1\nread b\nwrite 41\nread c\nwrite 41\nread d"
   dumps = [("a", "ACCC"), ("b", "CCCC"), ("c", "CAAA"), ("d", "CAAA")]
-  with_files(plan, dumps, () => { expect counts_under_beam() == "0 0 0 0 1" })
+  expect byte_rows(plan, dumps).counts_under_beam() == "0 0 0 0 1"
 }

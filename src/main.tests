@@ -6,72 +6,13 @@ import tasks
 import server/scenarios {
   CommandResult, read_file, read_file_bytes, run_command, start_command, write_file,
 }
+import ./helpers { Folder, byte_rows, refused, sample, sample_counts, sample_report, with_folder }
 import ./model
 import ./scan
 
-const map = "size 32\nrow a4..a2\ncolumn b2..b0 a1 a0\n"
-const plan_text = "test beam\nwrite 55aa\nread a\nread b\nwrite-file ones\nread c\n"
-
-// A dump of 32 bytes that repeats `unit`, apart from some bits that are inverted.
-fn dump(unit: [u8], inverted: [(Int, u8)]) -> List<u8> {
-  var bytes = List.filled_by(32, i => unit[i % unit.size])
-  for (address, bits) in inverted { bytes[address] ^= bits }
-  bytes
-}
-
-// Has a single flip at 0x0, a cluster at 0x8 and 0xd, a bit at 0x1f that's stuck at 0, and a run.
-fn with_tool(scene: fn()) { with_program(main, scene) }
-
-fn with_program(program: concurrent fn() -> u8, scene: fn()) {
-  a = dump([0x55, 0xaa], [(0x0, 0x80), (0x1f, 2)])
-  b = dump([0x55, 0xaa], [(0x0, 0x80), (0x8, 1), (0xd, 1), (0x1f, 2)])
-  c = dump([0xff], List.filled_by(16, i => (i, u8(0x0f))) + [(0x1f, 2)])
-  ones = dump([0xff], [])
-  scenarios.run(
-    program,
-    autostart: false,
-    settings: ["STET_CORES=3"],
-    files: [
-      ("map", map),
-      ("d/plan.txt", plan_text),
-      ("d/a", a),
-      ("d/b", b),
-      ("d/c", c),
-      ("d/ones", ones),
-    ],
-    scene,
-  )
-}
-
-const title = "test beam: 2 writes, 3 reads\n"
-
-const counts = """
-    category  events  bits  differing
-    single         1     1          2
-    cluster        1     2          2
-    stuck          1     1          3
-    readout        1    64         64
-    total                          71
-
-  differing bits in all tests: 71
-
-  """
-
-const events = """
-    single in a: 0x0.7 is 1 at bank 0 row 0 column 28, wrong in 2 reads
-    cluster in b: 2 bits
-      0x8.0 is 0 at bank 0 row 2 column 0, wrong in 1 read
-      0xd.0 is 1 at bank 0 row 3 column 1, wrong in 1 read
-    stuck in a: 0x1f.1 is 0 at bank 0 row 7 column 7, wrong in 3 reads
-    readout in c: 0x0 to 0xf, 64 bits in 16 bytes
-
-  """
-
 test "each category is listed and counted" with scenarios {
-  with_tool(() => {
-    expect run_command("map d") == CommandResult { stdout: title + events + counts }
-    expect run_command("map d --counts") == CommandResult { stdout: title + counts }
-  })
+  expect sample.run() == CommandResult { stdout: sample_report }
+  expect sample.run("--counts") == CommandResult { stdout: sample_counts }
 }
 
 const example = embed "../example/"
@@ -86,7 +27,7 @@ test "the example prints what README.md shows" with scenarios {
 }
 
 test "the options change what's a neighbor and what's a run" with scenarios {
-  with_tool(() => {
+  with_folder(sample, () => {
     expect run_command("map d --reach 0").stdout.contains("single         3     3          4")
     expect run_command("map d --run 18").stdout.contains("readout        0     0          0")
     expect run_command("map d --gap 15").stdout.contains("readout        1    65         65")
@@ -94,6 +35,8 @@ test "the options change what's a neighbor and what's a run" with scenarios {
     expect run_command("--help").stdout.contains("usage")
   })
 }
+
+fn words_of(result: CommandResult) -> Text { result.stdout.words().list().join(" ") }
 
 test "by default, a run has 16 bytes with gaps of up to 7, and neighbors touch" with scenarios {
   (bytes, gap, row) = each(
@@ -103,12 +46,13 @@ test "by default, a run has 16 bytes with gaps of up to 7, and neighbors touch" 
     (15, 0, "cluster 1 15 15"),
   )
 
-  with_tool(() => {
-    write_file("map", "size 256\nrow\ncolumn b2..b0 a7..a0")
-    write_file("d/plan.txt", "test t\nwrite 00\nread a")
-    write_file("d/a", List.filled_by(256, i => u8(i % (gap + 1) == 0 and i / (gap + 1) < bytes)))
-    expect run_command("map d --counts").stdout.words().list().join(" ").contains(row)
-  })
+  folder = Folder {
+    map: "size 256\nrow\ncolumn b2..b0 a7..a0",
+    plan: "test t\nwrite 00\nread a",
+    files: [("a", List.filled_by(256, i => u8(i % (gap + 1) == 0 and i / (gap + 1) < bytes)))],
+  }
+
+  expect words_of(folder.run("--counts")).contains(row)
 }
 
 test "a stuck data line under a pseudorandom pattern is one fault with --gap 255" with scenarios {
@@ -116,25 +60,20 @@ test "a stuck data line under a pseudorandom pattern is one fault with --gap 255
   noise = rng.bytes(4096)
   read = List.filled_by(noise.size, i => noise[i] | u8(i % 8 == 0))
   wrong = List.filled_by(noise.size / 8, word => noise[8 * word]).count(byte => byte % 2 == 0)
-  with_tool(() => {
-    write_file("map", "size 4096\nrow a11..a6\ncolumn b2..b0 a5..a0")
-    write_file("d/plan.txt", "test t\nwrite-file noise\nread a")
-    write_file("d/noise", noise)
-    write_file("d/a", read)
-    expect run_command("map d --counts").stdout.words().list().join(" ").contains("readout 0 0 0")
-    expect run_command("map d --counts --gap 255").stdout
-      .words()
-      .list()
-      .join(" ")
-      .contains("readout 1 {wrong} {wrong} total {wrong} ")
-  })
+  folder = Folder {
+    map: "size 4096\nrow a11..a6\ncolumn b2..b0 a5..a0",
+    plan: "test t\nwrite-file noise\nread a",
+    files: [("noise", noise), ("a", read)],
+  }
+
+  expect words_of(folder.run("--counts")).contains("readout 0 0 0")
+  expect words_of(folder.run("--counts --gap 255"))
+    .contains("readout 1 {wrong} {wrong} total {wrong} ")
 }
 
 test "a pattern may be longer than a window, and than the memory" with scenarios {
-  with_tool(() => {
-    write_file("d/plan.txt", plan_text.replace("55aa", "55aa".repeat(scan.max_window / 2) + "00"))
-    expect run_command("map d") == CommandResult { stdout: title + events + counts }
-  })
+  plan = sample.plan.replace("55aa", "55aa".repeat(scan.max_window / 2) + "00")
+  expect Folder { ..sample, plan }.run() == CommandResult { stdout: sample_report }
 }
 
 // No shorter pattern gives the same bytes, so each of them has to be kept, in its place.
@@ -146,60 +85,61 @@ test "a pattern of any length is compared whole, and repeats from address 0" wit
   perfect = List.filled_by(64 * 1024, i => unit[i % period])
   var flipped = copy perfect
   flipped[0xfffe] ^= 1
-  scenarios.run(() => command(piece_size, 9), autostart: false, () => {
-    write_file("map", "size 64KiB\nrow a15..a0\ncolumn b2..b0")
-    write_file("d/plan.txt", "test long\nwrite {codec.hex(unit)}\nread perfect\nread flipped")
-    write_file("d/perfect", perfect)
-    write_file("d/flipped", flipped)
-    printed = run_command("map d").stdout
-    expect printed.ends_with("differing bits in all tests: 1\n")
-    expect printed.contains("single in flipped: 0xfffe.0 is {flipped[0xfffe] & 1} at")
-  })
-}
+  folder = Folder {
+    map: "size 64KiB\nrow a15..a0\ncolumn b2..b0",
+    plan: "test long\nwrite {codec.hex(unit)}\nread perfect\nread flipped",
+    files: [("perfect", perfect), ("flipped", flipped)],
+  }
 
-fn refused(message: Str) -> CommandResult {
-  CommandResult { exit_code: 2, stderr: "upsets: {message}\n" }
+  with_folder(
+    folder,
+    () => command(piece_size, 9),
+    () => {
+      printed = run_command("map d").stdout
+      expect printed.ends_with("differing bits in all tests: 1\n")
+      expect printed.contains("single in flipped: 0xfffe.0 is {flipped[0xfffe] & 1} at")
+    },
+  )
 }
 
 test "a dump or a pattern of the wrong size gives no counts" with scenarios {
   name = each("c", "ones")
   size = each(0, 31, 33)
-  with_tool(() => {
+  with_folder(sample, () => {
     write_file("d/{name}", List.filled(size, u8(0xff)))
     expect run_command("map d") == refused("{name}: its size is {size}, but the map's is 32")
   })
 }
 
 test "a dump that's missing, a folder or outside the folder gives no counts" with scenarios {
-  with_tool(() => {
-    write_file("d/plan.txt", plan_text + "read lost")
+  with_folder(sample, () => {
+    write_file("d/plan.txt", sample.plan + "read lost")
     expect run_command("map d") == refused(`"d/lost": no such file or folder`)
     write_file("d/lost/a", "")
     expect run_command("map d") == refused(`"d/lost": it's a folder`)
-    write_file("d/plan.txt", plan_text + "read ../map")
+    write_file("d/plan.txt", sample.plan + "read ../map")
     expect run_command("map d")
       == refused("../map: expected a path inside the folder, with no . or ..")
   })
 }
 
 test "a mistake in the map or the plan is reported with its place" with scenarios {
-  with_tool(() => {
+  with_folder(sample, () => {
     write_file("d/plan.txt", "\nread a")
     expect run_command("map d") == refused("plan.txt:2: a read has to be in a test")
-    write_file("map", map.replace("a1", "a2"))
+    write_file("map", sample.map.replace("a1", "a2"))
     expect run_command("map d") == refused("map: 0x0.0 and 0x2.0 share a cell")
   })
 }
 
-const tiny_map = "size 4\nrow a1 a0\ncolumn b2..b0\n"
-
-// Runs a plan on four bytes. Under the pattern 41, every dump but b.bin has 0x1.1 wrong.
-fn run_plan(plan: Str, map_text: Str = tiny_map) -> CommandResult {
-  write_file("map", map_text)
-  write_file("d/plan.txt", plan)
-  for name in ["a.bin", "a2.bin", "day2/a.bin"] { write_file("d/{name}", "ACAA") }
-  write_file("d/b.bin", "AAAA")
-  run_command("map d")
+// Four bytes. Under the pattern 41, every dump but b.bin has 0x1.1 wrong.
+fn tiny(plan: Str) -> Folder {
+  byte_rows(plan, [
+    ("a.bin", "ACAA"),
+    ("a2.bin", "ACAA"),
+    ("day2/a.bin", "ACAA"),
+    ("b.bin", "AAAA"),
+  ])
 }
 
 const one_stuck_bit = """
@@ -216,29 +156,22 @@ const one_stuck_bit = """
   """
 
 test "a dump that's read twice gives no counts" with scenarios {
-  with_tool(() => {
-    expect run_plan("test t\nwrite 41\nread a.bin\nwrite 41\nread a.bin\n")
-      == refused("plan.txt:5: a.bin was already read on line 3")
-    expect run_plan("test t\nwrite 41\nread a.bin\nread b.bin\nread a.bin\nread b.bin\n")
-      == refused("plan.txt:5: a.bin was already read on line 3")
-    expect run_plan(
-      "test one\nwrite 41\nread a.bin\nread b.bin\n\ntest two\nwrite 43\nread   b.bin \n"
-    ) == refused("plan.txt:8: b.bin was already read on line 4")
-  })
+  expect tiny("test t\nwrite 41\nread a.bin\nwrite 41\nread a.bin\n").run()
+    == refused("plan.txt:5: a.bin was already read on line 3")
+  expect tiny("test t\nwrite 41\nread a.bin\nread b.bin\nread a.bin\nread b.bin\n").run()
+    == refused("plan.txt:5: a.bin was already read on line 3")
+  plan = "test one\nwrite 41\nread a.bin\nread b.bin\n\ntest two\nwrite 43\nread   b.bin \n"
+  expect tiny(plan).run() == refused("plan.txt:8: b.bin was already read on line 4")
 }
 
 test "a dump may be written back many times, and may be just like another" with scenarios {
   plan = "test t\nwrite 41\nread b.bin\nwrite-file b.bin\nread a.bin\nwrite-file b.bin\nread day2/a.bin\n"
-  with_tool(() => {
-    expect run_plan(plan) == CommandResult { stdout: "test t: 3 writes, 3 reads\n" + one_stuck_bit }
-  })
+  expect tiny(plan).run() == CommandResult { stdout: "test t: 3 writes, 3 reads\n" + one_stuck_bit }
 }
 
 test "a comment that ends in a bare CR doesn't hide the next line" with scenarios {
-  with_tool(() => {
-    expect run_plan("test t\nwrite 41\nread a.bin\n# rewrite\rwrite 41\nread a2.bin\n")
-      == CommandResult { stdout: "test t: 2 writes, 2 reads\n" + one_stuck_bit }
-  })
+  expect tiny("test t\nwrite 41\nread a.bin\n# rewrite\rwrite 41\nread a2.bin\n").run()
+    == CommandResult { stdout: "test t: 2 writes, 2 reads\n" + one_stuck_bit }
 }
 
 test "a map and a plan may end every line in a bare CR" with scenarios {
@@ -256,54 +189,54 @@ test "a map and a plan may end every line in a bare CR" with scenarios {
 
     """
 
-  map_text = "# four rows\rsize 4\rrow a1 a0\rcolumn b2..b0\r"
-  with_tool(() => {
-    expect run_plan("test t\rwrite 41\rread a.bin\rread a2.bin\r", map_text)
-      == CommandResult { stdout: report }
-  })
+  map = "# four rows\rsize 4\rrow a1 a0\rcolumn b2..b0\r"
+  expect Folder { ..tiny("test t\rwrite 41\rread a.bin\rread a2.bin\r"), map }.run()
+    == CommandResult { stdout: report }
 }
 
 test "a message counts LF, CR LF and a bare CR as one line end each" with scenarios {
-  with_tool(() => {
-    expect run_plan("test t\r\nwrite 41\r\r\n# note\n\rred a.bin\n")
-      == refused("plan.txt:6: expected test, target, write, write-file, fluence or read")
-  })
+  expect tiny("test t\r\nwrite 41\r\r\n# note\n\rred a.bin\n").run()
+    == refused("plan.txt:6: expected test, target, write, write-file, fluence or read")
 }
 
 test "a fluence that's out of range, or before its test's first write, gives no counts"
     with scenarios {
-  with_tool(() => {
-    expect run_plan("test one\nwrite 41\nread a.bin\ntest two\nfluence 1e6\nwrite 41\nread b.bin\n")
-      == refused("plan.txt:5: a test has to write before it has fluence")
-    expect run_plan("test one\nwrite 41\nfluence 1e20\nfluence 0.001\nfluence 0\nread a.bin\n")
-      == refused("plan.txt:5: expected a fluence from 0.001 to 1e20, such as 2500 or 1.2e7")
-    expect run_command("--csv map d") == run_command("map d")
-  })
+  options = each("", "--csv")
+  early = "test one\nwrite 41\nread a.bin\ntest two\nfluence 1e6\nwrite 41\nread b.bin\n"
+  expect tiny(early).run(options)
+    == refused("plan.txt:5: a test has to write before it has fluence")
+  zero = "test one\nwrite 41\nfluence 1e20\nfluence 0.001\nfluence 0\nread a.bin\n"
+  expect tiny(zero).run(options)
+    == refused("plan.txt:5: expected a fluence from 0.001 to 1e20, such as 2500 or 1.2e7")
 }
 
 test "a faulty target gives no counts" with scenarios {
-  with_tool(() => {
-    eight = "size 8\nrow a2..a0\ncolumn b2..b0\n"
-    expect run_plan("test ions\nwrite 41\ntarget 0x4 0x8\nfluence 1e6\nread a.bin\n", eight)
-      == refused("plan.txt:3: the target goes beyond the memory, which ends at 0x7")
-    expect run_plan(
+  (plan, message) = each(
+    (
+      "test ions\nwrite 41\ntarget 0x4 0x8\nfluence 1e6\nread a.bin\n",
+      "plan.txt:3: the target goes beyond the memory, which ends at 0x7",
+    ),
+    (
       "test ions\ntarget 0x0 0x3\nwrite 41\nfluence 1e6\nread a.bin\ntarget 0x0 0x3\n",
-      eight,
-    ) == refused("plan.txt:6: test ions already has a target")
-    expect run_plan("test ions\ntarget 0x3 0x2\nwrite 41\nfluence 1e6\nread a.bin\n", eight)
-      == refused("plan.txt:2: the target's first address is above its last")
-    expect run_command("--csv map d") == run_command("map d")
-  })
+      "plan.txt:6: test ions already has a target",
+    ),
+    (
+      "test ions\ntarget 0x3 0x2\nwrite 41\nfluence 1e6\nread a.bin\n",
+      "plan.txt:2: the target's first address is above its last",
+    ),
+  )
+
+  expect byte_rows(plan, [("a.bin", "ACAAAAAA")]).run(each("", "--csv")) == refused(message)
 }
 
 // Puts one more line anywhere in a good map or plan, which may spoil it.
 test "a map or a plan gives the same report or message with any line end" with scenarios {
-  (path, good) = each(("map", map), ("d/plan.txt", plan_text))
+  (path, good) = each(("map", sample.map), ("d/plan.txt", sample.plan))
   extra =
     each("", "# note", "oops", "row a0", "write 00", "read a", "fluence 1e6", "target 0x0 0x3")
   var rows = good.lines()
   rows.insert(each(0..=rows.size), extra)
-  with_tool(() => {
+  with_folder(sample, () => {
     write_file(path, rows.join("\n") + "\n")
     with_lf = run_command("map d")
     for end in ["\r\n", "\r"] {
@@ -325,22 +258,23 @@ fn expect_right_or_refused(right: CommandResult, command_line: Str = "map d") {
 }
 
 test "whatever fails, the report is right, missing or said to be incomplete" with scenarios {
-  with_tool(() => expect_right_or_refused(run_command("map d")))
+  with_folder(sample, () => expect_right_or_refused(run_command("map d")))
 }
 
 test "so it is with --csv" with scenarios {
-  with_tool(() => {
-    write_file("d/plan.txt", plan_text.replace("read b", "fluence 1e6\nread b"))
+  with_folder(sample, () => {
+    write_file("d/plan.txt", sample.plan.replace("read b", "fluence 1e6\nread b"))
     expect_right_or_refused(run_command("map d --csv"), "map d --csv")
   })
 }
 
 test "so it is when several cores share the pieces, and open each file again for each"
     with scenarios {
-  with_program(
+  with_folder(
+    sample,
     () => command(5, max_open: 0),
     () => {
-      expect_right_or_refused(CommandResult { stdout: title + events + counts })
+      expect_right_or_refused(CommandResult { stdout: sample_report })
     },
   )
 }
@@ -348,13 +282,14 @@ test "so it is when several cores share the pieces, and open each file again for
 test "a dump or a pattern that changes while it's being read gives no counts" with scenarios {
   name = each("a", "ones")
   max_open = each(0, 9)
-  with_program(
+  with_folder(
+    sample,
     () => command(16, max_open),
     () => {
       before = read_file_bytes("d/{name}") else panic("it's there")
       after = before.map(byte => ~byte)
       write_file("d/{name}", after)
-      reports = [run_command("map d"), CommandResult { stdout: title + events + counts }]
+      reports = [run_command("map d"), CommandResult { stdout: sample_report }]
       var refusals = 0
       for operation in 1..1000 {
         write_file("d/{name}", before)
@@ -381,7 +316,7 @@ test "a dump or a pattern that changes while it's being read gives no counts" wi
 }
 
 test "a reader that goes away ends the tool with 141" with scenarios {
-  with_tool(() => {
+  with_folder(sample, () => {
     process = start_command(each("map d", "map d --csv"))
     process.close_output()
     expect process.wait_for_exit(1m) == 141
@@ -510,10 +445,9 @@ test "the whole report agrees with a plain model, with targets and fluence lines
   var rng = random.new(seed)
   piece_size: Size? = if rng.chance(0.2) { none } else { rng.between(1, model.memory_size) }
   max_open = rng.below(12)
-  scenarios.run(
+  with_folder(
+    Folder { map: model.map, plan: "" },
     () => command(piece_size, max_open),
-    autostart: false,
-    files: [("map", model.map)],
     () => {
       var chip = Chip { rng }, dumps = List<model.Dump>(), shots = List<model.Shot>()
       writes = irradiate(edit chip, edit dumps, edit shots)
@@ -540,7 +474,7 @@ test "the whole report agrees with a plain model, with targets and fluence lines
 }
 
 test "a target that covers the whole memory changes no figure" (seed: u32) with scenarios {
-  scenarios.run(main, autostart: false, files: [("map", model.map)], () => {
+  with_folder(Folder { map: model.map, plan: "" }, () => {
     var chip = Chip { rng: random.new(seed) }
     var dumps = List<model.Dump>()
     var shots = List<model.Shot>()
