@@ -1,3 +1,5 @@
+import server/scenarios
+import ./helpers { expect_printed }
 import ./runs { Reading, RunRule }
 
 // Follows bit 0 of address 1 through a story, and describes its upsets. In the story, w0 and w1
@@ -97,4 +99,97 @@ test "under one write, a bit is at most one event, with all of its wrong reads" 
   words = sights.map(sight => ["0", "1", "fault", "gap"][Int(sight)])
   wrong = sights.count(sight => sight is :wrong)
   expect follow("w0 {words.join(" ")}") == if wrong == 0 { "" } else { "flip to 1 x{wrong}" }
+}
+
+test "a flip that one read misses counts once" with scenarios {
+  plan = "test t\nwrite 41\nfluence 7e6\nread a\nread b\nread c\n"
+  dumps = [("a", "CAAA"), ("b", "AAAA"), ("c", "CAAA")]
+  printed = """
+    test t: 1 write, 3 reads
+      single in a: 0x0.1 is 1 at bank 0 row 0 column 1, wrong in 2 reads
+      category  events  bits  differing
+      single         1     1          2
+      cluster        0     0          0
+      stuck          0     0          0
+      readout        0     0          0
+      total                           2
+      fluence 7.00e+06, exposure 2.24e+08
+      under beam  count   cm2/bit       low      high
+      single          1  4.46e-09  1.13e-10  2.49e-08
+      cluster         0  0.00e+00  0.00e+00  1.65e-08
+      events          1  4.46e-09  1.13e-10  2.49e-08
+      bits            1  4.46e-09         -         -
+      stuck           0  0.00e+00  0.00e+00  1.65e-08
+      cluster sizes: none
+      chance pairs: 0.00e+00
+
+    differing bits in all tests: 2
+
+    """
+
+  expect_printed("", plan, dumps, printed)
+}
+
+test "so does a cluster that several reads miss, whatever fluence came between" with scenarios {
+  plan = "test t\nwrite 41\nfluence 7e6\nread a\nfluence 7e6\nread b\nread c\nfluence 7e6\nread d\n"
+  dumps = [("a", "CCAAAAAA"), ("b", "AAAAAAAA"), ("c", "AAAAAAAA"), ("d", "CCCAAAAA")]
+  printed = """
+    test t: 1 write, 4 reads
+      single in d: 0x2.1 is 1 at bank 0 row 2 column 1, wrong in 1 read
+      cluster in a: 2 bits
+        0x0.1 is 1 at bank 0 row 0 column 1, wrong in 2 reads
+        0x1.1 is 1 at bank 0 row 1 column 1, wrong in 2 reads
+      category  events  bits  differing
+      single         1     1          1
+      cluster        1     2          4
+      stuck          0     0          0
+      readout        0     0          0
+      total                           5
+      fluence 2.10e+07, exposure 1.34e+09
+      under beam  count   cm2/bit       low      high
+      single          1  7.44e-10  1.88e-11  4.15e-09
+      cluster         1  7.44e-10  1.88e-11  4.15e-09
+      events          2  1.49e-09  1.80e-10  5.38e-09
+      bits            3  2.23e-09         -         -
+      stuck           0  0.00e+00  0.00e+00  2.74e-09
+      cluster sizes: 1 of 2 bits
+      chance pairs: 1.27e-01
+
+    differing bits in all tests: 5
+
+    """
+
+  expect_printed("", plan, dumps, printed)
+}
+
+test "a right read is passed over only between two wrong ones under one write" with scenarios {
+  plan = "test t\nwrite 41\nread a\nread b\nread c\nwrite 41\nread d\nread e\nread f\n"
+  dumps = [
+    ("a", "CACACAAA"),
+    ("b", "AAAACAAA"),
+    ("c", "CAAACACA"),
+    ("d", "CACAAACA"),
+    ("e", "AAAACAAA"),
+    ("f", "AAAACACA"),
+  ]
+  printed = """
+    test t: 2 writes, 6 reads
+      single in a: 0x2.1 is 1 at bank 0 row 2 column 1, wrong in 1 read
+      single in a: 0x4.1 is 1 at bank 0 row 4 column 1, wrong in 3 reads
+      single in d: 0x2.1 is 1 at bank 0 row 2 column 1, wrong in 1 read
+      single in e: 0x4.1 is 1 at bank 0 row 4 column 1, wrong in 2 reads
+      stuck in a: 0x0.1 is 1 at bank 0 row 0 column 1, wrong in 3 reads
+      stuck in c: 0x6.1 is 1 at bank 0 row 6 column 1, wrong in 3 reads
+      category  events  bits  differing
+      single         4     4          7
+      cluster        0     0          0
+      stuck          2     2          6
+      readout        0     0          0
+      total                          13
+
+    differing bits in all tests: 13
+
+    """
+
+  expect_printed("", plan, dumps, printed)
 }
