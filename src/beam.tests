@@ -1,21 +1,24 @@
 import io
 import system { FakeDisk }
+import server/scenarios
 import ./campaign { Campaign }
+import ./helpers { expect_printed }
 import ./layout
 import ./runs { RunRule }
-
-with Fs, Disk, FileInfo, FileControl = FakeDisk.new()
 
 // Measures a test of a memory of 10 bytes, whose plan has these lines after its first write, of 00.
 // No cell has a neighbor, and two differing bytes in a row are a run.
 fn measured(lines: Str, dumps: [[u8; 10]]) -> Beam {
   chip = layout.parse("size 10\nbank a3..a0 b2..b0\nrow\ncolumn")
   tests = plan.parse("test t\nwrite 00\n{lines}", chip.size)
-  io.make_folders("d")
-  for i, name in tests[0].dumps() { io.save("d/{name}", dumps[i]) }
-  findings = Campaign.open("d", tests, chip.size, max_open: 0)
-    .compare(RunRule { min_bytes: 2, max_gap: 0 }, piece_size: 4, lists_events: false)
-    .finish(chip, reach: 1, lists_events: false)
+  findings = with Fs, Disk, FileInfo, FileControl = FakeDisk.new() {
+    io.make_folders("d")
+    for i, name in tests[0].dumps() { io.save("d/{name}", dumps[i]) }
+    Campaign.open("d", tests, chip.size, max_open: 0)
+      .compare(RunRule { min_bytes: 2, max_gap: 0 }, piece_size: 4, lists_events: false)
+      .finish(chip, reach: 1, lists_events: false)
+  }
+
   measure(tests[0], findings[0]) else panic("it has fluence")
 }
 
@@ -100,4 +103,76 @@ test "no more than every pair is neighbors by chance, at any reach" {
 
 test "a read with no flips gives no pairs, and not a negative zero" {
   expect measured("fluence 1\nread a", [clean]).chance_pairs(1, Target.whole(10)).bits() == 0
+}
+
+test "events with no beam don't count, and nor does fluence that no read follows" with scenarios {
+  plan = "test bench\nwrite 41\nread z.bin\ntest protons\nwrite 41\nread a.bin\nfluence 7e9\nread b.bin\nfluence 2e9\nwrite 41\nread c.bin\n"
+  dumps = [
+    ("z.bin", "AAAAAAAA"),
+    ("a.bin", "CAAAAAAA"),
+    ("b.bin", "CAAAAEAA"),
+    ("c.bin", "AAAIAAAA"),
+  ]
+  printed = """
+    test bench: 1 write, 1 read
+      category  events  bits  differing
+      single         0     0          0
+      cluster        0     0          0
+      stuck          0     0          0
+      readout        0     0          0
+      total                           0
+
+    test protons: 2 writes, 3 reads
+      category  events  bits  differing
+      single         3     3          4
+      cluster        0     0          0
+      stuck          0     0          0
+      readout        0     0          0
+      total                           4
+      fluence 9.00e+09, exposure 4.48e+11
+      under beam  count   cm2/bit       low      high
+      single          1  2.23e-12  5.65e-14  1.24e-11
+      cluster         0  0.00e+00  0.00e+00  8.23e-12
+      events          1  2.23e-12  5.65e-14  1.24e-11
+      bits            1  2.23e-12         -         -
+      stuck           0  0.00e+00  0.00e+00  8.23e-12
+      cluster sizes: none
+      chance pairs: 0.00e+00
+
+    differing bits in all tests: 4
+
+    """
+
+  expect_printed("--counts", plan, dumps, printed)
+}
+
+test "the exposure leaves out what runs hid from every later read" with scenarios {
+  plan = "test iron\nwrite 41\nfluence 1000\nread a.bin\nfluence 300\nread b.bin\n"
+  dumps = [("a.bin", "zzzzzzAAAAAAAAAA"), ("b.bin", "CAAAzzAzzAAAAAAA")]
+  printed = """
+    test iron: 1 write, 2 reads
+      single in b.bin: 0x0.1 is 1 at bank 0 row 0 column 1, wrong in 1 read
+      readout in a.bin: 0x0 to 0x5, 30 bits in 6 bytes
+      readout in b.bin: 0x4 to 0x8, 20 bits in 4 bytes
+      category  events  bits  differing
+      single         1     1          1
+      cluster        0     0          0
+      stuck          0     0          0
+      readout        2    50         50
+      total                          51
+      fluence 1.30e+03, exposure 1.38e+05
+      under beam  count   cm2/bit       low      high
+      single          1  7.23e-06  1.83e-07  4.03e-05
+      cluster         0  0.00e+00  0.00e+00  2.67e-05
+      events          1  7.23e-06  1.83e-07  4.03e-05
+      bits            1  7.23e-06         -         -
+      stuck           0  0.00e+00  0.00e+00  2.67e-05
+      cluster sizes: none
+      chance pairs: 0.00e+00
+
+    differing bits in all tests: 51
+
+    """
+
+  expect_printed("--run 3 --gap 1", plan, dumps, printed)
 }
