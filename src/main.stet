@@ -50,7 +50,7 @@ fn run(options: Options, piece_size: Size?, max_open: Int) -> u8 {
 fn main() -> u8 { command(piece_size: none, files.share_descriptors()) }
 
 // Tests pass small limits, so that a tiny memory has several pieces.
-fn command(piece_size: Size?, max_open: Int) -> u8 {
+pub fn command(piece_size: Size?, max_open: Int) -> u8 {
   options = cli.read<Options>("upsets") catch e { return cli.report(e) }
   run(options, piece_size, max_open) catch e {
     match e {
