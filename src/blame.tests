@@ -157,7 +157,8 @@ test "a stuck bit that the pattern hid counts in the test whose beam stuck it" w
   expect_printed("", plan, dumps, printed)
 }
 
-test "but not if it was there before the beam, or worked after it" with scenarios {
+test "a stuck bit isn't charged to a beam if it was there before it, or worked after it"
+    with scenarios {
   plan = "test bench\nwrite 43\nread z\ntest t\nwrite 41\nfluence 7e6\nread a\nwrite 43\nread b\nwrite 43\nread c\n"
   dumps = [("z", "ACCCCCCC"), ("a", "AAAAAAAA"), ("b", "ACACGCCC"), ("c", "ACACGCCC")]
   printed = """
@@ -197,7 +198,7 @@ test "but not if it was there before the beam, or worked after it" with scenario
   expect_printed("", plan, dumps, printed)
 }
 
-test "it counts in the latest test whose target has it" with scenarios {
+test "a hidden stuck bit counts in the latest test whose target has it" with scenarios {
   plan = "test wide\ntarget 0x0 0x6\nwrite 41\nfluence 3e9\nread a\ntest narrow\ntarget 0x0 0x1\nwrite 41\nfluence 9e3\nread b\ntest aside\ntarget 0x2 0x3\nwrite 43\nfluence 7e6\nread c\nwrite 43\nread d\n"
   dumps = [("a", "AAAAAAAA"), ("b", "AAAAAAAA"), ("c", "ACACACAA"), ("d", "ACACACAA")]
   printed = """
@@ -223,7 +224,7 @@ test "it counts in the latest test whose target has it" with scenarios {
   expect_printed("--csv", plan, dumps, printed)
 }
 
-test "it doesn't count in a test whose runs hid it" with scenarios {
+test "a stuck bit doesn't count in a test whose runs hid it" with scenarios {
   plan = "test one\nwrite 41\nfluence 7e6\nread a\ntest two\nwrite 41\nfluence 3e6\nread b\ntest after\nwrite 43\nread c\nwrite 43\nread d\n"
   dumps = [("a", "AAAAAzzz"), ("b", "zzzAAzzz"), ("c", "ACACACAC"), ("d", "ACACACAC")]
   printed = """
@@ -244,7 +245,7 @@ test "it doesn't count in a test whose runs hid it" with scenarios {
   expect_printed("--csv --run 3 --gap 0", plan, dumps, printed)
 }
 
-test "nor under fluence that no read followed" with scenarios {
+test "a stuck bit isn't charged to fluence that no read followed" with scenarios {
   plan = "test one\nwrite 41\nfluence 7e6\nread a\ntest unread\nwrite 41\nread b\nfluence 3e9\ntest after\nwrite-file p\nread c\nwrite 43\nread d\n"
   dumps = [("a", "AAAA"), ("b", "AAAA"), ("p", "CCAA"), ("c", "ACAA"), ("d", "ACAC")]
   printed = """

@@ -53,14 +53,14 @@ test "whatever fails, the report is right, missing or said to be incomplete" wit
   with_folder(sample, () => expect_right_or_refused(run_command("map d")))
 }
 
-test "so it is with --csv" with scenarios {
+test "whatever fails, the CSV is right, missing or said to be incomplete" with scenarios {
   with_folder(sample, () => {
     write_file("d/plan.txt", sample.plan.replace("read b", "fluence 1e6\nread b"))
     expect_right_or_refused(run_command("map d --csv"), "map d --csv")
   })
 }
 
-test "so it is when several cores share the pieces, and open each file again for each"
+test "whatever fails as cores share pieces and reopen files, no wrong report is printed"
     with scenarios {
   with_folder(
     sample,

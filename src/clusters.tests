@@ -58,7 +58,9 @@ test "the groups are those found by trying every pair" (seed: u32) {
   expect_groups_of_pairs(cells, 4, reach)
 }
 
-test "so they are with a wide reach, and cells that are about that far apart" (seed: u32) {
+test "at a wide reach, cells about that far apart are grouped as trying every pair groups them" (
+  seed: u32,
+) {
   var rng = random.new(seed), cells = List<Cell>()
   reach = rng.between(max_narrow_reach, 30)
   odds = rng.between(reach * reach / 2, 3 * reach * reach) + 30

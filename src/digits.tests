@@ -12,7 +12,7 @@ test "a number of any length has the digits that the library gives it" (n: Size)
   for shift in 0..56 { expect_plain_digits(n >> shift) }
 }
 
-test "so do those on each side of a change in length" {
+test "numbers on each side of a change in length have the library's digits" {
   for power in 0..14 {
     for n in [10.pow(power), 16.pow(power)] {
       expect_plain_digits(n - 1)
@@ -21,6 +21,6 @@ test "so do those on each side of a change in length" {
   }
 }
 
-test "so does each group of four decimal digits, in both halves" {
+test "each group of four decimal digits is written rightly, in both halves of a number" {
   for group in 0..10_000 { expect_plain_digits(10_000 * group + 9999 - group) }
 }

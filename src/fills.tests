@@ -11,7 +11,9 @@ type Place = Int where 0 <= it < 8 * memory_size
 // Which of the test's fills to look in, and for which bits.
 data Lookup { fill: Size, bits: List<Place> } where fill < 5 and bits.size > 0
 
-test "a lookup gives what was written, whatever was looked up before" (lookups: List<Lookup>) {
+test "a fill's bits are as they were written, whatever was looked up before" (
+  lookups: List<Lookup>,
+) {
   var rng = random.new(1)
   units = [1, 3, 7, memory_size, memory_size].map(size => rng.bytes(size))
   io.make_folders("d")

@@ -12,7 +12,7 @@ test "any entries come back as they went in" (entries: List<Entry>) {
   expect round_trip(entries) == entries
 }
 
-test "so do numbers of every length, over several blocks" {
+test "numbers of every length come back as they went in, over several blocks" {
   var rng = random.new(1)
   entries = List.filled_by(2000, _ => Entry {
     place: (1 << rng.between(0, max_width)) - 1,

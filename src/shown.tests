@@ -46,7 +46,7 @@ type Byte = shown | hidden | hidden_by_another_run
 
 type Address = Int where 0 <= it < 12
 
-test "the counts agree with looking at each byte, in pieces of any size" (
+test "the bytes shown agree with looking at each byte, in pieces of any size" (
   reads: List<[Byte; 12]>,
   a: Address,
   b: Address,

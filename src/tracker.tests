@@ -130,7 +130,7 @@ test "a flip that one read misses counts once" with scenarios {
   expect_printed("", plan, dumps, printed)
 }
 
-test "so does a cluster that several reads miss, whatever fluence came between" with scenarios {
+test "a cluster that several reads miss counts once, whatever fluence came between" with scenarios {
   plan = "test t\nwrite 41\nfluence 7e6\nread a\nfluence 7e6\nread b\nread c\nfluence 7e6\nread d\n"
   dumps = [("a", "CCAAAAAA"), ("b", "AAAAAAAA"), ("c", "AAAAAAAA"), ("d", "CCCAAAAA")]
   printed = """
