@@ -1,8 +1,8 @@
 import io
 import system { FakeDisk }
-import server/scenarios
+import server/scenarios { CommandResult }
 import ./campaign { Campaign }
-import ./helpers { expect_printed }
+import ./helpers { Folder, byte_rows, expect_printed }
 import ./layout
 import ./runs { RunRule }
 
@@ -175,4 +175,39 @@ test "the exposure leaves out what runs hid from every later read" with scenario
     """
 
   expect_printed("--run 3 --gap 1", plan, dumps, printed)
+}
+
+test "a cluster 16 bytes wide is a readout fault, and one of 15 is counted under beam"
+    with scenarios {
+  map = "size 64\nrow a5..a4\ncolumn b2..b0 a3..a0\n"
+  plan = "test wide\nwrite 41\nfluence 7e6\nread a\nread b\nwrite 41\nread c\n"
+  dumps = [
+    ("a", "CCCCCCCCCCCCCCCCAAAAAAAAAAAAAAAAAAAAAAAAAAAAAAAACCCCCCCCCCCCCCCA"),
+    ("b", "CCCCCCCCCCCCCCCCAAAAAAAAAAAAAAAAAAAAAAAAAAAAAAAACCCCCCCCCCCCCCCA"),
+    ("c", "AAAAAAAAAAAAAAAAAAAAAAAAAAAAAAAAAAAAAAAAAAAAAAAAAAAAAAAAAAAAAAAA"),
+  ]
+  printed = """
+    test wide: 2 writes, 3 reads
+      category  events  bits  differing
+      single         0     0          0
+      cluster        1    15         30
+      stuck          0     0          0
+      readout        2    32         32
+      total                          62
+      fluence 7.00e+06, exposure 2.69e+09
+      under beam  count   cm2/bit       low      high
+      single          0  0.00e+00  0.00e+00  1.37e-09
+      cluster         1  3.72e-10  9.42e-12  2.07e-09
+      events          1  3.72e-10  9.42e-12  2.07e-09
+      bits           15  5.58e-09         -         -
+      stuck           0  0.00e+00  0.00e+00  1.37e-09
+      cluster sizes: 1 of 15 bits
+      chance pairs: 1.64e+00
+
+    differing bits in all tests: 62
+
+    """
+
+  expect Folder { ..byte_rows(plan, dumps), map }.run("--counts")
+    == CommandResult { stdout: printed }
 }

@@ -320,3 +320,53 @@ test "a cell that's seen to flip back may have stuck then" with scenarios {
   dumps = [("a", "ACCC"), ("b", "CCCC"), ("c", "CAAA"), ("d", "CAAA")]
   expect byte_rows(plan, dumps).counts_under_beam() == "0 0 0 0 1"
 }
+
+test "a stuck bit that recovers and sticks again is charged to each beam" with scenarios {
+  plan = "test one\nwrite 41\nfluence 7e6\nread a\nwrite 41\nread b\ntest anneal\nwrite 41\nread c\ntest two\nwrite 41\nfluence 3e9\nread d\nwrite 41\nread e\n"
+  dumps = [
+    ("a", "CAAACAAA"),
+    ("b", "CAAACAAA"),
+    ("c", "AAAACAAA"),
+    ("d", "CAAACAAA"),
+    ("e", "CAAACAAA"),
+  ]
+  printed = """
+    test,fluence,exposure,kind,count,cross_section,low,high
+    one,7.00e+06,4.48e+08,single,0,0.00e+00,0.00e+00,8.23e-09
+    one,7.00e+06,4.48e+08,cluster,0,0.00e+00,0.00e+00,8.23e-09
+    one,7.00e+06,4.48e+08,events,0,0.00e+00,0.00e+00,8.23e-09
+    one,7.00e+06,4.48e+08,bits,0,0.00e+00,,
+    one,7.00e+06,4.48e+08,stuck,2,4.46e-09,5.41e-10,1.61e-08
+    two,3.00e+09,1.92e+11,single,0,0.00e+00,0.00e+00,1.92e-11
+    two,3.00e+09,1.92e+11,cluster,0,0.00e+00,0.00e+00,1.92e-11
+    two,3.00e+09,1.92e+11,events,0,0.00e+00,0.00e+00,1.92e-11
+    two,3.00e+09,1.92e+11,bits,0,0.00e+00,,
+    two,3.00e+09,1.92e+11,stuck,1,5.21e-12,1.32e-13,2.90e-11
+
+    """
+
+  expect_printed("--csv", plan, dumps, printed)
+}
+
+test "going back through a pattern file stops at a cell's earlier upset" with scenarios {
+  plan = "test t\nwrite-file p\nfluence 7e6\nread a\ntest u\nwrite 43\nread b\nread c\nwrite 41\nread d\nwrite 41\nread e\n"
+  dumps = [
+    ("p", "CACAAACA"),
+    ("a", "CACAAACA"),
+    ("b", "CCACCCCC"),
+    ("c", "CCCCCCCC"),
+    ("d", "CACACACA"),
+    ("e", "CACACACA"),
+  ]
+  printed = """
+    test,fluence,exposure,kind,count,cross_section,low,high
+    t,7.00e+06,4.48e+08,single,0,0.00e+00,0.00e+00,8.23e-09
+    t,7.00e+06,4.48e+08,cluster,0,0.00e+00,0.00e+00,8.23e-09
+    t,7.00e+06,4.48e+08,events,0,0.00e+00,0.00e+00,8.23e-09
+    t,7.00e+06,4.48e+08,bits,0,0.00e+00,,
+    t,7.00e+06,4.48e+08,stuck,2,4.46e-09,5.41e-10,1.61e-08
+
+    """
+
+  expect_printed("--csv", plan, dumps, printed)
+}

@@ -215,3 +215,45 @@ test "a reader that goes away ends the tool with 141" with scenarios {
     expect process.wait_for_exit(1m) == 141
   })
 }
+
+test "a scrambled map decides each flip's cell, and which flips are neighbors" with scenarios {
+  map = "size 16\nbank a3\nrow a2 a1^a2\ncolumn b2..b0 ~a0\n"
+  plan = "test scrambled\nwrite 41\nread a\n"
+  dumps = [("a", "GAQA@aQA@AAAAAAA")]
+  printed = """
+    test scrambled: 1 write, 1 read
+      single in a: 0x0.1 is 1 at bank 0 row 0 column 3, wrong in 1 read
+      single in a: 0x0.2 is 1 at bank 0 row 0 column 5, wrong in 1 read
+      single in a: 0x4.0 is 0 at bank 0 row 3 column 1, wrong in 1 read
+      single in a: 0x8.0 is 0 at bank 1 row 0 column 1, wrong in 1 read
+      cluster in a: 3 bits
+        0x2.4 is 1 at bank 0 row 1 column 9, wrong in 1 read
+        0x6.4 is 1 at bank 0 row 2 column 9, wrong in 1 read
+        0x5.5 is 1 at bank 0 row 3 column 10, wrong in 1 read
+      category  events  bits  differing
+      single         4     4          4
+      cluster        1     3          3
+      stuck          0     0          0
+      readout        0     0          0
+      total                           7
+
+    differing bits in all tests: 7
+
+    """
+
+  expect Folder { ..byte_rows(plan, dumps), map }.run() == CommandResult { stdout: printed }
+}
+
+test "a map that uses an address bit twice gives no counts" with scenarios {
+  map = "size 4\nrow a1 a1\ncolumn b2..b0\n"
+  plan = "test t\nwrite 41\nread a\n"
+  dumps = [("a", "AAAA")]
+  expect Folder { ..byte_rows(plan, dumps), map }.run()
+    == refused("map: 0x0.0 and 0x1.0 share a cell")
+}
+
+test "a last dump that's a byte short gives no counts" with scenarios {
+  plan = "test t\nwrite 41\nread a\nread b\n"
+  dumps = [("a", "CAAAAAAA"), ("b", "CAAAAAA")]
+  expect byte_rows(plan, dumps).run() == refused("b: its size is 7, but the map's is 8")
+}

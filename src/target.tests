@@ -174,3 +174,39 @@ test "events outside the target aren't under beam, and nor is a cluster across i
   plan = "test t\ntarget 0x2 0x5\nwrite 41\nfluence 1\nread a\nwrite 41\nread b"
   expect byte_rows(plan, [("a", "GIQCAEEa"), ("b", "AIQAAAAA")]).counts_under_beam() == "1 0 1 1 1"
 }
+
+test "stuck bits and clusters outside the target are listed, and aren't under beam" with scenarios {
+  plan = "test edge\ntarget 0x2 0x9\nwrite 41\nfluence 7e6\nread a\nwrite 41\nread b\n"
+  dumps = [("a", "ACCAACCCAAAACACA"), ("b", "AAAAAACAAAAAAACA")]
+  printed = """
+    test edge: 2 writes, 2 reads
+      single in a: 0x5.1 is 1 at bank 0 row 5 column 1, wrong in 1 read
+      single in a: 0x7.1 is 1 at bank 0 row 7 column 1, wrong in 1 read
+      single in a: 0xc.1 is 1 at bank 0 row 12 column 1, wrong in 1 read
+      cluster in a: 2 bits
+        0x1.1 is 1 at bank 0 row 1 column 1, wrong in 1 read
+        0x2.1 is 1 at bank 0 row 2 column 1, wrong in 1 read
+      stuck in a: 0x6.1 is 1 at bank 0 row 6 column 1, wrong in 2 reads
+      stuck in a: 0xe.1 is 1 at bank 0 row 14 column 1, wrong in 2 reads
+      category  events  bits  differing
+      single         3     3          3
+      cluster        1     2          2
+      stuck          2     2          4
+      readout        0     0          0
+      total                           9
+      fluence 7.00e+06, exposure 4.48e+08, target 0x2 to 0x9
+      under beam  count   cm2/bit       low      high
+      single          2  4.46e-09  5.41e-10  1.61e-08
+      cluster         0  0.00e+00  0.00e+00  8.23e-09
+      events          2  4.46e-09  5.41e-10  1.61e-08
+      bits            2  4.46e-09         -         -
+      stuck           1  2.23e-09  5.65e-11  1.24e-08
+      cluster sizes: none
+      chance pairs: 1.27e-01
+
+    differing bits in all tests: 9
+
+    """
+
+  expect_printed("", plan, dumps, printed)
+}

@@ -193,3 +193,27 @@ test "a right read is passed over only between two wrong ones under one write" w
 
   expect_printed("", plan, dumps, printed)
 }
+
+test "bits are followed across patterns of odd lengths, and a write that isn't read"
+    with scenarios {
+  plan = "test odd\nwrite 414243\nread a\nwrite 00\nwrite 434041\nread b\nwrite 414243\nread c\n"
+  dumps = [("a", "CBCA@CC"), ("b", "C@AC@AA"), ("c", "CBCA@CA")]
+  printed = """
+    test odd: 4 writes, 3 reads
+      single in a: 0x6.1 is 1 at bank 0 row 6 column 1, wrong in 1 read
+      single in b: 0x6.1 is 0 at bank 0 row 6 column 1, wrong in 1 read
+      stuck in a: 0x0.1 is 1 at bank 0 row 0 column 1, wrong in 2 reads
+      stuck in a: 0x4.1 is 0 at bank 0 row 4 column 1, wrong in 2 reads
+      category  events  bits  differing
+      single         2     2          2
+      cluster        0     0          0
+      stuck          2     2          4
+      readout        0     0          0
+      total                           6
+
+    differing bits in all tests: 6
+
+    """
+
+  expect_printed("", plan, dumps, printed)
+}
