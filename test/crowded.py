@@ -1,19 +1,15 @@
 #!/usr/bin/env python3
 # Plants thousands of events of every category in one read, so that each list takes many blocks and
 # batches, and checks every line. The counts vary, so the report's last round of batches does too.
-import os
-import subprocess
+from harness import report, save, save_map
 
 ROW = 64
-os.mkdir("dumps")
-with open("dumps/plan.txt", "w") as file:
-    file.write("test crowded\nwrite 00\nread a\nwrite 00\nread b\n")
+PLAN = "test crowded\nwrite 00\nread a\nwrite 00\nread b\n"
 
 
-def save(name, rows, columns):
-    """Saves a dump with bit 0 set in these columns of every other row."""
-    with open(f"dumps/{name}", "wb") as file:
-        file.write(bytes(column in columns for column in range(2 * ROW)) * len(rows))
+def flipped(rows, columns):
+    """Returns a dump with bit 0 set in these columns of every other row."""
+    return bytes(column in columns for column in range(2 * ROW)) * len(rows)
 
 
 def describe(row, column, reads):
@@ -22,10 +18,9 @@ def describe(row, column, reads):
 
 for count in range(3000, 8000, 500):
     rows, size = range(0, 2 * count, 2), 2 * count * ROW
-    with open("map", "w") as file:
-        file.write(f"size {size}\nrow a{(size - 1).bit_length() - 1}..a6\ncolumn b2..b0 a5..a0\n")
-    save("a", rows, [0, 10, 11, 20, *range(30, 46)])
-    save("b", rows, [20])
+    save_map(size, f"a{(size - 1).bit_length() - 1}..a6", "b2..b0 a5..a0")
+    save("a", flipped(rows, [0, 10, 11, 20, *range(30, 46)]))
+    save("b", flipped(rows, [20]))
 
     expected = ["test crowded: 2 writes, 2 reads"]
     expected += [f"single in a: {describe(row, 0, '1 read')}" for row in rows]
@@ -43,8 +38,7 @@ for count in range(3000, 8000, 500):
                  "",
                  f"differing bits in all tests: {21 * count}"]
 
-    printed = subprocess.run([os.environ["PROGRAM"], "map", "dumps"], check=True, text=True,
-                             stdout=subprocess.PIPE).stdout.splitlines()
+    printed = report(PLAN).splitlines()
     assert len(printed) == len(expected), f"{len(printed)} lines, and not {len(expected)}"
     for found, wanted in zip(printed, expected):
         assert found.split() == wanted.split(), f"{found!r} should be {wanted!r}"

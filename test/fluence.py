@@ -1,38 +1,27 @@
 #!/usr/bin/env python3
 # Checks the cross-sections of large campaigns: a million events, runs that cross the edges of
 # pieces and of a target, and one read of many runs after a long stretch of garbage.
-import os
-import subprocess
+from harness import report, save, save_copies, save_map
 
 MIB = 1 << 20
 SIZE = 16 * MIB
 BITS = 8 * SIZE
 
-os.mkdir("dumps")
-with open("map", "w") as file:
-    file.write(f"size {SIZE}\nrow a23..a12\ncolumn b2..b0 a11..a0\n")
+save_map(SIZE, "a23..a12", "b2..b0 a11..a0")
 
 
-def save(name, *spans):
-    """Saves a dump with bit 0 set at these ranges of addresses."""
+def flipped(*spans):
+    """Returns a dump with bit 0 set at these ranges of addresses."""
     dump = bytearray(SIZE)
     for span in spans:
         dump[span.start:span.stop:span.step] = b"\x01" * len(span)
-    with open(f"dumps/{name}", "wb") as file:
-        file.write(dump)
-
-
-def report(plan, *options):
-    with open("dumps/plan.txt", "w") as file:
-        file.write(plan)
-    return subprocess.run([os.environ["PROGRAM"], "map", "dumps", *options], check=True, text=True,
-                          stdout=subprocess.PIPE).stdout
+    return dump
 
 
 # In this map, flips 10 addresses apart are never neighbors, even in the next row.
-save("million", range(0, 10_000_000, 10))
-save("a", range(11 * MIB - 5, 14 * MIB))
-save("b", range(12 * MIB + 1, 15 * MIB))
+save("million", flipped(range(0, 10_000_000, 10)))
+save("a", flipped(range(11 * MIB - 5, 14 * MIB)))
+save("b", flipped(range(12 * MIB + 1, 15 * MIB)))
 plan = "test t\nwrite 00\nfluence 1e6\nread million\nfluence 3e6\nread a\nfluence 5e6\nread b\n"
 exposure = 1e6 * BITS + 3e6 * (BITS - 8 * (2 * MIB - 1)) + 5e6 * (BITS - 8 * (3 * MIB - 1))
 low, high = 998040.98334 / exposure, 1001961.91195 / exposure
@@ -61,21 +50,17 @@ assert f" events 400000 {4e5 / exposure:.2e} " in " ".join(printed.split()), pri
 assert f"chance pairs: {4e5 * 399_999 / 2 * 8 / (bits - 1):.2e}\n" in printed, printed
 
 # The last read has half a million runs, and shows the other half of the memory for every fluence.
-save("garbage", range(SIZE))
-save("striped", *(range(offset, SIZE, 32) for offset in range(16)))
-plan = "test t\nwrite 00\n"
-for n in range(199):
-    os.link("dumps/garbage", f"dumps/{n}")
-    plan += f"fluence 0.5\nread {n}\n"
+names = [f"garbage{n}" for n in range(199)]
+save_copies(names, flipped(range(SIZE)))
+save("striped", flipped(*(range(offset, SIZE, 32) for offset in range(16))))
+plan = "test t\nwrite 00\n" + "".join(f"fluence 0.5\nread {name}\n" for name in names)
 printed = report(plan + "fluence 0.5\nread striped\n", "--csv")
 assert printed.splitlines()[1].startswith(f"t,1.00e+02,{100 * BITS / 2:.2e},single,0,"), printed
 
 # A stuck address line makes every other 32 bytes a run. Some cross the edges of pieces.
-save("aliased", *(range(offset, SIZE, 64) for offset in range(48, 80)))
-plan = "test t\nwrite 00\n"
-for n in range(16):
-    os.link("dumps/aliased", f"dumps/aliased{n}")
-    plan += f"fluence 1\nread aliased{n}\n"
+names = [f"aliased{n}" for n in range(16)]
+save_copies(names, flipped(*(range(offset, SIZE, 64) for offset in range(48, 80))))
+plan = "test t\nwrite 00\n" + "".join(f"fluence 1\nread {name}\n" for name in names)
 printed = " ".join(report(plan, "--counts").split())
 assert f"readout {16 * SIZE // 64} {16 * (SIZE // 2 - 16)} " in printed, printed
 assert f"exposure {16 * BITS / 2:.2e} " in printed, printed

@@ -1,31 +1,16 @@
 #!/usr/bin/env python3
 # Checks the count of stuck bits that first show long after the beam: under each kind of pattern, in
 # pieces of each size, and in a long plan, where going back for each bit is 13 billion steps.
-import os
 import random
-import resource
-import subprocess
+
+from harness import report, save, save_copies, save_map
 
 CPU_SECONDS = 20
 
-os.mkdir("dumps")
-
-
-def save(name, contents):
-    with open(f"dumps/{name}", "wb") as file:
-        file.write(contents)
-
-
-def limit_time():
-    resource.setrlimit(resource.RLIMIT_CPU, (CPU_SECONDS, CPU_SECONDS))
-
 
 def stuck_counts(size, plan, *options):
-    with open("map", "w") as file:
-        file.write(f"size {size}\nrow a{size.bit_length() - 2}..a0\ncolumn b2..b0\n")
-    save("plan.txt", plan.encode())
-    rows = subprocess.run([os.environ["PROGRAM"], "map", "dumps", "--csv", *options], check=True,
-                          text=True, stdout=subprocess.PIPE, preexec_fn=limit_time).stdout
+    save_map(size, f"a{size.bit_length() - 2}..a0", "b2..b0")
+    rows = report(plan, "--csv", *options, cpu_seconds=CPU_SECONDS)
     return [int(row.split(",")[4]) for row in rows.splitlines() if ",stuck," in row]
 
 
@@ -58,12 +43,8 @@ expect_hidden_ones(8 << 20, spacing=64 << 10)
 
 # Every cell sticks at 0, and 50,000 tests that are each aimed at the first byte can't show it.
 SIZE, TESTS = 32 << 10, 50_000
+save_copies(map(str, range(TESTS + 3)), bytes(SIZE))
 plan = "test first\nwrite 00\nfluence 1\nread 0\n"
-for n in range(TESTS + 3):
-    if n % 1000 == 0:
-        save(n, bytes(SIZE))
-    else:
-        os.link(f"dumps/{n - 1}", f"dumps/{n}")
 plan += "".join(f"test {n}\ntarget 0x0 0x0\nwrite 00\nfluence 1\nread {n}\n" for n in range(1, TESTS + 1))
 plan += f"test last\nwrite ff\nread {TESTS + 1}\nwrite ff\nread {TESTS + 2}\n"
 assert stuck_counts(SIZE, plan, "--run", str(SIZE + 1)) == [8 * SIZE - 8] + [0] * (TESTS - 1) + [8]

@@ -2,22 +2,19 @@
 # Plants known events in large dumps, and checks every line of the built program's report. The dumps
 # are large enough to be split among the cores, and some events lie across those splits.
 import itertools
-import os
 import random
-import subprocess
+
+from harness import report, save, save_map
 
 MIB = 1 << 20
 SIZE = 48 * MIB + 77  # This ends in part of a block.
 ROW = 4096
 PIECE = 252 * 1024  # This is usual_size in src/pieces.stet.
+PLAN = ("test beam\nwrite 55aa0f\nread a\nread b\nread c\nwrite-file image\nread d\n"
+        "test dead\nwrite 00\nread e\n")
 
 rng = random.Random(1)
-os.mkdir("dumps")
-with open("map", "w") as file:
-    file.write(f"size {SIZE}\nrow a25..a12\ncolumn b2..b0 a11..a0\n")
-with open("dumps/plan.txt", "w") as file:
-    file.write("test beam\nwrite 55aa0f\nread a\nread b\nread c\nwrite-file image\nread d\n"
-               "test dead\nwrite 00\nread e\n")
+save_map(SIZE, "a25..a12", "b2..b0 a11..a0")
 
 # Sites are far enough apart that no two events touch, and they keep clear of the runs.
 sites = [row * ROW + column for row in range(8, SIZE // ROW - 8, 4) for column in range(8, 4000, 64)
@@ -38,27 +35,24 @@ pattern = (b"\x55\xaa\x0f" * (SIZE // 3 + 1))[:SIZE]
 image = bytearray(rng.randbytes(SIZE))
 for address in stuck:
     image[address] = pattern[address]
-with open("dumps/image", "wb") as file:
-    file.write(image)
+save("image", image)
 
 
-def save(name, written, addresses):
+def plant(name, written, addresses):
     """Saves a dump with bit 0 inverted at each address, and returns a plain comparison's count."""
     read = bytearray(written)
     for address in addresses:
         read[address] ^= 1
-    with open(f"dumps/{name}", "wb") as file:
-        file.write(read)
+    save(name, read)
     return bin(int.from_bytes(read, "big") ^ int.from_bytes(written, "big")).count("1")
 
 
 in_runs = [address for run in runs for address in run]
-beam_total = (save("a", pattern, singles + stuck)
-              + save("b", pattern, singles + stuck + clusters + in_runs)
-              + save("c", pattern, singles + stuck + clusters)
-              + save("d", image, stuck))
-with open("dumps/e", "wb") as file:
-    file.write(b"\xff" * SIZE)
+beam_total = (plant("a", pattern, singles + stuck)
+              + plant("b", pattern, singles + stuck + clusters + in_runs)
+              + plant("c", pattern, singles + stuck + clusters)
+              + plant("d", image, stuck))
+save("e", b"\xff" * SIZE)
 
 expected = f"""
     test beam: 2 writes, 4 reads
@@ -77,11 +71,6 @@ expected = f"""
     total {8 * SIZE}
     differing bits in all tests: {beam_total + 8 * SIZE}
 """
-
-
-def report(options, cores):
-    return subprocess.run([os.environ["PROGRAM"], "map", "dumps", *options], check=True, text=True,
-                          stdout=subprocess.PIPE, env={**os.environ, "STET_CORES": cores}).stdout
 
 
 def describe(address, reads):
@@ -111,7 +100,7 @@ def expect_lines(printed, lines):
         assert found == wanted, f"line {number + 1} is {found!r}, and should be {wanted!r}"
 
 
-counts = report(["--counts"], "4")
+counts = report(PLAN, "--counts", cores=4)
 assert counts.split() == expected.split(), counts
 
 listing = []
@@ -122,12 +111,12 @@ for line in counts.splitlines():
     elif line.startswith("test dead"):
         listing.append(f"  readout in e: 0x0 to {SIZE - 1:#x}, {8 * SIZE} bits in {SIZE} bytes")
 
-listed = report([], "4")
+listed = report(PLAN, cores=4)
 expect_lines(listed, listing)
-assert listed == report([], "1"), "the report depends on the number of cores"
+assert listed == report(PLAN, cores=1), "the report depends on the number of cores"
 
 # A wide gap makes pieces that take several reads each, and chains that cross them.
 for gap in ("3000", "100000"):
-    wide = report(["--counts", "--gap", gap], "4")
+    wide = report(PLAN, "--counts", "--gap", gap, cores=4)
     totals = [int(line.split()[1]) for line in wide.splitlines() if line.startswith("  total")]
     assert totals == [beam_total, 8 * SIZE], wide
