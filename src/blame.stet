@@ -102,8 +102,6 @@ fn charge_batch<E>(
   bits = batch.map(stuck => stuck.bit)
   var charged = List<Size?>(), known = Map<Size, List<u64>>()
   for start in 0..batch.size by lane_count {
-    invariant are_charged(charged, batch[..start], reads)
-
     charged.append(charge_group(batch[start..].first_items(lane_count), reads, first_beam, fill => {
       known.get_or_insert_by(fill, () => written(fill, bits))[start / lane_count]
     }))

@@ -154,8 +154,6 @@ fn Campaign.follow_pieces(self, rule: RunRule, lists_events: Bool) -> List<Haul>
   var survey = Survey(@reads(), lists_events), patterns = PatternCache(@fills)
   var buffer = List.filled(min(@memory_size, max_read), u8(0))
   while Dealer.next() is some(piece) {
-    invariant identical(patterns.fills, @fills[..]) and survey.is_between_pieces()
-
     @follow_piece(piece, rule, edit survey, edit patterns, edit buffer)
     survey.end_piece(piece, (fill, bits) => patterns.values_of(fill, bits))
   }

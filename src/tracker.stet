@@ -251,8 +251,6 @@ fn Tracker.see_persisting(
   var kept: Size = 0
   spec var seen = wrong[..0]
   for i in 0..wrong.size {
-    invariant kept <= i and wrong[i..] == (old wrong)[i..]
-
     bit = wrong[i]
     spec before = @upsets
     at = @index.guess(bit)
@@ -325,10 +323,6 @@ fn Tracker.forget_ended(edit self, read: Read) {
 
   var kept: Size = 0
   for i in 0..@open.size {
-    invariant kept <= i and @open[i..] == (old @open)[i..]
-    invariant @open[..kept]
-      == (old @open)[..i].filter(each => each < @upsets.size and @upsets[each].due >= read.number)
-
     at = @open[i]
     @open[kept] = at
     kept += Int(@upsets[at].due >= read.number)

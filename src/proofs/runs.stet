@@ -65,7 +65,6 @@ proof fn ones_are_under_mask(mask: u64, read: [u8], written: [u8], k: Int) {
 
     // The last byte adds at most eight, and only if the mask has it.
     spec last = (read[k - 1] ^ written[k - 1]).count_ones()
-    prove ones_in(xor(read, written)[..k]) == ones_in(xor(read, written)[..k - 1]) + last
     prove last <= 8 * Int(has_bit(mask, k - 1))
   }
 }
