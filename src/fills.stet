@@ -17,6 +17,7 @@ pub spec fn Fill.is_from(self, source: Source, folder: Path) -> Bool {
   }
 }
 
+// A long pattern repeats through the whole memory, and isn't an excerpt.
 pub spec fn Fill.is_whole(self) -> Bool {
   if self is :long(pattern) {
     every end: Size { pattern.covers(0, end) }
@@ -51,7 +52,7 @@ spec fn Fill.has_value(self, bit: Bit, value: Bool) -> Bool {
 }
 
 // The addresses from `start` up to `end` of one fill.
-data Part { fill: Size, start: Size, end: Size }
+data FillRange { fill: Size, start: Size, end: Size }
 
 // Keeps the latest short pattern, and the latest excerpt of a file, which are often used again.
 pub type PatternCache {
@@ -59,19 +60,19 @@ pub type PatternCache {
   short: Pattern = Pattern.repeating([0]),
   short_of: Size? = none,
   excerpt: Pattern = Pattern.repeating([0]),
-  excerpt_of: Part? = none,
+  excerpt_of: FillRange? = none,
 }
   claim every fill in @fills { fill.is_whole() }
   claim if @short_of is some(at) {
     @fills.get(at) is some(fill) and fill is :short(bytes) and @short.is_repeating(bytes)
   }
   claim every end: Size { @short.covers(0, end) }
-  claim if @excerpt_of is some(part) { @excerpt.covers(part.start, part.end) }
+  claim if @excerpt_of is some(range) { @excerpt.covers(range.start, range.end) }
 
 // The excerpt isn't stale. A type's claim can't speak of files, so each method has to say this.
 pub spec fn PatternCache.is_fresh(self) -> Bool {
-  if @excerpt_of is some(part) {
-    @fills.get(part.fill) is some(fill) and fill.is_given_by(@excerpt, part.start, part.end)
+  if @excerpt_of is some(range) {
+    @fills.get(range.fill) is some(fill) and fill.is_given_by(@excerpt, range.start, range.end)
   }
 }
 
@@ -82,6 +83,7 @@ pub fn PatternCache.new(fills: [Fill]) -> PatternCache {
   PatternCache { fills }
 }
 
+// Work on other addresses begins with this, so that its claims needn't rest on any earlier work.
 pub fn PatternCache.drop_excerpt(edit self) {
   claim identical(@fills, old @fills) and @is_fresh()
 
@@ -95,8 +97,10 @@ pub fn PatternCache.has(self, fill: Size, start: Size, end: Size) -> Bool {
   match @fills[fill] {
     :short(_) => @short_of == fill
     :long(_) => true
-    :image(_) =>
-      @excerpt_of is some(part) and part.fill == fill and part.start <= start and end <= part.end
+    :image(_) => @excerpt_of is some(range)
+      and range.fill == fill
+      and range.start <= start
+      and end <= range.end
   }
 }
 
@@ -130,7 +134,7 @@ pub fn PatternCache.load(edit self, fill: Size, start: Size, end: Size) {
     :image(image) => {
       @drop_excerpt()
       @excerpt.load_excerpt(start, end, (edit bytes) => image.read(start, edit bytes))
-      @excerpt_of = Part { fill, start, end }
+      @excerpt_of = FillRange { fill, start, end }
     }
   }
 }
