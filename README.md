@@ -1,8 +1,10 @@
 # Memory Upset Sorter
 
-`upsets` compares repeated memory dumps with the patterns that were written, and sorts every
-differing bit into one of four categories, with counts for each test. If the plan gives a test's
-fluence, it also gives that test's cross-sections.
+`upsets` is a command for people who test memory chips under radiation. In such a test, you fill the
+memory with a known pattern, put it in a particle beam, and read it back into files, called dumps.
+`upsets` compares each dump with its pattern, and sorts every differing bit into one of four categories,
+with counts for each test. If you give a test's fluence, which is the particles per cm², it also gives
+the cross-sections, which say how easily a bit is upset.
 
 | Category | What it is |
 |-|-|
@@ -11,9 +13,15 @@ fluence, it also gives that test's cross-sections.
 | stuck | A bit that had the same wrong value before and after a rewrite. |
 | readout | A long run of differing bytes in address order, which suggests a faulty readout. |
 
-## Running it
-Build it with `stet build -o tmp/upsets`. Give it a map, and a folder that has plan.txt and the dumps:
+If a bit is wrong in two reads under one write, it's one event, whatever the reads between them show and
+whatever fluence came. That goes for stuck bits too. Any other read that shows its other value ends the
+event.
 
+## Running it
+The program takes a [map](#the-map) from addresses to physical cells, and a folder that has the dumps
+and a [plan](#the-plan) of what was done. This builds it, and runs it on the example:
+
+    stet build -o tmp/upsets
     tmp/upsets example/chip.map example
 
 ```
@@ -66,18 +74,11 @@ once for each read, so its total is what a plain comparison gives.
 | `--run N` | 16 | A readout fault has at least N differing bytes, |
 | `--gap N` | 7 | with at most N matching bytes between one and the next. |
 
-The defaults of `--run` and `--gap` catch a bad data line on a 64-bit bus only if it's wrong in every
-word. Under a pseudorandom pattern, a stuck data line is right in half of them, so it shows as a flood
-of singles and clusters: about half a million in 16 MiB. `--gap 255` makes it one readout fault, at the
-risk of swallowing crowded real flips.
-
-**Rewrite the memory before 1% of its bits have flipped.** Even with the default options, crowded real
-flips are taken for readout faults, and the cross-sections come out low, with no warning. At 0.01 random
-hits per bit, 1 MiB has hardly any false readout faults. At 0.05 it has about 7,600, and `bits` is 44%
-low.
-
 It exits with 0 after a report, 2 for a bad option or input, and 3 if the report couldn't be written.
 A closed pipe, as with `| head`, ends it with 141.
+
+Read [the limits](#limits) before you plan a test, since some of them skew a cross-section with no
+warning.
 
 ## The plan
 plan.txt lists what was done to one chip, in order, as in [example/plan.txt](example/plan.txt). In it
@@ -95,14 +96,8 @@ and at nothing else. One file may mix them.
 
 Each file is inside the plan's folder, and has the raw bytes of the whole memory.
 
-**Write and read the inverse, the pattern, and the inverse again, before the first beam and after each
-test.** For the pattern 00, that's ff, 00 and ff, each with a read. A stuck bit has to be wrong under two
-writes, and a pattern shows only the cells that are stuck at its opposite. Without those reads, a stuck
-bit can be missed or counted as a flip, and a defect can be charged to a beam.
-
-A plan is refused if two `read` lines give the same name, even in different tests. Only the names are
-compared, exactly, so a copy of a dump, or a link to it, is taken for another read of the memory.
-`write-file` may name one file many times, and may name a dump.
+A plan is refused if two `read` lines give exactly the same name, even in different tests. `write-file`
+may name one file many times, and may name a dump.
 
 A fluence is digits with an optional fraction and exponent, such as `2500`, `0.5`, `1.2e7` or
 `5.0E+05`, from 0.001 to 1e20.
@@ -138,29 +133,12 @@ the cell, and stops at one that shows the other value. Of those that it has pass
 that has had fluence since its write, and whose test's target has the cell. The bit is charged to that
 test, even if that test doesn't list it. With no such read, it counts in none.
 
-**A defect or a stuck bit that the pattern hid is charged to the last beam that could have caused it,**
-even if it came with the chip, or from an earlier and much larger fluence.
-
 If a test has a `target` line, its fluence line ends with it, as in `fluence 2.50e+06, exposure 8.00e+07,
 target 0x0 to 0x3`. `--csv` has no column for it. Events outside the target are still listed, and are in
-the table of categories, but aren't under beam, since the exposure leaves their cells out. Nor is a
-cluster that lies across the target's edge, so a target of only a few rows can give low cross-sections.
+the table of categories, but aren't under beam, since the exposure leaves their cells out.
 
-**A right read between two wrong ones is passed over.** If a bit is wrong in two reads under one write,
-it's one event, whatever the reads between them show and whatever fluence came. That goes for stuck bits
-too. Any other read that shows its other value ends the event. So a cell that's hit three times under
-one write counts once, and a bad read just before or after a rewrite can still split a stuck bit.
-
-**Two flips of one cell can pass for a stuck bit.** If a cell flips to the same value before a rewrite
-and again after it, and no read between shows it with the other value, it looks just like one that
-survived the rewrite. That adds a stuck bit and takes away two flips, and is likelier when many cells
-flip. To tell them apart, read the memory after each write, before any fluence.
-
-A flip whose cell a run hid in every read before the beam counts as under beam, though it may be older.
-A cluster that a run hides in part is listed and counted as more than one event, if a later read shows
-the rest.
-
-`--csv` prints five rows for each test that has fluence, with an empty field for each `-`:
+`--csv` prints a header, and then five rows for each test that has fluence, with an empty field for
+each `-`:
 
 ```
 test,fluence,exposure,kind,count,cross_section,low,high
@@ -170,9 +148,6 @@ heavy ions,3.00e+06,5.89e+09,events,1,1.70e-10,4.30e-12,9.46e-10
 heavy ions,3.00e+06,5.89e+09,bits,3,5.10e-10,,
 heavy ions,3.00e+06,5.89e+09,stuck,0,0.00e+00,0.00e+00,6.27e-10
 ```
-
-It doesn't guard a test's name that begins with `=`, `+`, `-` or `@`, so a spreadsheet may take that for
-a formula.
 
 ## The map
 A map gives the memory's `size`, such as `256` or `64MiB`, and the bits of each cell's `bank`
@@ -187,8 +162,67 @@ It needs one term for each address bit and three more, and is refused if two bit
 | `a1^a4` | An XOR, for scrambled or mirrored lines. |
 | `~a1`, `~a1^a4` | The inverse. |
 
+## Limits
+### Planning a test
+- **Rewrite the memory before 1% of its bits have flipped.** Even with the default options, crowded real
+  flips are taken for readout faults, and the cross-sections come out low, with no warning. At 0.01
+  random hits per bit, 1 MiB has hardly any false readout faults. At 0.05 it has about 7,600, and `bits`
+  is 44% low.
+- **Write and read the inverse, the pattern, and the inverse again, before the first beam and after each
+  test.** For the pattern 00, that's ff, 00 and ff, each with a read. A stuck bit has to be wrong under
+  two writes, and a pattern shows only the cells that are stuck at its opposite. Without those reads, a
+  stuck bit can be missed or counted as a flip. A defect or a stuck bit that the pattern hid is charged
+  to the last beam that could have caused it, even if it came with the chip, or from an earlier and much
+  larger fluence.
+- **Read the memory after each write, before any fluence.** If a cell flips to the same value before a
+  rewrite and again after it, and no read between shows it with the other value, it passes for a stuck
+  bit. That adds a stuck bit and takes away two flips, and is likelier when many cells flip.
+- **A target of only a few rows can give low cross-sections,** since a cluster that lies across its edge
+  isn't under beam.
+- **A copy of a dump, or a link to it, is taken for another read of the memory,** since only the names
+  are compared.
+
+### What can be sorted wrongly
+- With the default options, a cluster 16 bytes wide is a readout fault, so the widest strikes are missing
+  from the cluster sizes.
+- A garbled bus word that's too short to be a run counts as flips under beam, even if the next read is
+  clean.
+- The default options catch a bad data line on a 64-bit bus only if it's wrong in every word. Under a
+  pseudorandom pattern, a stuck data line is right in half of them, so it shows as a flood of singles and
+  clusters: about half a million in 16 MiB. `--gap 255` makes it one readout fault, at the risk of
+  swallowing crowded real flips.
+- A cell that's hit three times under one write counts once. A bad read just before or after a rewrite
+  can split a stuck bit into more than one event.
+- A flip whose cell a run hid in every read before the beam counts as under beam, though it may be older.
+- A cluster that a run hides in part is listed and counted as more than one event, if a later read shows
+  the rest.
+
+### The output
+- `--csv` doesn't guard a test's name that begins with `=`, `+`, `-` or `@`, so a spreadsheet may take it
+  for a formula.
+- The fluence and the exposure are each printed to three digits, so rounding can make the exposure look a
+  little more than the fluence times the target's bits.
+
+### Memory and time
+- Each flip takes 70 to 90 bytes while its [piece](#speed) is being followed. After that it takes about
+  3, and 12 more while its read is being sorted. So a memory that's only a piece or two gains nothing
+  from streaming: 5 million flips in one of 128 KiB take 377 MB.
+- A stuck bit takes memory again in each test that sees it. 5,000 of them, through 2,000 tests, took
+  about 680 MB.
+- Each run takes 32 bytes while its piece is being followed, so a core holds one piece's runs from all
+  the reads. With `--counts` or `--csv` they're then counted and dropped. A run that's to be listed takes
+  about 40 bytes until the end, so listing the 134 million of a stuck address line takes 5.5 GB.
+- The pieces overlap by `--run` times one more than `--gap`. If that comes to megabytes, the program
+  takes more time and memory, and may hold a pattern whole.
+- If those two options keep garbage from being a run, each of its wrong bits is a flip, and 16 MiB of it
+  can take 5 GB.
+- If every bit of the memory is stuck, going back to find the beam that caused each can take longer than
+  all the rest.
+
 ## Speed
-On four cores with AVX-512, and with the files in the page cache:
+The memory is cut into pieces of 252 KiB. Each core follows one piece at a time through all the dumps,
+so dumps and `write-file` patterns are streamed. These figures were taken on four cores with AVX-512,
+and with the files in the page cache.
 
 | Input | Time | Memory |
 |-|-|-|
@@ -199,96 +233,53 @@ On four cores with AVX-512, and with the files in the page cache:
 | 32 dumps of 256 MiB with a stuck address line, so 134 million runs, and `--counts` or `--csv` | 2 s | 30 MB |
 
 [bench/campaign.py](bench/campaign.py) writes that campaign, or with `FOLDER 256 50000 6` the one
-that's six times over. Just reading the 32 dumps takes 0.3 s. It has a fluence before each read,
-and takes as long without. A plan of 200,000 tiny reads takes under a tenth longer with one before each.
+that's six times over. Just reading the 32 dumps takes 0.3 s. The campaign has a fluence before
+each read, and takes as long without. A plan of 200,000 tiny reads takes under a tenth longer with one
+before each.
+
 With half of the memory as each test's target, both take as long as without. Dumps that are crowded with
 flips, 1.5 million in each 16 MiB, take about a tenth longer. So does going back through 50,000 reads
-of 64 KiB for 7,000 stuck bits. If every bit of the memory is stuck, going back can take longer than all
-the rest.
+of 64 KiB for 7,000 stuck bits.
 
-Each core follows 252 KiB of addresses at a time through all the dumps, so dumps and `write-file`
-patterns are streamed. Each flip takes 70 to 90 bytes while its piece is being followed. After that it
-takes about 3, and 12 more while its read is being sorted. So a memory that's only a piece or two gains
-nothing from streaming: 5 million flips in one of 128 KiB take 377 MB.
-
-Each run takes 32 bytes while its piece is being followed, so a core holds one piece's runs from all the
-reads. With `--counts` or `--csv` they're then counted and dropped. A run that's to be listed takes about
-40 bytes until the end, so listing those 134 million takes 5.5 GB.
-
-The pieces overlap by `--run` times one more than `--gap`, so if that comes to megabytes, the program
-takes more time and memory, and may hold a pattern whole. If those options keep garbage from being a
-run, each of its wrong bits is a flip, and 16 MiB of it can take 5 GB.
-
-## What's proved, and what isn't
-The memory is cut into pieces, and each is followed through all the dumps. The proofs are about the
-steps of that work, and no proof covers a whole report. They hold for every input, but only for calls
-that finish, so they don't rule out a crash, or a good campaign being refused. They suppose that no file
+## What's proved, and what's only tested
+The proofs are about the steps of the work, and no proof covers a whole report. They hold for every
+input, but they don't rule out a crash, or a good campaign being refused. They suppose that no file
 changes while it's being read.
 
-**Proved:**
-- **An accepted plan never reads one name twice,** each `read` line gives one read, and each target
-  lies in the memory (`plan.parse`).
-- **Each read is matched with its write.** It gets its own dump, its test, the write before it, and
-  that write's whole pattern (`Campaign.open`, `Campaign.follow_pieces`).
-- **The SIMD comparison gives just what a plain loop does** (`Reading.compare`).
-- **A piece's total matches a plain comparison.** Outside the runs, just the bits that differ are
-  marked, and no bit is both marked and in a run (`compare_piece`). Each piece begins where the one
-  before ended (`Pieces.next`).
-- **A flip that persists counts once.** While a cell keeps its wrong value, each of a test's reads that
-  shows it adds to the same event, even if a run hid it for a while. Once the cell is seen to change,
-  the event is over, unless it's wrong again under the same write (`Tracker.observe`). So between two
-  rewrites, a bit is at most one flip or stuck bit (`Tracker`).
-- **A bit is called stuck just when it's seen to survive a rewrite:** it has the same wrong value under
-  another write, outside any run, and its event wasn't over in between (`Tracker.observe`). None of
-  that event's reads then counts as a flip (`Survey.end_piece`). Two flips of one cell can look the same.
-- **No differing bit is lost or counted twice on its way to a category.** A read's flips add up to the
-  bits of its singles and clusters (`events.sort`). Over the whole plan, the four categories add up to
-  the bits that the comparisons found (`Sorter.finish`).
-- **Runs aren't gathered from piece to piece unless they're to be listed** (`Survey`). The memory that
-  this saves was measured by hand.
+**These are proved:**
+- An accepted plan never reads one name twice, and its targets lie in the memory.
+- Each read is compared with the pattern that was written before it, and the SIMD comparison gives just
+  what a plain loop does.
+- No differing bit is lost or counted twice. Each piece's total matches a plain comparison, and the four
+  categories add up to what the comparisons found.
+- A flip that persists counts once, even if a run hides it for a while.
+- A bit is called stuck just when it's seen to survive a rewrite, and then none of that event's reads
+  counts as a flip.
+- A read is under beam just if it has had fluence since its write, and no other read adds to a
+  cross-section's count.
+- A stuck bit is charged to at most one read. That can only be the latest, up to its first wrong one,
+  that's under beam and shows its cell in the target and outside a run.
+- In each piece, the bytes counted for the exposure are just the target's that a read after the fluence,
+  and under the same write, shows outside a run.
 
-The three rules for cross-sections are each proved only in part:
-- **No event is counted under beam twice.** It's proved that a stuck bit is charged to at most one read,
-  however many tests see it (`Tracker.observe`, `Survey.end_piece`), and that a test's counts add up
-  just its reads that have had fluence since their write, each once (`beam.measure`). That a read
-  counts each of its singles and clusters once is only tested.
-- **Nothing that the exposure leaves out is counted under beam.** It's proved that a stuck bit can only
-  be charged to the latest read, up to its first wrong one, that's under beam and shows its cell in the
-  target and outside a run (`Survey.end_piece`). Which reads are under beam, and whether the bit is
-  charged to that read or to none, are only tested. For the rows `single`, `cluster`, `events` and
-  `bits` the rule is only tested, though the step that picks a target's flips is proved to pick none
-  outside it (`Cells.find_hits`). It's also proved that a target of the whole memory leaves no flip out
-  of `bits` (`events.sort`).
-- **The exposure counts just the target's bytes that some later read shows outside a run.** It's proved
-  that in each piece those bytes are counted rightly, and are never more than the target has there
-  (`shown.bytes_in_target`), and that they're added to the right read's sum (`Survey.end_piece`). That
-  each piece is taken once, and working out the exposure from the sums, are only tested. The fluence and
-  the exposure are each printed to three digits, so rounding can make the exposure look a little more
-  than the fluence times the target's bits.
+**These are checked on every run,** and if one fails there's no report:
+- Each test's four categories add up to its total.
+- No fluence is multiplied by more than its target's bits.
+- Each cross-section lies between its limits.
+- Every dump and pattern file has the map's size, and its size and modification time haven't changed by
+  the end.
 
-**Checked on every run:** that the four categories add up in each test by itself, that each
-cross-section lies between its limits, that every dump and pattern file has the map's size, and that its
-size and modification time haven't changed by the end.
+**The rest is only tested.** That includes:
+- reading the plan and the map, finding each bit's cell, and refusing bad input;
+- where a run begins and ends, and which flips form a cluster;
+- that the cores between them compare each piece of every dump once;
+- that each read's results, each target and each fluence line reach the right test;
+- that each single and cluster counts once under beam, and only inside the target;
+- whether a stuck bit that first shows after a beam is charged to that beam or to none;
+- the arithmetic of the exposure, the cross-sections, their limits and the chance pairs;
+- all that's listed and printed.
 
-**Only tested,** besides what's named above:
-- Reading the plan's text: its lines and line ends, and its tests, patterns, fluences and targets.
-- That the map gives each bit its cell, and that bad maps, plans and dumps are refused with the right
-  message.
-- Where a run begins and ends, and that cutting the memory into pieces changes neither that nor their
-  count.
-- That the cores between them compare every piece of every dump, and pass on what they find.
-- That each read's results and each target reach the right test, and each fluence line the right reads.
-- Which flips form a cluster, and so how many singles and clusters there are.
-- The arithmetic of the cross-sections, their limits, the cluster sizes and the chance pairs.
-- All that's listed and printed.
-
-The whole report is compared with a plain model on simulated chips, with their fluence and target lines
-and without them. On those chips, such lines change no listed event and nothing in the table of
-categories, and a target of the whole memory changes no figure. The Poisson limits are compared to nine
-digits with reference values, for counts up to 100 million.
-
-The built program is run on dumps of 48 MiB, and on crowded ones with thousands of events of each
-category, and every line that it prints is compared with what was planted. It's also run on a million
-events under beam, with few file descriptors, and under a time limit on a plan of 200,000 reads, with
-fluence and without, on 262,144 flips at each of several reaches, and on as many stuck bits that 50,000
-tests hid.
+The tests compare the whole report with a slow, plain model on simulated chips, and the Poisson limits
+with reference values. The scripts in test/ run the built program on large dumps with planted events,
+and on very long plans under a time limit. The figures for memory were measured by hand. To run the
+proofs and the tests, use `stet prove --thorough` and `stet test --thorough --scripts`.
